@@ -1,0 +1,89 @@
+// How one junction spends its cycle. The order never changes: green for east–west traffic, amber,
+// green for north–south traffic, amber, and then red all round while people walk.
+import json { Json }
+
+pub type Cycle = Int where 20 <= it <= 240, "A cycle is from 20 to 240 whole seconds."
+pub type Green = Int where 1 <= it <= 240, "A green is from 1 to 240 whole seconds."
+pub type Walk = Int where 0 <= it <= 240, "A walk phase is from 0 to 240 whole seconds."
+
+// Two of the longest ambers still fit in the shortest cycle.
+pub type Amber = Int where 0 <= it <= 9, "An amber is from 0 to 9 whole seconds."
+
+pub table Axis | label: Str {
+  east_west    | "east–west"
+  north_south  | "north–south"
+}
+
+pub Axis is Json
+
+// These are the green times that the engineer enters for one junction in one plan.
+pub data Greens is Json { east_west: Green, north_south: Green }
+
+// These are the shortest phases that a junction may run, in any plan.
+pub data Minimums is Json { east_west: Green, north_south: Green, walk: Walk, amber: Amber }
+
+// These are the seconds that each phase really gets.
+pub data Split { east_west: Size, north_south: Size, walk: Size, amber: Amber }
+
+pub type Shortfall =
+  | cycle_too_short(needed: Int)
+  | greens_overrun(excess: Int)
+  | walk_too_short(given: Int, needed: Int)
+  | green_too_short(axis: Axis, given: Int, needed: Int)
+
+pub fn Minimums.shortest_cycle(self) -> Int { @east_west + @north_south + @walk + 2 * @amber }
+
+// Pedestrians get what the greens leave. Greens that overrun the cycle are cut, the later one
+// first.
+pub fn split(cycle: Cycle, greens: Greens, amber: Amber) -> Split {
+  claim result.amber == amber
+  claim result.east_west + amber + result.north_south + amber + result.walk == cycle
+  claim result.east_west <= greens.east_west and result.north_south <= greens.north_south
+  claim if greens.east_west + greens.north_south + 2 * amber <= cycle {
+    result.east_west == greens.east_west and result.north_south == greens.north_south
+  }
+
+  room = cycle - 2 * amber
+  east_west = min(greens.east_west, room)
+  north_south = min(greens.north_south, room - east_west)
+  Split { east_west, north_south, walk: room - east_west - north_south, amber }
+}
+
+// Returns the worst thing that's wrong with a junction's phases, if anything is.
+pub fn shortfall(cycle: Cycle, greens: Greens, least: Minimums) -> Shortfall? {
+  spec needed = least.east_west + least.amber + least.north_south + least.amber + least.walk
+  claim (result is some(:cycle_too_short(_))) == (cycle < needed)
+  claim if result is some(:cycle_too_short(reported)) { reported == needed }
+
+  // Nobody is left in the road, or short of green, at a junction that has no flag.
+  claim (result is none)
+    == (cycle - greens.east_west - greens.north_south - 2 * least.amber >= least.walk
+      and greens.east_west >= least.east_west
+      and greens.north_south >= least.north_south)
+
+  walk = cycle - greens.east_west - greens.north_south - 2 * least.amber
+  if cycle < least.shortest_cycle() { return :cycle_too_short(least.shortest_cycle()) }
+  if walk < 0 { return :greens_overrun(-walk) }
+  if walk < least.walk { return :walk_too_short(walk, least.walk) }
+  if greens.east_west < least.east_west {
+    return :green_too_short(:east_west, greens.east_west, least.east_west)
+  }
+
+  if greens.north_south < least.north_south {
+    return :green_too_short(:north_south, greens.north_south, least.north_south)
+  }
+
+  none
+}
+
+// Gives every phase its minimum, and shares the spare seconds in the ratio of the present greens.
+pub fn fit_greens(cycle: Cycle, greens: Greens, least: Minimums) -> Greens? {
+  claim (result is none) == (cycle < least.shortest_cycle())
+  claim if result is some(fitted) { shortfall(cycle, fitted, least) is none }
+
+  spare = cycle - least.shortest_cycle()
+  if spare < 0 { return none }
+
+  share = spare * greens.east_west / (greens.east_west + greens.north_south)
+  Greens { east_west: least.east_west + share, north_south: least.north_south + spare - share }
+}
