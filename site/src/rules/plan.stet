@@ -1,0 +1,128 @@
+// A timing plan is an outline of districts, corridors and junctions. Each takes its cycle from the
+// group that it's in, unless it has its own, and starts a set number of seconds after that group.
+import json { Json }
+import ./phases { Cycle, Greens }
+
+pub type Id = Int
+
+pub type Name = Text
+  where not it.is_blank() and it.char_count() <= 60, "A name has 1 to 60 letters."
+
+pub type Offset = Int where 0 <= it <= 999, "An offset is from 0 to 999 whole seconds."
+
+pub type Role = district(Name) | corridor(Name) | junction(Greens)
+pub Role is Json
+
+// A node with no parent is at the top of the outline, and follows the plan's own clock.
+pub data Node is Json { role: Role, parent: Id? = none, cycle: Cycle? = none, offset: Offset = 0 }
+
+table tier(role: Role) -> Int {
+  :district(_) => 0
+  :corridor(_) => 1
+  :junction(_) => 2
+}
+
+// `order` only sorts the rows of the outline, and has no effect on any timing.
+pub type Plan { pub readonly cycle: Cycle, pub readonly nodes: Map<Id, Node>, order: List<Id> }
+  // Every parent exists and is of a higher tier, so nothing can be inside itself.
+  claim every _, node in @nodes { can_hold(@nodes, node.parent, node.role) }
+
+pub Plan is Json
+
+fn can_hold(nodes: Map<Id, Node>, parent: Id?, role: Role) -> Bool {
+  id = parent else return true
+  nodes.get(id) is some(group) and tier(group.role) < tier(role)
+}
+
+pub fn Plan.new(cycle: Cycle) -> Plan { Plan { cycle, nodes: Map(), order: [] } }
+
+pub fn Plan.has_junction(self, id: Id) -> Bool {
+  @nodes.get(id) is some(node) and node.role is :junction(_)
+}
+
+// Returns the groups that a node is in, from the outermost, and then the node itself.
+pub fn Plan.lineage(self, id: Id) -> List<Id> {
+  require @nodes.has(id)
+  claim every member in result { @nodes.has(member) }
+
+  parent = @nodes[id].parent else return [id]
+  grandparent = @nodes[parent].parent else return [parent, id]
+  [grandparent, parent, id]
+}
+
+spec fn inherited_cycle(plan: Plan, id: Id) -> Int {
+  require plan.nodes.has(id)
+  decreases tier(plan.nodes[id].role)
+
+  node = plan.nodes[id]
+  if node.cycle is some(own) { return own }
+  if node.parent is some(parent) { inherited_cycle(plan, parent) } else { plan.cycle }
+}
+
+spec fn inherited_offsets(plan: Plan, id: Id) -> Int {
+  require plan.nodes.has(id)
+  decreases tier(plan.nodes[id].role)
+
+  node = plan.nodes[id]
+  node.offset + (if node.parent is some(parent) { inherited_offsets(plan, parent) } else { 0 })
+}
+
+pub fn Plan.cycle_of(self, id: Id) -> Cycle {
+  require @nodes.has(id)
+  claim result == inherited_cycle(self, id)
+  claim terminates
+  decreases tier(@nodes[id].role)
+
+  node = @nodes[id]
+  if node.cycle is some(own) { return own }
+  if node.parent is some(parent) { @cycle_of(parent) } else { @cycle }
+}
+
+// Returns the cycle that a group hands down, or that the plan does if `group` is none.
+pub fn Plan.cycle_within(self, group: Id?) -> Cycle {
+  require if group is some(id) { @nodes.has(id) }
+  claim result == if group is some(id) { inherited_cycle(self, id) } else { @cycle }
+
+  if group is some(id) { @cycle_of(id) } else { @cycle }
+}
+
+pub fn Plan.total_offset(self, id: Id) -> Int {
+  require @nodes.has(id)
+  claim result == inherited_offsets(self, id)
+
+  @lineage(id).sum(member => @nodes[member].offset)
+}
+
+// Returns the second of the plan's clock at which a node's first cycle begins.
+pub fn Plan.start_of(self, id: Id) -> Int {
+  require @nodes.has(id)
+  claim result == inherited_offsets(self, id).floor_mod(inherited_cycle(self, id))
+  claim 0 <= result < @cycle_of(id)
+
+  @total_offset(id).floor_mod(@cycle_of(id))
+}
+
+// Wrapping never shifts a member against a group whose cycle it shares.
+pub proof fn starts_its_offset_after_its_group(plan: Plan, id: Id, group: Id) {
+  require plan.nodes.has(id) and plan.nodes[id].parent == group
+  require plan.cycle_of(id) == plan.cycle_of(group)
+  claim plan.start_of(id)
+    == (plan.start_of(group) + plan.nodes[id].offset).floor_mod(plan.cycle_of(id))
+}
+
+pub fn Plan.ids_in_order(self) -> List<Id> {
+  claim is_permutation(result, @nodes.keys())
+
+  @nodes.keys().sorted_by(id => @order.find(id) else @order.size)
+}
+
+// Adds a node as the last in its group. Returns false if its id is taken or it can't go there.
+pub fn Plan.add(edit self, id: Id, take node: Node) -> ignorable Bool {
+  claim if result { @nodes.get(id) == node } else { identical(self, old self) }
+  claim every other: Id { other == id or @nodes.get(other) == (old @nodes).get(other) }
+
+  if @nodes.has(id) or not can_hold(@nodes, node.parent, node.role) { return false }
+  @nodes[id] = node
+  @order.push(id)
+  true
+}
