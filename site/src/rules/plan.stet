@@ -126,3 +126,87 @@ pub fn Plan.add(edit self, id: Id, take node: Node) -> ignorable Bool {
   @order.push(id)
   true
 }
+
+// Moves a node, with all that it holds, into `parent`, where it comes just before `before` or last.
+// It keeps its own offset and cycle. Returns false if it can't go there.
+pub fn Plan.move(edit self, id: Id, parent: Id?, before: Id? = none) -> ignorable Bool {
+  claim result == ((old @nodes).get(id) is some(node) and can_hold(old @nodes, parent, node.role))
+  claim if result { @nodes.get(id) == Node { ..(old @nodes)[id], parent } }
+  claim if not result { identical(self, old self) }
+  claim every other: Id { other == id or @nodes.get(other) == (old @nodes).get(other) }
+  claim @cycle == old @cycle
+
+  if not @can_move(id, parent) { return false }
+  @nodes[id].parent = parent
+  @order.retain(other => other != id)
+  @order.insert(@order.find_where(other => before == other) else @order.size, id)
+  true
+}
+
+pub fn Plan.can_move(self, id: Id, parent: Id?) -> Bool {
+  @nodes.get(id) is some(node) and can_hold(@nodes, parent, node.role)
+}
+
+// Removes one node. Its members stay, and move up into its own group.
+pub fn Plan.remove(edit self, id: Id) {
+  claim not @nodes.has(id)
+  claim every other: Id {
+    other == id or @has_junction(other) == (old self).has_junction(other)
+  }
+
+  parent = (@nodes.get(id) else return).parent
+  for _, edit node in @nodes {
+    if node.parent == id { node.parent = parent }
+  }
+
+  _ = @nodes.swap_remove(id)
+  @order.retain(other => other != id)
+}
+
+pub fn Plan.set_base_cycle(edit self, cycle: Cycle) { @cycle = cycle }
+
+// With none, the node goes back to inheriting its cycle.
+pub fn Plan.set_cycle(edit self, id: Id, cycle: Cycle?) {
+  if edit @nodes.get(id) is some(node) { node.cycle = cycle }
+}
+
+pub fn Plan.set_offset(edit self, id: Id, offset: Offset) {
+  if edit @nodes.get(id) is some(node) { node.offset = offset }
+}
+
+// Gives a node the smallest offset that makes it start at `start`, or a whole number of cycles
+// away.
+pub fn Plan.set_start(edit self, id: Id, start: Int) {
+  require @nodes.has(id)
+  claim @nodes.has(id) and @start_of(id) == start.floor_mod(@cycle_of(id))
+
+  cycle = @cycle_of(id)
+  inherited = @total_offset(id) - @nodes[id].offset
+  offset = offset_to_reach(start, inherited, cycle)
+  @nodes[id].offset = offset
+  prove @cycle_of(id) == cycle
+  prove @total_offset(id) == inherited + offset
+}
+
+fn offset_to_reach(start: Int, inherited: Int, cycle: Cycle) -> Offset {
+  claim (inherited + result).floor_mod(cycle) == start.floor_mod(cycle)
+
+  (start - inherited).floor_mod(cycle)
+}
+
+pub fn Plan.greens_of(self, id: Id) -> Greens {
+  :junction(greens) = @nodes[id].role else panic("only a junction has greens")
+  greens
+}
+
+pub fn Plan.set_greens(edit self, id: Id, greens: Greens) {
+  if @has_junction(id) { @nodes[id].role = :junction(greens) }
+}
+
+pub fn Plan.rename_group(edit self, id: Id, name: Name) {
+  match (@nodes.get(id) else return).role {
+    :district(_) => @nodes[id].role = :district(name)
+    :corridor(_) => @nodes[id].role = :corridor(name)
+    :junction(_) => {}
+  }
+}

@@ -38,3 +38,39 @@ test "a node isn't added under its own tier, a missing group or an id that's tak
   expect not plan.add(mill, Node { role: :junction(greens) })
   expect plan == example()
 }
+
+test "a junction that's regrouped keeps its offset, and inherits the rest afresh" {
+  var plan = example()
+  plan.add(5, Node { role: :district("Hill"), cycle: 50, offset: 45 })
+  expect plan.move(mill, 5)
+  expect (plan.cycle_of(mill), plan.start_of(mill)) == (50, 2)
+}
+
+test "a corridor takes its junctions with it" {
+  var plan = example()
+  expect plan.move(quay, none)
+  expect (plan.cycle_of(mill), plan.start_of(mill)) == (120, 37)
+}
+
+test "a move can put a row before another" {
+  var plan = example()
+  plan.move(ferry, quay, before: mill)
+  expect plan.ids_in_order() == [harbor, quay, ferry, mill]
+}
+
+test "nothing moves into itself, or into what it holds" {
+  var plan = example()
+  expect not plan.move(quay, quay) and not plan.move(harbor, quay) and not plan.move(mill, ferry)
+}
+
+test "the members of a group that's removed move up" {
+  var plan = example()
+  plan.remove(quay)
+  expect plan.lineage(mill) == [harbor, mill] and plan.start_of(mill) == 77
+}
+
+test "setting a start allows for what's inherited" {
+  var plan = example()
+  plan.set_start(mill, -1)
+  expect (plan.nodes[mill].offset, plan.start_of(mill)) == (79, 89)
+}
