@@ -35,7 +35,27 @@ pub proof fn one_street_always_has_red(
     or facing(:north_south, cycle, start, greens, amber).light_at(second) == :red
 }
 
+pub spec fn is_green(signal: Signal, second: Int) -> Bool {
+  (second - signal.start).floor_mod(signal.cycle) < signal.green
+}
+
+pub proof fn repeats(signal: Signal, second: Int, period: Cycle, turns: Int) {
+  require period % signal.cycle == 0
+  claim is_green(signal, second + turns * period) == is_green(signal, second)
+
+  spec cycles = turns * (period / signal.cycle)
+  prove turns * period == cycles * signal.cycle
+  whole_cycles_drop_out(second - signal.start, cycles, signal.cycle)
+}
+
+proof fn whole_cycles_drop_out(elapsed: Int, cycles: Int, cycle: Int) {
+  require cycle > 0
+  claim (elapsed + cycles * cycle).floor_mod(cycle) == elapsed.floor_mod(cycle)
+}
+
 pub fn Signal.light_at(self, second: Int) -> Light {
+  claim (result == :green) == is_green(self, second)
+
   elapsed = (second - @start).floor_mod(@cycle)
   if elapsed < @green { :green } else if elapsed < @green + @amber { :amber } else { :red }
 }
