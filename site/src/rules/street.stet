@@ -1,0 +1,109 @@
+// A street is a row of junctions on the ground. It's the same in every plan.
+import json { Json }
+import ./phases { Axis }
+import ./plan { Id, Name }
+
+const most_meters = 9999
+const most_travel = 999
+
+pub type Meters = Int where 1 <= it <= most_meters, "A distance is from 1 to 9999 whole meters."
+pub type Travel = Int where 1 <= it <= most_travel, "A travel time is from 1 to 999 whole seconds."
+
+// Forward is from west to east, or from north to south.
+pub type Direction = forward | backward
+
+pub data Link is Json { meters: Meters = 300, forward: Travel = 25, backward: Travel = 25 }
+
+// `link` is the road from the stop before this one, so the first stop's isn't used.
+pub data Stop is Json { junction: Id, link: Link = Link {} }
+
+pub data Street is Json { name: Name, axis: Axis, stops: List<Stop> = [] }
+
+pub table heading(axis: Axis, direction: Direction) -> Str {
+  :east_west   | :forward  => "Eastbound"
+  :east_west   | :backward => "Westbound"
+  :north_south | :forward  => "Southbound"
+  :north_south | :backward => "Northbound"
+}
+
+pub fn Street.position_of(self, junction: Id) -> Size? {
+  @stops.find_where(stop => stop.junction == junction)
+}
+
+pub fn Street.has(self, junction: Id) -> Bool { @position_of(junction) is not none }
+
+pub fn Street.meters_to(self, position: Size) -> Int {
+  @stops[1..position + 1].sum(stop => stop.link.meters)
+}
+
+pub fn Street.length(self) -> Int {
+  if @stops.is_empty() { 0 } else { @meters_to(@stops.size - 1) }
+}
+
+// Returns the position of the stop that a car comes to after it has passed `passed` others.
+pub fn Street.position_after(self, passed: Size, direction: Direction) -> Size {
+  if direction == :forward { passed } else { @stops.size - 1 - passed }
+}
+
+pub fn Street.junction_after(self, passed: Size, direction: Direction) -> Id {
+  @stops[@position_after(passed, direction)].junction
+}
+
+// Returns the seconds that a car takes to reach a stop, from the end where it enters the street.
+pub fn Street.reach(self, position: Size, direction: Direction) -> Int {
+  match direction {
+    :forward => @stops[1..position + 1].sum(stop => stop.link.forward)
+    :backward => @stops[position + 1..].sum(stop => stop.link.backward)
+  }
+}
+
+// A junction that goes between two others halves the road between them.
+pub fn Street.insert(edit self, position: Size, junction: Id) {
+  require position <= @stops.size
+  claim every stop in @stops { stop.junction == junction or (old self).has(stop.junction) }
+
+  var link = Link {}
+  if 0 < position < @stops.size {
+    (link, @stops[position].link) = @stops[position].link.halves()
+  } else if position < @stops.size {
+    @stops[position].link = link
+  }
+
+  @stops.insert(position, Stop { junction, link })
+}
+
+// The roads on either side of the junction become one.
+pub fn Street.remove(edit self, junction: Id) {
+  claim every stop in @stops { stop.junction != junction and (old self).has(stop.junction) }
+
+  position = @position_of(junction) else return
+  if position + 1 < @stops.size {
+    @stops[position + 1].link = @stops[position].link.joined(@stops[position + 1].link)
+  }
+
+  @stops.retain(stop => stop.junction != junction)
+}
+
+fn Link.halves(self) -> (Link, Link) {
+  first = Link {
+    meters: @meters.ceil_div(2),
+    forward: @forward.ceil_div(2),
+    backward: @backward.ceil_div(2),
+  }
+
+  second = Link {
+    meters: max(@meters / 2, 1),
+    forward: max(@forward / 2, 1),
+    backward: max(@backward / 2, 1),
+  }
+
+  (first, second)
+}
+
+fn Link.joined(self, next: Link) -> Link {
+  Link {
+    meters: min(@meters + next.meters, most_meters),
+    forward: min(@forward + next.forward, most_travel),
+    backward: min(@backward + next.backward, most_travel),
+  }
+}
