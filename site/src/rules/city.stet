@@ -1,0 +1,134 @@
+// A city is the whole document: the junctions and streets on the ground, and a plan for each peak.
+import json { Json }
+import ./phases { Axis, Greens, Minimums }
+import ./plan { Id, Name, Node, Plan }
+import ./street { Link, Street }
+
+pub table Peak | label: Str {
+  morning      | "Morning"
+  evening      | "Evening"
+}
+
+pub data Junction is Json { name: Name, minimums: Minimums }
+
+pub const usual_minimums = Minimums { east_west: 15, north_south: 10, walk: 14, amber: 3 }
+
+pub type City {
+  pub readonly junctions: Map<Id, Junction>,
+  pub readonly streets: List<Street>,
+  morning: Plan,
+  evening: Plan,
+}
+  // However they're regrouped, both plans time every junction, and no street leads to a lost one.
+  claim times_exactly(@morning, @junctions) and times_exactly(@evening, @junctions)
+  claim every road in @streets {
+    every stop in road.stops { @junctions.has(stop.junction) }
+  }
+
+pub City is Json
+
+fn times_exactly(timing: Plan, junctions: Map<Id, Junction>) -> Bool {
+  junctions.all((id, _) => timing.has_junction(id))
+    and timing.nodes.all((id, _) => not timing.has_junction(id) or junctions.has(id))
+}
+
+pub fn Peak.other(self) -> Peak {
+  if self == :morning { :evening } else { :morning }
+}
+
+pub fn City.new() -> City {
+  City { junctions: Map(), streets: [], morning: Plan(80), evening: Plan(80) }
+}
+
+pub fn City.plan(self, peak: Peak) -> read Plan {
+  if peak == :morning { @morning } else { @evening }
+}
+
+pub fn City.set_plan(edit self, peak: Peak, take timing: Plan) {
+  require times_exactly(timing, @junctions)
+  claim identical(@plan(peak), timing)
+  claim identical(@plan(peak.other()), (old self).plan(peak.other()))
+
+  if peak == :morning { @morning = timing } else { @evening = timing }
+}
+
+pub fn City.name_of(self, peak: Peak, id: Id) -> Text {
+  match @plan(peak).nodes[id].role {
+    :district(name) | :corridor(name) => name
+    :junction(_) => @junctions[id].name
+  }
+}
+
+pub fn City.unused_id(self) -> Id {
+  claim not @morning.nodes.has(result) and not @evening.nodes.has(result)
+
+  max(@morning.nodes.keys().max() else 0, @evening.nodes.keys().max() else 0) + 1
+}
+
+// Adds a junction to both plans, in whichever group `neighbor` is in there.
+pub fn City.add_junction(edit self, take junction: Junction, neighbor: Id? = none) -> Id {
+  claim @junctions.has(result)
+
+  id = @unused_id()
+  add_beside(edit @morning, id, neighbor, junction.minimums)
+  add_beside(edit @evening, id, neighbor, junction.minimums)
+  @junctions[id] = junction
+  id
+}
+
+fn add_beside(edit timing: Plan, id: Id, neighbor: Id?, minimums: Minimums) {
+  require not timing.nodes.has(id)
+  claim timing.has_junction(id)
+  claim every other: Id {
+    other == id or timing.nodes.get(other) == (old timing).nodes.get(other)
+  }
+
+  parent = if neighbor is some(other) { timing.nodes.get(other)?.parent } else { none }
+  least = Greens { east_west: minimums.east_west, north_south: minimums.north_south }
+  greens = phases.fit_greens(timing.cycle_within(parent), least, minimums) else least
+  timing.add(id, Node { role: :junction(greens), parent })
+}
+
+pub fn City.set_junction(edit self, id: Id, take junction: Junction) {
+  if @junctions.has(id) { @junctions[id] = junction }
+}
+
+pub fn City.remove_junction(edit self, id: Id) {
+  if not @junctions.has(id) { return }
+  for edit road in @streets { road.remove(id) }
+  @morning.remove(id)
+  @evening.remove(id)
+  @junctions.retain((other, _) => other != id)
+}
+
+// Returns the new street's index.
+pub fn City.add_street(edit self, name: Name, axis: Axis) -> Size {
+  @streets.push(Street { name, axis })
+  @streets.size - 1
+}
+
+pub fn City.rename_street(edit self, index: Size, name: Name) { @streets[index].name = name }
+
+// The junctions that are on no other street go too.
+pub fn City.remove_street(edit self, index: Size) {
+  removed = @streets.remove(index)
+  for stop in removed.stops {
+    if not @streets.any(road => road.has(stop.junction)) { @remove_junction(stop.junction) }
+  }
+}
+
+// A junction has one green for each axis, so it can be on one street of each.
+pub fn City.can_join(self, axis: Axis, junction: Id) -> Bool {
+  @junctions.has(junction) and not @streets.any(road => road.axis == axis and road.has(junction))
+}
+
+pub fn City.join(edit self, index: Size, position: Size, junction: Id) {
+  if @can_join(@streets[index].axis, junction) { @streets[index].insert(position, junction) }
+}
+
+pub fn City.leave(edit self, index: Size, junction: Id) { @streets[index].remove(junction) }
+
+// Sets the road that leads to the stop at `position` from the one before it.
+pub fn City.set_link(edit self, index: Size, position: Size, link: Link) {
+  @streets[index].stops[position].link = link
+}

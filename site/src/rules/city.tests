@@ -1,0 +1,43 @@
+import ./sample { id_of }
+
+test "a new junction joins its neighbor's group in each plan, with greens that fit" {
+  var town = sample.town()
+  id = town.add_junction(
+    Junction { name: "Pier", minimums: usual_minimums },
+    id_of(town, "Ferry Landing"),
+  )
+  expect town.plan(:morning).nodes[id].parent == id_of(town, "Harbor East")
+  expect town.plan(:evening).nodes[id].parent == id_of(town, "Ferry Port", :evening)
+  expect town.plan(:evening).greens_of(id) == Greens { east_west: 48, north_south: 32 }
+}
+
+test "removing a junction takes it off both of its streets" {
+  var town = sample.town()
+  town.remove_junction(id_of(town, "Market Cross"))
+  expect town.streets.map(road => road.stops.size) == [5, 4, 3, 2]
+}
+
+test "removing a street keeps the junctions that other streets cross" {
+  var town = sample.town()
+  town.remove_street(0)
+  expect town.junctions.size == 8 and town.streets.map(road => road.stops.size) == [4, 4, 2]
+}
+
+test "a junction can't be on two streets that run the same way" {
+  var town = sample.town()
+  town.join(1, 0, id_of(town, "Mill Gate"))
+  expect town == sample.town()
+}
+
+test "a city reads back from JSON, unless it has been made to break a rule" {
+  text = json.encode(sample.town())
+  expect json.try_decode<City>(text) == sample.town()
+  for (good, bad) in [
+    (`"junction":2,`, `"junction":99,`),
+    (`"parent":13`, `"parent":14`),
+    (`"cycle":60`, `"cycle":0`),
+    (`"junctions":[[1,`, `"junctions":[[77,`),
+  ] {
+    expect text.contains(good) and json.try_decode<City>(text.replace(good, bad)) is none
+  }
+}
