@@ -44,11 +44,12 @@ pub fn City.plan(self, peak: Peak) -> read Plan {
   if peak == :morning { @morning } else { @evening }
 }
 
-pub fn City.set_plan(edit self, peak: Peak, take timing: Plan) {
-  require times_exactly(timing, @junctions)
-  claim identical(@plan(peak), timing)
+pub fn City.change_plan(edit self, peak: Peak, change: fn(edit Plan)) {
   claim identical(@plan(peak.other()), (old self).plan(peak.other()))
 
+  var timing: Plan = copy @plan(peak)
+  change(edit timing)
+  if not times_exactly(timing, @junctions) { panic("only the city adds or removes a junction") }
   if peak == :morning { @morning = timing } else { @evening = timing }
 }
 

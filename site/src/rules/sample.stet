@@ -1,7 +1,7 @@
 // The town that a first visit shows. Each plan has a good wave to look at, and some faults to mend.
 import ./city { City, Junction, Peak, usual_minimums }
 import ./phases { Axis, Cycle, Green, Greens, Minimums }
-import ./plan { Id, Name, Node, Offset, Plan, Role }
+import ./plan { Id, Name, Node, Offset, Role }
 import ./street { Link, Meters, Travel }
 
 pub fn town() -> City {
@@ -108,21 +108,18 @@ fn group(
   parent: Id? = none,
 ) -> Id {
   id = built.unused_id()
-  var timing: Plan = copy built.plan(peak)
-  timing.add(id, Node { role, parent, cycle, offset })
-  built.set_plan(peak, timing)
+  built.change_plan(peak, timing => { timing.add(id, Node { role, parent, cycle, offset }) })
   id
 }
 
 // Each member has its offset, and then its east–west and north–south greens.
 fn fill(edit built: City, peak: Peak, parent: Id, members: [(Str, Offset, Green, Green)]) {
-  var timing: Plan = copy built.plan(peak)
   for (name, offset, east_west, north_south) in members {
     id = id_of(built, name, peak)
-    timing.move(id, parent)
-    timing.set_offset(id, offset)
-    timing.set_greens(id, Greens { east_west, north_south })
+    built.change_plan(peak, timing => {
+      timing.move(id, parent)
+      timing.set_offset(id, offset)
+      timing.set_greens(id, Greens { east_west, north_south })
+    })
   }
-
-  built.set_plan(peak, timing)
 }

@@ -1,0 +1,85 @@
+// Puts a plan and the streets together, to find what drivers and pedestrians would meet.
+import ./boundary { Boundary }
+import ./city { City, Peak }
+import ./phases { Axis, Shortfall }
+import ./plan { Id }
+import ./runs { Ending, Run }
+import ./signal { Signal }
+import ./street { Direction, Street }
+import ./window { Gate }
+
+// A wave is one direction of one street. Its gates are in the order in which a car meets them.
+pub data Wave { direction: Direction, gates: List<Gate>, runs: List<(Run, Ending)> }
+
+// `signals` has one for each stop. A boundary comes with the position of the stop after it.
+pub data Survey {
+  street: Street,
+  signals: List<Signal>,
+  waves: List<Wave>,
+  boundaries: List<(Size, Boundary)>,
+}
+
+pub fn of_street(town: City, peak: Peak, road: Street) -> Survey {
+  signals = road.stops.map(stop => signal_at(town, peak, stop.junction, road.axis))
+  waves = Direction.all.map(direction => wave_along(road, signals, direction))
+  Survey { street: road, boundaries: boundaries_among(signals), signals, waves }
+}
+
+pub fn signal_at(town: City, peak: Peak, junction: Id, axis: Axis) -> Signal {
+  timing = town.plan(peak)
+  amber = town.junctions[junction].minimums.amber
+  signal.facing(
+    axis,
+    timing.cycle_of(junction),
+    timing.start_of(junction),
+    timing.greens_of(junction),
+    amber,
+  )
+}
+
+fn wave_along(road: Street, signals: [Signal], direction: Direction) -> Wave {
+  gates = List.filled_by(signals.size, passed => {
+    position = road.position_after(passed, direction)
+    Gate { signal: signals[position], reach: road.reach(position, direction) }
+  })
+
+  Wave { direction, runs: runs.divide(gates), gates }
+}
+
+fn boundaries_among(signals: [Signal]) -> List<(Size, Boundary)> {
+  claim every at in 1..signals.size {
+    result.any(found => found.0 == at) == (signals[at - 1].cycle != signals[at].cycle)
+  }
+
+  var found = List<(Size, Boundary)>()
+  for at in 1..signals.size {
+    if boundary.between(signals[at - 1].cycle, signals[at].cycle) is some(it) {
+      found.push((at, it))
+    }
+  }
+
+  found
+}
+
+// Returns the run that covers the whole street, if one does.
+pub fn Wave.unbroken_run(self) -> Run? {
+  [(run, _)] = @runs else return none
+  run
+}
+
+// Returns every junction whose phases don't fit, whether or not it's on a street.
+pub fn shortfalls(town: City, peak: Peak) -> Map<Id, Shortfall> {
+  claim every id, junction in town.junctions {
+    (result.get(id) is some(:cycle_too_short(_)))
+      == (town.plan(peak).cycle_of(id) < junction.minimums.shortest_cycle())
+  }
+
+  timing = town.plan(peak)
+  var found = Map<Id, Shortfall>()
+  for id, junction in town.junctions {
+    problem = phases.shortfall(timing.cycle_of(id), timing.greens_of(id), junction.minimums)
+    if problem is some(it) { found[id] = it }
+  }
+
+  found
+}
