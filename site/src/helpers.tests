@@ -1,0 +1,13 @@
+import test_tabs { BrowserTab, css }
+
+// Returns a row of the outline as its cycle, its offset and its start.
+pub fn figures(tab: BrowserTab, name: Str) -> Text {
+  at = tab.texts(css(".entry .name")).find_where(it => it == name) else return "no such row"
+  tab.texts(css(".entry .figure"))[at * 3..at * 3 + 3].join(" ")
+}
+
+pub fn choose(tab: BrowserTab, name: Str) { tab.click(css(".entry .name", text: name)) }
+
+pub fn drag_into(tab: BrowserTab, name: Str, group: Str) {
+  tab.drag(css(".entry .name", text: name), css(".entry .name", text: group))
+}
