@@ -24,3 +24,14 @@ h3 { font-size: 0.9rem; margin: 0 }
 .hint { margin: 0; color: var(--muted-foreground); font-size: 0.8rem; line-height: 1.45 }
 .heading { display: flex; flex-wrap: wrap; align-items: center; gap: 6px }
 .heading > :first-child { margin-inline-end: auto }
+
+.panel {
+  display: flex;
+  flex-direction: column;
+  gap: 10px;
+  min-width: 0;
+  padding: 12px 14px;
+  border: 1px solid var(--border);
+  border-radius: 12px;
+  background: var(--paper);
+}

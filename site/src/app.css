@@ -2,6 +2,18 @@
 .workspace { flex: 1; min-height: 0; margin: 0; padding: 0 }
 main { height: 100% }
 
+.column { display: flex; flex-direction: column; gap: 16px; min-width: 0; padding: 14px 16px; background: var(--paper) }
+.column.street { padding-top: 6px; background: var(--desk) }
+
+.stacked { display: grid; grid-template-columns: repeat(auto-fit, minmax(min(380px, 100%), 1fr)) }
+.stacked .street { grid-area: 1 / 1 / 2 / -1 }
+
+@media screen and (min-width: 1120px) {
+  .app { height: 100dvh }
+  .column { min-height: 100% }
+  .column.groups { height: 100% }
+}
+
 .top-bar {
   display: grid;
   grid-template-columns: 1fr auto 1fr;

@@ -1,18 +1,56 @@
 import icons { Icon }
+import extra/panes { Pane, Panes }
 import widgets/tabs
 import widgets/toasts
 import widgets/tooltips
 import ./rules/city { Peak }
 import ./state
 import ./views/outline { Outline }
+import ./views/street_panel { StreetPanel }
+
+// app.css changes the layout at the same width.
+const wide_window = "(min-width: 1120px)"
+
+const columns = [
+  Pane { label: "Groups", size: 350, least: 280 },
+  Pane { label: "Street", least: 420 },
+]
 
 view Page() {
   <div class="app">
     <TopBar/>
-    <tabs.Panel id="plans" class="workspace"><main><Outline/></main></tabs.Panel>
+    <tabs.Panel id="plans" class="workspace"><main><Columns/></main></tabs.Panel>
     <toasts.ToastList/>
     <tooltips.Tooltips/>
   </div>
+}
+
+view Columns() {
+  var is_wide = Window.matches_media(wide_window)
+
+  task follow_width {
+    loop {
+      await Window.wait_for(["resize"])
+      @is_wide = Window.matches_media(wide_window)
+    }
+  }
+
+  if @is_wide {
+    <Panes panes={columns}>
+      view pane(index) { <Column index={index}/> }
+    </Panes>
+  } else {
+    <div class="stacked">
+      for index in 0..columns.size { <Column index={index}/> }
+    </div>
+  }
+}
+
+view Column(index: Int) {
+  match index {
+    0 => <div class="column groups"><Outline/></div>
+    else => <div class="column street"><StreetPanel/></div>
+  }
 }
 
 view TopBar() {

@@ -11,3 +11,8 @@ pub fn choose(tab: BrowserTab, name: Str) { tab.click(css(".entry .name", text: 
 pub fn drag_into(tab: BrowserTab, name: Str, group: Str) {
   tab.drag(css(".entry .name", text: name), css(".entry .name", text: group))
 }
+
+// Returns the width of the window in each direction of the street in view.
+pub fn windows(tab: BrowserTab) -> List<Text> { tab.texts(css(".verdict strong")) }
+
+pub fn show_street(tab: BrowserTab, name: Str) { tab.click(css("[role=tab]", text: name)) }

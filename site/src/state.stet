@@ -12,21 +12,36 @@ var history = undo.History<City>.new(max_steps: 200)
 
 pub var peak = Peak.morning
 var chosen_node: Id? = none
+var chosen_street: Size = 0
 
 pub live town = @store.value
 pub live timing: Plan = copy @town.plan(@peak)
+pub live surveys = @town.streets.map(road => survey.of_street(@town, @peak, road))
 pub live shortfalls = survey.shortfalls(@town, @peak)
 pub live can_undo = @history.can_undo()
 pub live can_redo = @history.can_redo()
 
 // What was chosen may have been deleted since, or belong to the other plan.
 pub live selected: Id? = if @chosen_node is some(id) and @timing.nodes.has(id) { id } else { none }
+pub live street_index: Size = if @chosen_street < @town.streets.size { @chosen_street } else { 0 }
 
 pub fn name_of(id: Id) -> Text { @town.name_of(@peak, id) }
 
+pub fn is_within_selection(id: Id) -> Bool {
+  @selected is some(chosen) and @timing.nodes.has(id) and @timing.lineage(id).has(chosen)
+}
+
 pub fn show_peak(chosen: Peak) { @peak = chosen }
 
-pub fn select(id: Id?) { @chosen_node = id }
+pub fn show_street(index: Size) { @chosen_street = index }
+
+// Selecting a junction brings up one of its streets, unless one is in view already.
+pub fn select(id: Id?) {
+  @chosen_node = id
+  junction = id else return
+  if @town.streets.get(@street_index) is some(road) and road.has(junction) { return }
+  @chosen_street = @town.streets.find_where(it => it.has(junction)) else return
+}
 
 // Makes one change that can be undone, and saves it.
 pub fn change(make: fn(edit City)) {

@@ -1,0 +1,111 @@
+// The time and distance chart. Time runs to the right, and the street runs down the page.
+import icons { Icon }
+import ../rules/boundary { Boundary }
+import ../rules/plan { Id }
+import ../rules/signal { Signal }
+import ../rules/street { Direction }
+import ../rules/survey { Survey, Wave }
+import ../state
+import ../words
+import ./shapes { percent }
+
+const tick_count = 6
+
+pub view Chart(found: Survey, horizon: Size, directions: List<Direction>) {
+  live ys = shapes.levels(found.street)
+  live height = shapes.height(@ys)
+
+  <div class="chart">
+    <div class="plot" style.height="{@height}px">
+      for tick in 0..=tick_count {
+        second = tick * horizon / tick_count
+        <div class="tick" style.left="{percent(second, horizon)}%"><span>"{second}"</span></div>
+      }
+      <svg
+        viewBox="0 0 {horizon} {@height}"
+        preserveAspectRatio="none"
+        role="img"
+        aria-label="Green windows on {found.street.name}"
+      >
+        for wave in found.waves key wave.direction {
+          if directions.has(wave.direction) { <Bands wave={wave} ys={@ys} horizon={horizon}/> }
+        }
+      </svg>
+      for (position, it) in found.boundaries key position {
+        <BoundaryMark it={it} top={@ys[position - 1]} bottom={@ys[position]}/>
+      }
+      for position, stop in found.street.stops key position {
+        <div
+          class="stop"
+          class.selected={state.is_within_selection(stop.junction)}
+          style.top="{@ys[position]}px"
+        >
+          <StopLabel
+            id={stop.junction}
+            meters={found.street.meters_to(position)}
+            cycle={found.signals[position].cycle}
+          />
+          <LightBar light={found.signals[position]} horizon={horizon}/>
+        </div>
+      }
+      <span class="axis-name">"Seconds"</span>
+    </div>
+  </div>
+}
+
+view Bands(wave: Wave, ys: List<Int>, horizon: Size) {
+  live met = if wave.direction == :forward { ys } else { ys.reversed() }
+
+  <g class="wave {wave.direction.name}">
+    for (run, ending) in wave.runs key run.first {
+      for turn, shown in run.windows(horizon) key turn {
+        if run.gates.size > 1 {
+          <polygon class="band" points={shapes.band(run.gates, @met[run.first..], shown)}/>
+        }
+        if ending == :red_light {
+          last = run.last()
+          <polygon
+            class="stopped"
+            points={shapes.band(wave.gates[last..last + 2], @met[last..], shown)}
+          />
+        }
+      }
+    }
+  </g>
+}
+
+view BoundaryMark(it: Boundary, top: Int, bottom: Int) {
+  <div
+    class="boundary"
+    class.drifts={it.drifts()}
+    style.top="{top}px"
+    style.height="{bottom - top}px"
+  >
+    <span>{words.about_boundary(it)}</span>
+  </div>
+}
+
+view StopLabel(id: Id, meters: Int, cycle: Int) {
+  junction = state.town.junctions.get(id) else return
+
+  <button class="plain stop-label" on.click={state.select(id)}>
+    <b>{junction.name}</b>
+    if state.shortfalls.has(id) {
+      <small class="flagged"><Icon name={icons.footprints}/>"{meters} m · {cycle} s"</small>
+    } else {
+      <small>"{meters} m · {cycle} s"</small>
+    }
+  </button>
+}
+
+view LightBar(light: Signal, horizon: Size) {
+  <div class="bar">
+    for at, span in light.spans(horizon) key at {
+      <i
+        class="lit-{span.light.name}"
+        style.left="{percent(span.from, horizon)}%"
+        style.width="{percent(span.to - span.from, horizon)}%"
+      ></i>
+    }
+  </div>
+}

@@ -1,0 +1,16 @@
+.street-tabs { display: flex; align-items: center; gap: 8px }
+.street-tabs :global([role=tablist]) { flex: 1; min-width: 0 }
+.sheet { display: flex; flex-direction: column; gap: 12px; margin: -4px 0 0; padding: 0 }
+.sheet > * { margin: 0 }
+
+.waves { display: grid; grid-template-columns: repeat(auto-fit, minmax(220px, 1fr)); gap: 12px }
+.wave-card { gap: 2px; padding-block: 10px }
+.wave-card.forward { --wave: var(--forward) }
+.wave-card.backward { --wave: var(--backward) }
+.wave-card label { display: flex; gap: 8px; align-self: start; align-items: center; --primary: var(--wave) }
+.wave-card input { accent-color: var(--wave) }
+
+.verdict, .pieces { margin: 0 }
+.verdict strong { color: var(--wave); font-size: 1.6rem; line-height: 1.2; letter-spacing: -0.02em }
+.verdict.broken strong { color: var(--fault) }
+.pieces { padding: 0; list-style: none; color: var(--muted-foreground); font-size: 0.78rem }

@@ -1,0 +1,93 @@
+// One street at a time: its windows in figures, and its chart.
+import widgets/tabs
+import ../rules/street { Direction, Street }
+import ../rules/survey { Survey, Wave }
+import ../state
+import ../words
+import ./chart { Chart }
+
+const minute_choices: List<Size> = [3, 6, 12]
+
+var minutes: Size = 6
+var directions: List<Direction> = [:forward, :backward]
+
+pub view StreetPanel() {
+  live indexes = List.filled_by(state.town.streets.size, index => Size(index))
+
+  <div class="street-tabs">
+    <tabs.Tabs
+      id="streets"
+      aria-label="Streets"
+      items={@indexes}
+      selected={state.street_index}
+      on.select={state.show_street(value)}
+    >
+      view label(index) { {state.town.streets.get(index)?.name else "…"} }
+    </tabs.Tabs>
+  </div>
+  <tabs.Panel id="streets" class="sheet">
+    if state.surveys.get(state.street_index) is some(found) { <Timings found={found}/> }
+  </tabs.Panel>
+}
+
+view Timings(found: Survey) {
+  <section class="panel">
+    <div class="heading">
+      <h2>"Time and distance"</h2>
+      <div class="segmented" role="group" aria-label="Time shown">
+        for choice in minute_choices {
+          <button class="small" aria-pressed={@minutes == choice} on.click={@minutes = choice}>
+            "{choice} min"
+          </button>
+        }
+      </div>
+    </div>
+    <Chart found={found} horizon={@minutes * 60} directions={@directions}/>
+    <p class="hint">
+      "Cars inside a band meet only green lights. A dashed red band runs into a stop."
+    </p>
+  </section>
+  <div class="waves">
+    for wave in found.waves key wave.direction { <WaveCard road={found.street} wave={wave}/> }
+  </div>
+}
+
+view WaveCard(road: Street, wave: Wave) {
+  live heading: Text = street.heading(road.axis, wave.direction)
+
+  <section class="panel wave-card {wave.direction.name}">
+    <label data-tip="Show on the chart">
+      <input
+        type="checkbox"
+        aria-label="Show {@heading}"
+        checked={@directions.has(wave.direction)}
+        on.change={show_direction(wave.direction, checked)}
+      />
+      <h3>"{@heading} window"</h3>
+    </label>
+    if wave.unbroken_run() is some(run) {
+      <p class="verdict">
+        <strong>"{run.window.width} s"</strong>
+        " of every {run.period} s, through {run.gates.size} junctions"
+      </p>
+    } else {
+      <p class="verdict broken">
+        <strong>"Broken"</strong>" at {words.breaks(state.town, road, wave)}"
+      </p>
+    }
+    <ul class="pieces">
+      for at, piece in pieces(road, wave) key at { <li>{piece}</li> }
+    </ul>
+  </section>
+}
+
+fn pieces(road: Street, wave: Wave) -> List<Text> {
+  through = wave.runs.filter(((run, _)) => run.gates.size > 1)
+  if through.is_empty() { return ["No steady window joins two junctions"] }
+  through.map(((run, _)) => "{words.extent(state.town, road, wave, run)}: {run.window.width} s")
+}
+
+fn show_direction(direction: Direction, is_shown: Bool) {
+  @directions.retain(other => other != direction)
+  if is_shown { @directions.push(direction) }
+}

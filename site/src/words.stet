@@ -1,0 +1,34 @@
+// The sentences in which the page reports what the rules have found.
+import ./rules/boundary { Boundary }
+import ./rules/city { City }
+import ./rules/runs { Run }
+import ./rules/street { Street }
+import ./rules/survey { Wave }
+
+pub fn gate_name(town: City, road: Street, wave: Wave, passed: Size) -> Text {
+  town.junctions[road.junction_after(passed, wave.direction)].name
+}
+
+pub fn extent(town: City, road: Street, wave: Wave, run: Run) -> Text {
+  "{gate_name(town, road, wave, run.first)} to {gate_name(town, road, wave, run.last())}"
+}
+
+// Names the junctions at which a wave's runs are stopped.
+pub fn breaks(town: City, road: Street, wave: Wave) -> Text {
+  listed(wave.runs[1..].map(((run, _)) => gate_name(town, road, wave, run.first)))
+}
+
+pub fn about_boundary(it: Boundary) -> Text {
+  if it.drifts() {
+    "{it.before} s and {it.after} s cycles drift, and realign every {it.realigns_every} s"
+  } else {
+    "{it.before} s and {it.after} s cycles differ, but keep in step"
+  }
+}
+
+fn listed(names: [Text]) -> Text {
+  if names.size < 2 { return names.join("") }
+  "{names[..names.size - 1].join(", ")} and {names[names.size - 1]}"
+}
+
+expect listed(["A"]) == "A" and listed(["A", "B", "C"]) == "A, B and C"
