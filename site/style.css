@@ -35,3 +35,8 @@ h3 { font-size: 0.9rem; margin: 0 }
   border-radius: 12px;
   background: var(--paper);
 }
+
+.fields { display: grid; grid-auto-columns: minmax(0, 1fr); grid-auto-flow: column; align-items: end; gap: 8px }
+.fields label { gap: 2px; min-width: 0; font-size: 0.78rem; white-space: nowrap }
+.fields :is(input, select, .input) { width: 100%; min-width: 0 }
+input:invalid { color: var(--fault) }

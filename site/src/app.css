@@ -4,6 +4,7 @@ main { height: 100% }
 
 .column { display: flex; flex-direction: column; gap: 16px; min-width: 0; padding: 14px 16px; background: var(--paper) }
 .column.street { padding-top: 6px; background: var(--desk) }
+.column.details > :global(section + section) { padding-top: 14px; border-top: 1px solid var(--border) }
 
 .stacked { display: grid; grid-template-columns: repeat(auto-fit, minmax(min(380px, 100%), 1fr)) }
 .stacked .street { grid-area: 1 / 1 / 2 / -1 }

@@ -5,6 +5,7 @@ import widgets/toasts
 import widgets/tooltips
 import ./rules/city { Peak }
 import ./state
+import ./views/inspector { Inspector, PlanSettings }
 import ./views/outline { Outline }
 import ./views/street_panel { StreetPanel }
 
@@ -12,8 +13,9 @@ import ./views/street_panel { StreetPanel }
 const wide_window = "(min-width: 1120px)"
 
 const columns = [
-  Pane { label: "Groups", size: 350, least: 280 },
+  Pane { label: "Groups", size: 330, least: 280 },
   Pane { label: "Street", least: 420 },
+  Pane { label: "Details", size: 340, least: 320, collapses: true },
 ]
 
 view Page() {
@@ -49,8 +51,14 @@ view Columns() {
 view Column(index: Int) {
   match index {
     0 => <div class="column groups"><Outline/></div>
-    else => <div class="column street"><StreetPanel/></div>
+    1 => <div class="column street"><StreetPanel/></div>
+    else => <div class="column details"><Details/></div>
   }
+}
+
+view Details() {
+  if state.selected is some(id) { <Inspector id={id} key={(state.peak, id)}/> }
+  <PlanSettings key={state.peak}/>
 }
 
 view TopBar() {

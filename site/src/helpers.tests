@@ -16,3 +16,8 @@ pub fn drag_into(tab: BrowserTab, name: Str, group: Str) {
 pub fn windows(tab: BrowserTab) -> List<Text> { tab.texts(css(".verdict strong")) }
 
 pub fn show_street(tab: BrowserTab, name: Str) { tab.click(css("[role=tab]", text: name)) }
+
+pub fn enter(tab: BrowserTab, field: Str, text: Str) {
+  tab.type(css("input[aria-label='{field}']"), text)
+  tab.press("enter")
+}

@@ -1,6 +1,7 @@
 // The sentences in which the page reports what the rules have found.
 import ./rules/boundary { Boundary }
 import ./rules/city { City }
+import ./rules/phases { Shortfall }
 import ./rules/runs { Run }
 import ./rules/street { Street }
 import ./rules/survey { Wave }
@@ -23,6 +24,23 @@ pub fn about_boundary(it: Boundary) -> Text {
     "{it.before} s and {it.after} s cycles drift, and realign every {it.realigns_every} s"
   } else {
     "{it.before} s and {it.after} s cycles differ, but keep in step"
+  }
+}
+
+pub table shortfall_title(problem: Shortfall) -> Str {
+  :cycle_too_short(_)       => "Cycle too short for pedestrians"
+  :greens_overrun(_)        => "Greens overrun the cycle"
+  :walk_too_short(_, _)     => "Too little time to walk"
+  :green_too_short(_, _, _) => "Green under its minimum"
+}
+
+pub fn about_shortfall(problem: Shortfall, cycle: Int) -> Text {
+  match problem {
+    :cycle_too_short(needed) => "The minimum phases need {needed} s, and the cycle is {cycle} s."
+    :greens_overrun(excess) => "They're cut by {excess} s to fit {cycle} s, with no time to walk."
+    :walk_too_short(given, needed) => "The greens leave {given} s, and pedestrians need {needed} s."
+    :green_too_short(axis, given, needed) =>
+      "The {axis.label} green is {given} s, and needs {needed} s."
   }
 }
 

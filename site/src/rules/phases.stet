@@ -2,12 +2,14 @@
 // green for north–south traffic, amber, and then red all round while people walk.
 import json { Json }
 
-pub type Cycle = Int where 20 <= it <= 240, "A cycle is from 20 to 240 whole seconds."
-pub type Green = Int where 1 <= it <= 240, "A green is from 1 to 240 whole seconds."
-pub type Walk = Int where 0 <= it <= 240, "A walk phase is from 0 to 240 whole seconds."
+pub const min_cycle = 20
+pub const max_cycle = 240
+pub const max_amber = 9  // Two of these still fit in the shortest cycle.
 
-// Two of the longest ambers still fit in the shortest cycle.
-pub type Amber = Int where 0 <= it <= 9, "An amber is from 0 to 9 whole seconds."
+pub type Cycle = Int where min_cycle <= it <= max_cycle
+pub type Green = Int where 1 <= it <= max_cycle
+pub type Walk = Int where 0 <= it <= max_cycle
+pub type Amber = Int where 0 <= it <= max_amber
 
 pub table Axis | label: Str {
   east_west    | "east–west"

@@ -3,12 +3,14 @@
 import json { Json }
 import ./phases { Cycle, Greens }
 
+pub const max_name_length = 60
+pub const max_offset = 999
+
 pub type Id = Int
 
-pub type Name = Text
-  where not it.is_blank() and it.char_count() <= 60, "A name has 1 to 60 letters."
+pub type Name = Text where not it.is_blank() and it.char_count() <= max_name_length
 
-pub type Offset = Int where 0 <= it <= 999, "An offset is from 0 to 999 whole seconds."
+pub type Offset = Int where 0 <= it <= max_offset
 
 pub type Role = district(Name) | corridor(Name) | junction(Greens)
 pub Role is Json

@@ -3,11 +3,11 @@ import json { Json }
 import ./phases { Axis }
 import ./plan { Id, Name }
 
-const most_meters = 9999
-const most_travel = 999
+pub const max_meters = 9999
+pub const max_travel = 999
 
-pub type Meters = Int where 1 <= it <= most_meters, "A distance is from 1 to 9999 whole meters."
-pub type Travel = Int where 1 <= it <= most_travel, "A travel time is from 1 to 999 whole seconds."
+pub type Meters = Int where 1 <= it <= max_meters
+pub type Travel = Int where 1 <= it <= max_travel
 
 // Forward is from west to east, or from north to south.
 pub type Direction = forward | backward
@@ -102,8 +102,8 @@ fn Link.halves(self) -> (Link, Link) {
 
 fn Link.joined(self, next: Link) -> Link {
   Link {
-    meters: min(@meters + next.meters, most_meters),
-    forward: min(@forward + next.forward, most_travel),
-    backward: min(@backward + next.backward, most_travel),
+    meters: min(@meters + next.meters, max_meters),
+    forward: min(@forward + next.forward, max_travel),
+    backward: min(@backward + next.backward, max_travel),
   }
 }
