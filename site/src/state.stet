@@ -6,6 +6,8 @@ import ./rules/plan { Id, Plan }
 import ./rules/sample
 import ./rules/survey
 
+data Slide { junction: Id, seconds: Int }
+
 // Undo would erase another tab's work, so the history ends when one saves.
 live store = storage.slot("city", sample.town(), on.outside_change: @history.clear())
 var history = undo.History<City>.new(max_steps: 200)
@@ -14,7 +16,10 @@ pub var peak = Peak.morning
 var chosen_node: Id? = none
 var chosen_street: Size = 0
 
-pub live town = @store.value
+// While a light is being slid along the chart, the page shows the result but doesn't save it.
+var slide: Slide? = none
+
+pub live town = after_slide(@store.value, @peak, @slide)
 pub live timing: Plan = copy @town.plan(@peak)
 pub live surveys = @town.streets.map(road => survey.of_street(@town, @peak, road))
 pub live shortfalls = survey.shortfalls(@town, @peak)
@@ -31,9 +36,9 @@ pub fn is_within_selection(id: Id) -> Bool {
   @selected is some(chosen) and @timing.nodes.has(id) and @timing.lineage(id).has(chosen)
 }
 
-pub fn show_peak(chosen: Peak) { @peak = chosen }
+pub fn show_peak(chosen: Peak) { (@peak, @slide) = (chosen, none) }
 
-pub fn show_street(index: Size) { @chosen_street = index }
+pub fn show_street(index: Size) { (@chosen_street, @slide) = (index, none) }
 
 // Selecting a junction brings up one of its streets, unless one is in view already.
 pub fn select(id: Id?) {
@@ -53,6 +58,31 @@ pub fn change(make: fn(edit City)) {
 }
 
 pub fn change_plan(make: fn(edit Plan)) { change(it => it.change_plan(@peak, make)) }
+
+pub fn shift_start(junction: Id, seconds: Int) {
+  change_plan(it => it.shift_start(junction, seconds))
+}
+
+pub fn begin_slide(junction: Id) { @slide = Slide { junction, seconds: 0 } }
+
+pub fn slide_by(junction: Id, seconds: Int) {
+  if @slide?.junction == junction { @slide = Slide { junction, seconds } }
+}
+
+pub fn cancel_slide() { @slide = none }
+
+pub fn finish_slide() {
+  if replace(edit @slide, none) is some(it) { shift_start(it.junction, it.seconds) }
+}
+
+fn after_slide(saved: City, shown: Peak, moved: Slide?) -> City {
+  var tried = copy saved
+  if moved is some(held) {
+    tried.change_plan(shown, it => it.shift_start(held.junction, held.seconds))
+  }
+
+  tried
+}
 
 pub fn step_back() {
   var earlier = copy @store.value

@@ -190,6 +190,11 @@ pub fn Plan.set_start(edit self, id: Id, start: Int) {
   prove @total_offset(id) == inherited + offset
 }
 
+// A shift by whole cycles leaves the offset as it was entered.
+pub fn Plan.shift_start(edit self, id: Id, seconds: Int) {
+  if @nodes.has(id) and seconds % @cycle_of(id) != 0 { @set_start(id, @start_of(id) + seconds) }
+}
+
 fn offset_to_reach(start: Int, inherited: Int, cycle: Cycle) -> Offset {
   claim (inherited + result).floor_mod(cycle) == start.floor_mod(cycle)
 

@@ -38,12 +38,6 @@ polygon { vector-effect: non-scaling-stroke }
 .stop-label .flagged { color: var(--fault); font-weight: 600 }
 .selected .stop-label { background: color-mix(in srgb, var(--primary) 15%, transparent) }
 
-.bar { position: absolute; inset: -12px 0 auto; height: 24px }
-.bar i { position: absolute; top: 7px; height: 10px }
-.lit-green { background: var(--green) }
-.lit-amber { background: var(--amber) }
-.bar .lit-red { top: 10px; height: 4px; background: var(--red) }
-
 @media (max-width: 700px) {
   .chart { --labels: 88px }
   .stop-label { padding-inline: 2px }

@@ -2,11 +2,11 @@
 import icons { Icon }
 import ../rules/boundary { Boundary }
 import ../rules/plan { Id }
-import ../rules/signal { Signal }
 import ../rules/street { Direction }
 import ../rules/survey { Survey, Wave }
 import ../state
 import ../words
+import ./light_bar { LightBar }
 import ./shapes { percent }
 
 const tick_count = 6
@@ -45,7 +45,7 @@ pub view Chart(found: Survey, horizon: Size, directions: List<Direction>) {
             meters={found.street.meters_to(position)}
             cycle={found.signals[position].cycle}
           />
-          <LightBar light={found.signals[position]} horizon={horizon}/>
+          <LightBar id={stop.junction} light={found.signals[position]} horizon={horizon}/>
         </div>
       }
       <span class="axis-name">"Seconds"</span>
@@ -96,16 +96,4 @@ view StopLabel(id: Id, meters: Int, cycle: Int) {
       <small>"{meters} m · {cycle} s"</small>
     }
   </button>
-}
-
-view LightBar(light: Signal, horizon: Size) {
-  <div class="bar">
-    for at, span in light.spans(horizon) key at {
-      <i
-        class="lit-{span.light.name}"
-        style.left="{percent(span.from, horizon)}%"
-        style.width="{percent(span.to - span.from, horizon)}%"
-      ></i>
-    }
-  </div>
 }

@@ -1,0 +1,47 @@
+import test_tabs { BrowserTab, css, open_tab }
+import ../helpers { figures, windows }
+
+with test_tabs
+
+fn point_at_second(tab: BrowserTab, bar: Str, second: F64) {
+  tab.point_at(bar, second * tab.bounding_box(bar).width / 360.0, 12.0)
+}
+
+test "sliding a bar shows its effect at once, and is one step to undo" {
+  tab = open_tab("/")
+  point_at_second(tab, "Start of Canal Bridge", 100.0)
+  tab.pointer_down()
+  point_at_second(tab, "Start of Canal Bridge", 110.0)
+  expect windows(tab) == ["28 s", "25 s"]
+  point_at_second(tab, "Start of Canal Bridge", 120.0)
+  tab.pointer_up()
+  point_at_second(tab, "Start of Canal Bridge", 150.0)
+  expect figures(tab, "Canal Bridge") == "80 +57 72"
+  tab.click("Undo")
+  expect figures(tab, "Canal Bridge") == "80 +37 52" and tab.is_disabled("Undo")
+}
+
+test "Escape abandons a slide, even if the pointer moves on" {
+  tab = open_tab("/")
+  point_at_second(tab, "Start of Mill Gate", 100.0)
+  tab.pointer_down()
+  point_at_second(tab, "Start of Mill Gate", 120.0)
+  tab.press("escape")
+  point_at_second(tab, "Start of Mill Gate", 130.0)
+  tab.pointer_up()
+  expect figures(tab, "Mill Gate") == "80 +0 15" and tab.is_disabled("Undo")
+}
+
+test "a click selects a junction, and leaves an offset that's over a cycle as it was" {
+  tab = open_tab("/")
+  tab.click("Start of Market Cross")
+  expect tab.value(css("input[aria-label=Offset]")) == "81" and tab.is_disabled("Undo")
+}
+
+test "the arrow keys move a start, and wrap round the cycle" {
+  tab = open_tab("/")
+  tab.press_in("Start of Mill Gate", "left")
+  expect figures(tab, "Mill Gate") == "80 +79 14"
+  tab.press("shift+right")
+  expect figures(tab, "Mill Gate") == "80 +4 19"
+}
