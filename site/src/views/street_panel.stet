@@ -5,6 +5,7 @@ import ../rules/survey { Survey, Wave }
 import ../state
 import ../words
 import ./chart { Chart }
+import ./line_up_buttons { LineUpButtons }
 
 const minute_choices: List<Size> = [3, 6, 12]
 
@@ -44,8 +45,10 @@ view Timings(found: Survey) {
     </div>
     <Chart found={found} horizon={@minutes * 60} directions={@directions}/>
     <p class="hint">
-      "Cars inside a band meet only green lights. A dashed red band runs into a stop."
+      "Cars inside a band meet only green lights. A dashed red band runs into a stop. "
+      "Slide a row of lights to change its offset."
     </p>
+    <LineUpButtons found={found}/>
   </section>
   <div class="waves">
     for wave in found.waves key wave.direction { <WaveCard road={found.street} wave={wave}/> }

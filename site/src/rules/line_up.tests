@@ -1,0 +1,55 @@
+import ./signal { Signal }
+import ./street { Link, Stop, Street }
+import ./window { Gate }
+
+const cycle = 20
+
+type Brief = Int where 1 <= it < cycle
+
+// A stop has its start, its green and its two travel times.
+type Drawn = (Brief, Brief, Brief, Brief)
+
+fn survey_of(stops: [Drawn]) -> Survey {
+  links = stops.map(it => Stop { junction: 0, link: Link { forward: it.2, backward: it.3 } })
+  Survey {
+    street: Street { name: "Quay", axis: :east_west, stops: links },
+    signals: stops.map(it => Signal { cycle, start: it.0, green: it.1, amber: 0 }),
+    waves: [],
+    boundaries: [],
+  }
+}
+
+fn width_after(found: Survey, moves: [Int], direction: Direction) -> Int {
+  gates = List.filled_by(moves.size, at => Gate {
+    signal: Signal { ..found.signals[at], start: found.signals[at].start + moves[at] },
+    reach: found.street.reach(at, direction),
+  })
+
+  window.widest(gates, cycle).width
+}
+
+fn narrower_after(found: Survey, moves: [Int]) -> Int {
+  min(width_after(found, moves, :forward), width_after(found, moves, :backward))
+}
+
+test "one way gets the whole of the shortest green" (stops: List<Drawn>, direction: Direction) {
+  found = survey_of(stops)
+  moves = shifts(found, :one_way(direction)) else panic("one way is always possible")
+  expect moves.size == stops.size
+  shortest = stops.map(it => Int(it.1)).min() else return
+  expect moves[0] == 0 and width_after(found, moves, direction) == shortest
+}
+
+test "both ways do as well as a search of every offset" (a: Drawn, b: Drawn, c: Drawn) {
+  set_time_limit(120s)
+  found = survey_of([a, b, c])
+  var best = 0
+  for second in 0..cycle {
+    for third in 0..cycle { best = max(best, narrower_after(found, [0, second, third])) }
+  }
+
+  match shifts(found, :both_ways) {
+    some(moves) => expect best > 0 and narrower_after(found, moves) == best
+    none => expect best == 0
+  }
+}
