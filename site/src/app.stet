@@ -5,7 +5,9 @@ import widgets/toasts
 import widgets/tooltips
 import ./rules/city { Peak }
 import ./state
+import ./views/findings { Findings }
 import ./views/inspector { Inspector, PlanSettings }
+import ./views/last_change { LastChange }
 import ./views/outline { Outline }
 import ./views/street_panel { StreetPanel }
 
@@ -50,7 +52,7 @@ view Columns() {
 
 view Column(index: Int) {
   match index {
-    0 => <div class="column groups"><Outline/></div>
+    0 => <div class="column groups"><Outline/><LastChange/></div>
     1 => <div class="column street"><StreetPanel/></div>
     else => <div class="column details"><Details/></div>
   }
@@ -58,6 +60,7 @@ view Column(index: Int) {
 
 view Details() {
   if state.selected is some(id) { <Inspector id={id} key={(state.peak, id)}/> }
+  <Findings/>
   <PlanSettings key={state.peak}/>
 }
 

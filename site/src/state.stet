@@ -9,8 +9,9 @@ import ./rules/survey
 data Slide { junction: Id, seconds: Int }
 
 // Undo would erase another tab's work, so the history ends when one saves.
-live store = storage.slot("city", sample.town(), on.outside_change: @history.clear())
+live store = storage.slot("city", sample.town(), on.outside_change: forget_history())
 var history = undo.History<City>.new(max_steps: 200)
+var before_change: City? = none
 
 pub var peak = Peak.morning
 var chosen_node: Id? = none
@@ -20,6 +21,7 @@ var chosen_street: Size = 0
 var slide: Slide? = none
 
 pub live town = after_slide(@store.value, @peak, @slide)
+pub live earlier_town: City? = if @town == @store.value { @before_change } else { @store.value }
 pub live timing: Plan = copy @town.plan(@peak)
 pub live surveys = @town.streets.map(road => survey.of_street(@town, @peak, road))
 pub live shortfalls = survey.shortfalls(@town, @peak)
@@ -54,6 +56,7 @@ pub fn change(make: fn(edit City)) {
   make(edit changed)
   if changed == @store.value { return }
   @history.record(@store.value)
+  @before_change = @store.value
   @store.set(changed)
 }
 
@@ -87,9 +90,16 @@ fn after_slide(saved: City, shown: Peak, moved: Slide?) -> City {
 pub fn step_back() {
   var earlier = copy @store.value
   if @history.undo(edit earlier) { @store.set(earlier) }
+  @before_change = none
 }
 
 pub fn step_forward() {
   var later = copy @store.value
   if @history.redo(edit later) { @store.set(later) }
+  @before_change = none
+}
+
+fn forget_history() {
+  @history.clear()
+  @before_change = none
 }

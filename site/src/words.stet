@@ -3,8 +3,12 @@ import ./rules/boundary { Boundary }
 import ./rules/city { City }
 import ./rules/phases { Shortfall }
 import ./rules/runs { Run }
-import ./rules/street { Street }
+import ./rules/street { Direction, Street }
 import ./rules/survey { Wave }
+
+pub fn route(road: Street, direction: Direction) -> Text {
+  "{road.name} {street.heading(road.axis, direction).lower_ascii()}"
+}
 
 pub fn gate_name(town: City, road: Street, wave: Wave, passed: Size) -> Text {
   town.junctions[road.junction_after(passed, wave.direction)].name

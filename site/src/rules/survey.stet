@@ -67,6 +67,11 @@ pub fn Wave.unbroken_run(self) -> Run? {
   run
 }
 
+pub fn Wave.drifts_after(self, passed: Size) -> Bool {
+  boundary.between(@gates[passed].signal.cycle, @gates[passed + 1].signal.cycle) is some(it)
+    and it.drifts()
+}
+
 // Returns every junction whose phases don't fit, whether or not it's on a street.
 pub fn shortfalls(town: City, peak: Peak) -> Map<Id, Shortfall> {
   claim every id, junction in town.junctions {

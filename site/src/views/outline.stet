@@ -100,6 +100,7 @@ fn drop(move: movable.Move) {
   parent = move.parent?.to_int()
   if state.timing.can_move(id, parent) {
     state.change_plan(it => { it.move(id, parent, before: move.before?.to_int()) })
+    state.select(id)
   } else {
     toasts.show(
       "A corridor can only go in a district, and a district stays at the top.",

@@ -1,0 +1,97 @@
+// Everything in the plan that needs a second look. Each finding leads to its junction and street.
+import icons { Icon }
+import ../rules/plan { Id }
+import ../rules/survey { Survey }
+import ../state
+import ../words
+
+type Kind = phases | drift | red_light
+
+data Finding { kind: Kind, title: Text, detail: Text, junction: Id, street: Size? = none }
+
+pub view Findings() {
+  live found = all_findings()
+
+  <section class="findings">
+    <h2>
+      "Needs attention "
+      <span class="badge" class.danger={not @found.is_empty()}>"{@found.size}"</span>
+    </h2>
+    <ul class="notes">
+      for at, finding in @found key at {
+        <li>
+          <button class="plain note {finding.kind.name}" on.click={go_to(finding)}>
+            match finding.kind {
+              :phases => <Icon name={icons.footprints}/>
+              :drift => <Icon name={icons.unlink}/>
+              :red_light => <Icon name={icons.octagon_x}/>
+            }
+            <b>"{finding.title} "</b>
+            <small>{finding.detail}</small>
+          </button>
+        </li>
+      }
+    </ul>
+    if @found.is_empty() {
+      <p class="hint">"No run is broken, and every junction's phases fit."</p>
+    }
+  </section>
+}
+
+fn go_to(finding: Finding) {
+  if finding.street is some(index) { state.show_street(index) }
+  state.select(finding.junction)
+}
+
+fn all_findings() -> List<Finding> {
+  var found = List<Finding>()
+  for junction, problem in state.shortfalls {
+    about = words.about_shortfall(problem, state.timing.cycle_of(junction))
+    detail = "{words.shortfall_title(problem)}. {about}"
+    found.push(Finding { kind: :phases, title: state.name_of(junction), detail, junction })
+  }
+
+  for index, surveyed in state.surveys {
+    found.append(drifts(surveyed, index) + stops(surveyed, index))
+  }
+
+  found.sorted_by(it => Int(it.kind))
+}
+
+fn drifts(surveyed: Survey, street: Size) -> List<Finding> {
+  surveyed.boundaries.filter(it => it.1.drifts()).map(((position, it)) => {
+    junction = surveyed.street.stops[position].junction
+    title =
+      "{state.name_of(surveyed.street.stops[position - 1].junction)} to {state.name_of(junction)}"
+    Finding { kind: :drift, title, detail: "{words.about_boundary(it)}.", junction, street }
+  })
+}
+
+// Lists each break that `drifts` hasn't. With cycles of 60, 30 and 90, no two neighbors drift, but
+// the ends do.
+fn stops(surveyed: Survey, street: Size) -> List<Finding> {
+  road = surveyed.street
+  var found = List<Finding>()
+  for wave in surveyed.waves {
+    for (run, ending) in wave.runs {
+      if ending == :end_of_street or wave.drifts_after(run.last()) { continue }
+      junction = road.junction_after(run.last() + 1, wave.direction)
+      (kind, cause) = if ending == :drift {
+        (Kind.drift, "falls out of step")
+      } else {
+        (Kind.red_light, "is stopped")
+      }
+
+      detail = "The run from {words.gate_name(state.town, road, wave, run.first)} {cause} at {state.name_of(junction)}."
+      found.push(Finding {
+        kind,
+        title: words.route(road, wave.direction),
+        detail,
+        junction,
+        street,
+      })
+    }
+  }
+
+  found
+}

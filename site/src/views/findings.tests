@@ -1,0 +1,31 @@
+import test_tabs { css, open_tab }
+import ../helpers { choose, enter }
+
+with test_tabs
+
+test "each plan lists its own faults, and a finding leads to its street and junction" {
+  tab = open_tab("/")
+  expect tab.texts(css(".findings li")) == [
+    "Elm School Cycle too short for pedestrians. The minimum phases need 64 s, and the cycle is 60 s.",
+    "Orchard Cross to Market Cross 60 s and 80 s cycles drift, and realign every 240 s.",
+    "Infirmary to Chapel Corner 60 s and 80 s cycles drift, and realign every 240 s.",
+  ]
+
+  tab.click("Evening")
+  tab.click(
+    css(".findings button", showing: "The run from South Quay is stopped at North Station.")
+  )
+  expect tab.texts(css("[role=tab][aria-selected=true]")) == ["Evening", "Station Street"]
+  expect tab.value(css("input[aria-label=Name]")) == "North Station"
+}
+
+test "a half cycle is marked as in step, but can't join two cycles that drift" {
+  tab = open_tab("/")
+  for (name, cycle) in [("Canal Bridge", "40"), ("Mill Gate", "120")] {
+    choose(tab, name)
+    enter(tab, "Own cycle", cycle)
+  }
+
+  expect tab.texts(css(".boundary"))[1] == "40 s and 80 s cycles differ, but keep in step"
+  expect tab.has_text(css(".findings"), "The run from Mill Gate falls out of step at Market Cross.")
+}

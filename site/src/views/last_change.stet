@@ -1,0 +1,28 @@
+// What the latest change did on every street, including those that aren't on the chart.
+import icons { Icon }
+import ../effects
+import ../state
+
+pub view LastChange() {
+  live found = state.earlier_town.map(it => effects.between(it, state.town, state.peak)) else []
+
+  <section class="last-change">
+    <h3>"What the last change did"</h3>
+    <ul class="notes" aria-live="polite">
+      for at, effect in @found key at {
+        <li class="note {effect.tone.name}">
+          match effect.tone {
+            :worse => <Icon name={icons.trending_down}/>
+            :changed => <Icon name={icons.move_right}/>
+            :better => <Icon name={icons.trending_up}/>
+          }
+          <b>"{effect.subject} "</b>
+          <small>{effect.outcome}</small>
+        </li>
+      }
+    </ul>
+    if @found.is_empty() {
+      <p class="hint">"When a change breaks, narrows or mends a run, it's listed here."</p>
+    }
+  </section>
+}
