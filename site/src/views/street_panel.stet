@@ -6,6 +6,7 @@ import ../state
 import ../words
 import ./chart { Chart }
 import ./line_up_buttons { LineUpButtons }
+import ./travel_table { TravelTable }
 
 const minute_choices: List<Size> = [3, 6, 12]
 
@@ -53,6 +54,10 @@ view Timings(found: Survey) {
   <div class="waves">
     for wave in found.waves key wave.direction { <WaveCard road={found.street} wave={wave}/> }
   </div>
+  <section class="panel">
+    <h2>"Travel times"</h2>
+    <TravelTable index={state.street_index} road={found.street} key={state.street_index}/>
+  </section>
 }
 
 view WaveCard(road: Street, wave: Wave) {
