@@ -1,4 +1,5 @@
 // One street at a time: its windows in figures, and its chart.
+import icons { Icon }
 import widgets/tabs
 import ../rules/street { Direction, Street }
 import ../rules/survey { Survey, Wave }
@@ -6,7 +7,7 @@ import ../state
 import ../words
 import ./chart { Chart }
 import ./line_up_buttons { LineUpButtons }
-import ./travel_table { TravelTable }
+import ./street_editor { NewStreet, StreetEditor }
 
 const minute_choices: List<Size> = [3, 6, 12]
 
@@ -14,6 +15,7 @@ var minutes: Size = 6
 var directions: List<Direction> = [:forward, :backward]
 
 pub view StreetPanel() {
+  var is_adding = false
   live indexes = List.filled_by(state.town.streets.size, index => Size(index))
 
   <div class="street-tabs">
@@ -26,10 +28,30 @@ pub view StreetPanel() {
     >
       view label(index) { {state.town.streets.get(index)?.name else "…"} }
     </tabs.Tabs>
+    <button class="small ghost" aria-label="Add street" on.click={@is_adding = true}>
+      <Icon name={icons.plus}/>"Street"
+    </button>
   </div>
   <tabs.Panel id="streets" class="sheet">
-    if state.surveys.get(state.street_index) is some(found) { <Timings found={found}/> }
+    if state.surveys.get(state.street_index) is some(found) {
+      if found.signals.size > 1 {
+        <Timings found={found}/>
+      } else {
+        <div class="empty">
+          <h2>"{found.street.name} has {found.signals.size.with_noun("junction", "junctions")}"</h2>
+          <p>"Its chart appears once it has two."</p>
+        </div>
+      }
+      <StreetEditor index={state.street_index} road={found.street} key={state.street_index}/>
+    } else {
+      <div class="empty">
+        <h2>"There are no streets yet"</h2>
+        <p>"Add a street and its junctions, and then group them."</p>
+        <button class="primary" on.click={@is_adding = true}>"Add the first street"</button>
+      </div>
+    }
   </tabs.Panel>
+  if @is_adding { <NewStreet on.close={@is_adding = false}/> }
 }
 
 view Timings(found: Survey) {
@@ -54,10 +76,6 @@ view Timings(found: Survey) {
   <div class="waves">
     for wave in found.waves key wave.direction { <WaveCard road={found.street} wave={wave}/> }
   </div>
-  <section class="panel">
-    <h2>"Travel times"</h2>
-    <TravelTable index={state.street_index} road={found.street} key={state.street_index}/>
-  </section>
 }
 
 view WaveCard(road: Street, wave: Wave) {
