@@ -10,6 +10,7 @@ import ./views/inspector { Inspector, PlanSettings }
 import ./views/last_change { LastChange }
 import ./views/outline { Outline }
 import ./views/street_panel { StreetPanel }
+import ./views/town_map { TownMap }
 
 // app.css changes the layout at the same width.
 const wide_window = "(min-width: 1120px)"
@@ -59,6 +60,7 @@ view Column(index: Int) {
 }
 
 view Details() {
+  <TownMap/>
   if state.selected is some(id) { <Inspector id={id} key={(state.peak, id)}/> }
   <Findings/>
   <PlanSettings key={state.peak}/>

@@ -75,7 +75,7 @@ test "on the screen, no band crosses a light that isn't green" {
 
 test "a move between corridors on one cycle sends a run into a red light" {
   tab = open_tab("/")
-  expect tab.count(css(".stopped")) == 0
+  expect tab.count(css(".chart .stopped")) == 0
   drag_into(tab, "Union Square", "Harbor West")
   expect tab.texts(css(".verdict"))[1] == "Broken at Market Cross"
   expect tab.texts(css(".backward .pieces li"))

@@ -1,0 +1,91 @@
+// All the streets at a glance. Each lane's color says whether a run of greens carries along it.
+import ../rules/plan { Id }
+import ../rules/survey { Survey, Wave }
+import ../state
+import ./map_layout { Point }
+
+const label_room = 85.0
+
+type Flow = flows | stopped | drifts
+
+pub view TownMap() {
+  live points = map_layout.arrange(state.town.streets)
+
+  if @points.is_empty() { return }
+
+  <figure class="map dark">
+    <svg
+      viewBox="0 0 {map_layout.width} {map_layout.height}"
+      role="img"
+      aria-label="Map of the streets"
+    >
+      for index, found in state.surveys key index {
+        <Road index={index} found={found} points={@points}/>
+      }
+      for id, point in @points key id { <Lamp id={id} point={point}/> }
+    </svg>
+    <figcaption>
+      <span class="flows">"Green run"</span>
+      <span class="stopped">"Stopped"</span>
+      <span class="drifts">"Drifting"</span>
+      <span class="short">"Flagged"</span>
+    </figcaption>
+  </figure>
+}
+
+view Road(index: Size, found: Survey, points: Map<Id, Point>) {
+  road = found.street
+  first = points[(road.stops.first() else return).junction]
+
+  <g
+    class="road {road.axis.name}"
+    class.shown={index == state.street_index}
+    on.click={state.show_street(index)}
+  >
+    <polyline
+      points={road.stops.map(it => "{points[it.junction].x},{points[it.junction].y}").join(" ")}
+    />
+    for wave in found.waves key wave.direction {
+      for passed in 1..wave.gates.size {
+        from = points[road.junction_after(passed - 1, wave.direction)]
+        to = points[road.junction_after(passed, wave.direction)]
+        <line
+          class="{wave.direction.name} {flow_after(wave, passed - 1).name}"
+          x1={from.x}
+          y1={from.y}
+          x2={to.x}
+          y2={to.y}
+        />
+      }
+    }
+    <text
+      x={first.x}
+      y={first.y}
+      class.room-west={first.x > label_room}
+      class.room-east={first.x < map_layout.width - label_room}
+    >
+      {road.name}
+    </text>
+  </g>
+}
+
+view Lamp(id: Id, point: Point) {
+  junction = state.town.junctions.get(id) else return
+
+  <g
+    class="lamp"
+    class.selected={state.is_within_selection(id)}
+    class.short={state.shortfalls.has(id)}
+    transform="translate({point.x} {point.y})"
+    data-tip={junction.name}
+    on.click={state.select(id)}
+  >
+    <circle class="halo" r="11"/>
+    <circle class="housing" r="7"/>
+  </g>
+}
+
+fn flow_after(wave: Wave, passed: Size) -> Flow {
+  (_, ending) = wave.runs.first_where(((run, _)) => run.last() == passed) else return :flows
+  if ending == :drift { :drifts } else { :stopped }
+}
