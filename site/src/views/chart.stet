@@ -1,5 +1,6 @@
 // The time and distance chart. Time runs to the right, and the street runs down the page.
 import icons { Icon }
+import ../drive
 import ../rules/boundary { Boundary }
 import ../rules/plan { Id }
 import ../rules/street { Direction }
@@ -8,6 +9,7 @@ import ../state
 import ../words
 import ./light_bar { LightBar }
 import ./shapes { percent }
+import ./test_drive { ChartCars }
 
 const tick_count = 6
 
@@ -47,6 +49,9 @@ pub view Chart(found: Survey, horizon: Size, directions: List<Direction>) {
           />
           <LightBar id={stop.junction} light={found.signals[position]} horizon={horizon}/>
         </div>
+      }
+      if drive.is_on {
+        <ChartCars road={found.street} ys={@ys} horizon={horizon}/>
       }
       <span class="axis-name">"Seconds"</span>
     </div>

@@ -8,6 +8,7 @@ import ../words
 import ./chart { Chart }
 import ./line_up_buttons { LineUpButtons }
 import ./street_editor { NewStreet, StreetEditor }
+import ./test_drive { DriveControls }
 
 const minute_choices: List<Size> = [3, 6, 12]
 
@@ -72,6 +73,7 @@ view Timings(found: Survey) {
       "Slide a row of lights to change its offset."
     </p>
     <LineUpButtons found={found}/>
+    <DriveControls road={found.street}/>
   </section>
   <div class="waves">
     for wave in found.waves key wave.direction { <WaveCard road={found.street} wave={wave}/> }

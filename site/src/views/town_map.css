@@ -27,6 +27,10 @@ text { fill: #a3b2ba; font-size: 10px }
 .selected .halo { fill: #ffffff55 }
 .housing { fill: #05090c; stroke: #c9d4da; stroke-width: 1.5 }
 .short .housing { stroke: var(--red); stroke-width: 3.5 }
+.aspect.north_south { rotate: 90deg }
+.aspect.green { fill: var(--green) }
+.aspect.amber { fill: var(--amber) }
+.aspect.red { fill: var(--red); opacity: 0.55 }
 
 figcaption { display: flex; flex-wrap: wrap; justify-content: center; gap: 2px 12px; margin: 0; padding: 0 6px 8px; color: #a3b2ba; font-size: 0.72rem }
 figcaption span { display: flex; align-items: center; gap: 4px }

@@ -1,8 +1,11 @@
 // All the streets at a glance. Each lane's color says whether a run of greens carries along it.
+import ../drive
+import ../rules/phases { Axis }
 import ../rules/plan { Id }
 import ../rules/survey { Survey, Wave }
 import ../state
 import ./map_layout { Point }
+import ./test_drive { MapCars }
 
 const label_room = 85.0
 
@@ -23,6 +26,9 @@ pub view TownMap() {
         <Road index={index} found={found} points={@points}/>
       }
       for id, point in @points key id { <Lamp id={id} point={point}/> }
+      if state.town.streets.get(state.street_index) is some(road) {
+        <MapCars road={road} points={@points}/>
+      }
     </svg>
     <figcaption>
       <span class="flows">"Green run"</span>
@@ -82,6 +88,19 @@ view Lamp(id: Id, point: Point) {
   >
     <circle class="halo" r="11"/>
     <circle class="housing" r="7"/>
+    if drive.is_on {
+      for axis in Axis.all {
+        light = survey.signal_at(state.town, state.peak, id, axis).light_at(drive.second)
+        <rect
+          class="aspect {axis.name} {light.name}"
+          x="-5.5"
+          y="-1.75"
+          width="11"
+          height="3.5"
+          rx="1"
+        />
+      }
+    }
   </g>
 }
 

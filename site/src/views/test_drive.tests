@@ -1,0 +1,47 @@
+import test_tabs { css, open_tab, wait }
+import ../helpers { choose, show_street }
+
+with test_tabs
+
+test "a car inside the window never stops, and one a second too late does" {
+  tab = open_tab("/")
+  tab.click("Drive")
+  tab.click("Pause")
+  tab.type("Departure", "53")
+  expect tab.texts(css(".trips p"))[0] == "Eastbound takes 189 s, and never stops."
+  tab.type("Departure", "54")
+  expect tab.texts(css(".trips p")) == [
+    "Eastbound takes 234 s, and waits 44 s at Market Cross, 1 s at Union Square.",
+    "Westbound takes 203 s, and waits 6 s at Market Cross.",
+  ]
+  expect (tab.attribute(css(".trail.backward"), "points") else "").contains("170,166 176,166")
+}
+
+test "the map's lights follow the clock" {
+  tab = open_tab("/")
+  tab.click("Drive")
+  tab.click("Pause")
+  for (second, east_west, north_south) in [
+    ("54", "green", "red"), ("55", "amber", "red"), ("58", "red", "green"),
+  ] {
+    tab.type("Departure", second)
+    expect tab.count(
+      css("[data-tip='Mill Gate'] :is(.east_west.{east_west}, .north_south.{north_south})")
+    ) == 2
+  }
+}
+
+test "a drive outlasts a change of street and a deleted junction, and then ends" {
+  tab = open_tab("/")
+  tab.set_frame_rate(10)
+  tab.click("Drive")
+  wait(1s)
+  expect tab.count(css(".car")) == 4
+  show_street(tab, "Orchard Road")
+  choose(tab, "Infirmary")
+  tab.click("Delete Infirmary")
+  wait(12s)
+  expect tab.is_visible("Drive")
+  tab.click("End")
+  expect tab.count(css(".car, .trail")) == 0
+}
