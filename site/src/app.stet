@@ -1,10 +1,12 @@
 import icons { Icon }
 import extra/panes { Pane, Panes }
+import widgets/dialog
 import widgets/tabs
 import widgets/toasts
 import widgets/tooltips
 import ./rules/city { Peak }
 import ./state
+import ./views/file_menu { FileMenu }
 import ./views/findings { Findings }
 import ./views/inspector { Inspector, PlanSettings }
 import ./views/last_change { LastChange }
@@ -24,7 +26,13 @@ const columns = [
 view Page() {
   <div class="app">
     <TopBar/>
+    if state.is_save_unreadable {
+      <p class="alert warning" role="alert">
+        "The city that was saved here couldn't be read, so this is the sample town."
+      </p>
+    }
     <tabs.Panel id="plans" class="workspace"><main><Columns/></main></tabs.Panel>
+    <dialog.ConfirmDialog/>
     <toasts.ToastList/>
     <tooltips.Tooltips/>
   </div>
@@ -105,6 +113,7 @@ view TopBar() {
       >
         <Icon name={icons.redo_2}/>
       </button>
+      <FileMenu/>
     </div>
   </header>
 }

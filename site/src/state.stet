@@ -25,6 +25,7 @@ pub live earlier_town: City? = if @town == @store.value { @before_change } else 
 pub live timing: Plan = copy @town.plan(@peak)
 pub live surveys = @town.streets.map(road => survey.of_street(@town, @peak, road))
 pub live shortfalls = survey.shortfalls(@town, @peak)
+pub live is_save_unreadable = @store.is_unreadable
 pub live can_undo = @history.can_undo()
 pub live can_redo = @history.can_redo()
 
@@ -58,6 +59,11 @@ pub fn change(make: fn(edit City)) {
   @history.record(@store.value)
   @before_change = @store.value
   @store.set(changed)
+}
+
+pub fn replace_town(fresh: City) {
+  (@chosen_node, @chosen_street) = (none, 0)
+  change(it => it = fresh)
 }
 
 pub fn change_plan(make: fn(edit Plan)) { change(it => it.change_plan(@peak, make)) }

@@ -1,0 +1,79 @@
+// Taking a city out of the browser and back in, and starting afresh.
+import browser
+import icons { Icon }
+import json
+import widgets/dialog
+import widgets/menus
+import ../rules/city { City }
+import ../rules/sample
+import ../state
+
+pub view FileMenu() {
+  var is_opening = false
+
+  <menus.Menu class="ghost" aria-label="City">
+    view label() {
+      <Icon name={icons.folder}/><span class="wide-only">"City"</span>
+    }
+    <menus.MenuItem on.click={download()}>"Save to a file"</menus.MenuItem>
+    <menus.MenuItem on.click={@is_opening = true}>"Open a file…"</menus.MenuItem>
+    <menus.MenuItem on.click={replace_with(City())}>"Start an empty city"</menus.MenuItem>
+    <menus.MenuItem on.click={replace_with(sample.town())}>"Load the sample town"</menus.MenuItem>
+  </menus.Menu>
+  if @is_opening { <OpenFile on.close={@is_opening = false}/> }
+}
+
+view OpenFile(on.close) {
+  var refusals = 0
+
+  action open(file: File) {
+    skip if running
+
+    text = await Files.read_text(file)
+    if text is some(it) and json.try_decode<City>(it) is some(opened) {
+      state.replace_town(opened)
+      await on.close()
+    } else {
+      @refusals += 1
+    }
+  }
+
+  <dialog.Dialog aria-label="Open a file" on.close={on.close()}>
+    <div class="stack">
+      <h2>"Open a file"</h2>
+      <p>"It takes the place of this city, and of both its plans."</p>
+      // A new key replaces the field, so that the same file can be chosen again.
+      <input
+        type="file"
+        aria-label="City file"
+        accept=".json"
+        key={@refusals}
+        on.change={for file in event.files { open(file) }}
+      />
+      if @refusals > 0 {
+        <p class="alert danger" role="alert">
+          "That isn't a city that this page saved. Nothing has changed."
+        </p>
+      }
+      <footer><button on.click={on.close()}>"Cancel"</button></footer>
+    </div>
+  </dialog.Dialog>
+}
+
+fn download() {
+  Files.download(File([json.encode(state.town)], "signal-timings.json"))
+}
+
+action replace_with(fresh: City) {
+  skip if running
+
+  detail = "Its streets and both plans will go. Undo brings them back until you leave the page."
+  if await dialog.confirm(
+    "Replace this city?",
+    detail: detail,
+    accept: "Replace",
+    is_destructive: true,
+  ) {
+    state.replace_town(fresh)
+  }
+}
