@@ -2,6 +2,7 @@
 import browser
 import icons { Icon }
 import json
+import uploads
 import widgets/dialog
 import widgets/menus
 import ../rules/city { City }
@@ -24,7 +25,7 @@ pub view FileMenu() {
 }
 
 view OpenFile(on.close) {
-  var refusals = 0
+  var was_refused = false
 
   action open(file: File) {
     skip if running
@@ -34,7 +35,7 @@ view OpenFile(on.close) {
       state.replace_town(opened)
       await on.close()
     } else {
-      @refusals += 1
+      @was_refused = true
     }
   }
 
@@ -42,15 +43,17 @@ view OpenFile(on.close) {
     <div class="stack">
       <h2>"Open a file"</h2>
       <p>"It takes the place of this city, and of both its plans."</p>
-      // A new key replaces the field, so that the same file can be chosen again.
-      <input
-        type="file"
-        aria-label="City file"
-        accept=".json"
-        key={@refusals}
-        on.change={for file in event.files { open(file) }}
-      />
-      if @refusals > 0 {
+      <uploads.DropZone class="empty" on.files={for file in value { open(file) }}>
+        <p>"Drop a saved city here."</p>
+        <uploads.FileButton
+          accept=".json"
+          multiple={false}
+          on.files={for file in value { open(file) }}
+        >
+          "Choose a file"
+        </uploads.FileButton>
+      </uploads.DropZone>
+      if @was_refused {
         <p class="alert danger" role="alert">
           "That isn't a city that this page saved. Nothing has changed."
         </p>

@@ -11,7 +11,7 @@ fn pick(tab: BrowserTab, item: Str) {
 fn open_text(tab: BrowserTab, text: Str) {
   tab.add_file("city.json", "application/json", text.bytes)
   pick(tab, "Open a file…")
-  tab.type("City file", "city.json")
+  tab.drop_files(css(".drop-zone"), ["city.json"])
 }
 
 test "a saved file opens in another browser" {

@@ -1,4 +1,5 @@
 // All the streets at a glance. Each lane's color says whether a run of greens carries along it.
+// A click on the map is only a shortcut, since the tabs and the outline do the same by keyboard.
 import ../drive
 import ../rules/phases { Axis }
 import ../rules/plan { Id }
@@ -44,6 +45,7 @@ view Road(index: Size, found: Survey, points: Map<Id, Point>) {
   first = points[(road.stops.first() else return).junction]
 
   <g
+    role="presentation"
     class="road {road.axis.name}"
     class.shown={index == state.street_index}
     on.click={state.show_street(index)}
@@ -79,6 +81,7 @@ view Lamp(id: Id, point: Point) {
   junction = state.town.junctions.get(id) else return
 
   <g
+    role="presentation"
     class="lamp"
     class.selected={state.is_within_selection(id)}
     class.short={state.shortfalls.has(id)}
