@@ -1,6 +1,7 @@
 import icons { Icon }
 import extra/panes { Pane, Panes }
 import widgets/dialog
+import widgets/shortcuts
 import widgets/tabs
 import widgets/toasts
 import widgets/tooltips
@@ -8,6 +9,7 @@ import ./rules/city { Peak }
 import ./state
 import ./views/file_menu { FileMenu }
 import ./views/findings { Findings }
+import ./views/help { Help }
 import ./views/inspector { Inspector, PlanSettings }
 import ./views/last_change { LastChange }
 import ./views/outline { Outline }
@@ -23,8 +25,20 @@ const columns = [
   Pane { label: "Details", size: 340, least: 320, collapses: true },
 ]
 
+var listener = shortcuts.Listener()
+var shows_help = false
+
+fn press_key(press: KeyEvent) {
+  command = @listener.press(press, help.commands) else return
+  match command {
+    :undo => state.step_back()
+    :redo => state.step_forward()
+    :help => @shows_help = true
+  }
+}
+
 view Page() {
-  <div class="app">
+  <div class="app" on.keydown={press_key(event)}>
     <TopBar/>
     if state.is_save_unreadable {
       <p class="alert warning" role="alert">
@@ -32,6 +46,7 @@ view Page() {
       </p>
     }
     <tabs.Panel id="plans" class="workspace"><main><Columns/></main></tabs.Panel>
+    if @shows_help { <Help on.close={@shows_help = false}/> }
     <dialog.ConfirmDialog/>
     <toasts.ToastList/>
     <tooltips.Tooltips/>
@@ -114,6 +129,14 @@ view TopBar() {
         <Icon name={icons.redo_2}/>
       </button>
       <FileMenu/>
+      <button
+        class="ghost icon"
+        aria-label="Help"
+        data-tip="How it works"
+        on.click={@shows_help = true}
+      >
+        <Icon name={icons.info}/>
+      </button>
     </div>
   </header>
 }

@@ -1,5 +1,5 @@
 import test_tabs { css, open_tab }
-import ./helpers { choose, drag_into, figures }
+import ./helpers { choose, drag_into, figures, windows }
 
 with test_tabs
 
@@ -45,4 +45,26 @@ test "two tabs keep each other's work, and neither can undo it" {
   expect figures(first, "New corridor") == "80 +0 0"
     and figures(second, "New district") == "80 +0 0"
   expect first.is_disabled("Undo")
+}
+
+test "the help's example does what it says" {
+  tab = open_tab("/")
+  tab.press("?")
+  expect tab.has_text(css("dialog"), "Drag Union Square into Harbor West")
+  tab.click("Close")
+  drag_into(tab, "Union Square", "Harbor West")
+  expect windows(tab) == ["5 s", "Broken"]
+  tab.click("Both ways")
+  expect not windows(tab).has("Broken")
+}
+
+test "a row is regrouped, and that's undone and redone, by the keyboard" {
+  tab = open_tab("/")
+  choose(tab, "Market Cross")
+  tab.press("alt+shift+left")
+  expect figures(tab, "Market Cross") == "80 +81 11"
+  tab.press("ctrl+z")
+  expect figures(tab, "Market Cross") == "80 +81 16"
+  tab.press("ctrl+shift+z")
+  expect figures(tab, "Market Cross") == "80 +81 11"
 }
