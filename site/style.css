@@ -20,6 +20,9 @@
 
 h2 { font-size: 1rem; margin: 0 }
 h3 { font-size: 0.9rem; margin: 0 }
+h3:has(> svg) { display: flex; align-items: center; gap: 8px }
+
+body { overflow-wrap: break-word }
 
 .hint { margin: 0; color: var(--muted-foreground); font-size: 0.8rem; line-height: 1.45 }
 .heading { display: flex; flex-wrap: wrap; align-items: center; gap: 6px }

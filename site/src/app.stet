@@ -15,9 +15,7 @@ import ./views/last_change { LastChange }
 import ./views/outline { Outline }
 import ./views/street_panel { StreetPanel }
 import ./views/town_map { TownMap }
-
-// app.css changes the layout at the same width.
-const wide_window = "(min-width: 1120px)"
+import ./window_size
 
 const columns = [
   Pane { label: "Groups", size: 330, least: 280 },
@@ -54,16 +52,7 @@ view Page() {
 }
 
 view Columns() {
-  var is_wide = Window.matches_media(wide_window)
-
-  task follow_width {
-    loop {
-      await Window.wait_for(["resize"])
-      @is_wide = Window.matches_media(wide_window)
-    }
-  }
-
-  if @is_wide {
+  if window_size.is_wide {
     <Panes panes={columns}>
       view pane(index) { <Column index={index}/> }
     </Panes>

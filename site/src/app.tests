@@ -1,4 +1,4 @@
-import test_tabs { css, open_tab }
+import test_tabs { css, open_tab, wait }
 import ./helpers { choose, drag_into, figures, windows }
 
 with test_tabs
@@ -67,4 +67,16 @@ test "a row is regrouped, and that's undone and redone, by the keyboard" {
   expect figures(tab, "Market Cross") == "80 +81 16"
   tab.press("ctrl+shift+z")
   expect figures(tab, "Market Cross") == "80 +81 11"
+}
+
+test "the page fits a phone, even with a long name" {
+  tab = open_tab("/")
+  tab.resize(360, 740)
+  wait(1s)
+  choose(tab, "Market Cross")
+  helpers.enter(tab, "Name", "W".repeat(60))
+  helpers.enter(tab, "Own cycle", "50")
+  tab.click("Distances and travel times")
+  helpers.enter(tab, "Eastbound time, Mill Gate – Canal Bridge", "46")
+  expect not tab.overflows_horizontally(css("html"))
 }

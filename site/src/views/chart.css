@@ -40,6 +40,7 @@ polygon { vector-effect: non-scaling-stroke }
 
 @media (max-width: 700px) {
   .chart { --labels: 88px }
+  .boundary span { margin-inline: 16px; padding-inline: 4px; font-size: 0.68rem }
   .stop-label { padding-inline: 2px }
   .stop-label b { font-size: 0.72rem }
 }

@@ -8,12 +8,14 @@ import ../state
 pub view LineUpButtons(found: Survey) {
   <div class="heading" role="group" aria-label="Line up the greens">
     <h3><Icon name={icons.wand_sparkles}/>" Line up the greens"</h3>
-    for direction in Direction.all {
-      <button class="small" on.click={pursue(found, :one_way(direction))}>
-        {street.heading(found.street.axis, direction)}
-      </button>
-    }
-    <button class="small" on.click={pursue(found, :both_ways)}>"Both ways"</button>
+    <div class="heading">
+      for direction in Direction.all {
+        <button class="small" on.click={pursue(found, :one_way(direction))}>
+          {street.heading(found.street.axis, direction)}
+        </button>
+      }
+      <button class="small" on.click={pursue(found, :both_ways)}>"Both ways"</button>
+    </div>
   </div>
 }
 

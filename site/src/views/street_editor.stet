@@ -8,6 +8,7 @@ import ../rules/phases { Axis }
 import ../rules/plan { Id }
 import ../rules/street { Street }
 import ../state
+import ../window_size
 import ./name_field { NameField, read_name }
 import ./travel_table { TravelTable }
 
@@ -15,7 +16,7 @@ pub view StreetEditor(index: Size, road: Street) {
   var is_adding = false
 
   <section class="panel">
-    <h2>"Junctions and travel times " <small class="hint">"in both plans"</small></h2>
+    <h2>"The street itself " <small class="hint">"in both plans"</small></h2>
     <div class="heading street-tools">
       <NameField
         label="Street name"
@@ -27,7 +28,13 @@ pub view StreetEditor(index: Size, road: Street) {
       </button>
       <StreetMenu index={index} road={road}/>
     </div>
-    if road.stops.size > 1 { <TravelTable index={index} road={road}/> }
+    if road.stops.size > 1 {
+      // In a narrow window, the open table would push the outline far from the chart.
+      <details open={window_size.is_wide}>
+        <summary>"Distances and travel times"</summary>
+        <TravelTable index={index} road={road}/>
+      </details>
+    }
     if @is_adding {
       <NewJunction index={index} road={road} on.close={@is_adding = false}/>
     }

@@ -3,12 +3,19 @@
 .sheet { display: flex; flex-direction: column; gap: 12px; margin: -4px 0 0; padding: 0 }
 .sheet > * { margin: 0 }
 
-.waves { display: grid; grid-template-columns: repeat(auto-fit, minmax(220px, 1fr)); gap: 12px }
-.wave-card { gap: 2px; padding-block: 10px }
+.waves { display: grid; grid-template-columns: repeat(auto-fit, minmax(190px, 1fr)); gap: 12px }
+.wave-card {
+  display: flex;
+  flex-direction: column;
+  gap: 2px;
+  padding: 8px 12px;
+  border-radius: var(--radius);
+  background: color-mix(in srgb, var(--wave) 9%, transparent);
+}
 .wave-card.forward { --wave: var(--forward) }
 .wave-card.backward { --wave: var(--backward) }
-.wave-card label { display: flex; gap: 8px; align-self: start; align-items: center; --primary: var(--wave) }
-.wave-card input { accent-color: var(--wave) }
+.wave-card label { display: flex; gap: 8px; align-self: start; align-items: center }
+.wave-card input:checked { border-color: var(--wave); background-color: var(--wave) }
 
 .verdict, .pieces { margin: 0 }
 .verdict strong { color: var(--wave); font-size: 1.6rem; line-height: 1.2; letter-spacing: -0.02em }

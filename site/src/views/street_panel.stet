@@ -67,23 +67,22 @@ view Timings(found: Survey) {
         }
       </div>
     </div>
-    <Chart found={found} horizon={@minutes * 60} directions={@directions}/>
     <p class="hint">
-      "Cars inside a band meet only green lights. A dashed red band runs into a stop. "
-      "Slide a row of lights to change its offset."
+      "Cars in a green or blue band never stop. Slide a row of lights to retime it."
     </p>
+    <Chart found={found} horizon={@minutes * 60} directions={@directions}/>
+    <div class="waves">
+      for wave in found.waves key wave.direction { <WaveCard road={found.street} wave={wave}/> }
+    </div>
     <LineUpButtons found={found}/>
     <DriveControls road={found.street}/>
   </section>
-  <div class="waves">
-    for wave in found.waves key wave.direction { <WaveCard road={found.street} wave={wave}/> }
-  </div>
 }
 
 view WaveCard(road: Street, wave: Wave) {
   live heading: Text = street.heading(road.axis, wave.direction)
 
-  <section class="panel wave-card {wave.direction.name}">
+  <section class="wave-card {wave.direction.name}">
     <label data-tip="Show on the chart">
       <input
         type="checkbox"

@@ -1,5 +1,5 @@
 .map { flex: none; margin: 0; border-radius: 12px; background: var(--asphalt); print-color-adjust: exact }
-svg { display: block; width: 100% }
+svg { display: block; width: 100%; max-height: max(150px, 100dvh - 640px) }
 .road, .lamp { cursor: pointer }
 
 polyline { fill: none; stroke: #2a3743; stroke-width: 13; stroke-linecap: round; stroke-linejoin: round }
