@@ -37,6 +37,7 @@ h1 small { color: #a3b2ba; font-size: 0.8rem; font-weight: 400; letter-spacing: 
 .plans { gap: 2px; padding: 3px; border: 0; border-radius: 99px; background: #05090c; box-shadow: none }
 .plans :global([role=tab]) { flex: 1; min-height: 30px; margin: 0; padding: 0 16px; border: 0; border-radius: 99px; box-shadow: none }
 .plans :global([aria-selected=true]) { background: #f1f5f4; color: var(--asphalt) }
+.flag { display: flex; color: #e04848 }
 
 @media (max-width: 700px) {
   .top-bar { grid-template-columns: 1fr auto }

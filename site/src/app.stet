@@ -6,6 +6,7 @@ import widgets/tabs
 import widgets/toasts
 import widgets/tooltips
 import ./rules/city { Peak }
+import ./rules/survey
 import ./state
 import ./views/file_menu { FileMenu }
 import ./views/findings { Findings }
@@ -96,6 +97,12 @@ view TopBar() {
       view label(peak) {
         <Icon name={if peak == :morning { icons.sunrise } else { icons.sunset }}/>
         {peak.label}
+        // Minimum phases are shared, so an edit can raise a flag in the plan that isn't showing.
+        if not survey.shortfalls(state.town, peak).is_empty() {
+          <span class="flag" data-tip="Some phases in this plan don't fit">
+            <Icon name={icons.footprints}/>
+          </span>
+        }
       }
     </tabs.Tabs>
     <div class="tools">

@@ -80,3 +80,19 @@ test "the page fits a phone, even with a long name" {
   helpers.enter(tab, "Eastbound time, Mill Gate – Canal Bridge", "46")
   expect not tab.overflows_horizontally(css("html"))
 }
+
+test "a flag shows through a closed group, and on the other plan's tab" {
+  tab = open_tab("/")
+  choose(tab, "Old Town")
+  tab.press("left")
+  expect tab.texts(css(".entry:has(.flag) .name")) == ["Old Town"]
+  expect tab.texts(css("[role=tab]:has(.flag)")) == ["Morning"]
+  choose(tab, "Mill Gate")
+  helpers.enter(tab, "Minimum walk", "60")
+  expect tab.texts(css("[role=tab]:has(.flag)")) == ["Morning", "Evening"]
+}
+
+test "random use doesn't break the page" {
+  set_time_limit(180s)
+  open_tab("/").run_random_steps(120)
+}

@@ -50,25 +50,21 @@ pub view Outline() {
     </div>
     <movable.Movable tree={@tree} label="Outline" class="rows" on.move={drop(value)}>
       view text(row) {
-        if row.id.to_int() is some(id) { <RowText id={id}/> }
+        if row.id.to_int() is some(id) { <RowText id={id} is_open={row.is_open else false}/> }
       }
     </movable.Movable>
   </section>
 }
 
-view RowText(id: Id) {
+view RowText(id: Id, is_open: Bool) {
   node = state.timing.nodes.get(id) else return
 
   <span class="entry" class.group={node.role is not :junction(_)}>
     <RoleIcon role={node.role}/>
     <span class="name">{state.name_of(id)}</span>
-    if state.shortfalls.has(id) {
-      <span
-        class="flag"
-        role="img"
-        aria-label="Its phases don't fit"
-        data-tip="Its phases don't fit"
-      >
+    // A closed group carries the flags of the junctions that it hides.
+    if not is_open and state.shortfalls.any((it, _) => state.timing.lineage(it).has(id)) {
+      <span class="flag" role="img" aria-label="Phases don't fit" data-tip="Phases don't fit">
         <Icon name={icons.footprints}/>
       </span>
     }
