@@ -49,4 +49,4 @@ input:invalid { color: var(--fault) }
 .note { display: grid; grid-template-columns: 24px minmax(0, 1fr); gap: 0; padding-block: 4px; line-height: 1.35; text-align: start; overflow-wrap: anywhere }
 .note svg { grid-row: span 2; align-self: start; margin-top: 1px; color: var(--tone, var(--muted-foreground)) }
 .note b { font-size: 0.86rem; font-weight: 600 }
-.note small { color: var(--muted-foreground); font-size: 0.78rem }
+.note small { color: var(--muted-foreground); font-size: 0.78rem; text-wrap: pretty }

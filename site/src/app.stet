@@ -8,7 +8,7 @@ import widgets/tooltips
 import ./rules/city { Peak }
 import ./rules/survey
 import ./state
-import ./views/file_menu { FileMenu }
+import ./views/file_menu { FileDialog, FileMenu }
 import ./views/findings { Findings }
 import ./views/help { Help }
 import ./views/inspector { Inspector, PlanSettings }
@@ -46,6 +46,7 @@ view Page() {
     }
     <tabs.Panel id="plans" class="workspace"><main><Columns/></main></tabs.Panel>
     if @shows_help { <Help on.close={@shows_help = false}/> }
+    <FileDialog/>
     <dialog.ConfirmDialog/>
     <toasts.ToastList/>
     <tooltips.Tooltips/>

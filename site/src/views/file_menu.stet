@@ -9,9 +9,9 @@ import ../rules/city { City }
 import ../rules/sample
 import ../state
 
-pub view FileMenu() {
-  var is_opening = false
+var is_opening = false
 
+pub view FileMenu() {
   <menus.Menu class="ghost" aria-label="City">
     view label() {
       <Icon name={icons.folder}/><span class="wide-only">"City"</span>
@@ -21,6 +21,10 @@ pub view FileMenu() {
     <menus.MenuItem on.click={replace_with(City())}>"Start an empty city"</menus.MenuItem>
     <menus.MenuItem on.click={replace_with(sample.town())}>"Load the sample town"</menus.MenuItem>
   </menus.Menu>
+}
+
+// This is drawn apart from the menu, so that it doesn't take the top bar's colors.
+pub view FileDialog() {
   if @is_opening { <OpenFile on.close={@is_opening = false}/> }
 }
 

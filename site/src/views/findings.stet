@@ -41,6 +41,7 @@ pub view Findings() {
 fn go_to(finding: Finding) {
   if finding.street is some(index) { state.show_street(index) }
   state.select(finding.junction)
+  Window.scroll_into_view("inspector")
 }
 
 fn all_findings() -> List<Finding> {

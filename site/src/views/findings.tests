@@ -17,6 +17,7 @@ test "each plan lists its own faults, and a finding leads to its street and junc
   )
   expect tab.texts(css("[role=tab][aria-selected=true]")) == ["Evening", "Station Street"]
   expect tab.value(css("input[aria-label=Name]")) == "North Station"
+  expect tab.bounding_box(css("input[aria-label=Name]")).y > 50.0
 }
 
 test "a half cycle is marked as in step, but can't join two cycles that drift" {

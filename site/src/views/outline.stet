@@ -48,6 +48,9 @@ pub view Outline() {
       <span class="figure">"Offset"</span>
       <span class="figure">"Start"</span>
     </div>
+    if state.timing.nodes.is_empty() {
+      <p class="hint">"Junctions appear here once they're on a street."</p>
+    }
     <movable.Movable tree={@tree} label="Outline" class="rows" on.move={drop(value)}>
       view text(row) {
         if row.id.to_int() is some(id) { <RowText id={id} is_open={row.is_open else false}/> }
