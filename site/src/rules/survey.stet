@@ -26,6 +26,9 @@ pub fn of_street(town: City, peak: Peak, road: Street) -> Survey {
 }
 
 pub fn signal_at(town: City, peak: Peak, junction: Id, axis: Axis) -> Signal {
+  claim result.cycle == town.plan(peak).cycle_of(junction)
+  claim if axis == :east_west { result.start == town.plan(peak).start_of(junction) }
+
   timing = town.plan(peak)
   amber = town.junctions[junction].minimums.amber
   signal.facing(
