@@ -2,29 +2,36 @@
 import ../rules/plan { Id }
 import ../rules/street { Street }
 
-pub const width = 320.0
-pub const height = 200.0
+const usual_width = 320.0
+const usual_height = 200.0
 const margin = 22.0
+
+// At fewer units to a meter than this, junctions would hide the lanes, so the picture grows
+// instead.
+const least_scale = 0.1
 
 // Streets that cross nothing are set this many meters below the rest.
 const island_gap = 500.0
 
 pub data Point { x: F64, y: F64 }
 
+pub data Layout { points: Map<Id, Point>, width: F64, height: F64 }
+
+pub fn Layout.is_large(self) -> Bool { @width > usual_width }
+
 pub fn Point.toward(self, other: Point, share: F64) -> Point {
   Point { x: @x + (other.x - @x) * share, y: @y + (other.y - @y) * share }
 }
 
 // Returns where each junction that's on a street goes in the picture.
-pub fn arrange(streets: [Street]) -> Map<Id, Point> {
+pub fn arrange(streets: [Street]) -> Layout {
   var placed = Map<Id, Point>(), waiting = streets.filter(road => not road.stops.is_empty())
   while not waiting.is_empty() {
     crossing = waiting.find_where(road => road.stops.any(stop => placed.has(stop.junction)))
     place(edit placed, waiting.remove(crossing else 0))
   }
 
-  fit(edit placed)
-  placed
+  fit(placed)
 }
 
 fn place(edit placed: Map<Id, Point>, road: Street) {
@@ -41,17 +48,22 @@ fn place(edit placed: Map<Id, Point>, road: Street) {
   }
 }
 
-fn fit(edit placed: Map<Id, Point>) {
+fn fit(take placed: Map<Id, Point>) -> Layout {
   (west, east) = bounds(placed.values().map(it => it.x))
   (north, south) = bounds(placed.values().map(it => it.y))
-  scale = min(
-    (width - 2.0 * margin) / max(east - west, 1.0),
-    (height - 2.0 * margin) / max(south - north, 1.0),
+  fitting = min(
+    (usual_width - 2.0 * margin) / max(east - west, 1.0),
+    (usual_height - 2.0 * margin) / max(south - north, 1.0),
   )
+  scale = max(fitting, least_scale)
+  growth = scale / fitting
+  (width, height) = (usual_width * growth, usual_height * growth)
   for _, edit point in placed {
     point.x = width / 2.0 + (point.x - (west + east) / 2.0) * scale
     point.y = height / 2.0 + (point.y - (north + south) / 2.0) * scale
   }
+
+  Layout { points: placed, width, height }
 }
 
 fn bounds(numbers: [F64]) -> (F64, F64) { (numbers.min() else 0.0, numbers.max() else 0.0) }

@@ -22,6 +22,7 @@ text { fill: #a3b2ba; font-size: 10px }
 .east_west .room-west { translate: -14px 3px; text-anchor: end }
 .north_south text { translate: 20px -13px; text-anchor: end }
 .north_south .room-east { translate: 12px -8px; text-anchor: start }
+:global(.zoomable-frame) .road:not(.shown) text { display: none }
 
 .halo { fill: transparent }
 .selected .halo { fill: #ffffff55 }

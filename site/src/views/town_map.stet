@@ -1,11 +1,12 @@
 // All the streets at a glance. Each lane's color says whether a run of greens carries along it.
 // A click on the map is only a shortcut, since the tabs and the outline do the same by keyboard.
+import extra/zoomable { Zoomable }
 import ../drive
 import ../rules/phases { Axis }
 import ../rules/plan { Id }
 import ../rules/survey { Survey, Wave }
 import ../state
-import ./map_layout { Point }
+import ./map_layout { Layout, Point }
 import ./test_drive { MapCars }
 
 const label_room = 85.0
@@ -13,24 +14,16 @@ const label_room = 85.0
 type Flow = flows | stopped | drifts
 
 pub view TownMap() {
-  live points = map_layout.arrange(state.town.streets)
+  live layout = map_layout.arrange(state.town.streets)
 
-  if @points.is_empty() { return }
+  if @layout.points.is_empty() { return }
 
   <figure class="map dark">
-    <svg
-      viewBox="0 0 {map_layout.width} {map_layout.height}"
-      role="img"
-      aria-label="Map of the streets"
-    >
-      for index, found in state.surveys key index {
-        <Road index={index} found={found} points={@points}/>
-      }
-      for id, point in @points key id { <Lamp id={id} point={point}/> }
-      if state.town.streets.get(state.street_index) is some(road) {
-        <MapCars road={road} points={@points}/>
-      }
-    </svg>
+    if @layout.is_large() {
+      <Zoomable label="Map"><Drawing layout={@layout}/></Zoomable>
+    } else {
+      <Drawing layout={@layout}/>
+    }
     <figcaption>
       <span class="flows">"Green run"</span>
       <span class="stopped">"Stopped"</span>
@@ -40,7 +33,20 @@ pub view TownMap() {
   </figure>
 }
 
-view Road(index: Size, found: Survey, points: Map<Id, Point>) {
+view Drawing(layout: Layout) {
+  <svg viewBox="0 0 {layout.width} {layout.height}" role="img" aria-label="Map of the streets">
+    for index, found in state.surveys key index {
+      <Road index={index} found={found} layout={layout}/>
+    }
+    for id, point in layout.points key id { <Lamp id={id} point={point}/> }
+    if state.town.streets.get(state.street_index) is some(road) {
+      <MapCars road={road} points={layout.points}/>
+    }
+  </svg>
+}
+
+view Road(index: Size, found: Survey, layout: Layout) {
+  points = layout.points
   road = found.street
   first = points[(road.stops.first() else return).junction]
 
@@ -70,7 +76,7 @@ view Road(index: Size, found: Survey, points: Map<Id, Point>) {
       x={first.x}
       y={first.y}
       class.room-west={first.x > label_room}
-      class.room-east={first.x < map_layout.width - label_room}
+      class.room-east={first.x < layout.width - label_room}
     >
       {road.name}
     </text>
