@@ -81,6 +81,13 @@ test "the page fits a phone, even with a long name" {
   expect not tab.overflows_horizontally(css("html"))
 }
 
+test "rows can be put in another order" {
+  tab = open_tab("/")
+  choose(tab, "Canal Bridge")
+  tab.press("alt+shift+up")
+  expect tab.texts(css(".entry .name"))[2..5] == ["Canal Bridge", "Mill Gate", "Market Cross"]
+}
+
 test "a flag shows through a closed group, and on the other plan's tab" {
   tab = open_tab("/")
   choose(tab, "Old Town")

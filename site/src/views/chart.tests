@@ -93,6 +93,10 @@ test "a move to another cycle marks the boundary on each side" {
     "60 s and 80 s cycles drift, and realign every 240 s",
   ]
   expect tab.texts(css(".stop-label .flagged")) == ["970 m · 60 s"]
+
+  strip = tab.bounding_box(css(".boundary", showing: "80 s and 60 s"))
+  top = strip.y - tab.bounding_box(css(".plot")).y
+  expect (whole(top), whole(top + strip.height)) == (91, 166)
 }
 
 test "one direction can be hidden" {

@@ -61,6 +61,17 @@ test "a shorter green narrows the windows" {
   expect tab.texts(css(".shares")) == ["Runs 20 s E–W, 18 s N–S, and leaves 36 s to walk."]
 }
 
+test "greens that overrun the cycle are cut and flagged, and the phases are drawn to scale" {
+  tab = open_tab("/")
+  choose(tab, "Mill Gate")
+  share = tab.bounding_box(css(".walk")).width / tab.bounding_box(css(":has(> .walk)")).width
+  expect (share * 80.0).round() == 16.0
+  enter(tab, "North–south green", "50")
+  expect tab.texts(css(".shares")) == ["Runs 40 s E–W, 34 s N–S, and leaves 0 s to walk."]
+  expect tab.texts(css(".shortfall p"))
+    == ["Greens overrun the cycle. They're cut by 16 s to fit 80 s, with no time to walk."]
+}
+
 test "minimum phases are flagged from the first second that they don't fit" {
   tab = open_tab("/")
   choose(tab, "Mill Gate")

@@ -17,6 +17,19 @@ test "a car inside the window never stops, and one a second too late does" {
   expect (tab.attribute(css(".trail.backward"), "points") else "").contains("170,166 176,166")
 }
 
+test "a car is drawn where it has got to by the playhead" {
+  tab = open_tab("/")
+  tab.click("Drive")
+  wait(500ms)
+  tab.click("Pause")
+  (plot, car) = (tab.bounding_box(css(".plot")), tab.bounding_box(css(".playhead .forward")))
+  second = (tab.bounding_box(css(".playhead")).x - plot.x) * 360.0 / plot.width
+  expect 25.0 < second < 61.0
+
+  // It leaves Mill Gate, at 26 pixels, in second 25, and Canal Bridge is 65 pixels and 36 s on.
+  expect (car.y + car.height / 2.0 - plot.y - (26.0 + (second - 25.0) * 65.0 / 36.0)).abs() < 1.0
+}
+
 test "the map's lights follow the clock" {
   tab = open_tab("/")
   tab.click("Drive")
