@@ -39,14 +39,37 @@ body { overflow-wrap: break-word }
   background: var(--paper);
 }
 
-.fields { display: grid; grid-auto-columns: minmax(0, 1fr); grid-auto-flow: column; align-items: end; gap: 8px }
+.fields {
+  display: grid;
+  grid-auto-columns: minmax(0, 1fr);
+  grid-auto-flow: column;
+  align-items: end;
+  gap: 8px;
+}
+
 .fields label { gap: 2px; min-width: 0; font-size: 0.78rem; white-space: nowrap }
 .fields :is(input, select, .input) { width: 100%; min-width: 0 }
 input:invalid { color: var(--fault) }
 
 .notes { margin: 0; padding: 0; list-style: none }
 .notes > li { margin: 0 }
-.note { display: grid; grid-template-columns: 24px minmax(0, 1fr); gap: 0; padding-block: 4px; line-height: 1.35; text-align: start; overflow-wrap: anywhere }
-.note svg { grid-row: span 2; align-self: start; margin-top: 1px; color: var(--tone, var(--muted-foreground)) }
+
+.note {
+  display: grid;
+  grid-template-columns: 24px minmax(0, 1fr);
+  gap: 0;
+  padding-block: 4px;
+  line-height: 1.35;
+  text-align: start;
+  overflow-wrap: anywhere;
+}
+
+.note svg {
+  grid-row: span 2;
+  align-self: start;
+  margin-top: 1px;
+  color: var(--tone, var(--muted-foreground));
+}
+
 .note b { font-size: 0.86rem; font-weight: 600 }
 .note small { color: var(--muted-foreground); font-size: 0.78rem; text-wrap: pretty }

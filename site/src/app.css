@@ -2,9 +2,21 @@
 .workspace { flex: 1; min-height: 0; margin: 0; padding: 0 }
 main { height: 100% }
 
-.column { display: flex; flex-direction: column; gap: 16px; min-width: 0; padding: 14px 16px; background: var(--paper) }
+.column {
+  display: flex;
+  flex-direction: column;
+  gap: 16px;
+  min-width: 0;
+  padding: 14px 16px;
+  background: var(--paper);
+}
+
 .column.street { padding-top: 6px; background: var(--desk) }
-.column.details > :global(section + section) { padding-top: 14px; border-top: 1px solid var(--border) }
+
+.column.details > :global(section + section) {
+  padding-top: 14px;
+  border-top: 1px solid var(--border);
+}
 
 .stacked { display: grid; grid-template-columns: repeat(auto-fit, minmax(min(380px, 100%), 1fr)) }
 .stacked .street { grid-area: 1 / 1 / 2 / -1 }
@@ -25,7 +37,15 @@ main { height: 100% }
   color: #f1f5f4;
 }
 
-h1 { display: flex; align-items: center; gap: 10px; margin: 0; font-size: 1.1rem; white-space: nowrap }
+h1 {
+  display: flex;
+  align-items: center;
+  gap: 10px;
+  margin: 0;
+  font-size: 1.1rem;
+  white-space: nowrap;
+}
+
 h1 small { color: #a3b2ba; font-size: 0.8rem; font-weight: 400; letter-spacing: 0 }
 .tools { display: flex; justify-content: end; gap: 2px }
 
@@ -34,8 +54,25 @@ h1 small { color: #a3b2ba; font-size: 0.8rem; font-weight: 400; letter-spacing: 
 .lamps i:nth-child(2) { background: #6b5520 }
 .lamps i:nth-child(3) { background: var(--green); box-shadow: 0 0 8px var(--green) }
 
-.plans { gap: 2px; padding: 3px; border: 0; border-radius: 99px; background: #05090c; box-shadow: none }
-.plans :global([role=tab]) { flex: 1; min-height: 30px; margin: 0; padding: 0 16px; border: 0; border-radius: 99px; box-shadow: none }
+.plans {
+  gap: 2px;
+  padding: 3px;
+  border: 0;
+  border-radius: 99px;
+  background: #05090c;
+  box-shadow: none;
+}
+
+.plans :global([role=tab]) {
+  flex: 1;
+  min-height: 30px;
+  margin: 0;
+  padding: 0 16px;
+  border: 0;
+  border-radius: 99px;
+  box-shadow: none;
+}
+
 .plans :global([aria-selected=true]) { background: #f1f5f4; color: var(--asphalt) }
 .flag { display: flex; color: #e04848 }
 

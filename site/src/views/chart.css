@@ -2,8 +2,20 @@
 .plot { position: relative }
 .plot > svg { position: absolute; inset: 0; width: 100%; height: 100%; overflow: hidden }
 
-.tick { position: absolute; inset-block: 0; border-left: 1px solid color-mix(in srgb, var(--border) 70%, transparent) }
-.tick span, .axis-name { position: absolute; top: 100%; padding-top: 3px; color: var(--muted-foreground); font-size: 0.72rem }
+.tick {
+  position: absolute;
+  inset-block: 0;
+  border-left: 1px solid color-mix(in srgb, var(--border) 70%, transparent);
+}
+
+.tick span, .axis-name {
+  position: absolute;
+  top: 100%;
+  padding-top: 3px;
+  color: var(--muted-foreground);
+  font-size: 0.72rem;
+}
+
 .tick span { translate: -50% }
 .axis-name { right: calc(100% + 12px) }
 
@@ -13,12 +25,30 @@ polygon { vector-effect: non-scaling-stroke }
 .band { fill: currentColor; fill-opacity: 0.2; stroke: currentColor; stroke-opacity: 0.7 }
 .stopped { fill: var(--red); fill-opacity: 0.09; stroke: var(--red); stroke-dasharray: 4 4 }
 
-.boundary { position: absolute; inset-inline: 0; display: grid; place-items: center; color: var(--muted-foreground); pointer-events: none }
+.boundary {
+  position: absolute;
+  inset-inline: 0;
+  display: grid;
+  place-items: center;
+  color: var(--muted-foreground);
+  pointer-events: none;
+}
+
 .boundary.drifts {
   background: repeating-linear-gradient(135deg, color-mix(in srgb, var(--amber) 22%, transparent) 0 2px, transparent 2px 9px);
   color: var(--drift);
 }
-.boundary span { padding: 1px 10px; border: 1px solid; border-radius: 12px; background: var(--paper); font-size: 0.75rem; font-weight: 600; line-height: 1.25; text-align: center }
+
+.boundary span {
+  padding: 1px 10px;
+  border: 1px solid;
+  border-radius: 12px;
+  background: var(--paper);
+  font-size: 0.75rem;
+  font-weight: 600;
+  line-height: 1.25;
+  text-align: center;
+}
 
 .stop { position: absolute; inset-inline: 0; height: 0 }
 .stop-label {
@@ -33,8 +63,24 @@ polygon { vector-effect: non-scaling-stroke }
   text-align: end;
   white-space: nowrap;
 }
-.stop-label b { display: block; overflow: hidden; font-size: 0.8rem; font-weight: 600; text-overflow: ellipsis }
-.stop-label small { display: flex; justify-content: end; align-items: center; gap: 3px; color: var(--muted-foreground); font-size: 0.7rem }
+
+.stop-label b {
+  display: block;
+  overflow: hidden;
+  font-size: 0.8rem;
+  font-weight: 600;
+  text-overflow: ellipsis;
+}
+
+.stop-label small {
+  display: flex;
+  justify-content: end;
+  align-items: center;
+  gap: 3px;
+  color: var(--muted-foreground);
+  font-size: 0.7rem;
+}
+
 .stop-label .flagged { color: var(--fault); font-weight: 600 }
 .selected .stop-label { background: color-mix(in srgb, var(--primary) 15%, transparent) }
 

@@ -1,4 +1,13 @@
-.last-change { display: flex; flex: none; flex-direction: column; gap: 4px; height: 170px; padding-top: 12px; border-top: 1px solid var(--border) }
+.last-change {
+  display: flex;
+  flex: none;
+  flex-direction: column;
+  gap: 4px;
+  height: 170px;
+  padding-top: 12px;
+  border-top: 1px solid var(--border);
+}
+
 .notes { overflow: auto }
 .worse { --tone: var(--fault) }
 .better { --tone: var(--forward) }

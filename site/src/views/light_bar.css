@@ -1,4 +1,12 @@
-.bar { position: absolute; inset: -12px 0 auto; height: 24px; border-radius: 4px; cursor: ew-resize; touch-action: pan-y }
+.bar {
+  position: absolute;
+  inset: -12px 0 auto;
+  height: 24px;
+  border-radius: 4px;
+  cursor: ew-resize;
+  touch-action: pan-y;
+}
+
 .bar:hover { background: color-mix(in srgb, var(--foreground) 7%, transparent) }
 i { position: absolute; top: 7px; height: 10px; pointer-events: none; print-color-adjust: exact }
 .lit-green { background: var(--green) }

@@ -12,6 +12,7 @@
   border-radius: var(--radius);
   background: color-mix(in srgb, var(--wave) 9%, transparent);
 }
+
 .wave-card.forward { --wave: var(--forward) }
 .wave-card.backward { --wave: var(--backward) }
 .wave-card label { display: flex; gap: 8px; align-self: start; align-items: center }

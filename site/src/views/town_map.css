@@ -1,8 +1,22 @@
-.map { flex: none; margin: 0; border-radius: 12px; background: var(--asphalt); print-color-adjust: exact }
+.map {
+  flex: none;
+  margin: 0;
+  border-radius: 12px;
+  background: var(--asphalt);
+  print-color-adjust: exact;
+}
+
 svg { display: block; width: 100%; max-height: max(150px, 100dvh - 640px) }
 .road, .lamp { cursor: pointer }
 
-polyline { fill: none; stroke: #2a3743; stroke-width: 13; stroke-linecap: round; stroke-linejoin: round }
+polyline {
+  fill: none;
+  stroke: #2a3743;
+  stroke-width: 13;
+  stroke-linecap: round;
+  stroke-linejoin: round;
+}
+
 .shown polyline, .road:hover polyline { stroke: #46586a }
 line { stroke: var(--lane); stroke-width: 2 }
 line.drifts { stroke-dasharray: 3 3 }
@@ -33,8 +47,24 @@ text { fill: #a3b2ba; font-size: 10px }
 .aspect.amber { fill: var(--amber) }
 .aspect.red { fill: var(--red); opacity: 0.55 }
 
-figcaption { display: flex; flex-wrap: wrap; justify-content: center; gap: 2px 12px; margin: 0; padding: 0 6px 8px; color: #a3b2ba; font-size: 0.72rem }
+figcaption {
+  display: flex;
+  flex-wrap: wrap;
+  justify-content: center;
+  gap: 2px 12px;
+  margin: 0;
+  padding: 0 6px 8px;
+  color: #a3b2ba;
+  font-size: 0.72rem;
+}
+
 figcaption span { display: flex; align-items: center; gap: 4px }
 figcaption span::before { content: ""; width: 12px; border-top: 2px solid var(--lane) }
 figcaption .drifts::before { border-top-style: dashed }
-figcaption .short::before { width: 10px; height: 10px; border: 2px solid var(--red); border-radius: 50% }
+
+figcaption .short::before {
+  width: 10px;
+  height: 10px;
+  border: 2px solid var(--red);
+  border-radius: 50%;
+}
