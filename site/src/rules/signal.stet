@@ -44,7 +44,6 @@ pub proof fn repeats(signal: Signal, second: Int, period: Cycle, turns: Int) {
   claim is_green(signal, second + turns * period) == is_green(signal, second)
 
   spec cycles = turns * (period / signal.cycle)
-  prove turns * period == cycles * signal.cycle
   whole_cycles_drop_out(second - signal.start, cycles, signal.cycle)
 }
 

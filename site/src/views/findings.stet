@@ -83,7 +83,8 @@ fn stops(surveyed: Survey, street: Size) -> List<Finding> {
         (Kind.red_light, "is stopped")
       }
 
-      detail = "The run from {words.gate_name(state.town, road, wave, run.first)} {cause} at {state.name_of(junction)}."
+      origin = words.gate_name(state.town, road, wave, run.first)
+      detail = "The run from {origin} {cause} at {state.name_of(junction)}."
       found.push(Finding {
         kind,
         title: words.route(road, wave.direction),
