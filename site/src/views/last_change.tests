@@ -1,7 +1,22 @@
-import test_tabs { css, open_tab }
+import test_tabs { BrowserTab, css, open_tab }
 import ../helpers { choose, drag_into, enter }
 
 with test_tabs
+
+// Reads the whole list, with how each line is marked.
+fn listed(tab: BrowserTab) -> List<Text> {
+  List.filled_by(tab.count(css(".last-change li")), at => {
+    line = ".last-change li:nth-child({at + 1})"
+    tone = ["worse", "changed", "better"].filter(it => tab.count(css("{line}.{it}")) == 1).join(" ")
+    "{tone} | {tab.texts(css("{line} :is(b, small)")).join(" | ")}"
+  })
+}
+
+fn open_evening() -> BrowserTab {
+  tab = open_tab("/")
+  tab.click("Evening")
+  tab
+}
 
 test "a regrouping reports what it broke on both of the junction's streets" {
   tab = open_tab("/")
@@ -23,4 +38,64 @@ test "a change that helps is shown as a gain" {
   enter(tab, "Offset", "80")
   expect tab.texts(css(".last-change .worse")) == ["Harbor Avenue eastbound 35 s → 34 s"]
   expect tab.texts(css(".last-change .better")) == ["Harbor Avenue westbound 28 s → 29 s"]
+}
+
+test "a narrowed run is listed on a broken street that isn't on the chart" {
+  tab = open_tab("/")
+  drag_into(tab, "North Station", "Orchard")
+  expect listed(tab) == [
+    "worse | Station Street southbound | North Station to Orchard Cross: 14 s → 8 s",
+    "worse | Station Street northbound | Orchard Cross to North Station: 12 s → 4 s",
+  ]
+  tab.click("Evening")
+  expect listed(tab).is_empty()
+}
+
+test "a run is narrowed by a junction in its middle" {
+  tab = open_evening()
+  drag_into(tab, "Canal Bridge", "Orchard")
+  expect listed(tab) == [
+    "worse | Harbor Avenue eastbound | Mill Gate to Union Square: 26 s → 16 s",
+    "worse | Harbor Avenue westbound | Union Square to Mill Gate: 32 s → 21 s",
+  ]
+}
+
+test "a narrowed run comes before a widened one" {
+  tab = open_evening()
+  choose(tab, "Ferry Landing")
+  enter(tab, "Offset", "90")
+  expect listed(tab) == [
+    "worse | Harbor Avenue westbound | Ferry Landing to Chapel Corner: 53 s → 43 s",
+    "better | Harbor Avenue eastbound | Chapel Corner to Ferry Landing: 35 s → 45 s",
+  ]
+}
+
+test "a travel time widens a run in its own direction" {
+  tab = open_evening()
+  enter(tab, "Eastbound time, Chapel Corner – Ferry Landing", "47")
+  expect listed(tab)
+    == ["better | Harbor Avenue eastbound | Chapel Corner to Ferry Landing: 35 s → 45 s"]
+}
+
+test "a direction's new break comes before its narrowed run" {
+  tab = open_evening()
+  choose(tab, "Orchard")
+  enter(tab, "Own cycle", "90")
+  expect listed(tab) == [
+    "worse | Orchard Road eastbound | broken at Library → broken at Orchard Cross and Library",
+    "worse | Orchard Road eastbound | Library to Infirmary: 33 s → 23 s",
+    "worse | Orchard Road westbound | 32 s → broken at Orchard Cross and Elm School",
+  ]
+}
+
+test "a lone junction's green gets no line, and an unbroken direction gets just one" {
+  tab = open_tab("/")
+  choose(tab, "Infirmary")
+  enter(tab, "North–south green", "12")
+  expect listed(tab).is_empty() and tab.is_enabled("Undo")
+  drag_into(tab, "Union Square", "Harbor West")
+  expect listed(tab) == [
+    "worse | Harbor Avenue eastbound | 35 s → 5 s",
+    "worse | Harbor Avenue westbound | 28 s → broken at Market Cross",
+  ]
 }
