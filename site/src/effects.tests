@@ -1,0 +1,160 @@
+import ./rules/city { Junction, usual_minimums }
+import ./rules/phases { Greens, Minimums }
+import ./rules/plan { Id }
+import ./rules/sample
+import ./rules/street { Link }
+
+const sample_town = sample.town()
+
+// An edit's numbers pick what it's made to, and the values that it sets.
+data Edit { kind: Kind, target: u8, first: u8, second: u8 }
+type Edits = List<Edit> where it.size <= 12
+
+type Kind =
+  | regroup
+  | set_offset
+  | set_cycle
+  | set_greens
+  | set_amber
+  | set_travel
+  | add_junction
+  | cross
+  | leave
+  | delete_junction
+  | add_street
+  | delete_street
+
+fn pick(ids: [Id], number: u8) -> Id { ids[Int(number) % ids.size] }
+
+fn apply(edit town: City, peak: Peak, change: Edit) {
+  if town.junctions.size == 0 or town.streets.is_empty() { return }
+
+  (first, second) = (Int(change.first), Int(change.second))
+  nodes = town.plan(peak).nodes.keys()
+  (node, junction) = (pick(nodes, change.target), pick(town.junctions.keys(), change.target))
+  index = first % town.streets.size
+  stops = town.streets[index].stops.size
+  match change.kind {
+    :regroup => {
+      group = pick(nodes.filter(id => not town.junctions.has(id)), change.first)
+      town.change_plan(peak, it => { it.move(node, group) })
+    }
+    :set_offset => town.change_plan(peak, it => it.set_offset(node, first))
+    :set_cycle => town.change_plan(peak, it => it.set_cycle(node, 40 + first % 4 * 20))
+    :set_greens => {
+      greens = Greens { east_west: 1 + first % 60, north_south: 1 + second % 40 }
+      town.change_plan(peak, it => it.set_greens(junction, greens))
+    }
+    :set_amber => {
+      minimums = Minimums { ..usual_minimums, amber: first % 10 }
+      town.set_junction(junction, Junction { name: town.name_of(peak, junction), minimums })
+    }
+    :set_travel => if stops > 0 {
+      link = Link { forward: 1 + first, backward: 1 + second }
+      town.set_link(index, Int(change.target) % stops, link)
+    }
+    :add_junction => {
+      added = Junction { name: "Junction {town.unused_id()}", minimums: usual_minimums }
+      id = town.add_junction(added, junction)
+      town.join(index, second % (stops + 1), id)
+    }
+    :cross => town.join(index, second % (stops + 1), junction)
+    :leave => town.leave(index, junction)
+    :delete_junction => town.remove_junction(junction)
+    :add_street => if not town.streets.any(it => it.name == "Street {first}") {
+      _ = town.add_street("Street {first}", town.streets[index].axis)
+    }
+    :delete_street => town.remove_street(index)
+  }
+}
+
+// The model knows streets and junctions by their names, which the edits above keep unique.
+data ModelRun { from: Text, to: Text, seconds: Int }
+
+fn model_runs(town: City, peak: Peak) -> Map<Text, List<ModelRun>> {
+  var found = Map<Text, List<ModelRun>>()
+  for road in town.streets.filter(it => it.stops.size >= 2) {
+    names = road.stops.map(stop => town.name_of(peak, stop.junction))
+    for wave in survey.of_street(town, peak, road).waves {
+      met = if wave.direction == :forward { names } else { names.reversed() }
+      found[words.route(road, wave.direction)] = wave.runs.map(((run, _)) => {
+        ModelRun { from: met[run.first], to: met[run.last()], seconds: run.window.width }
+      })
+    }
+  }
+
+  found
+}
+
+fn model_verdict(runs: [ModelRun]) -> Text {
+  match runs.size {
+    1 => "{runs[0].seconds} s"
+    2 => "broken at {runs[1].from}"
+    else => {
+      last = runs.size - 1
+      "broken at {runs[1..last].map(it => it.from).join(", ")} and {runs[last].from}"
+    }
+  }
+}
+
+fn model_lines(before: City, after: City, peak: Peak) -> List<Effect> {
+  earlier = model_runs(before, peak)
+  var lines = List<Effect>()
+  for subject, now in model_runs(after, peak) {
+    was = earlier.get(subject) else continue
+    whole = "{model_verdict(was)} → {model_verdict(now)}"
+    if was.size == 1 and now.size == 1 {
+      gain = now[0].seconds - was[0].seconds
+      if gain != 0 { lines.push(model_line(gain, subject, whole)) }
+      continue
+    }
+
+    if was[1..].map(it => it.from) != now[1..].map(it => it.from) {
+      lines.push(model_line(was.size - now.size, subject, whole))
+    }
+
+    for run in now.filter(it => it.from != it.to) {
+      for same in was.filter(it => it.from == run.from and it.to == run.to and it != run) {
+        outcome = "{run.from} to {run.to}: {same.seconds} s → {run.seconds} s"
+        lines.push(model_line(run.seconds - same.seconds, subject, outcome))
+      }
+    }
+  }
+
+  [Tone.worse, :changed, :better].flat_map(tone => lines.filter(it => it.tone == tone))
+}
+
+fn model_line(gain: Int, subject: Str, outcome: Str) -> Effect {
+  Effect { tone: [Tone.worse, :changed, :better][gain.clamp(-1, 1) + 1], subject, outcome }
+}
+
+fn lines_on_runs(before: City, after: City, peak: Peak) -> List<Effect> {
+  between(before, after, peak).filter(it => it.subject.ends_with("bound"))
+}
+
+test "whatever the edit, the list has each run that it changed" (peak: Peak, changes: Edits) {
+  var town = copy sample_town
+  for change in changes {
+    before = copy town
+    apply(edit town, peak, change)
+    expect lines_on_runs(before, town, peak) == model_lines(before, town, peak)
+  }
+}
+
+test "each of the 96 moves of a sample junction lists the runs that it changed" {
+  var moves = 0
+  for peak in Peak.all {
+    nodes = sample_town.plan(peak).nodes
+    for junction, _ in sample_town.junctions {
+      for group, _ in nodes {
+        if sample_town.junctions.has(group) or nodes[junction].parent == group { continue }
+        var town = copy sample_town
+        town.change_plan(peak, it => { it.move(junction, group) })
+        expect lines_on_runs(sample_town, town, peak) == model_lines(sample_town, town, peak)
+        moves += 1
+      }
+    }
+  }
+
+  expect moves == 96
+}
