@@ -1,5 +1,7 @@
 // Compares a city before and after a change, to say what it broke and what it mended.
 import ./rules/city { City, Peak }
+import ./rules/plan { Id }
+import ./rules/runs { Run }
 import ./rules/street { Street }
 import ./rules/survey { Wave }
 import ./words
@@ -7,6 +9,9 @@ import ./words
 pub type Tone = worse | changed | better
 
 pub data Effect { tone: Tone, subject: Text, outcome: Text }
+
+// A route is one direction of a street, either before the change or after it.
+type Route { town: read City, road: read Street, wave: read Wave }
 
 // The bad news comes first.
 pub fn between(before: City, after: City, peak: Peak) -> List<Effect> {
@@ -40,22 +45,56 @@ fn on_waves(before: City, after: City, peak: Peak) -> List<Effect> {
     earlier = survey.of_street(before, peak, before.streets[index])
     if min(earlier.signals.size, road.stops.size) < 2 { continue }
     for at, wave in survey.of_street(after, peak, road).waves {
-      (was, now) = (verdict(before, earlier.street, earlier.waves[at]), verdict(after, road, wave))
-      if was == now { continue }
-      subject = words.route(road, wave.direction)
-      found.push(Effect {
-        tone: compare(earlier.waves[at], wave),
-        subject,
-        outcome: "{was} → {now}",
-      })
+      was = Route { town: before, road: earlier.street, wave: earlier.waves[at] }
+      now = Route { town: after, road, wave }
+      if on_whole_route(was, now) is some(it) { found.push(it) }
+      found.append(on_runs(was, now))
     }
   }
 
   found
 }
 
-fn verdict(town: City, road: Street, wave: Wave) -> Text {
-  run = wave.unbroken_run() else return "broken at {words.breaks(town, road, wave)}"
+fn on_whole_route(was: Route, now: Route) -> Effect? {
+  if was.verdict() == now.verdict() { return none }
+  Effect {
+    tone: compare(was.wave, now.wave),
+    subject: now.title(),
+    outcome: "{was.verdict()} → {now.verdict()}",
+  }
+}
+
+// Lists the runs that have kept their ends, but not their width.
+fn on_runs(was: Route, now: Route) -> List<Effect> {
+  // The line for the whole route gives these widths.
+  if was.wave.runs.size == 1 and now.wave.runs.size == 1 { return [] }
+
+  var found = List<Effect>()
+  for (run, _) in now.wave.runs {
+    if run.gates.size < 2 { continue }
+    (same, _) = was.wave.runs.first_where(((it, _)) => was.ends(it) == now.ends(run)) else continue
+    (from, to) = (same.window.width, run.window.width)
+    if from == to { continue }
+    found.push(Effect {
+      tone: if to < from { :worse } else { :better },
+      subject: now.title(),
+      outcome: "{words.extent(now.town, now.road, now.wave, run)}: {from} s → {to} s",
+    })
+  }
+
+  found
+}
+
+fn Route.junction_after(self, passed: Size) -> Id { @road.junction_after(passed, @wave.direction) }
+
+fn Route.ends(self, run: Run) -> (Id, Id) {
+  (@junction_after(run.first), @junction_after(run.last()))
+}
+
+fn Route.title(self) -> Text { words.route(@road, @wave.direction) }
+
+fn Route.verdict(self) -> Text {
+  run = @wave.unbroken_run() else return "broken at {words.breaks(@town, @road, @wave)}"
   "{run.window.width} s"
 }
 

@@ -36,7 +36,10 @@ test "a change that helps is shown as a gain" {
   tab = open_tab("/")
   choose(tab, "Market Cross")
   enter(tab, "Offset", "80")
-  expect tab.texts(css(".last-change .worse")) == ["Harbor Avenue eastbound 35 s → 34 s"]
+  expect tab.texts(css(".last-change .worse")) == [
+    "Harbor Avenue eastbound 35 s → 34 s",
+    "Station Street southbound Market Cross to South Quay: 14 s → 13 s",
+  ]
   expect tab.texts(css(".last-change .better")) == ["Harbor Avenue westbound 28 s → 29 s"]
 }
 
