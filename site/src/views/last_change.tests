@@ -102,3 +102,18 @@ test "a lone junction's green gets no line, and an unbroken direction gets just 
     "worse | Harbor Avenue westbound | 28 s → broken at Market Cross",
   ]
 }
+
+test "loading a city with other streets lists the runs on those that stayed" {
+  tab = open_tab("/")
+  drag_into(tab, "North Station", "Orchard")
+  tab.click("More for this street")
+  tab.click("Delete this street")
+  expect listed(tab).is_empty()
+  tab.click("City")
+  tab.click("Load the sample town")
+  tab.click("Replace")
+  expect listed(tab) == [
+    "better | Station Street southbound | North Station to Orchard Cross: 8 s → 14 s",
+    "better | Station Street northbound | Orchard Cross to North Station: 4 s → 12 s",
+  ]
+}
