@@ -158,3 +158,12 @@ test "each of the 96 moves of a sample junction lists the runs that it changed" 
 
   expect moves == 96
 }
+
+test "opening another save of a city lists each run that differs" (peak: Peak, changes: Edits) {
+  var town = copy sample_town
+
+  // A new street through a deleted one's junctions can't be told from that street renamed.
+  for change in changes.filter(it => it.kind != :cross) { apply(edit town, peak, change) }
+  expect lines_on_runs(sample_town, town, peak) == model_lines(sample_town, town, peak)
+  expect lines_on_runs(town, sample_town, peak) == model_lines(town, sample_town, peak)
+}
