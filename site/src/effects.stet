@@ -37,12 +37,9 @@ fn on_phases(before: City, after: City, peak: Peak) -> List<Effect> {
 }
 
 fn on_waves(before: City, after: City, peak: Peak) -> List<Effect> {
-  // Streets are matched by position, which adding or deleting one upsets.
-  if before.streets.size != after.streets.size { return [] }
-
   var found = List<Effect>()
-  for index, road in after.streets {
-    earlier = survey.of_street(before, peak, before.streets[index])
+  for road in after.streets {
+    earlier = survey.of_street(before, peak, as_it_was(before, after, road) else continue)
     if min(earlier.signals.size, road.stops.size) < 2 { continue }
     for at, wave in survey.of_street(after, peak, road).waves {
       was = Route { town: before, road: earlier.street, wave: earlier.waves[at] }
@@ -53,6 +50,20 @@ fn on_waves(before: City, after: City, peak: Peak) -> List<Effect> {
   }
 
   found
+}
+
+// A street has no id, and an opened file may have it at another position. So it's known by its
+// junctions, or failing that by its name.
+fn as_it_was(before: City, after: City, road: Street) -> Street? {
+  if before.streets.has(road) { return road }
+
+  // Another city's file uses the same ids for other junctions.
+  kept = road.stops
+    .map(stop => stop.junction)
+    .filter(id => before.junctions.get(id)?.name == after.junctions[id].name)
+  before.streets
+    .filter(it => it.axis == road.axis and (it.name == road.name or kept.any(id => it.has(id))))
+    .max_by(it => kept.count(id => it.has(id)))
 }
 
 fn on_whole_route(was: Route, now: Route) -> Effect? {

@@ -167,3 +167,21 @@ test "opening another save of a city lists each run that differs" (peak: Peak, c
   expect lines_on_runs(sample_town, town, peak) == model_lines(sample_town, town, peak)
   expect lines_on_runs(town, sample_town, peak) == model_lines(town, sample_town, peak)
 }
+
+test "a street isn't taken for another of the same name, or for one in another city" {
+  var twins = copy sample_town
+  twins.rename_street(1, "Harbor Avenue")
+  var fewer = copy twins
+  fewer.remove_street(0)
+  expect between(twins, fewer, :evening).is_empty()
+  expect between(sample_town, fewer, :evening).is_empty()
+
+  var other = City()
+  index = other.add_street("High Street", :east_west)
+  for at in 0..6 {
+    id = other.add_junction(Junction { name: "Corner {at}", minimums: usual_minimums })
+    other.join(index, at, id)
+  }
+
+  expect between(sample_town, other, :evening).is_empty()
+}

@@ -1,5 +1,5 @@
 import test_tabs { BrowserTab, css, open_tab }
-import ../helpers { choose, drag_into, enter }
+import ../helpers { choose, drag_into, enter, show_street }
 
 with test_tabs
 
@@ -106,6 +106,7 @@ test "a lone junction's green gets no line, and an unbroken direction gets just 
 test "loading a city with other streets lists the runs on those that stayed" {
   tab = open_tab("/")
   drag_into(tab, "North Station", "Orchard")
+  show_street(tab, "Harbor Avenue")
   tab.click("More for this street")
   tab.click("Delete this street")
   expect listed(tab).is_empty()
