@@ -21,3 +21,8 @@ pub fn enter(tab: BrowserTab, field: Str, text: Str) {
   tab.type(css("input[aria-label='{field}']"), text)
   tab.press("enter")
 }
+
+pub fn rename(tab: BrowserTab, from: Str, to: Str) {
+  choose(tab, from)
+  enter(tab, "Name", to)
+}

@@ -1,5 +1,5 @@
 import test_tabs { BrowserTab, css, open_tab }
-import ../helpers { choose, drag_into, enter, show_street }
+import ../helpers { choose, drag_into, enter, rename, show_street }
 
 with test_tabs
 
@@ -117,4 +117,20 @@ test "loading a city with other streets lists the runs on those that stayed" {
     "better | Station Street southbound | North Station to Orchard Cross: 8 s → 14 s",
     "better | Station Street northbound | Orchard Cross to North Station: 4 s → 12 s",
   ]
+}
+
+test "renaming the junction at a break lists nothing" {
+  tab = open_evening()
+  rename(tab, "Chapel Corner", "Chapel Green")
+  expect tab.texts(css(".verdict"))[0] == "Broken at Chapel Green"
+  expect listed(tab).is_empty()
+}
+
+test "a break that moves between two junctions of one name is listed" {
+  tab = open_evening()
+  rename(tab, "Ferry Landing", "Twin")
+  rename(tab, "Chapel Corner", "Twin")
+  enter(tab, "Offset", "0")
+  enter(tab, "Own cycle", "80")
+  expect listed(tab).has("changed | Harbor Avenue eastbound | broken at Twin → broken at Twin")
 }
