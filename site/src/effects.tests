@@ -1,6 +1,6 @@
 import ./rules/city { Junction, usual_minimums }
 import ./rules/phases { Greens, Minimums }
-import ./rules/plan { Id }
+import ./rules/plan { Id, Name }
 import ./rules/sample
 import ./rules/street { Link }
 
@@ -184,4 +184,52 @@ test "a street isn't taken for another of the same name, or for one in another c
   }
 
   expect between(sample_town, other, :evening).is_empty()
+}
+
+const few_names: List<Name> = ["Harbor Avenue", "Station Street", "Mill Gate"]
+
+// Hands out the names in turn, so that some are shared and some are swapped. None keeps a name.
+fn renamed(town: City, picks: [u8?]) -> City {
+  var named = copy town
+  for id, junction in town.junctions {
+    named.set_junction(id, Junction { ..junction, name: name_at(picks, id) else continue })
+  }
+
+  for index in 0..town.streets.size {
+    named.rename_street(index, name_at(picks, index) else continue)
+  }
+
+  for peak in Peak.all {
+    for id, _ in town.plan(peak).nodes {
+      name = name_at(picks, id) else continue
+      named.change_plan(peak, it => it.rename_group(id, name))
+    }
+  }
+
+  named
+}
+
+fn name_at(picks: [u8?], turn: Int) -> Name? {
+  if picks.is_empty() { return none }
+  few_names[Int(try picks[turn % picks.size]) % few_names.size]
+}
+
+test "a change to names alone lists nothing" (peak: Peak, changes: Edits, picks: List<u8?>) {
+  var town = copy sample_town
+  for change in changes { apply(edit town, peak, change) }
+  expect between(town, renamed(town, picks), peak).is_empty()
+}
+
+test "names make no difference to what an edit lists" (
+  peak: Peak,
+  changes: Edits,
+  picks: List<u8?>,
+) {
+  var town = copy sample_town
+  for change in changes {
+    before = copy town
+    apply(edit town, peak, change)
+    expect between(renamed(before, picks), renamed(town, picks), peak).map(it => it.tone)
+      == between(before, town, peak).map(it => it.tone)
+  }
 }
