@@ -55,7 +55,9 @@ fn on_waves(before: City, after: City, peak: Peak) -> List<Effect> {
 // A street has no id, and an opened file may have it at another position. So it's known by its
 // junctions, or failing that by its name.
 fn as_it_was(before: City, after: City, road: Street) -> Street? {
-  if before.streets.has(road) { return road }
+  for it in before.streets {
+    if it.axis == road.axis and it.stops == road.stops { return it }
+  }
 
   // Another city's file uses the same ids for other junctions.
   kept = road.stops
@@ -67,7 +69,7 @@ fn as_it_was(before: City, after: City, road: Street) -> Street? {
 }
 
 fn on_whole_route(was: Route, now: Route) -> Effect? {
-  if was.verdict() == now.verdict() { return none }
+  if was.breaks() == now.breaks() and score(was.wave) == score(now.wave) { return none }
   Effect {
     tone: compare(was.wave, now.wave),
     subject: now.title(),
@@ -100,6 +102,10 @@ fn Route.junction_after(self, passed: Size) -> Id { @road.junction_after(passed,
 
 fn Route.ends(self, run: Run) -> (Id, Id) {
   (@junction_after(run.first), @junction_after(run.last()))
+}
+
+fn Route.breaks(self) -> List<Id> {
+  @wave.runs[1..].map(((run, _)) => @junction_after(run.first))
 }
 
 fn Route.title(self) -> Text { words.route(@road, @wave.direction) }
