@@ -1,5 +1,5 @@
-import test_tabs { BrowserTab, css, open_tab }
-import ../helpers { drag_into, show_street, windows }
+import test_tabs { BrowserTab, css, open_tab, wait }
+import ../helpers { drag_into, rename, show_street, windows }
 
 with test_tabs
 
@@ -103,4 +103,29 @@ test "one direction can be hidden" {
   tab = open_tab("/")
   tab.click("Show Westbound")
   expect tab.count(css("g.backward .band")) == 0 and tab.count(css("g.forward .band")) > 0
+}
+
+// Every label is inside the chart, and clear of the other labels, the lights and the time axis.
+fn expect_labels_clear(tab: BrowserTab) {
+  chart = tab.bounding_box(css(".chart"))
+  labels = tab.bounding_boxes(css(".stop-label"))
+  others = tab.bounding_boxes(css(".chart :is(.plot > svg, .bar, .tick span, .axis-name)"))
+  for at, label in labels {
+    expect not (labels[at + 1..] + others).any(it => it.overlaps(label))
+  }
+
+  expect tab.bounding_boxes(css(".stop-label b")).all(it => it.x >= chart.x)
+}
+
+test "names made of two streets show whole" {
+  tab = open_tab("/")
+  tab.resize(1440, 900)
+  wait(1s)
+  rename(tab, "Mill Gate", "Harbor Avenue & Mill Street")
+  rename(tab, "Canal Bridge", "Harbor Avenue & Canal Street")
+  expect tab.count(css(".last-change li")) == 0
+  expect tab.texts(css(".stop-label b"))[..2]
+    == ["Harbor Avenue & Mill Street", "Harbor Avenue & Canal Street"]
+  expect_labels_clear(tab)
+  expect not tab.overflows_horizontally(css(".stop-label, .stop-label b"))
 }
