@@ -1,5 +1,11 @@
-import test_tabs { BrowserTab, css, open_tab, wait }
+import json
+import test_tabs { BrowserTab, css, open_tab, role, wait }
 import ../helpers { drag_into, rename, show_street, windows }
+import ../rules/city { Junction, usual_minimums }
+import ../rules/phases { Minimums }
+import ../rules/plan { Name }
+import ../rules/sample
+import ../rules/street { Link }
 
 with test_tabs
 
@@ -105,16 +111,15 @@ test "one direction can be hidden" {
   expect tab.count(css("g.backward .band")) == 0 and tab.count(css("g.forward .band")) > 0
 }
 
-// Every label is inside the chart, and clear of the other labels, the lights and the time axis.
+// Every label is inside the panel, and clear of the other labels, the lights and the time axis.
 fn expect_labels_clear(tab: BrowserTab) {
-  chart = tab.bounding_box(css(".chart"))
+  panel = tab.bounding_box(css(".panel:has(.chart)"))
   labels = tab.bounding_boxes(css(".stop-label"))
   others = tab.bounding_boxes(css(".chart :is(.plot > svg, .bar, .tick span, .axis-name)"))
   for at, label in labels {
     expect not (labels[at + 1..] + others).any(it => it.overlaps(label))
+    expect label.x > panel.x
   }
-
-  expect tab.bounding_boxes(css(".stop-label b")).all(it => it.x >= chart.x)
 }
 
 test "names made of two streets show whole" {
@@ -128,4 +133,52 @@ test "names made of two streets show whole" {
     == ["Harbor Avenue & Mill Street", "Harbor Avenue & Canal Street"]
   expect_labels_clear(tab)
   expect not tab.overflows_horizontally(css(".stop-label, .stop-label b"))
+}
+
+// Opens Harbor Avenue with these six names, and its first five rows as close as rows can be. Each
+// junction is flagged, which makes its label as large as it gets.
+fn open_crowded(names: [Name], width: Int) -> BrowserTab {
+  var town = sample.town()
+  for at, name in names {
+    minimums = Minimums { ..usual_minimums, walk: 99 }
+    town.set_junction(town.streets[0].stops[at].junction, Junction { name, minimums })
+    town.set_link(0, at, Link { meters: if at < 5 { 1 } else { 9999 } })
+  }
+
+  tab = open_tab("/")
+  tab.store(:local, "city", json.encode(town))
+  tab.resize(width, 900)
+  wait(1s)
+  expect tab.texts(css(".stop-label b")) == names
+  tab
+}
+
+test "ordinary names of up to 30 characters show whole" {
+  set_time_limit(120s)
+  names = [
+    "Avenue 1 & 19 Street Northeast", "Commonwealth & Woodward Avenue",
+    "MEADOWBROOK ROAD & MAIN STREET", "Oberwaldmannsdorferhauptstraße",
+    "Champs-Élysées / Rue Montaigne", "Широкая улица и Большое шоссе.",
+  ]
+  length = each(6, 14, 22, 30)
+  tab = open_crowded(names.map(it => Name(it.first_chars(length).trim())), 1440)
+  expect_labels_clear(tab)
+  expect not tab.overflows_horizontally(css(".stop-label, .stop-label b"))
+}
+
+test "at any width the longest names leave room for the lights, and show whole when pointed at" {
+  set_time_limit(120s)
+  names = List.filled_by(6, at => Name("W".repeat(10 + at * 10)))
+  width = each(360, 760, 1120, 1440)
+  tab = open_crowded(names, width)
+  expect_labels_clear(tab)
+  expect tab.bounding_box(css(".plot > svg")).width > tab.bounding_box(css(".chart")).width / 2.0
+  for name in names {
+    tab.hover(css(".stop-label b", text: name))
+    wait(1s)
+    expect tab.texts(role(:tooltip)) == [name]
+    tip = tab.bounding_box(role(:tooltip))
+    expect 0.0 <= tip.x and tip.x + tip.width <= F64(width)
+    expect not tab.overflows_horizontally(css("html, [role=tooltip]"))
+  }
 }
