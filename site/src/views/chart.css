@@ -1,4 +1,25 @@
-.chart { --labels: 112px; padding: 0 12px 22px var(--labels); user-select: none }
+.chart {
+  --labels-least: 110px;
+  --labels-most: 42cqw;
+
+  display: grid;
+  grid-template-columns: auto 1fr;
+  gap: 2px;
+  padding: 0 12px 22px 0;
+  container-type: inline-size;
+  user-select: none;
+}
+
+/* The labels hang outside the plot, so an unseen copy of the names makes room for the longest. */
+.chart::before { content: attr(data-names) / ""; height: 0; overflow: hidden; white-space: pre }
+.chart::before, .stop-label b { font-size: 0.8rem; font-weight: 600 }
+.chart::before, .stop-label {
+  box-sizing: border-box;
+  min-width: var(--labels-least);
+  max-width: var(--labels-most);
+  padding-inline: 6px;
+}
+
 .plot { position: relative }
 .plot > svg { position: absolute; inset: 0; width: 100%; height: 100%; overflow: hidden }
 
@@ -55,8 +76,8 @@ polygon { vector-effect: non-scaling-stroke }
   position: absolute;
   right: calc(100% + 6px);
   display: block;
-  width: calc(var(--labels) - 2px);
-  padding: 2px 6px;
+  width: max-content;
+  padding-block: 2px;
   border-radius: 6px;
   translate: 0 -50%;
   line-height: 1.2;
@@ -64,13 +85,7 @@ polygon { vector-effect: non-scaling-stroke }
   white-space: nowrap;
 }
 
-.stop-label b {
-  display: block;
-  overflow: hidden;
-  font-size: 0.8rem;
-  font-weight: 600;
-  text-overflow: ellipsis;
-}
+.stop-label b { display: block; overflow: hidden; text-overflow: ellipsis }
 
 .stop-label small {
   display: flex;
@@ -85,8 +100,8 @@ polygon { vector-effect: non-scaling-stroke }
 .selected .stop-label { background: color-mix(in srgb, var(--primary) 15%, transparent) }
 
 @media (max-width: 700px) {
-  .chart { --labels: 88px }
+  .chart { --labels-least: 86px }
   .boundary span { margin-inline: 16px; padding-inline: 4px; font-size: 0.68rem }
-  .stop-label { padding-inline: 2px }
-  .stop-label b { font-size: 0.72rem }
+  .chart::before, .stop-label { padding-inline: 2px }
+  .chart::before, .stop-label b { font-size: 0.72rem }
 }

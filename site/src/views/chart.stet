@@ -16,8 +16,9 @@ const tick_count = 6
 pub view Chart(found: Survey, horizon: Size, directions: List<Direction>) {
   live ys = shapes.levels(found.street)
   live height = shapes.height(@ys)
+  live names = found.street.stops.filter_map(stop => state.town.junctions.get(stop.junction)?.name)
 
-  <div class="chart">
+  <div class="chart" data-names={@names.join("\n")}>
     <div class="plot" style.height="{@height}px">
       for tick in 0..=tick_count {
         second = tick * horizon / tick_count
@@ -93,7 +94,7 @@ view BoundaryMark(it: Boundary, top: Int, bottom: Int) {
 view StopLabel(id: Id, meters: Int, cycle: Int) {
   junction = state.town.junctions.get(id) else return
 
-  <button class="plain stop-label" on.click={state.select(id)}>
+  <button class="plain stop-label" data-tip={junction.name} on.click={state.select(id)}>
     <b>{junction.name}</b>
     if state.shortfalls.has(id) {
       <small class="flagged"><Icon name={icons.footprints}/>"{meters} m · {cycle} s"</small>

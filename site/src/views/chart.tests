@@ -182,3 +182,20 @@ test "at any width the longest names leave room for the lights, and show whole w
     expect not tab.overflows_horizontally(css("html, [role=tooltip]"))
   }
 }
+
+test "beside long names, the lights, bands, boundaries and cars share one time axis" {
+  set_time_limit(120s)
+  tab = open_tab("/")
+  tab.click("Evening")
+  tab.click("3 min")
+  rename(tab, "Canal Bridge", "Harbor Avenue & Canal Street")
+  expect_bands_on_green(tab, 180)
+  tab.click("Drive")
+  axis = tab.bounding_box(css(".plot > svg"))
+  for part in [".bar", ".boundary", ".overlay"] {
+    expect tab.bounding_boxes(css(part)).all(it => it.x == axis.x and it.width == axis.width)
+  }
+
+  ticks = tab.bounding_boxes(css(".tick"))
+  expect ticks[0].x == axis.x and ticks[tick_count].x == axis.x + axis.width
+}
