@@ -36,6 +36,12 @@ pub fn Boundary.drifts(self) -> Bool {
   @realigns_every > max(@before, @after)
 }
 
+pub fn drifts_between(before: Cycle, after: Cycle) -> Bool {
+  claim result == not keep_in_step(before, after)
+
+  between(before, after) is some(it) and it.drifts()
+}
+
 expect between(80, 60) is some(it) and it.realigns_every == 240 and it.drifts()
 expect between(40, 80) is some(it) and it.realigns_every == 80 and not it.drifts()
 expect between(239, 240)?.realigns_every == 57_360

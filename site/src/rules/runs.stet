@@ -1,4 +1,5 @@
 // Divides a street, in one direction, into runs of green lights.
+import ./boundary
 import ./phases { Cycle }
 import ./window { Gate, GreenWindow, meets_only_green, repeat_together }
 
@@ -43,7 +44,9 @@ fn longest_from(gates: [Gate], first: Size) -> (Run, Ending) {
 
   var run = run_through(gates[first..first + 1], first, gates[first].signal.cycle)
   for last in first + 1..gates.size {
-    period = max(run.period, gates[last].signal.cycle)
+    cycle = gates[last].signal.cycle
+    if boundary.drifts_between(gates[last - 1].signal.cycle, cycle) { return (run, :drift) }
+    period = max(run.period, cycle)
     if not repeat_together(gates[first..last + 1], period) { return (run, :drift) }
     longer = run_through(gates[first..last + 1], first, period)
     if longer.window.width == 0 { return (run, :red_light) }

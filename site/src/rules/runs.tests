@@ -33,6 +33,11 @@ test "a run breaks at a cycle that drifts, but carries on through a half cycle" 
     == ["0-1: 12 s from 0, drift", "2-2: 30 s from 0, end_of_street"]
 }
 
+test "a run breaks between neighbors that drift, even if both go into an earlier cycle" {
+  expect described([120, 40, 60].map(cycle => gate(0, 0, 20, cycle: Cycle(cycle))))
+    == ["0-1: 20 s from 0, drift", "2-2: 20 s from 0, end_of_street"]
+}
+
 test "a street with no junctions has no runs, and a light with no green has no window" {
   expect described([]).is_empty()
   expect described([gate(0, 0, 0), gate(9, 9, 9)])

@@ -71,8 +71,7 @@ pub fn Wave.unbroken_run(self) -> Run? {
 }
 
 pub fn Wave.drifts_after(self, passed: Size) -> Bool {
-  boundary.between(@gates[passed].signal.cycle, @gates[passed + 1].signal.cycle) is some(it)
-    and it.drifts()
+  boundary.drifts_between(@gates[passed].signal.cycle, @gates[passed + 1].signal.cycle)
 }
 
 // Returns every junction whose phases don't fit, whether or not it's on a street.

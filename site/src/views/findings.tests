@@ -30,3 +30,16 @@ test "a half cycle is marked as in step, but can't join two cycles that drift" {
   expect tab.texts(css(".boundary"))[1] == "40 s and 80 s cycles differ, but keep in step"
   expect tab.has_text(css(".findings"), "The run from Mill Gate falls out of step at Market Cross.")
 }
+
+test "no window crosses a boundary that drifts, even if a longer cycle before it holds both" {
+  tab = open_tab("/")
+  helpers.show_street(tab, "Orchard Road")
+  for (name, cycle) in [("Elm School", "120"), ("Orchard Cross", "40")] {
+    choose(tab, name)
+    enter(tab, "Own cycle", cycle)
+  }
+
+  expect tab.texts(css(".boundary.drifts"))
+    == ["40 s and 60 s cycles drift, and realign every 120 s"]
+  expect tab.texts(css(".verdict"))[0] == "Broken at Library"
+}
