@@ -1,7 +1,7 @@
 // Divides a street, in one direction, into runs of green lights.
-import ./boundary
+import ./boundary { keep_in_step }
 import ./phases { Cycle }
-import ./window { Gate, GreenWindow, meets_only_green, repeat_together }
+import ./window { Gate, GreenWindow, has_none_wider, meets_only_green, passes, repeat_together }
 
 // A run is a row of neighbors that some cars pass without stopping, in every period. `first` is
 // the position of its first gate along the street.
@@ -12,12 +12,53 @@ pub type Run {
   pub readonly window: GreenWindow,
 }
   claim @gates.size > 0 and repeat_together(@gates, @period)
+  claim any gate in @gates { gate.signal.cycle == @period }
+  claim neighbors_keep_in_step(@gates)
   claim meets_only_green(@gates, @window.from, @window.width)
+  // The window is the widest that there is, unless the lights are green all the time.
+  claim @window.width == @period or has_none_wider(@gates, @window.width)
 
 // A run ends early where none of its cars would meet a green, or where the next cycle drifts.
 pub type Ending = end_of_street | red_light | drift
 
 pub fn Run.last(self) -> Size { @first + @gates.size - 1 }
+
+pub spec fn neighbors_keep_in_step(gates: [Gate]) -> Bool {
+  every at in 1..gates.size {
+    keep_in_step(gates[at - 1].signal.cycle, gates[at].signal.cycle)
+  }
+}
+
+// A row of lights is steady if no neighbors drift, and all the cycles go into the longest.
+pub spec fn is_steady(gates: [Gate]) -> Bool {
+  neighbors_keep_in_step(gates)
+    and any longest in gates { repeat_together(gates, longest.signal.cycle) }
+}
+
+// Says that the run from `first` can't take in the gate at `next`, and that `ending` is the reason.
+pub spec fn has_to_end(gates: [Gate], first: Int, next: Int, ending: Ending) -> Bool {
+  if next >= gates.size { return ending == :end_of_street }
+  longer = gates[first..next + 1]
+  if not is_steady(longer) { return ending == :drift }
+  ending == :red_light and every second: Int { not passes(longer, second) }
+}
+
+// The runs follow one another from the first gate to the last, and none ends sooner than it has to.
+pub spec fn is_divided_into(gates: [Gate], found: [(Run, Ending)]) -> Bool {
+  (if found.last() is some((run, _)) { run.first + run.gates.size } else { 0 }) == gates.size
+    and (every at, (run, _) in found {
+      run.first == if at == 0 { 0 } else { found[at - 1].0.first + found[at - 1].0.gates.size }
+    })
+    and every (run, ending) in found { is_run_of(gates, run, ending) }
+}
+
+pub spec fn is_run_of(gates: [Gate], run: Run, ending: Ending) -> Bool {
+  next = run.first + run.gates.size
+  next <= gates.size
+    and run.gates == gates[run.first..next]
+    and (run.gates.size == 1 or run.window.width > 0)
+    and has_to_end(gates, run.first, next, ending)
+}
 
 // Each run goes as far as it can, and the next begins at the gate that stopped it.
 pub fn divide(gates: [Gate]) -> List<(Run, Ending)> {
@@ -26,6 +67,7 @@ pub fn divide(gates: [Gate]) -> List<(Run, Ending)> {
   }
 
   claim result.sum(((run, _)) => run.gates.size) == gates.size
+  claim is_divided_into(gates, result)
 
   var found = List<(Run, Ending)>(), first = 0
   while first < gates.size {
@@ -39,16 +81,15 @@ pub fn divide(gates: [Gate]) -> List<(Run, Ending)> {
 
 fn longest_from(gates: [Gate], first: Size) -> (Run, Ending) {
   require first < gates.size
-  claim result.0.first == first and first + result.0.gates.size <= gates.size
-  claim result.0.gates == gates[first..first + result.0.gates.size]
+  claim result.0.first == first and is_run_of(gates, result.0, result.1)
 
   var run = run_through(gates[first..first + 1], first, gates[first].signal.cycle)
   for last in first + 1..gates.size {
-    cycle = gates[last].signal.cycle
-    if boundary.drifts_between(gates[last - 1].signal.cycle, cycle) { return (run, :drift) }
-    period = max(run.period, cycle)
-    if not repeat_together(gates[first..last + 1], period) { return (run, :drift) }
-    longer = run_through(gates[first..last + 1], first, period)
+    invariant run.first == first and run.gates == gates[first..last]
+
+    row = gates[first..last + 1]
+    period = period_with_next(run, row) else return (run, :drift)
+    longer = run_through(row, first, period)
     if longer.window.width == 0 { return (run, :red_light) }
     run = longer
   }
@@ -56,10 +97,31 @@ fn longest_from(gates: [Gate], first: Size) -> (Run, Ending) {
   (run, :end_of_street)
 }
 
+// `row` is the run's gates and the one after them. Returns none if that one falls out of step.
+fn period_with_next(run: Run, row: [Gate]) -> Cycle? {
+  proved require row.size == run.gates.size + 1 and run.gates == row[..run.gates.size]
+  claim (result is not none) == is_steady(row)
+  claim if result is some(period) {
+    repeat_together(row, period) and any gate in row { gate.signal.cycle == period }
+  }
+
+  (before, after) = (row[row.size - 2].signal.cycle, row[row.size - 1].signal.cycle)
+  period = max(run.period, after)
+  prove every gate in row { gate.signal.cycle <= period }
+  prove any gate in row { gate.signal.cycle == period }
+  prove neighbors_keep_in_step(row) == keep_in_step(before, after)
+  if boundary.drifts_between(before, after) or not repeat_together(row, period) { return none }
+  period
+}
+
 fn run_through(gates: [Gate], first: Size, period: Cycle) -> Run {
   require gates.size > 0 and repeat_together(gates, period)
+  proved require neighbors_keep_in_step(gates)
+  proved require any gate in gates { gate.signal.cycle == period }
 
-  Run { first, gates, period, window: window.widest(gates, period) }
+  widest = window.widest(gates, period)
+  proof if widest.width < period { window.one_period_is_enough(gates, widest.width, period) }
+  Run { first, gates, period, window: widest }
 }
 
 // Returns each repeat of the window that's on the road between second 0 and second `until`. These

@@ -63,3 +63,59 @@ test "a run ends at a red light only if no car could get further" (lights: List<
     }
   }
 }
+
+// Some of these go into others, and some drift.
+const cycles: List<Cycle> = [20, 30, 40, 60, 120]
+
+data DrawnLight { cycle: u8, start: u8, green: u8, travel: u8 }
+type DrawnLights = List<DrawnLight> where it.size <= 6
+
+fn gates_of(lights: [DrawnLight]) -> List<Gate> {
+  List.filled_by(lights.size, at => {
+    cycle = cycles[Int(lights[at].cycle) % cycles.size]
+    reach = lights[..at].sum(it => Int(it.travel))
+    gate(reach, Int(lights[at].start), cycle - Int(lights[at].green) % (cycle + 1), cycle: cycle)
+  })
+}
+
+// Returns the most cars in a row that get through, of one a second, or none if the cycles drift.
+fn model_width(row: [Gate]) -> Int? {
+  lengths = row.map(it => Int(it.signal.cycle))
+  longest = try lengths.max()
+  for at, length in lengths {
+    previous = lengths[max(at - 1, 0)]
+    if longest % length != 0 or max(previous, length) % min(previous, length) != 0 { return none }
+  }
+
+  var most = 0, streak = 0
+  for second in 1200..1200 + 2 * longest {
+    stopped =
+      row.any(it => (second + it.reach - it.signal.start) % it.signal.cycle >= it.signal.green)
+    streak = if stopped { 0 } else { streak + 1 }
+    most = max(most, streak)
+  }
+
+  min(most, longest)
+}
+
+test "with cycles of any kind, the runs are those that cars find" (lights: DrawnLights) {
+  gates = gates_of(lights)
+  var expected = List<(Int, Int?, Ending)>(), first = 0
+  for next in 1..=gates.size {
+    ending: Ending = if next == gates.size {
+      :end_of_street
+    } else {
+      match model_width(gates[first..next + 1]) {
+        none => :drift
+        some(0) => :red_light
+        some(_) => continue
+      }
+    }
+
+    expected.push((first, model_width(gates[first..next]), ending))
+    first = next
+  }
+
+  expect divide(gates).map(((run, ending)) => (Int(run.first), some(Int(run.window.width)), ending))
+    == expected
+}

@@ -12,12 +12,17 @@ fn is_clear(gates: [Gate], second: Int) -> Bool {
   gates.all(gate => gate.signal.light_at(second + gate.reach) == :green)
 }
 
-spec fn passes(gates: [Gate], second: Int) -> Bool {
+pub spec fn passes(gates: [Gate], second: Int) -> Bool {
   every gate in gates { is_green(gate.signal, second + gate.reach) }
 }
 
 pub spec fn meets_only_green(gates: [Gate], from: Int, width: Int) -> Bool {
   every second in from..from + width { passes(gates, second) }
+}
+
+// No window is wider than `width`, whenever it opens.
+pub spec fn has_none_wider(gates: [Gate], width: Int) -> Bool {
+  every from: Int { not meets_only_green(gates, from, width + 1) }
 }
 
 // Returns the widest window that opens within one period. Its width is 0 if no car gets through.
@@ -48,6 +53,8 @@ fn clear_seconds(gates: [Gate], from: Int, most: Cycle) -> Size {
 }
 
 pub fn repeat_together(gates: [Gate], period: Cycle) -> Bool {
+  claim result == every gate in gates { period % gate.signal.cycle == 0 }
+
   gates.all(gate => period % gate.signal.cycle == 0)
 }
 
@@ -63,6 +70,20 @@ pub proof fn stays_green(gates: [Gate], from: Int, width: Int, period: Cycle, tu
   spec shift = turns * period
   prove every second in from + shift..from + shift + width { passes(gates, second) } by {
     passes_again(gates, second - shift, period, turns)
+  }
+}
+
+// A wider window at any other time would have a repeat that opens in the first period.
+pub proof fn one_period_is_enough(gates: [Gate], width: Int, period: Cycle) {
+  require repeat_together(gates, period)
+  require every from in 0..period { not meets_only_green(gates, from, width + 1) }
+  claim has_none_wider(gates, width)
+
+  prove every from: Int { not meets_only_green(gates, from, width + 1) } by {
+    if meets_only_green(gates, from, width + 1) {
+      stays_green(gates, from, width + 1, period, -from.floor_div(period))
+      prove meets_only_green(gates, from.floor_mod(period), width + 1)
+    }
   }
 }
 
