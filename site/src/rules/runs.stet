@@ -124,12 +124,27 @@ fn run_through(gates: [Gate], first: Size, period: Cycle) -> Run {
   Run { first, gates, period, window: widest }
 }
 
+// The first car reaches the run before `until`, and the last hasn't left it by second 0.
+spec fn Run.is_on_the_road(self, from: Int, until: Int) -> Bool {
+  from + @gates[0].reach < until and from + @window.width + @gates[@gates.size - 1].reach > 0
+}
+
 // Returns each repeat of the window that's on the road between second 0 and second `until`. These
 // are the windows that the chart draws.
 pub fn Run.windows(self, until: Size) -> List<GreenWindow> {
   claim every shown in result {
     shown.width == @window.width and meets_only_green(@gates, shown.from, shown.width)
   }
+
+  // No repeat is left out, and none is drawn twice.
+  claim every turns: Int {
+    from = @window.from + turns * @period
+    if @is_on_the_road(from, until) {
+      any shown in result { shown.from == from }
+    }
+  }
+
+  claim every at in 1..result.size { result[at].from == result[at - 1].from + @period }
 
   opens = @window.from + @gates[0].reach
   closes = @window.from + @window.width + @gates[@gates.size - 1].reach
