@@ -52,7 +52,7 @@ pub fn Plan.lineage(self, id: Id) -> List<Id> {
   [grandparent, parent, id]
 }
 
-spec fn inherited_cycle(plan: Plan, id: Id) -> Int {
+pub spec fn inherited_cycle(plan: Plan, id: Id) -> Int {
   require plan.nodes.has(id)
   decreases tier(plan.nodes[id].role)
 
@@ -61,7 +61,7 @@ spec fn inherited_cycle(plan: Plan, id: Id) -> Int {
   if node.parent is some(parent) { inherited_cycle(plan, parent) } else { plan.cycle }
 }
 
-spec fn inherited_offsets(plan: Plan, id: Id) -> Int {
+pub spec fn inherited_offsets(plan: Plan, id: Id) -> Int {
   require plan.nodes.has(id)
   decreases tier(plan.nodes[id].role)
 
@@ -202,6 +202,9 @@ fn offset_to_reach(start: Int, inherited: Int, cycle: Cycle) -> Offset {
 }
 
 pub fn Plan.greens_of(self, id: Id) -> Greens {
+  require @has_junction(id)
+  claim @nodes[id].role == :junction(result)
+
   :junction(greens) = @nodes[id].role else panic("only a junction has greens")
   greens
 }

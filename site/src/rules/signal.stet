@@ -52,8 +52,15 @@ proof fn whole_cycles_drop_out(elapsed: Int, cycles: Int, cycle: Int) {
   claim (elapsed + cycles * cycle).floor_mod(cycle) == elapsed.floor_mod(cycle)
 }
 
+pub spec fn shows(signal: Signal, second: Int) -> Light {
+  if is_green(signal, second) { return :green }
+  if (second - signal.start).floor_mod(signal.cycle) < signal.green + signal.amber { return :amber }
+  :red
+}
+
 pub fn Signal.light_at(self, second: Int) -> Light {
   claim (result == :green) == is_green(self, second)
+  claim result == shows(self, second)
 
   elapsed = (second - @start).floor_mod(@cycle)
   if elapsed < @green { :green } else if elapsed < @green + @amber { :amber } else { :red }

@@ -1,3 +1,4 @@
+import ./phases { Cycle }
 import ./sample { id_of }
 
 fn windows(town: City, peak: Peak, index: Size) -> List<(Int, Int)?> {
@@ -23,4 +24,20 @@ test "moving Market Cross to Old Town breaks that, and leaves its pedestrians sh
   expect of_street(town, :morning, town.streets[0]).boundaries.map(it => it.0) == [2, 3]
   expect shortfalls(town, :morning).get(market) == some(:cycle_too_short(62))
   expect shortfalls(town, :evening).is_empty()
+}
+
+test "the cross street's green starts after the first amber, and is cut to leave room for its own" {
+  var town = sample.town()
+  mill = id_of(town, "Mill Gate")
+  expect signal_at(town, :morning, mill, :north_south)
+    == Signal { cycle: 80, start: 58, green: 18, amber: 3 }
+
+  // Its greens are 40 s and 18 s, and it starts at second 15.
+  for (cycle, east_west, north_south) in [(60, 40, 14), (40, 34, 0)] {
+    town.change_plan(:morning, timing => timing.set_cycle(mill, Cycle.of(cycle)))
+    expect Axis.all
+        .map(axis => signal_at(town, :morning, mill, axis))
+        .map(it => (it.start, Int(it.green)))
+      == [(15, east_west), (18 + east_west, north_south)]
+  }
 }
