@@ -1,9 +1,10 @@
-// What the numbers that the engineer entered mean for a driver. The claims in survey.stet hold the
-// page's arithmetic to these definitions, so they call none of it.
+// What the numbers that the engineer entered mean for a driver. Claims hold the page's arithmetic
+// to these definitions, so they call none of it.
 import ./city { City, Peak }
 import ./phases { Axis }
 import ./plan { Id, inherited_cycle, inherited_offsets }
 import ./signal { Light }
+import ./street { Direction, Street }
 
 // Returns the seconds of a cycle at which one street's green begins and ends. A green is cut where
 // it would leave no room for the ambers.
@@ -14,7 +15,8 @@ pub spec fn green_phase(town: City, peak: Peak, junction: Id, axis: Axis) -> (In
   first_ends = min(greens.east_west, cycle - 2 * amber)
   match axis {
     :east_west => (0, first_ends)
-    :north_south => (first_ends + amber, min(first_ends + amber + greens.north_south, cycle - amber))
+    :north_south =>
+      (first_ends + amber, min(first_ends + amber + greens.north_south, cycle - amber))
   }
 }
 
@@ -26,4 +28,56 @@ pub spec fn light(town: City, peak: Peak, junction: Id, axis: Axis, second: Int)
   (begins, ends) = green_phase(town, peak, junction, axis)
   if begins <= elapsed < ends { return :green }
   if ends <= elapsed < ends + town.junctions[junction].minimums.amber { :amber } else { :red }
+}
+
+// Returns the junction that a car comes to after it has passed `passed` others.
+pub spec fn junction_met(road: Street, direction: Direction, passed: Int) -> Id {
+  require 0 <= passed < road.stops.size
+
+  road.stops[if direction == :forward { passed } else { road.stops.size - 1 - passed }].junction
+}
+
+// Returns the seconds that the car takes to get there, one road at a time. Going backward, the road
+// that it has just driven belongs to the stop that it has left.
+pub spec fn travel(road: Street, direction: Direction, passed: Int) -> Int {
+  require 0 <= passed < road.stops.size
+  decreases passed
+
+  if passed == 0 { return 0 }
+  travel(road, direction, passed - 1) + match direction {
+    :forward => road.stops[passed].link.forward
+    :backward => road.stops[road.stops.size - passed].link.backward
+  }
+}
+
+// Returns the light that a car finds there, if it enters the street at `enters` and isn't held up.
+pub spec fn light_met(
+  town: City,
+  peak: Peak,
+  road: Street,
+  direction: Direction,
+  enters: Int,
+  passed: Int,
+) -> Light {
+  require 0 <= passed < road.stops.size
+
+  arrives = enters + travel(road, direction, passed)
+  light(town, peak, junction_met(road, direction, passed), road.axis, arrives)
+}
+
+// Says that such a car finds green at each junction from the `first` that it meets, up to `next`.
+pub spec fn gets_through(
+  town: City,
+  peak: Peak,
+  road: Street,
+  direction: Direction,
+  enters: Int,
+  first: Int,
+  next: Int,
+) -> Bool {
+  require 0 <= first and next <= road.stops.size
+
+  every passed in first..next {
+    light_met(town, peak, road, direction, enters, passed) == :green
+  }
 }

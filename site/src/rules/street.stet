@@ -1,5 +1,6 @@
 // A street is a row of junctions on the ground. It's the same in every plan.
 import json { Json }
+import ./entered
 import ./phases { Axis }
 import ./plan { Id, Name }
 
@@ -46,11 +47,18 @@ pub fn Street.position_after(self, passed: Size, direction: Direction) -> Size {
 }
 
 pub fn Street.junction_after(self, passed: Size, direction: Direction) -> Id {
+  require passed < @stops.size
+  claim result == entered.junction_met(self, direction, passed)
+
   @stops[@position_after(passed, direction)].junction
 }
 
 // Returns the seconds that a car takes to reach a stop, from the end where it enters the street.
 pub fn Street.reach(self, position: Size, direction: Direction) -> Int {
+  require position < @stops.size
+  spec passed = if direction == :forward { position } else { @stops.size - 1 - position }
+  claim result == entered.travel(self, direction, passed)
+
   match direction {
     :forward => @stops[1..position + 1].sum(stop => stop.link.forward)
     :backward => @stops[position + 1..].sum(stop => stop.link.backward)

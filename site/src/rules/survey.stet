@@ -7,7 +7,7 @@ import ./plan { Id }
 import ./runs { Ending, Run }
 import ./signal { Signal, shows }
 import ./street { Direction, Street }
-import ./window { Gate }
+import ./window { Gate, GreenWindow }
 
 part proofs/survey
 
@@ -23,30 +23,64 @@ pub data Survey {
 }
 
 pub fn of_street(town: City, peak: Peak, road: Street) -> Survey {
+  require road.stops.all(stop => town.junctions.has(stop.junction))
+  claim result.street == road and result.signals.size == road.stops.size
+  claim every at, stop in road.stops {
+    is_signal_of(result.signals[at], town, peak, stop.junction, road.axis)
+  }
+
+  claim result.waves.size == 2
+  claim result.waves[0].direction == :forward and result.waves[1].direction == :backward
+  claim every wave in result.waves { is_wave_of(wave, town, peak, road) }
+  claim marks_each_change(result.boundaries, result.signals)
+
   signals = road.stops.map(stop => signal_at(town, peak, stop.junction, road.axis))
   waves = Direction.all.map(direction => wave_along(road, signals, direction))
   Survey { street: road, boundaries: boundaries_among(signals), signals, waves }
 }
 
-// The signal shows what the entered numbers say that it should, at every second.
+// The signal has the junction's cycle and amber, and one street's green, counted from its start.
 pub spec fn is_signal_of(light: Signal, town: City, peak: Peak, junction: Id, axis: Axis) -> Bool {
-  light.cycle == plan.inherited_cycle(town.plan(peak), junction) and every second: Int {
-    shows(light, second) == entered.light(town, peak, junction, axis, second)
-  }
+  timing = town.plan(peak)
+  if not timing.has_junction(junction) or not town.junctions.has(junction) { return false }
+  (begins, ends) = entered.green_phase(town, peak, junction, axis)
+  light.cycle == plan.inherited_cycle(timing, junction)
+    and light.start == plan.inherited_offsets(timing, junction).floor_mod(light.cycle) + begins
+    and light.green == ends - begins
+    and light.amber == town.junctions[junction].minimums.amber
+}
+
+// The gates are the street's own lights, in the order and at the times that a car meets them.
+pub spec fn is_wave_of(wave: Wave, town: City, peak: Peak, road: Street) -> Bool {
+  wave.gates.size == road.stops.size
+    and runs.is_divided_into(wave.gates, wave.runs)
+    and every passed, gate in wave.gates {
+      junction = entered.junction_met(road, wave.direction, passed)
+      is_signal_of(gate.signal, town, peak, junction, road.axis)
+        and gate.reach == entered.travel(road, wave.direction, passed)
+    }
+}
+
+// Neighbors have a boundary exactly when their cycles differ, and it's between those two cycles.
+pub spec fn marks_each_change(boundaries: [(Size, Boundary)], signals: [Signal]) -> Bool {
+  (every at in 1..signals.size {
+    boundaries.any(found => found.0 == at) == (signals[at - 1].cycle != signals[at].cycle)
+  })
+    and every (at, it) in boundaries {
+      0 < at < signals.size and it.before == signals[at - 1].cycle and it.after == signals[at].cycle
+    }
 }
 
 pub fn signal_at(town: City, peak: Peak, junction: Id, axis: Axis) -> Signal {
   require town.junctions.has(junction)
-
-  spec green = entered.green_phase(town, peak, junction, axis)
   claim never panics except ["deep recursion"]
   claim result.cycle == town.plan(peak).cycle_of(junction)
-  claim result.start == town.plan(peak).start_of(junction) + green.0
   claim if axis == :east_west { result.start == town.plan(peak).start_of(junction) }
-  claim result.green == green.1 - green.0
-  claim result.amber == town.junctions[junction].minimums.amber
-  claim is_signal_of(result, town, peak, junction, axis) by {
-    follows_its_phase(result, town, peak, junction, axis)
+  claim is_signal_of(result, town, peak, junction, axis)
+  claim every second: Int {
+    shows(result, second) == entered.light(town, peak, junction, axis, second)
+  } by {
+    shows_what_was_entered(result, town, peak, junction, axis, second)
   }
 
   timing = town.plan(peak)
@@ -61,6 +95,15 @@ pub fn signal_at(town: City, peak: Peak, junction: Id, axis: Axis) -> Signal {
 }
 
 fn wave_along(road: Street, signals: [Signal], direction: Direction) -> Wave {
+  require signals.size == road.stops.size
+  claim result.direction == direction and result.gates.size == signals.size
+  claim every passed, gate in result.gates {
+    gate.signal == signals[if direction == :forward { passed } else { signals.size - 1 - passed }]
+      and gate.reach == entered.travel(road, direction, passed)
+  }
+
+  claim runs.is_divided_into(result.gates, result.runs)
+
   gates = List.filled_by(signals.size, passed => {
     position = road.position_after(passed, direction)
     Gate { signal: signals[position], reach: road.reach(position, direction) }
@@ -70,9 +113,7 @@ fn wave_along(road: Street, signals: [Signal], direction: Direction) -> Wave {
 }
 
 fn boundaries_among(signals: [Signal]) -> List<(Size, Boundary)> {
-  claim every at in 1..signals.size {
-    result.any(found => found.0 == at) == (signals[at - 1].cycle != signals[at].cycle)
-  }
+  claim marks_each_change(result, signals)
 
   var found = List<(Size, Boundary)>()
   for at in 1..signals.size {
@@ -86,11 +127,20 @@ fn boundaries_among(signals: [Signal]) -> List<(Size, Boundary)> {
 
 // Returns the run that covers the whole street, if one does.
 pub fn Wave.unbroken_run(self) -> Run? {
+  claim (result is not none) == (@runs.size == 1)
+  claim if result is some(run) and runs.is_divided_into(@gates, @runs) {
+    run == @runs[0].0 and run.gates == @gates
+  }
+
   [(run, _)] = @runs else return none
   run
 }
 
 pub fn Wave.drifts_after(self, passed: Size) -> Bool {
+  require passed + 1 < @gates.size
+  claim result
+    == not boundary.keep_in_step(@gates[passed].signal.cycle, @gates[passed + 1].signal.cycle)
+
   boundary.drifts_between(@gates[passed].signal.cycle, @gates[passed + 1].signal.cycle)
 }
 
@@ -116,6 +166,45 @@ pub fn shortfalls(town: City, peak: Peak) -> Map<Id, Shortfall> {
   }
 
   found
+}
+
+// A car that sets off in any window that the chart is given meets only green along that run, by the
+// offsets, greens and travel times that were entered.
+pub proof fn windows_never_cross_red(
+  town: City,
+  peak: Peak,
+  road: Street,
+  wave: Wave,
+  run: Run,
+  until: Size,
+  shown: GreenWindow,
+) {
+  require is_wave_of(wave, town, peak, road)
+  require any (it, _) in wave.runs { it == run }
+  require run.windows(until) returns _ and run.windows(until).has(shown)
+
+  spec next = run.first + run.gates.size
+  claim every enters in shown.from..shown.from + shown.width {
+    entered.gets_through(town, peak, road, wave.direction, enters, run.first, next)
+  } by {
+    prove window.passes(run.gates, enters)
+    gates_stand_for_junctions(wave, town, peak, road, enters, run.first, next)
+  }
+}
+
+// Where a run is said to be stopped, no car gets through both it and the next light, whenever it
+// sets off.
+pub proof fn no_car_gets_past_a_stop(town: City, peak: Peak, road: Street, wave: Wave, run: Run) {
+  require is_wave_of(wave, town, peak, road) and wave.runs.has((run, :red_light))
+
+  spec next = run.first + run.gates.size
+  claim next < road.stops.size
+  claim every enters: Int {
+    not entered.gets_through(town, peak, road, wave.direction, enters, run.first, next + 1)
+  } by {
+    prove runs.is_run_of(wave.gates, run, :red_light)
+    gates_stand_for_junctions(wave, town, peak, road, enters, run.first, next + 1)
+  }
 }
 
 // Whatever was entered, cars from two streets are never let into a junction at once.

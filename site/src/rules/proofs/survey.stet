@@ -1,25 +1,25 @@
 part of survey
 
 // The code wraps a junction's start and then adds the phase, which comes to the same lights.
-proof fn follows_its_phase(light: Signal, town: City, peak: Peak, junction: Id, axis: Axis) {
-  require town.plan(peak).has_junction(junction) and town.junctions.has(junction)
+proof fn shows_what_was_entered(
+  light: Signal,
+  town: City,
+  peak: Peak,
+  junction: Id,
+  axis: Axis,
+  second: Int,
+) {
+  require is_signal_of(light, town, peak, junction, axis)
+  claim shows(light, second) == entered.light(town, peak, junction, axis, second)
 
-  spec green = entered.green_phase(town, peak, junction, axis)
-  spec (begins, ends) = (green.0, green.1)
-  spec offsets = plan.inherited_offsets(town.plan(peak), junction)
-
-  require light.cycle == plan.inherited_cycle(town.plan(peak), junction)
-  require light.start == offsets.floor_mod(light.cycle) + begins and light.green == ends - begins
-  require light.amber == town.junctions[junction].minimums.amber
-
-  claim is_signal_of(light, town, peak, junction, axis)
-
+  spec (begins, ends) = entered.green_phase(town, peak, junction, axis)
   prove 0 <= begins and ends + light.amber <= light.cycle
-  prove every second: Int {
-    shows(light, second) == entered.light(town, peak, junction, axis, second)
-  } by {
-    elapsed_since_green(second, offsets, begins, light.cycle)
-  }
+  elapsed_since_green(
+    second,
+    plan.inherited_offsets(town.plan(peak), junction),
+    begins,
+    light.cycle,
+  )
 }
 
 proof fn elapsed_since_green(second: Int, offsets: Int, begins: Int, cycle: Int) {
@@ -28,4 +28,30 @@ proof fn elapsed_since_green(second: Int, offsets: Int, begins: Int, cycle: Int)
   spec elapsed = (second - offsets).floor_mod(cycle)
   claim (second - (offsets.floor_mod(cycle) + begins)).floor_mod(cycle)
     == if elapsed >= begins { elapsed - begins } else { elapsed - begins + cycle }
+}
+
+// Passing some of a wave's gates is the same as getting through those junctions.
+proof fn gates_stand_for_junctions(
+  wave: Wave,
+  town: City,
+  peak: Peak,
+  road: Street,
+  enters: Int,
+  first: Int,
+  next: Int,
+) {
+  require is_wave_of(wave, town, peak, road) and 0 <= first <= next <= wave.gates.size
+  claim window.passes(wave.gates[first..next], enters)
+    == entered.gets_through(town, peak, road, wave.direction, enters, first, next)
+
+  spec met = wave.gates[first..next]
+  prove every at, gate in met {
+    signal.is_green(gate.signal, enters + gate.reach)
+      == (entered.light_met(town, peak, road, wave.direction, enters, first + at) == :green)
+  } by {
+    spec junction = entered.junction_met(road, wave.direction, first + at)
+    shows_what_was_entered(gate.signal, town, peak, junction, road.axis, enters + gate.reach)
+  }
+
+  prove every passed in first..next { met[passed - first] == wave.gates[passed] }
 }
