@@ -24,12 +24,23 @@ pub type City {
   claim every road in @streets {
     every stop in road.stops { @junctions.has(stop.junction) }
   }
+  // A junction has one green for each axis, so it's on at most one street of each, and only once.
+  claim every road in @streets { road.has_no_repeats() }
+  // allow(slow-guard): this is a small part of reading even a grid of 900 junctions.
+  claim every later in 0..@streets.size {
+    every earlier in 0..later { can_coexist(@streets[earlier], @streets[later]) }
+  }
 
 pub City is Json
 
 fn times_exactly(timing: Plan, junctions: Map<Id, Junction>) -> Bool {
   junctions.all((id, _) => timing.has_junction(id))
     and timing.nodes.all((id, _) => not timing.has_junction(id) or junctions.has(id))
+}
+
+fn can_coexist(one: Street, other: Street) -> Bool {
+  one.axis != other.axis
+    or one.stops.all(stop => other.stops.all(it => it.junction != stop.junction))
 }
 
 pub fn Peak.other(self) -> Peak {
@@ -124,6 +135,15 @@ pub fn City.can_join(self, axis: Axis, junction: Id) -> Bool {
 }
 
 pub fn City.join(edit self, index: Size, position: Size, junction: Id) {
+  // It's only refused if it would break the rule.
+  spec was = (old @streets)[index]
+  spec is_free = (old @junctions).has(junction) and every road in old @streets {
+    road.axis != was.axis or every stop in road.stops { stop.junction != junction }
+  }
+
+  claim if is_free { @streets[index].stops[position].junction == junction }
+  claim if not is_free { identical(self, old self) }
+
   if @can_join(@streets[index].axis, junction) { @streets[index].insert(position, junction) }
 }
 

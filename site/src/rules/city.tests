@@ -41,3 +41,32 @@ test "a city reads back from JSON, unless it has been made to break a rule" {
     expect text.contains(good) and json.try_decode<City>(text.replace(good, bad)) is none
   }
 }
+
+test "a city doesn't read with a junction twice on a street, or on two streets of one axis" {
+  town = sample.town()
+  text = json.encode(town)
+  var accepted = 0
+  for road in town.streets {
+    for stop in road.stops {
+      for other, junction in town.junctions {
+        if other == stop.junction { continue }
+        var changed = copy road
+        changed.stops[road.position_of(stop.junction) else panic("it's there")].junction = other
+        read = json.try_decode<City>(text.replace(json.encode(road), json.encode(changed)))
+
+        // These are the only junctions with an axis to spare.
+        is_free = if road.axis == :east_west {
+          junction.name is "North Station" | "South Quay"
+        } else {
+          junction.name is "Mill Gate" | "Canal Bridge" | "Union Square" | "Ferry Landing"
+            | "Elm School" | "Library"
+        }
+
+        expect (read is not none) == is_free
+        if is_free { accepted += 1 }
+      }
+    }
+  }
+
+  expect accepted == 10 * 2 + 6 * 6
+}

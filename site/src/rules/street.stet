@@ -33,6 +33,20 @@ pub fn Street.position_of(self, junction: Id) -> Size? {
 
 pub fn Street.has(self, junction: Id) -> Bool { @position_of(junction) is not none }
 
+pub fn Street.has_no_repeats(self) -> Bool {
+  claim result == every later in 0..@stops.size {
+    every earlier in 0..later { @stops[earlier].junction != @stops[later].junction }
+  }
+
+  for later in 0..@stops.size {
+    for earlier in 0..later {
+      if @stops[earlier].junction == @stops[later].junction { return false }
+    }
+  }
+
+  true
+}
+
 pub fn Street.meters_to(self, position: Size) -> Int {
   @stops[1..position + 1].sum(stop => stop.link.meters)
 }
@@ -69,6 +83,15 @@ pub fn Street.reach(self, position: Size, direction: Direction) -> Int {
 pub fn Street.insert(edit self, position: Size, junction: Id) {
   require position <= @stops.size
   claim every stop in @stops { stop.junction == junction or (old self).has(stop.junction) }
+  claim @axis == old @axis and @stops.size == old @stops.size + 1
+  claim every at, stop in @stops {
+    stop.junction
+      == if at == position {
+        junction
+      } else {
+        (old @stops)[if at < position { at } else { at - 1 }].junction
+      }
+  }
 
   var link = Link {}
   if 0 < position < @stops.size {
@@ -83,6 +106,8 @@ pub fn Street.insert(edit self, position: Size, junction: Id) {
 // The roads on either side of the junction become one.
 pub fn Street.remove(edit self, junction: Id) {
   claim every stop in @stops { stop.junction != junction and (old self).has(stop.junction) }
+  claim @axis == old @axis
+  claim if (old self).has_no_repeats() { @has_no_repeats() }
 
   position = @position_of(junction) else return
   if position + 1 < @stops.size {

@@ -32,6 +32,31 @@ test "a file in which a group is inside itself is refused" {
   expect tab.is_disabled("Undo")
 }
 
+// Returns the sample with another junction in the place of Canal Bridge, on Harbor Avenue.
+fn sample_with_repeat(name: Str) -> Text {
+  town = sample.town()
+  stop = `"junction":`
+  json.encode(town)
+    .replace("{stop}{sample.id_of(town, "Canal Bridge")},", "{stop}{sample.id_of(town, name)},")
+}
+
+test "a file with a junction twice on one street, or on two east–west streets, is refused" {
+  tab = open_tab("/")
+  open_text(tab, sample_with_repeat(each("Union Square", "Library")))
+  expect tab.is_visible("That isn't a city that this page saved. Nothing has changed.")
+  tab.click("Cancel")
+  expect tab.is_disabled("Undo")
+}
+
+test "if an earlier version saved such a city, that's reported and its text is kept" {
+  tab = open_tab("/")
+  tab.store(:local, "city", sample_with_repeat("Library"))
+  tab.reload()
+  expect tab.has_text(css(".alert"), "couldn't be read")
+  tab.click("Add district")
+  expect tab.stored(:local, "city.unread") == sample_with_repeat("Library")
+}
+
 test "a city is built from nothing, and its greens are lined up" {
   tab = open_tab("/")
   pick(tab, "Start an empty city")
