@@ -26,3 +26,16 @@ pub fn rename(tab: BrowserTab, from: Str, to: Str) {
   choose(tab, from)
   enter(tab, "Name", to)
 }
+
+// Reads the corners of each polygon on the chart, as seconds and pixels.
+pub fn polygons(tab: BrowserTab, wave: Str, kind: Str) -> List<List<(Int, Int)>> {
+  List.filled_by(tab.count(css("g.{wave} .{kind}")), at => {
+    points = tab.attribute(css("g.{wave} :nth-child({at + 1} of .{kind})"), "points")
+    (points else panic("no points")).words().list().map(point => {
+      [x, y] = point.split(',').list().filter_map(it => it.to_int()) else panic("not a point")
+      (x, y)
+    })
+  })
+}
+
+pub fn whole(number: F64) -> Int { number.round().to_int() else panic("not a number") }

@@ -1,6 +1,6 @@
 import json
 import test_tabs { BrowserTab, css, open_tab, role, wait }
-import ../helpers { drag_into, rename, show_street, windows }
+import ../helpers { drag_into, polygons, rename, show_street, whole, windows }
 import ../rules/city { Junction, usual_minimums }
 import ../rules/phases { Minimums }
 import ../rules/plan { Name }
@@ -8,17 +8,6 @@ import ../rules/sample
 import ../rules/street { Link }
 
 with test_tabs
-
-// Reads the corners of each polygon, as seconds and pixels.
-fn polygons(tab: BrowserTab, wave: Str, kind: Str) -> List<List<(Int, Int)>> {
-  List.filled_by(tab.count(css("g.{wave} .{kind}")), at => {
-    points = tab.attribute(css("g.{wave} :nth-child({at + 1} of .{kind})"), "points")
-    (points else panic("no points")).words().list().map(point => {
-      [x, y] = point.split(',').list().filter_map(it => it.to_int()) else panic("not a point")
-      (x, y)
-    })
-  })
-}
 
 // Measures each green light on the screen, as its first second, its last and its y.
 fn green_lights(tab: BrowserTab, horizon: F64) -> List<(Int, Int, Int)> {
@@ -36,8 +25,6 @@ fn green_lights(tab: BrowserTab, horizon: F64) -> List<(Int, Int, Int)> {
 
   found
 }
-
-fn whole(number: F64) -> Int { number.round().to_int() else panic("not a number") }
 
 fn expect_bands_on_green(tab: BrowserTab, horizon: Int) {
   lights = green_lights(tab, F64(horizon))

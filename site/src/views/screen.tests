@@ -1,0 +1,246 @@
+// Enters a street, measures what the page draws, and compares that with a model of the lights.
+import json
+import random
+import test_tabs { BoundingBox, BrowserTab, css, open_tab }
+import ../helpers { figures, polygons, whole }
+import ../rules/city { City, Junction }
+import ../rules/phases { Amber, Axis, Cycle, Green, Greens, Minimums }
+import ../rules/plan { Node, Offset }
+import ../rules/signal { Light }
+import ../rules/street { Direction, Link, Travel }
+import ../rules/survey
+
+with test_tabs
+
+// Every junction is in one corridor of one district.
+const district_offset = 170
+const corridor_offset = 23
+const least = Minimums { east_west: 8, north_south: 6, walk: 5, amber: 3 }
+
+// This is what's entered for one junction, and for the road that leads to it.
+data Entry {
+  cycle: Cycle,
+  offset: Offset,
+  greens: (Green, Green),
+  amber: Amber = 3,
+  travel: (Travel, Travel) = (25, 31),
+}
+
+fn town_of(axis: Axis, entries: [Entry]) -> City {
+  var town = City()
+  index = town.add_street("Quay", axis)
+  (district, corridor) = (1, 2)
+  town.change_plan(:morning, it => {
+    it.add(district, Node { role: :district("Port"), offset: district_offset })
+    it.add(corridor, Node { role: :corridor("Docks"), parent: district, offset: corridor_offset })
+  })
+
+  for at, entry in entries {
+    minimums = Minimums { ..least, amber: entry.amber }
+    id = town.add_junction(Junction { name: "Pier {at}", minimums })
+    town.join(index, at, id)
+    town.set_link(index, at, Link { forward: entry.travel.0, backward: entry.travel.1 })
+    town.change_plan(:morning, it => {
+      it.move(id, corridor)
+      it.set_cycle(id, entry.cycle)
+      it.set_offset(id, entry.offset)
+      it.set_greens(id, Greens { east_west: entry.greens.0, north_south: entry.greens.1 })
+    })
+  }
+
+  town
+}
+
+fn Entry.start(self) -> Int { (district_offset + corridor_offset + @offset) % @cycle }
+
+// Lays the phases out a second at a time. A green stops when only the ambers still fit.
+fn Entry.one_cycle(self, axis: Axis) -> List<Light> {
+  var seconds = List<Light>()
+  for (served, green, ambers_left) in [
+    (Axis.east_west, @greens.0, 2),
+    (Axis.north_south, @greens.1, 1),
+  ] {
+    for _ in 0..green {
+      if seconds.size + ambers_left * @amber < @cycle {
+        seconds.push(if served == axis { :green } else { :red })
+      }
+    }
+
+    for _ in 0..@amber {
+      seconds.push(if served == axis { :amber } else { :red })
+    }
+  }
+
+  while seconds.size < @cycle { seconds.push(:red) }
+  seconds
+}
+
+fn Entry.lights(self, axis: Axis, from: Int, to: Int) -> List<Light> {
+  seconds = @one_cycle(axis)
+  List.filled_by(to - from, at => seconds[(from + at - @start()).floor_mod(@cycle)])
+}
+
+// bounding_boxes fails if nothing matches, but a light may have no amber, or a street no bands.
+fn measure(tab: BrowserTab, selector: Str) -> List<BoundingBox> {
+  if tab.count(css(selector)) == 0 { [] } else { tab.bounding_boxes(css(selector)) }
+}
+
+// Measures a row of the chart, and returns the light that covers each second.
+fn lights_on_screen(tab: BrowserTab, row: Int, horizon: Size) -> List<Light?> {
+  plot = tab.bounding_box(css(".plot > svg"))
+  var seconds = List<Light?>.filled(horizon, none)
+  for light in Light.all {
+    for box in measure(tab, ".plot > :nth-child({row + 1} of .stop) .lit-{light.name}") {
+      from = (box.x - plot.x) * F64(horizon) / plot.width
+      for second in whole(from)..whole(from + box.width * F64(horizon) / plot.width) {
+        expect seconds[second] is none
+        seconds[second] = light
+      }
+    }
+  }
+
+  seconds
+}
+
+// A band is at one row of lights from second `from` until `to`.
+data Crossing { row: Int, from: Int, to: Int }
+
+// Returns each band's crossings, having checked that it's drawn to the same scale as the lights.
+fn bands(tab: BrowserTab, direction: Direction, kind: Str, horizon: Size) -> List<List<Crossing>> {
+  plot = tab.bounding_box(css(".plot > svg"))
+  levels = tab.bounding_boxes(css(".bar")).map(it => whole(it.y + it.height / 2.0 - plot.y))
+  boxes = measure(tab, "g.{direction.name} .{kind}")
+  var found = List<List<Crossing>>()
+  for index, corners in polygons(tab, direction.name, kind) {
+    (box, last) = (boxes[index], corners.size / 2 - 1)
+    edges = [box.x, box.x + box.width].map(x => whole((x - plot.x) * F64(horizon) / plot.width))
+    expect edges == [corners[0].0, corners[last + 1].0]
+    expect [whole(box.y - plot.y), whole(box.y + box.height - plot.y)]
+      == [corners[0].1, corners[last].1].sorted()
+
+    var crossings = List<Crossing>()
+    for at in 0..=last {
+      ((from, y), (to, same_y)) = (corners[at], corners[corners.size - 1 - at])
+      expect y == same_y
+      crossings.push(Crossing { row: levels.find(y) else panic("it isn't on a row"), from, to })
+    }
+
+    found.push(crossings)
+  }
+
+  found
+}
+
+fn expect_travel_times(band: [Crossing], direction: Direction, entries: [Entry]) {
+  for at in 1..band.size {
+    left = band[at - 1]
+    (step, seconds) = match direction {
+      :forward => (1, entries[left.row + 1].travel.0)
+      :backward => (-1, entries[left.row].travel.1)
+    }
+
+    expect band[at]
+      == Crossing { row: left.row + step, from: left.from + seconds, to: left.to + seconds }
+  }
+}
+
+fn expect_bands(tab: BrowserTab, axis: Axis, entries: [Entry], horizon: Size) {
+  town = town_of(axis, entries)
+  for wave in survey.of_street(town, :morning, town.streets[0]).waves {
+    var widths = List<Int>(), stopped_widths = List<Int>()
+    for band in bands(tab, wave.direction, "band", horizon) {
+      expect_travel_times(band, wave.direction, entries)
+      expect band.all(it => entries[it.row].lights(axis, it.from, it.to).all(lit => lit == :green))
+      widths.push(band[0].to - band[0].from)
+    }
+
+    for band in bands(tab, wave.direction, "stopped", horizon) {
+      expect_travel_times(band, wave.direction, entries)
+      expect not entries[band[1].row].lights(axis, band[1].from, band[1].to).has(:green)
+      stopped_widths.push(band[0].to - band[0].from)
+    }
+
+    // A chart with no bands would pass the rest, so each window that the rules found has to show.
+    expect widths == wave.runs
+      .filter(it => it.0.gates.size > 1)
+      .flat_map(it => { it.0.windows(horizon).map(shown => Int(shown.width)) })
+    expect stopped_widths == wave.runs
+      .filter(it => it.1 == :red_light)
+      .flat_map(it => { it.0.windows(horizon).map(shown => Int(shown.width)) })
+  }
+}
+
+fn expect_page_as_entered(tab: BrowserTab, axis: Axis, entries: [Entry], minutes: Size) {
+  tab.store(:local, "city", json.encode(town_of(axis, entries)))
+  tab.click("{minutes} min")
+  horizon = minutes * 60
+  for row, entry in entries {
+    expect figures(tab, "Pier {row}") == "{entry.cycle} +{entry.offset} {entry.start()}"
+    expect lights_on_screen(tab, row, horizon) == entry.lights(axis, 0, horizon).map(it => some(it))
+  }
+
+  expect_bands(tab, axis, entries, horizon)
+}
+
+test "a run through half and third cycles is drawn on green, at each scale" {
+  set_time_limit(120s)
+  tab = open_tab("/")
+  entries = [
+    Entry { cycle: 120, offset: 0, greens: (50, 45) },
+    Entry { cycle: 60, offset: 30, greens: (25, 22), travel: (28, 41) },
+    Entry { cycle: 120, offset: 75, greens: (55, 45), amber: 5, travel: (40, 19) },
+    Entry { cycle: 40, offset: 999, greens: (18, 16), amber: 0, travel: (333, 64) },
+  ]
+  for axis in Axis.all {
+    for minutes in [3, 6, 12] { expect_page_as_entered(tab, axis, entries, minutes) }
+    expect tab.has_text(css(".forward .verdict"), "of every 120 s, through 4 junctions")
+  }
+}
+
+test "a band keeps to a green that's cut, and none crosses one that's cut to nothing" {
+  set_time_limit(120s)
+  tab = open_tab("/")
+  entries = [
+    Entry { cycle: 60, offset: 0, greens: (20, 30) },
+    Entry { cycle: 60, offset: 5, greens: (40, 40) },
+    Entry { cycle: 60, offset: 40, greens: (240, 20), amber: 9 },
+  ]
+
+  // Going east, cars leave in seconds 13 to 33. The last green is cut to 53 to 95, 50 seconds on.
+  expect_page_as_entered(tab, :east_west, entries, 3)
+  expect tab.texts(css(".forward .pieces li")) == ["Pier 0 to Pier 2: 20 s"]
+
+  // Going south, the second green is cut to 14 s, and the third to nothing.
+  expect_page_as_entered(tab, :north_south, entries, 3)
+  expect tab.texts(css(".forward .pieces li")) == ["Pier 0 to Pier 1: 14 s"]
+  expect tab.texts(css(".forward .verdict")) == ["Broken at Pier 2"]
+}
+
+// Each street takes its cycles from one of these. Some go into others, and some drift.
+const cycle_families: List<List<Cycle>> = [[60], [40, 80, 240], [20, 40, 60, 120], [20, 61]]
+
+// The greens are near half the cycle, so that runs are long and the second green is often cut.
+fn drawn_street(seed: Int) -> List<Entry> {
+  var rng = random.new(u64(seed)), entries = List<Entry>()
+  cycles = cycle_families[seed % cycle_families.size]
+  for _ in 0..2 + rng.below(4) {
+    cycle = cycles[rng.below(cycles.size)]
+    entries.push(Entry {
+      cycle,
+      offset: rng.below(1000),
+      greens: (cycle / 4 + rng.below(cycle / 2), cycle / 4 + rng.below(cycle / 2)),
+      amber: rng.below(10),
+      travel: (1 + rng.below(150), 1 + rng.below(150)),
+    })
+  }
+
+  entries
+}
+
+// Each run takes seconds in Chromium, which is too slow for hundreds of generated streets.
+test "on streets drawn at random, the lights and the bands follow what was entered" {
+  set_time_limit(120s)
+  entries = drawn_street(each(0..12))
+  tab = open_tab("/")
+  for axis in Axis.all { expect_page_as_entered(tab, axis, entries, 3) }
+}
