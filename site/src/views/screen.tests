@@ -8,7 +8,7 @@ import ../rules/phases { Amber, Axis, Cycle, Green, Greens, Minimums }
 import ../rules/plan { Node, Offset }
 import ../rules/signal { Light }
 import ../rules/street { Direction, Link, Travel }
-import ../rules/survey
+import ../rules/survey { Wave }
 
 with test_tabs
 
@@ -144,34 +144,122 @@ fn expect_travel_times(band: [Crossing], direction: Direction, entries: [Entry])
   }
 }
 
-fn expect_bands(tab: BrowserTab, axis: Axis, entries: [Entry], horizon: Size) {
-  town = town_of(axis, entries)
-  for wave in survey.of_street(town, :morning, town.streets[0]).waves {
-    var widths = List<Int>(), stopped_widths = List<Int>()
-    for band in bands(tab, wave.direction, "band", horizon) {
-      expect_travel_times(band, wave.direction, entries)
-      expect band.all(it => entries[it.row].lights(axis, it.from, it.to).all(lit => lit == :green))
-      widths.push(band[0].to - band[0].from)
+fn expect_bands(tab: BrowserTab, axis: Axis, entries: [Entry], wave: Wave, horizon: Size) {
+  var widths = List<Int>(), stopped_widths = List<Int>()
+  for band in bands(tab, wave.direction, "band", horizon) {
+    expect_travel_times(band, wave.direction, entries)
+    expect band.all(it => entries[it.row].lights(axis, it.from, it.to).all(lit => lit == :green))
+    widths.push(band[0].to - band[0].from)
+  }
+
+  for band in bands(tab, wave.direction, "stopped", horizon) {
+    expect_travel_times(band, wave.direction, entries)
+    expect not entries[band[1].row].lights(axis, band[1].from, band[1].to).has(:green)
+    stopped_widths.push(band[0].to - band[0].from)
+  }
+
+  // A chart with no bands would pass the rest, so each window that the rules found has to show.
+  expect widths == wave.runs
+    .filter(it => it.0.gates.size > 1)
+    .flat_map(it => { it.0.windows(horizon).map(shown => Int(shown.width)) })
+  expect stopped_widths == wave.runs
+    .filter(it => it.1 == :red_light)
+    .flat_map(it => { it.0.windows(horizon).map(shown => Int(shown.width)) })
+}
+
+fn Entry.needs(self) -> Int {
+  least.east_west + least.north_south + least.walk + 2 * @amber
+}
+
+fn Entry.is_flagged(self) -> Bool {
+  lights = Axis.all.map(axis => @one_cycle(axis))
+  greens = lights.map(seconds => Int(seconds.count(it => it == :green)))
+  walk = @cycle - lights.sum(seconds => seconds.count(it => it != :red))
+  greens[0] < least.east_west or greens[1] < least.north_south or walk < least.walk
+}
+
+// A flag shows in the outline, on the chart, on the map and in the findings.
+fn expect_flags(tab: BrowserTab, entries: [Entry]) {
+  var flagged = List<Text>(), too_short = List<Text>()
+  for row, entry in entries {
+    if entry.is_flagged() { flagged.push("Pier {row}") }
+    expect (tab.count(css(".lamp.short[data-tip='Pier {row}']")) == 1) == entry.is_flagged()
+    if entry.cycle < entry.needs() {
+      too_short.push(
+        "Pier {row} Cycle too short for pedestrians. "
+          + "The minimum phases need {entry.needs()} s, and the cycle is {entry.cycle} s."
+      )
+    }
+  }
+
+  for place in [".entry:has(.flag) .name", ".stop-label:has(.flagged) b", ".note.phases b"] {
+    expect tab.texts(css(place)) == flagged
+  }
+
+  expect tab.texts(css(".findings li")).filter(it => it.contains("too short")) == too_short
+}
+
+// Hatching fills the road between two cycles that drift, and no band goes into it.
+fn expect_boundaries(tab: BrowserTab, entries: [Entry]) {
+  levels = tab.bounding_boxes(css(".bar")).map(it => whole(it.y + it.height / 2.0))
+  var drifting = List<(Int, Int)>(), in_step = List<(Int, Int)>(), titles = List<Text>()
+  for row in 1..entries.size {
+    (before, after) = (entries[row - 1].cycle, entries[row].cycle)
+    if max(before, after) % min(before, after) != 0 {
+      drifting.push((levels[row - 1], levels[row]))
+      titles.push("Pier {row - 1} to Pier {row}")
+    } else if before != after {
+      in_step.push((levels[row - 1], levels[row]))
+    }
+  }
+
+  expect heights(tab, ".boundary.drifts") == drifting
+  expect heights(tab, ".boundary:not(.drifts)") == in_step
+  expect tab.texts(css(".note.drift b")).filter(it => it.starts_with("Pier")) == titles
+  for (top, bottom) in heights(tab, ".chart :is(.band, .stopped)") {
+    expect drifting.all(it => bottom <= it.0 or it.1 <= top)
+  }
+}
+
+fn heights(tab: BrowserTab, selector: Str) -> List<(Int, Int)> {
+  measure(tab, selector).map(it => (whole(it.y), whole(it.y + it.height)))
+}
+
+// Each break that the rules found is on its direction's card and on the map, and each stop is in
+// the findings.
+fn expect_breaks(tab: BrowserTab, wave: Wave) {
+  var names = List<Text>(), stops = List<Text>(), lanes = List<Text>()
+  rows = List.filled_by(wave.gates.size, row => "Pier {row}")
+  met = if wave.direction == :forward { rows } else { rows.reversed() }
+  for (run, ending) in wave.runs {
+    for _ in 1..run.gates.size { lanes.push("flows") }
+    if ending == :end_of_street { continue }
+    names.push(met[run.last() + 1])
+    lanes.push(if ending == :drift { "drifts" } else { "stopped" })
+    if ending == :red_light {
+      stops.push("The run from {met[run.first]} is stopped at {met[run.last() + 1]}.")
+    }
+  }
+
+  way = wave.direction.name
+  verdict = tab.texts(css(".{way} .verdict"))[0].replace(" and ", ", ")
+  expect verdict
+    == if wave.runs is [(run, _)] {
+      "{run.window.width} s of every {run.period} s, through {met.size} junctions"
+    } else {
+      "Broken at {names.join(", ")}"
     }
 
-    for band in bands(tab, wave.direction, "stopped", horizon) {
-      expect_travel_times(band, wave.direction, entries)
-      expect not entries[band[1].row].lights(axis, band[1].from, band[1].to).has(:green)
-      stopped_widths.push(band[0].to - band[0].from)
-    }
-
-    // A chart with no bands would pass the rest, so each window that the rules found has to show.
-    expect widths == wave.runs
-      .filter(it => it.0.gates.size > 1)
-      .flat_map(it => { it.0.windows(horizon).map(shown => Int(shown.width)) })
-    expect stopped_widths == wave.runs
-      .filter(it => it.1 == :red_light)
-      .flat_map(it => { it.0.windows(horizon).map(shown => Int(shown.width)) })
+  expect stops.all(it => tab.texts(css(".note.red_light small")).has(it))
+  expect tab.count(css(".road line.{way}")) == lanes.size
+  for at, lane in lanes {
+    expect tab.count(css(".road :nth-child({at + 1} of .{way}).{lane}")) == 1
   }
 }
 
 fn expect_page_as_entered(tab: BrowserTab, axis: Axis, entries: [Entry], minutes: Size) {
-  tab.store(:local, "city", json.encode(town_of(axis, entries)))
+  town = town_of(axis, entries)
+  tab.store(:local, "city", json.encode(town))
   tab.click("{minutes} min")
   horizon = minutes * 60
   for row, entry in entries {
@@ -179,7 +267,12 @@ fn expect_page_as_entered(tab: BrowserTab, axis: Axis, entries: [Entry], minutes
     expect lights_on_screen(tab, row, horizon) == entry.lights(axis, 0, horizon).map(it => some(it))
   }
 
-  expect_bands(tab, axis, entries, horizon)
+  expect_flags(tab, entries)
+  expect_boundaries(tab, entries)
+  for wave in survey.of_street(town, :morning, town.streets[0]).waves {
+    expect_bands(tab, axis, entries, wave, horizon)
+    expect_breaks(tab, wave)
+  }
 }
 
 test "a run through half and third cycles is drawn on green, at each scale" {
@@ -216,6 +309,22 @@ test "a band keeps to a green that's cut, and none crosses one that's cut to not
   expect tab.texts(css(".forward .verdict")) == ["Broken at Pier 2"]
 }
 
+test "cycles that are too short or that drift are marked everywhere" {
+  set_time_limit(120s)
+  expect_page_as_entered(
+    open_tab("/"),
+    :east_west,
+    [
+      Entry { cycle: 120, offset: 0, greens: (60, 30) },
+      Entry { cycle: 40, offset: 25, greens: (20, 9) },
+      Entry { cycle: 60, offset: 50, greens: (30, 20) },
+      Entry { cycle: 25, offset: 0, greens: (8, 6) },
+      Entry { cycle: 24, offset: 0, greens: (8, 6) },
+    ],
+    3,
+  )
+}
+
 // Each street takes its cycles from one of these. Some go into others, and some drift.
 const cycle_families: List<List<Cycle>> = [[60], [40, 80, 240], [20, 40, 60, 120], [20, 61]]
 
@@ -238,7 +347,7 @@ fn drawn_street(seed: Int) -> List<Entry> {
 }
 
 // Each run takes seconds in Chromium, which is too slow for hundreds of generated streets.
-test "on streets drawn at random, the lights and the bands follow what was entered" {
+test "on streets drawn at random, the page follows what was entered" {
   set_time_limit(120s)
   entries = drawn_street(each(0..12))
   tab = open_tab("/")
