@@ -44,6 +44,8 @@ fn can_coexist(one: Street, other: Street) -> Bool {
 }
 
 pub fn Peak.other(self) -> Peak {
+  claim result != self
+
   if self == :morning { :evening } else { :morning }
 }
 
@@ -52,11 +54,17 @@ pub fn City.new() -> City {
 }
 
 pub fn City.plan(self, peak: Peak) -> read Plan {
+  claim identical(result, match peak {
+    :morning => @morning
+    :evening => @evening
+  })
+
   if peak == :morning { @morning } else { @evening }
 }
 
 pub fn City.change_plan(edit self, peak: Peak, change: fn(edit Plan)) {
   claim identical(@plan(peak.other()), (old self).plan(peak.other()))
+  claim identical(@junctions, old @junctions) and identical(@streets, old @streets)
 
   var timing: Plan = copy @plan(peak)
   change(edit timing)
@@ -106,6 +114,11 @@ pub fn City.set_junction(edit self, id: Id, take junction: Junction) {
 }
 
 pub fn City.remove_junction(edit self, id: Id) {
+  claim not @junctions.has(id)
+  claim every other: Id {
+    other == id or @junctions.get(other) == (old @junctions).get(other)
+  }
+
   if not @junctions.has(id) { return }
   for edit road in @streets { road.remove(id) }
   @morning.remove(id)

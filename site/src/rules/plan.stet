@@ -156,6 +156,12 @@ pub fn Plan.remove(edit self, id: Id) {
     other == id or @has_junction(other) == (old self).has_junction(other)
   }
 
+  claim @cycle == old @cycle
+  claim every other, node in old @nodes {
+    parent = if node.parent == id { (old @nodes)[id].parent } else { node.parent }
+    other == id or @nodes.get(other) == Node { ..node, parent }
+  }
+
   parent = (@nodes.get(id) else return).parent
   for _, edit node in @nodes {
     if node.parent == id { node.parent = parent }
@@ -176,11 +182,23 @@ pub fn Plan.set_offset(edit self, id: Id, offset: Offset) {
   if edit @nodes.get(id) is some(node) { node.offset = offset }
 }
 
+pub spec fn differs_only_in_offset(after: Plan, before: Plan, id: Id) -> Bool {
+  after.cycle == before.cycle and every other: Id {
+    if other == id and before.nodes.get(id) is some(node) {
+      after.nodes.get(id) is some(now) and now == Node { ..node, offset: now.offset }
+    } else {
+      after.nodes.get(other) == before.nodes.get(other)
+    }
+  }
+}
+
 // Gives a node the smallest offset that makes it start at `start`, or a whole number of cycles
 // away.
 pub fn Plan.set_start(edit self, id: Id, start: Int) {
   require @nodes.has(id)
   claim @nodes.has(id) and @start_of(id) == start.floor_mod(@cycle_of(id))
+  claim @cycle_of(id) == (old self).cycle_of(id)
+  claim differs_only_in_offset(self, old self, id)
 
   cycle = @cycle_of(id)
   inherited = @total_offset(id) - @nodes[id].offset
@@ -192,6 +210,11 @@ pub fn Plan.set_start(edit self, id: Id, start: Int) {
 
 // A shift by whole cycles leaves the offset as it was entered.
 pub fn Plan.shift_start(edit self, id: Id, seconds: Int) {
+  claim differs_only_in_offset(self, old self, id)
+  claim if (old @nodes).has(id) {
+    @start_of(id) == ((old self).start_of(id) + seconds).floor_mod((old self).cycle_of(id))
+  }
+
   if @nodes.has(id) and seconds % @cycle_of(id) != 0 { @set_start(id, @start_of(id) + seconds) }
 }
 

@@ -117,7 +117,16 @@ pub fn Street.remove(edit self, junction: Id) {
   @stops.retain(stop => stop.junction != junction)
 }
 
+spec fn are_halves(first: Int, second: Int, whole: Int) -> Bool {
+  first + second == max(whole, 2) and 0 <= first - second <= 1
+}
+
 fn Link.halves(self) -> (Link, Link) {
+  // No half is less than 1, so a road of 1 second or 1 meter becomes one of 2.
+  claim are_halves(result.0.meters, result.1.meters, @meters)
+  claim are_halves(result.0.forward, result.1.forward, @forward)
+  claim are_halves(result.0.backward, result.1.backward, @backward)
+
   first = Link {
     meters: @meters.ceil_div(2),
     forward: @forward.ceil_div(2),

@@ -212,6 +212,8 @@ pub proof fn streets_take_turns(town: City, peak: Peak, junction: Id, second: In
   require town.junctions.has(junction)
   claim shows(signal_at(town, peak, junction, :east_west), second) == :red
     or shows(signal_at(town, peak, junction, :north_south), second) == :red
+
+  shows_both_as_entered(town, peak, junction, second)
 }
 
 // At a junction with no flag, every cycle ends with both streets held at red for the minimum walk.
@@ -225,7 +227,11 @@ pub proof fn no_flag_means_time_to_walk(town: City, peak: Peak, junction: Id, se
 
   claim every axis: Axis { shows(signal_at(town, peak, junction, axis), second) == :red }
 
+  spec greens = town.plan(peak).greens_of(junction)
+  spec least = town.junctions[junction].minimums
+  prove greens.east_west + greens.north_south + 2 * least.amber + least.walk <= cycle
   prove every axis: Axis { entered.light(town, peak, junction, axis, second) == :red }
+  shows_both_as_entered(town, peak, junction, second)
 }
 
 // At a junction with no flag, each street gets at least its minimum green.

@@ -4,10 +4,33 @@ import ./window { Gate }
 
 pub data Pass { arrives: Int, leaves: Int }
 
+spec fn waits_only_for_green(light: Signal, pass: Pass) -> Bool {
+  pass.arrives <= pass.leaves
+    and every second in pass.arrives..pass.leaves { not is_green(light, second) }
+}
+
 // Returns a pass for each gate, or none if one of them never turns green.
 pub fn drive(gates: [Gate], enters: Int) -> List<Pass>? {
   claim if result is some(trip) {
     trip.size == gates.size and every i, pass in trip { is_green(gates[i].signal, pass.leaves) }
+  }
+
+  claim (result is none) == any gate in gates { gate.signal.green == 0 }
+  claim if result is some(trip) {
+    every i, pass in trip {
+      due = if i == 0 {
+        enters + gates[0].reach
+      } else {
+        trip[i - 1].leaves + gates[i].reach - gates[i - 1].reach
+      }
+
+      pass.arrives == due and waits_only_for_green(gates[i].signal, pass)
+    }
+  }
+
+  // A car that sets off inside a window is never held up.
+  claim if window.passes(gates, enters) {
+    result is some(trip) and every pass in trip { pass.leaves == pass.arrives }
   }
 
   var passes = List<Pass>(), delay = 0
@@ -22,6 +45,15 @@ pub fn drive(gates: [Gate], enters: Int) -> List<Pass>? {
 }
 
 fn next_green(light: Signal, from: Int) -> Int? {
+  claim (result is none) == (light.green == 0)
+  claim if result is some(leaves) {
+    is_green(light, leaves) and waits_only_for_green(light, Pass { arrives: from, leaves })
+  }
+
+  // The green begins once in any cycle.
+  spec begins = from + (light.start - from).floor_mod(light.cycle)
+  prove is_green(light, begins) == (light.green > 0)
+
   for second in from..from + light.cycle {
     if light.light_at(second) == :green { return second }
   }

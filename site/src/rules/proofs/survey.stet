@@ -55,3 +55,20 @@ proof fn gates_stand_for_junctions(
 
   prove every passed in first..next { met[passed - first] == wave.gates[passed] }
 }
+
+proof fn shows_both_as_entered(town: City, peak: Peak, junction: Id, second: Int) {
+  require town.junctions.has(junction)
+  claim every axis: Axis {
+    shows(signal_at(town, peak, junction, axis), second)
+      == entered.light(town, peak, junction, axis, second)
+  } by {
+    shows_what_was_entered(
+      signal_at(town, peak, junction, axis),
+      town,
+      peak,
+      junction,
+      axis,
+      second,
+    )
+  }
+}
