@@ -82,7 +82,12 @@ pub fn City.name_of(self, peak: Peak, id: Id) -> Text {
 pub fn City.unused_id(self) -> Id {
   claim not @morning.nodes.has(result) and not @evening.nodes.has(result)
 
-  max(@morning.nodes.keys().max() else 0, @evening.nodes.keys().max() else 0) + 1
+  highest = max(@morning.nodes.keys().max() else 0, @evening.nodes.keys().max() else 0)
+
+  // A file can hold any id, even the largest, and then the first gap has to do.
+  var id = highest.checked_add(1) else 1
+  while @morning.nodes.has(id) or @evening.nodes.has(id) { id += 1 }
+  id
 }
 
 // Adds a junction to both plans, in whichever group `neighbor` is in there.

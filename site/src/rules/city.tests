@@ -70,3 +70,12 @@ test "a city doesn't read with a junction twice on a street, or on two streets o
 
   expect accepted == 10 * 2 + 6 * 6
 }
+
+test "a junction can be added to a file that holds the largest id" {
+  // The morning's Orchard corridor gives up id 17 for it.
+  text = json.encode(sample.town())
+    .replace("[17,", "[{Int.max_value()},")
+    .replace(`"parent":17`, "\"parent\":{Int.max_value()}")
+  var town = json.try_decode<City>(text) else panic("it's a city")
+  expect town.add_junction(Junction { name: "Pier", minimums: usual_minimums }) == 17
+}
