@@ -53,3 +53,28 @@ test "both ways do as well as a search of every offset" (a: Drawn, b: Drawn, c: 
     none => expect best == 0
   }
 }
+
+test "each stretch of equal cycles is lined up around its own first junction" (
+  stops: List<(Drawn, Bool)>,
+  direction: Direction,
+) {
+  // The other cycle is odd, so it has no exact half.
+  var found = survey_of(stops.map(it => it.0))
+  for at, (_, is_other) in stops {
+    if is_other { found.signals[at].cycle = 33 }
+  }
+
+  moves = shifts(found, :one_way(direction)) else panic("one way is always possible")
+  expect moves.size == stops.size
+  var stretch = List<Gate>()
+  for at, light in found.signals {
+    if at == 0 or stops[at].1 != stops[at - 1].1 {
+      expect moves[at] == 0
+      stretch.clear()
+    }
+
+    signal = Signal { ..light, start: light.start + moves[at] }
+    stretch.push(Gate { signal, reach: found.street.reach(at, direction) })
+    expect stretch.map(it => it.signal.green).min() == window.widest(stretch, light.cycle).width
+  }
+}

@@ -24,6 +24,16 @@ test "a saved file opens in another browser" {
   expect figures(other, "Mill Gate") == "80 +7 22"
 }
 
+test "a file is opened by its button, and that can be undone" {
+  tab = open_tab("/")
+  tab.add_file("empty.json", "application/json", json.encode(City()).bytes)
+  pick(tab, "Open a file…")
+  tab.type(css("input[type=file]"), "empty.json")
+  expect tab.is_visible("There are no streets yet")
+  tab.click("Undo")
+  expect windows(tab) == ["35 s", "28 s"]
+}
+
 test "a file in which a group is inside itself is refused" {
   tab = open_tab("/")
   open_text(tab, json.encode(sample.town()).replace(`"parent":13`, `"parent":14`))

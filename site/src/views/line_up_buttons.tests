@@ -31,3 +31,16 @@ test "when no offsets can serve both ways, none is changed" {
   expect tab.has_text(css(".toasts"), "No offsets give that window")
   expect figures(tab, "Market Cross") == "80 +81 16"
 }
+
+test "where cycles differ, each stretch is lined up by itself, and the page says so" {
+  tab = open_tab("/")
+  show_street(tab, "Station Street")
+  tab.click("Northbound")
+  expect tab.has_text(css(".toasts"), "Only neighbors that share a cycle were lined up.")
+
+  // Each window is the shorter of its two north–south greens.
+  expect tab.texts(css(".backward .pieces li"))
+    == ["South Quay to Market Cross: 22 s", "Orchard Cross to North Station: 14 s"]
+  expect figures(tab, "North Station") == "60 +15 15"
+    and figures(tab, "Market Cross") == "80 +81 16"
+}
