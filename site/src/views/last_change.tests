@@ -134,3 +134,27 @@ test "a break that moves between two junctions of one name is listed" {
   enter(tab, "Own cycle", "80")
   expect listed(tab).has("changed | Harbor Avenue eastbound | broken at Twin → broken at Twin")
 }
+
+test "phases are listed when they stop fitting, fall short in another way, and fit again" {
+  tab = open_evening()
+  choose(tab, "Mill Gate")
+  for (walk, line) in [
+    ("17", "worse | Mill Gate | Too little time to walk"),
+    ("50", "worse | Mill Gate | Cycle too short for pedestrians"),
+    ("16", "better | Mill Gate | Its phases fit now"),
+  ] {
+    enter(tab, "Minimum walk", walk)
+    expect listed(tab) == [line]
+  }
+}
+
+test "undo and redo empty the list, however far they go" {
+  tab = open_tab("/")
+  choose(tab, "Market Cross")
+  for offset in ["80", "79"] { enter(tab, "Offset", offset) }
+  expect not listed(tab).is_empty()
+  for step in ["Undo", "Undo", "Redo", "Redo"] {
+    tab.click(step)
+    expect listed(tab).is_empty()
+  }
+}

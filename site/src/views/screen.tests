@@ -3,7 +3,7 @@ import json
 import random
 import test_tabs { BoundingBox, BrowserTab, css, open_tab }
 import ../helpers { figures, polygons, whole }
-import ../rules/city { City, Junction }
+import ../rules/city { City, Junction, Peak }
 import ../rules/phases { Amber, Axis, Cycle, Green, Greens, Minimums }
 import ../rules/plan { Node, Offset }
 import ../rules/signal { Light }
@@ -26,11 +26,12 @@ data Entry {
   travel: (Travel, Travel) = (25, 31),
 }
 
-fn town_of(axis: Axis, entries: [Entry]) -> City {
+// The other plan keeps its defaults, so a view that reads the wrong one is noticed.
+fn town_of(peak: Peak, axis: Axis, entries: [Entry]) -> City {
   var town = City()
   index = town.add_street("Quay", axis)
   (district, corridor) = (1, 2)
-  town.change_plan(:morning, it => {
+  town.change_plan(peak, it => {
     it.add(district, Node { role: :district("Port"), offset: district_offset })
     it.add(corridor, Node { role: :corridor("Docks"), parent: district, offset: corridor_offset })
   })
@@ -40,7 +41,7 @@ fn town_of(axis: Axis, entries: [Entry]) -> City {
     id = town.add_junction(Junction { name: "Pier {at}", minimums })
     town.join(index, at, id)
     town.set_link(index, at, Link { forward: entry.travel.0, backward: entry.travel.1 })
-    town.change_plan(:morning, it => {
+    town.change_plan(peak, it => {
       it.move(id, corridor)
       it.set_cycle(id, entry.cycle)
       it.set_offset(id, entry.offset)
@@ -100,6 +101,13 @@ fn lights_on_screen(tab: BrowserTab, row: Int, horizon: Size) -> List<Light?> {
   }
 
   seconds
+}
+
+// Each number on the axis is the second that it stands under.
+fn expect_time_axis(tab: BrowserTab, horizon: Size) {
+  plot = tab.bounding_box(css(".plot > svg"))
+  seconds = measure(tab, ".tick").map(it => whole((it.x - plot.x) * F64(horizon) / plot.width))
+  expect seconds.last() == horizon and tab.texts(css(".tick")) == seconds.map(it => "{it}")
 }
 
 // A band is at one row of lights from second `from` until `to`.
@@ -257,11 +265,19 @@ fn expect_breaks(tab: BrowserTab, wave: Wave) {
   }
 }
 
-fn expect_page_as_entered(tab: BrowserTab, axis: Axis, entries: [Entry], minutes: Size) {
-  town = town_of(axis, entries)
+fn expect_page_as_entered(
+  tab: BrowserTab,
+  axis: Axis,
+  entries: [Entry],
+  minutes: Size,
+  peak: Peak = :morning,
+) {
+  town = town_of(peak, axis, entries)
   tab.store(:local, "city", json.encode(town))
+  tab.click(css("[role=tab]", showing: peak.label))
   tab.click("{minutes} min")
   horizon = minutes * 60
+  expect_time_axis(tab, horizon)
   for row, entry in entries {
     expect figures(tab, "Pier {row}") == "{entry.cycle} +{entry.offset} {entry.start()}"
     expect lights_on_screen(tab, row, horizon) == entry.lights(axis, 0, horizon).map(it => some(it))
@@ -269,7 +285,7 @@ fn expect_page_as_entered(tab: BrowserTab, axis: Axis, entries: [Entry], minutes
 
   expect_flags(tab, entries)
   expect_boundaries(tab, entries)
-  for wave in survey.of_street(town, :morning, town.streets[0]).waves {
+  for wave in survey.of_street(town, peak, town.streets[0]).waves {
     expect_bands(tab, axis, entries, wave, horizon)
     expect_breaks(tab, wave)
   }
@@ -309,19 +325,21 @@ test "a band keeps to a green that's cut, and none crosses one that's cut to not
   expect tab.texts(css(".forward .verdict")) == ["Broken at Pier 2"]
 }
 
-test "cycles that are too short or that drift are marked everywhere" {
+test "in either plan, cycles that are too short or that drift are marked everywhere" {
   set_time_limit(120s)
+  entries = [
+    Entry { cycle: 120, offset: 0, greens: (60, 30) },
+    Entry { cycle: 40, offset: 25, greens: (20, 9) },
+    Entry { cycle: 60, offset: 50, greens: (30, 20) },
+    Entry { cycle: 25, offset: 0, greens: (8, 6) },
+    Entry { cycle: 24, offset: 0, greens: (8, 6) },
+  ]
   expect_page_as_entered(
     open_tab("/"),
     :east_west,
-    [
-      Entry { cycle: 120, offset: 0, greens: (60, 30) },
-      Entry { cycle: 40, offset: 25, greens: (20, 9) },
-      Entry { cycle: 60, offset: 50, greens: (30, 20) },
-      Entry { cycle: 25, offset: 0, greens: (8, 6) },
-      Entry { cycle: 24, offset: 0, greens: (8, 6) },
-    ],
+    entries,
     3,
+    peak: each(Peak.morning, Peak.evening),
   )
 }
 
@@ -351,5 +369,6 @@ test "on streets drawn at random, the page follows what was entered" {
   set_time_limit(120s)
   entries = drawn_street(each(0..12))
   tab = open_tab("/")
-  for axis in Axis.all { expect_page_as_entered(tab, axis, entries, 3) }
+  expect_page_as_entered(tab, :east_west, entries, 3)
+  expect_page_as_entered(tab, :north_south, entries, 3, peak: :evening)
 }

@@ -42,6 +42,12 @@ test "the map's lights follow the clock" {
       css("[data-tip='Mill Gate'] :is(.east_west.{east_west}, .north_south.{north_south})")
     ) == 2
   }
+
+  // Chapel Corner's east–west green is from 10 to 50 in the morning, and 52 to 108 in the evening.
+  lit = css("[data-tip='Chapel Corner'] .east_west.green")
+  expect tab.count(lit) == 0
+  tab.click("Evening")
+  expect tab.count(lit) == 1
 }
 
 test "a drive outlasts a change of street and a deleted junction, and then ends" {
