@@ -109,7 +109,6 @@ fn period_with_next(run: Run, row: [Gate]) -> Cycle? {
   period = max(run.period, after)
   prove every gate in row { gate.signal.cycle <= period }
   prove any gate in row { gate.signal.cycle == period }
-  prove neighbors_keep_in_step(row) == keep_in_step(before, after)
   if boundary.drifts_between(before, after) or not repeat_together(row, period) { return none }
   period
 }

@@ -202,7 +202,6 @@ pub proof fn no_car_gets_past_a_stop(town: City, peak: Peak, road: Street, wave:
   claim every enters: Int {
     not entered.gets_through(town, peak, road, wave.direction, enters, run.first, next + 1)
   } by {
-    prove runs.is_run_of(wave.gates, run, :red_light)
     gates_stand_for_junctions(wave, town, peak, road, enters, run.first, next + 1)
   }
 }
@@ -227,10 +226,6 @@ pub proof fn no_flag_means_time_to_walk(town: City, peak: Peak, junction: Id, se
 
   claim every axis: Axis { shows(signal_at(town, peak, junction, axis), second) == :red }
 
-  spec greens = town.plan(peak).greens_of(junction)
-  spec least = town.junctions[junction].minimums
-  prove greens.east_west + greens.north_south + 2 * least.amber + least.walk <= cycle
-  prove every axis: Axis { entered.light(town, peak, junction, axis, second) == :red }
   shows_both_as_entered(town, peak, junction, second)
 }
 

@@ -82,7 +82,6 @@ pub proof fn one_period_is_enough(gates: [Gate], width: Int, period: Cycle) {
   prove every from: Int { not meets_only_green(gates, from, width + 1) } by {
     if meets_only_green(gates, from, width + 1) {
       stays_green(gates, from, width + 1, period, -from.floor_div(period))
-      prove meets_only_green(gates, from.floor_mod(period), width + 1)
     }
   }
 }

@@ -13,6 +13,8 @@ proof fn shows_what_was_entered(
   claim shows(light, second) == entered.light(town, peak, junction, axis, second)
 
   spec (begins, ends) = entered.green_phase(town, peak, junction, axis)
+
+  // A green and its amber lie within one cycle, so neither wraps round.
   prove 0 <= begins and ends + light.amber <= light.cycle
   elapsed_since_green(
     second,
@@ -52,8 +54,6 @@ proof fn gates_stand_for_junctions(
     spec junction = entered.junction_met(road, wave.direction, first + at)
     shows_what_was_entered(gate.signal, town, peak, junction, road.axis, enters + gate.reach)
   }
-
-  prove every passed in first..next { met[passed - first] == wave.gates[passed] }
 }
 
 proof fn shows_both_as_entered(town: City, peak: Peak, junction: Id, second: Int) {
