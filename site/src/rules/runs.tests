@@ -38,6 +38,12 @@ test "a run breaks between neighbors that drift, even if both go into an earlier
     == ["0-1: 20 s from 0, drift", "2-2: 20 s from 0, end_of_street"]
 }
 
+test "a run doesn't look ahead for a longer cycle that would hold all of its own" {
+  gates = [60, 30, 90, 180].map(cycle => gate(0, 0, 20, cycle: Cycle(cycle)))
+  expect described(gates) == ["0-1: 20 s from 0, drift", "2-3: 20 s from 0, end_of_street"]
+  expect described(gates.reversed()) == ["0-3: 20 s from 0, end_of_street"]
+}
+
 test "a street with no junctions has no runs, and a light with no green has no window" {
   expect described([]).is_empty()
   expect described([gate(0, 0, 0), gate(9, 9, 9)])
