@@ -1,5 +1,5 @@
 import json
-import test_tabs { css, open_tab }
+import test_tabs { BrowserTab, css, open_tab }
 import ./helpers { figures, windows }
 import ./rules/city { Junction, usual_minimums }
 
@@ -52,4 +52,19 @@ test "undo goes back 200 steps, and ends at a reload" with test_tabs {
   tab.reload()
   expect figures(tab, "Mill Gate") == "80 +2 17"
   expect tab.is_disabled("Undo") and tab.is_disabled("Redo")
+}
+
+// A tab that's frozen, or that the Back button brings up, hasn't heard what was saved meanwhile.
+fn save_unheard(tab: BrowserTab) -> Text {
+  var newer = sample.town()
+  newer.remove_street(0)
+  tab.store(:local, "city", json.encode(newer), is_heard: false)
+  json.encode(newer)
+}
+
+test "a tab that slept through another's save doesn't erase it" with test_tabs {
+  tab = open_tab("/")
+  newer = save_unheard(tab)
+  tab.click("Add district")
+  expect tab.stored(:local, "city") == newer
 }
