@@ -68,3 +68,33 @@ test "a tab that slept through another's save doesn't erase it" with test_tabs {
   tab.click("Add district")
   expect tab.stored(:local, "city") == newer
 }
+
+// These are the ways to save, and each one that says or does something once it has saved.
+const saving_steps: List<List<Text>> = [
+  ["Undo"],
+  ["Redo"],
+  ["Add corridor"],
+  ["Eastbound"],
+  ["Copy evening"],
+  ["Delete Mill Gate"],
+  ["More for this street", "Delete this street"],
+  ["City", "Start an empty city", "Replace"],
+]
+
+test "whatever such a tab does, it catches up, says so, and changes nothing" with test_tabs {
+  set_time_limit(120s)
+  steps = saving_steps[each(0..saving_steps.size)]
+  tab = open_tab("/")
+  for step in ["Add district", "Add district", "Undo"] { tab.click(step) }
+  helpers.choose(tab, "Mill Gate")
+  newer = save_unheard(tab)
+  for step in steps { tab.click(step) }
+  expect tab.stored(:local, "city") == newer
+  expect figures(tab, "Mill Gate") == "no such row"
+  expect tab.is_disabled("Undo") and tab.is_disabled("Redo")
+  expect tab.texts(css(".toasts"))
+    == ["Another tab changed this city, so that wasn't done. This tab is up to date now."]
+
+  tab.click("Add district")
+  expect tab.stored(:local, "city") != newer and figures(tab, "Mill Gate") == "no such row"
+}
