@@ -1,6 +1,7 @@
 // The city that's being edited, its history, and which part of it is in view.
 import storage
 import extra/undo
+import widgets/toasts
 import ./rules/city { City, Peak }
 import ./rules/plan { Id, Plan }
 import ./rules/sample
@@ -51,14 +52,37 @@ pub fn select(id: Id?) {
   @chosen_street = @town.streets.find_where(it => it.has(junction)) else return
 }
 
-// Makes one change that can be undone, and saves it.
-pub fn change(make: fn(edit City)) {
-  var changed = copy @store.value
+// Makes one change that can be undone, and saves it. Returns false if another tab got there first.
+pub fn change(make: fn(edit City)) -> ignorable Bool {
+  before = copy @store.value
+  var changed = copy before
   make(edit changed)
-  if changed == @store.value { return }
-  @history.record(@store.value)
-  @before_change = @store.value
-  @store.set(changed)
+  if changed == before { return true }
+  if not save(changed) { return false }
+  @history.record(before)
+  @before_change = before
+  true
+}
+
+// A tab that was frozen may not have heard of another's save. Its edit names streets by position,
+// so it isn't made to a city that nobody has seen here.
+fn save(edited: City) -> ignorable Bool {
+  seen = copy @store.value
+  was_newest = @store.change(newest => {
+    is_same = newest == seen
+    if is_same { newest = copy edited }
+    is_same
+  })
+
+  if not was_newest {
+    forget_history()
+    toasts.show(
+      "Another tab changed this city, so that wasn't done. This tab is up to date now.",
+      kind: :warning,
+    )
+  }
+
+  was_newest
 }
 
 pub fn replace_town(fresh: City) {
@@ -66,7 +90,9 @@ pub fn replace_town(fresh: City) {
   change(it => it = fresh)
 }
 
-pub fn change_plan(make: fn(edit Plan)) { change(it => it.change_plan(@peak, make)) }
+pub fn change_plan(make: fn(edit Plan)) -> ignorable Bool {
+  change(it => it.change_plan(@peak, make))
+}
 
 pub fn shift_start(junction: Id, seconds: Int) {
   change_plan(it => it.shift_start(junction, seconds))
@@ -95,13 +121,13 @@ fn after_slide(saved: City, shown: Peak, moved: Slide?) -> City {
 
 pub fn step_back() {
   var earlier = copy @store.value
-  if @history.undo(edit earlier) { @store.set(earlier) }
+  if @history.undo(edit earlier) { save(earlier) }
   @before_change = none
 }
 
 pub fn step_forward() {
   var later = copy @store.value
-  if @history.redo(edit later) { @store.set(later) }
+  if @history.redo(edit later) { save(later) }
   @before_change = none
 }
 

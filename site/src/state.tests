@@ -36,8 +36,9 @@ test "a change still shows, and can be undone, when it can't be saved" with test
   tab = open_tab("/")
   tab.set_storage_full(true)
   tab.click("Eastbound")
-  expect windows(tab)[0] == "36 s"
-  tab.click("Undo")
+  tab.click("Add district")
+  expect windows(tab)[0] == "36 s" and figures(tab, "New district") == "80 +0 0"
+  for _ in 0..2 { tab.click("Undo") }
   expect windows(tab)[0] == "35 s"
 }
 
@@ -93,7 +94,7 @@ test "whatever such a tab does, it catches up, says so, and changes nothing" wit
   expect figures(tab, "Mill Gate") == "no such row"
   expect tab.is_disabled("Undo") and tab.is_disabled("Redo")
   expect tab.texts(css(".toasts"))
-    == ["Another tab changed this city, so that wasn't done. This tab is up to date now."]
+    == ["Another tab changed this city, so that wasn't done. This tab is up to date now. ×"]
 
   tab.click("Add district")
   expect tab.stored(:local, "city") != newer and figures(tab, "Mill Gate") == "no such row"

@@ -108,7 +108,7 @@ pub view PlanSettings() {
   live other = state.peak.other()
 
   fn copy_other_plan() {
-    state.change_plan(it => it = copy state.town.plan(@other))
+    if not state.change_plan(it => it = copy state.town.plan(@other)) { return }
     toasts.show("This plan is now a copy of the {@other.name} plan. Undo brings the old one back.")
   }
 
@@ -139,10 +139,10 @@ fn delete(id: Id) {
   name = state.name_of(id)
   state.select(none)
   if state.timing.has_junction(id) {
-    state.change(it => it.remove_junction(id))
+    if not state.change(it => it.remove_junction(id)) { return }
     toasts.show("Deleted {name} from its streets and from both plans.")
   } else {
-    state.change_plan(it => it.remove(id))
+    if not state.change_plan(it => it.remove(id)) { return }
     toasts.show("Deleted {name}. Whatever it held has moved up a level.")
   }
 }

@@ -26,10 +26,11 @@ fn pursue(found: Survey, goal: Goal) {
   }
 
   before = copy state.timing
-  state.change_plan(it => {
+  is_saved = state.change_plan(it => {
     for position, stop in found.street.stops { it.shift_start(stop.junction, shifts[position]) }
   })
 
+  if not is_saved { return }
   if not found.boundaries.is_empty() {
     toasts.show("Only neighbors that share a cycle were lined up. Regroup them to join the rest.")
   } else if state.timing == before {

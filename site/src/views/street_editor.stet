@@ -43,8 +43,8 @@ pub view StreetEditor(index: Size, road: Street) {
 
 view StreetMenu(index: Size, road: Street) {
   fn delete() {
+    if not state.change(it => it.remove_street(index)) { return }
     toasts.show("Deleted {road.name}, and its junctions that were on no other street.")
-    state.change(it => it.remove_street(index))
   }
 
   <menus.Menu class="ghost icon" aria-label="More for this street">
@@ -119,7 +119,7 @@ pub view NewStreet(on.close) {
 
   fn add() {
     name = read_name(@typed) else return
-    state.change(it => { _ = it.add_street(name, @axis) })
+    if not state.change(it => { _ = it.add_street(name, @axis) }) { return }
     state.show_street(state.town.streets.size - 1)
     on.close()
   }
