@@ -1,0 +1,1 @@
+// What happens to an entry that's still being typed when its field goes.
