@@ -9,6 +9,13 @@ fn touch_lights(tab: BrowserTab) {
   tab.finger_up()
 }
 
+fn drag_by_finger(tab: BrowserTab) {
+  tab.finger_down(css(".entry .name", text: "Union Square"), 10.0, 8.0)
+  wait(1s)
+  tab.finger_move(css(".entry .name", text: "Harbor West"), 10.0, 8.0)
+  tab.finger_up()
+}
+
 fn turn_screen(tab: BrowserTab) {
   tab.resize(800, 1280)
   wait(1s)
@@ -22,12 +29,36 @@ test "an offset that's being typed is kept when a finger touches another row of 
   expect figures(tab, "Mill Gate") == "80 +9 24" and figures(tab, "Canal Bridge") == "80 +37 52"
 }
 
-test "a junction that's being added is kept when the screen is turned" {
+// Each of these redraws part of the page without moving the focus.
+type Interruption = touch | drag | turn
+
+test "whatever is being typed, and whatever interrupts it, the entry is saved" {
+  set_time_limit(120s)
+  label = each("Name", "Minimum walk", "Default cycle", "Eastbound time, Mill Gate – Canal Bridge")
+  field = css("input[aria-label='{label}']")
   tab = open_tab("/")
-  tab.click("Add junction")
-  tab.type("Junction name", "Boat Yard")
+  choose(tab, "Mill Gate")
+  tab.type(field, "77")
+  match each(Interruption.touch, Interruption.drag, Interruption.turn) {
+    :touch => touch_lights(tab)
+    :drag => drag_by_finger(tab)
+    :turn => turn_screen(tab)
+  }
+
+  tab.click("3 min")
+  tab.resize(1280, 800)
+  tab.reload()
+  tab.click("Start of {if label == "Name" { "77" } else { "Mill Gate" }}")
+  expect tab.value(field) == "77"
+}
+
+test "every form stays open, and filled in, when the screen is turned" {
+  (button, field) = each(("Add junction", "Junction name"), ("Add street", "Name of the street"))
+  tab = open_tab("/")
+  tab.click(button)
+  tab.type(field, "Boat Yard")
   turn_screen(tab)
-  expect tab.value("Junction name") == "Boat Yard"
+  expect tab.value(field) == "Boat Yard"
   tab.click("Add")
-  expect tab.texts(css(".stop-label b")).last() == "Boat Yard"
+  expect tab.count(css("dialog")) == 0 and tab.screen().contains("Boat Yard")
 }
