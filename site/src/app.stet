@@ -14,6 +14,7 @@ import ./views/help { Help }
 import ./views/inspector { Inspector, PlanSettings }
 import ./views/last_change { LastChange }
 import ./views/outline { Outline }
+import ./views/street_editor { StreetForms }
 import ./views/street_panel { StreetPanel }
 import ./views/town_map { TownMap }
 import ./window_size
@@ -47,6 +48,7 @@ view Page() {
     <tabs.Panel id="plans" class="workspace"><main><Columns/></main></tabs.Panel>
     if @shows_help { <Help on.close={@shows_help = false}/> }
     <FileDialog/>
+    <StreetForms/>
     <dialog.ConfirmDialog/>
     <toasts.ToastList/>
     <tooltips.Tooltips popup_class="tip"/>

@@ -6,6 +6,7 @@ import ./rules/city { City, Peak }
 import ./rules/plan { Id, Plan }
 import ./rules/sample
 import ./rules/survey
+import ./typing
 
 data Slide { junction: Id, seconds: Int }
 
@@ -45,7 +46,10 @@ pub fn show_peak(chosen: Peak) { (@peak, @slide) = (chosen, none) }
 pub fn show_street(index: Size) { (@chosen_street, @slide) = (index, none) }
 
 // Selecting a junction brings up one of its streets, unless one is in view already.
-pub fn select(id: Id?) {
+pub action select(id: Id?) {
+  restart if running
+
+  await typing.finish()
   @chosen_node = id
   junction = id else return
   if @town.streets.get(@street_index) is some(road) and road.has(junction) { return }

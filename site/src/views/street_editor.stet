@@ -12,9 +12,25 @@ import ../window_size
 import ./name_field { NameField, read_name }
 import ./travel_table { TravelTable }
 
-pub view StreetEditor(index: Size, road: Street) {
-  var is_adding = false
+type Form = street | junction
 
+var open_form: Form? = none
+
+pub fn ask_for_street() { @open_form = :street }
+
+// These are drawn apart from the columns, which start afresh when the window's width changes.
+pub view StreetForms() {
+  form = @open_form else return
+
+  match form {
+    :street => <NewStreet on.close={@open_form = none}/>
+    :junction => if state.town.streets.get(state.street_index) is some(road) {
+      <NewJunction index={state.street_index} road={road} on.close={@open_form = none}/>
+    }
+  }
+}
+
+pub view StreetEditor(index: Size, road: Street) {
   <section class="panel">
     <h2>"The street itself " <small class="hint">"in both plans"</small></h2>
     <div class="heading street-tools">
@@ -23,7 +39,7 @@ pub view StreetEditor(index: Size, road: Street) {
         name={road.name}
         on.rename={state.change(it => it.rename_street(index, value))}
       />
-      <button class.primary={road.stops.size < 2} on.click={@is_adding = true}>
+      <button class.primary={road.stops.size < 2} on.click={@open_form = :junction}>
         <Icon name={icons.plus}/>"Add junction"
       </button>
       <StreetMenu index={index} road={road}/>
@@ -34,9 +50,6 @@ pub view StreetEditor(index: Size, road: Street) {
         <summary>"Distances and travel times"</summary>
         <TravelTable index={index} road={road}/>
       </details>
-    }
-    if @is_adding {
-      <NewJunction index={index} road={road} on.close={@is_adding = false}/>
     }
   </section>
 }
@@ -113,7 +126,7 @@ view NewJunction(index: Size, road: Street, on.close) {
   </dialog.Dialog>
 }
 
-pub view NewStreet(on.close) {
+view NewStreet(on.close) {
   var typed = ""
   var axis = Axis.east_west
 

@@ -7,7 +7,7 @@ import ../state
 import ../words
 import ./chart { Chart }
 import ./line_up_buttons { LineUpButtons }
-import ./street_editor { NewStreet, StreetEditor }
+import ./street_editor { StreetEditor }
 import ./test_drive { DriveControls }
 
 const minute_choices: List<Size> = [3, 6, 12]
@@ -16,7 +16,6 @@ var minutes: Size = 6
 var directions: List<Direction> = [:forward, :backward]
 
 pub view StreetPanel() {
-  var is_adding = false
   live indexes = List.filled_by(state.town.streets.size, index => Size(index))
 
   <div class="street-tabs">
@@ -29,7 +28,7 @@ pub view StreetPanel() {
     >
       view label(index) { {state.town.streets.get(index)?.name else "…"} }
     </tabs.Tabs>
-    <button class="small ghost" aria-label="Add street" on.click={@is_adding = true}>
+    <button class="small ghost" aria-label="Add street" on.click={street_editor.ask_for_street()}>
       <Icon name={icons.plus}/>"Street"
     </button>
   </div>
@@ -48,11 +47,12 @@ pub view StreetPanel() {
       <div class="empty">
         <h2>"There are no streets yet"</h2>
         <p>"Add a street and its junctions, and then group them."</p>
-        <button class="primary" on.click={@is_adding = true}>"Add the first street"</button>
+        <button class="primary" on.click={street_editor.ask_for_street()}>
+          "Add the first street"
+        </button>
       </div>
     }
   </tabs.Panel>
-  if @is_adding { <NewStreet on.close={@is_adding = false}/> }
 }
 
 view Timings(found: Survey) {
