@@ -92,3 +92,13 @@ test "saved work that can't be read is reported" {
   tab.reload()
   expect tab.has_text(css(".alert"), "couldn't be read") and windows(tab) == ["35 s", "28 s"]
 }
+
+const rescue = "Save the unreadable city to a file"
+
+test "saved work that can't be read can be taken away as a file" {
+  tab = open_tab("/")
+  tab.store(:local, "city", sample_with_repeat("Library"))
+  tab.reload()
+  pick(tab, rescue)
+  expect tab.downloads().map(it => it.text()) == [sample_with_repeat("Library")]
+}
