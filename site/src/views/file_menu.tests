@@ -1,4 +1,4 @@
-import test_tabs { BrowserTab, css, open_tab }
+import test_tabs { BrowserTab, css, open_tab, role }
 import ../helpers { choose, enter, figures, windows }
 
 with test_tabs
@@ -101,4 +101,22 @@ test "saved work that can't be read can be taken away as a file" {
   tab.reload()
   pick(tab, rescue)
   expect tab.downloads().map(it => it.text()) == [sample_with_repeat("Library")]
+}
+
+test "the latest unreadable city stays within reach, through edits and reloads" {
+  set_time_limit(120s)
+  tab = open_tab("/")
+  tab.click("City")
+  expect tab.count(role(:menuitem)) == 4
+  tab.press("escape")
+  for text in [sample_with_repeat("Library"), "\{\"junctions\": [[1, "] {
+    tab.store(:local, "city", text)
+    for is_reload in [true, false, false, true] {
+      if is_reload { tab.reload() } else { tab.click("Add district") }
+      pick(tab, rescue)
+      expect tab.downloads().last()?.text() == text
+    }
+  }
+
+  expect tab.downloads().size == 8
 }
