@@ -42,7 +42,8 @@ view Page() {
     <TopBar/>
     if state.is_save_unreadable {
       <p class="alert warning" role="alert">
-        "The city that was saved here couldn't be read, so this is the sample town."
+        "The city that was saved here couldn't be read, so this is the sample town. "
+        "The City menu can save the unreadable one to a file."
       </p>
     }
     <tabs.Panel id="plans" class="workspace"><main><Columns/></main></tabs.Panel>

@@ -8,10 +8,19 @@ import ./rules/sample
 import ./rules/survey
 import ./typing
 
+const city_key = "city"
+
 data Slide { junction: Id, seconds: Int }
 
 // Undo would erase another tab's work, so the history ends when one saves.
-live store = storage.slot("city", sample.town(), on.outside_change: forget_history())
+live store = storage.slot(city_key, sample.town(), on.outside_change: forget_history())
+
+// Before the slot saves over text that it couldn't read, it copies that to this key. If the key is
+// taken, it adds a number.
+const set_aside_key = "city.unread"
+
+live set_aside = storage.slot(set_aside_key, "", from_text: as_it_is)
+
 var history = undo.History<City>.new(max_steps: 200)
 var before_change: City? = none
 
@@ -28,12 +37,21 @@ pub live timing: Plan = copy @town.plan(@peak)
 pub live surveys = @town.streets.map(road => survey.of_street(@town, @peak, road))
 pub live shortfalls = survey.shortfalls(@town, @peak)
 pub live is_save_unreadable = @store.is_unreadable
+pub live has_unreadable_city = @is_save_unreadable or @set_aside.found is not none
 pub live can_undo = @history.can_undo()
 pub live can_redo = @history.can_redo()
 
 // What was chosen may have been deleted since, or belong to the other plan.
 pub live selected: Id? = if @chosen_node is some(id) and @timing.nodes.has(id) { id } else { none }
 pub live street_index: Size = if @chosen_street < @town.streets.size { @chosen_street } else { 0 }
+
+fn as_it_is(text: Str) -> Text? { text }
+
+pub fn unreadable_cities() -> List<Text> {
+  var keys = Storage.keys(:local).filter(key => key.starts_with(set_aside_key))
+  if @is_save_unreadable { keys.push(city_key) }
+  keys.filter_map(key => Storage.get(:local, key))
+}
 
 pub fn name_of(id: Id) -> Text { @town.name_of(@peak, id) }
 

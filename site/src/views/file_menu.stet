@@ -20,6 +20,11 @@ pub view FileMenu() {
     <menus.MenuItem on.click={@is_opening = true}>"Open a file…"</menus.MenuItem>
     <menus.MenuItem on.click={replace_with(City())}>"Start an empty city"</menus.MenuItem>
     <menus.MenuItem on.click={replace_with(sample.town())}>"Load the sample town"</menus.MenuItem>
+    if state.has_unreadable_city {
+      <menus.MenuItem on.click={download_unreadable()}>
+        "Save the unreadable city to a file"
+      </menus.MenuItem>
+    }
   </menus.Menu>
 }
 
@@ -69,6 +74,12 @@ view OpenFile(on.close) {
 
 fn download() {
   Files.download(File([json.encode(state.town)], "signal-timings.json"))
+}
+
+fn download_unreadable() {
+  for at, text in state.unreadable_cities() {
+    Files.download(File([text], "unreadable-city-{at + 1}.json"))
+  }
 }
 
 action replace_with(fresh: City) {

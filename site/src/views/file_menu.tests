@@ -103,20 +103,21 @@ test "saved work that can't be read can be taken away as a file" {
   expect tab.downloads().map(it => it.text()) == [sample_with_repeat("Library")]
 }
 
-test "the latest unreadable city stays within reach, through edits and reloads" {
+test "every unreadable city stays within reach, through edits and reloads" {
   set_time_limit(120s)
   tab = open_tab("/")
   tab.click("City")
   expect tab.count(role(:menuitem)) == 4
   tab.press("escape")
+  var unreadable = List<Text>()
   for text in [sample_with_repeat("Library"), "\{\"junctions\": [[1, "] {
+    unreadable.push(text)
     tab.store(:local, "city", text)
     for is_reload in [true, false, false, true] {
       if is_reload { tab.reload() } else { tab.click("Add district") }
+      earlier = tab.downloads().size
       pick(tab, rescue)
-      expect tab.downloads().last()?.text() == text
+      expect tab.downloads()[earlier..].map(it => it.text()) == unreadable
     }
   }
-
-  expect tab.downloads().size == 8
 }
