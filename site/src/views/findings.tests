@@ -43,3 +43,18 @@ test "no window crosses a boundary that drifts, even if a longer cycle before it
     == ["40 s and 60 s cycles drift, and realign every 120 s"]
   expect tab.texts(css(".verdict"))[0] == "Broken at Library"
 }
+
+test "a light that never turns green is the break, and the one after it isn't blamed" {
+  tab = open_tab("/")
+  tab.click("Evening")
+  helpers.show_street(tab, "Station Street")
+  choose(tab, "North Station")
+  enter(tab, "East–west green", "80")
+  expect tab.texts(css(".verdict")) == ["Broken at North Station", "Broken at North Station"]
+  expect tab.texts(css(".findings li")).filter(it => it.starts_with("Station Street")) == [
+    "Station Street southbound North Station never turns green.",
+    "Station Street northbound North Station never turns green.",
+  ]
+  expect tab.has_text(css(".last-change"), "26 s → broken at North Station")
+  expect tab.count(css("g.forward .stopped")) == 0
+}
