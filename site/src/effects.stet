@@ -104,9 +104,7 @@ fn Route.ends(self, run: Run) -> (Id, Id) {
   (@junction_after(run.first), @junction_after(run.last()))
 }
 
-fn Route.breaks(self) -> List<Id> {
-  @wave.runs[1..].map(((run, _)) => @junction_after(run.first))
-}
+fn Route.breaks(self) -> List<Id> { @wave.breaks().map(it => @junction_after(it.at)) }
 
 fn Route.title(self) -> Text { words.route(@road, @wave.direction) }
 
@@ -126,4 +124,6 @@ fn compare(was: Wave, now: Wave) -> Tone {
 }
 
 // Fewer breaks are better, and then a wider window.
-fn score(wave: Wave) -> (Int, Int) { (-wave.runs.size, wave.unbroken_run()?.window.width else 0) }
+fn score(wave: Wave) -> (Int, Int) {
+  (-wave.breaks().size, wave.unbroken_run()?.window.width else 0)
+}

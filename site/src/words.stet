@@ -18,9 +18,8 @@ pub fn extent(town: City, road: Street, wave: Wave, run: Run) -> Text {
   "{gate_name(town, road, wave, run.first)} to {gate_name(town, road, wave, run.last())}"
 }
 
-// Names the junctions at which a wave's runs are stopped.
 pub fn breaks(town: City, road: Street, wave: Wave) -> Text {
-  listed(wave.runs[1..].map(((run, _)) => gate_name(town, road, wave, run.first)))
+  listed(wave.breaks().map(it => gate_name(town, road, wave, it.at)))
 }
 
 pub fn about_boundary(it: Boundary) -> Text {

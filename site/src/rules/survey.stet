@@ -14,6 +14,10 @@ part proofs/survey
 // A wave is one direction of one street. Its gates are in the order in which a car meets them.
 pub data Wave { direction: Direction, gates: List<Gate>, runs: List<(Run, Ending)> }
 
+// `at` is a gate of a wave, and `from` is the first gate of the run that ends just before it.
+pub data Break { at: Size, cause: Cause }
+pub type Cause = no_green | drift(from: Size) | red_light(from: Size)
+
 // `signals` has one for each stop. A boundary comes with the position of the stop after it.
 pub data Survey {
   street: Street,
@@ -134,6 +138,51 @@ pub fn Wave.unbroken_run(self) -> Run? {
 
   [(run, _)] = @runs else return none
   run
+}
+
+// Returns the junctions at which the street is broken, in the order that a car meets them.
+pub fn Wave.breaks(self) -> List<Break> {
+  spec is_divided = runs.is_divided_into(@gates, @runs)
+  claim if is_divided {
+    every found in result { is_to_blame(@gates, found) }
+  }
+
+  // No break is left out, and none is given twice.
+  claim if is_divided and @gates.size > 1 { result.is_empty() == (@runs.size == 1) }
+  claim if is_divided {
+    every (run, ending) in @runs {
+      (run.window.width > 0 or any found in result { found.at == run.first })
+        and (ending == :end_of_street
+          or (ending == :red_light and run.window.width == 0)
+          or any found in result { found.at == run.first + run.gates.size })
+    }
+  }
+
+  claim if is_divided {
+    every i in 1..result.size { result[i - 1].at < result[i].at }
+  }
+
+  var found = List<Break>()
+  for index, (run, _) in @runs {
+    if index > 0 {
+      (before, ending) = @runs[index - 1]
+      cause: Cause = if ending == :drift { :drift(before.first) } else { :red_light(before.first) }
+      found.push(Break { at: run.first, cause })
+    }
+  }
+
+  found
+}
+
+// A junction is only said to stop a run if some of the run's cars do get that far.
+spec fn is_to_blame(gates: [Gate], found: Break) -> Bool {
+  found.at < gates.size and match found.cause {
+    :no_green => gates[found.at].signal.green == 0
+    :drift(from) => from < found.at and not runs.is_steady(gates[from..found.at + 1])
+    :red_light(from) => from < found.at
+      and (any second: Int { window.passes(gates[from..found.at], second) })
+      and every second: Int { not window.passes(gates[from..found.at + 1], second) }
+  }
 }
 
 pub fn Wave.drifts_after(self, passed: Size) -> Bool {

@@ -1,7 +1,8 @@
 // Everything in the plan that needs a second look. Each finding leads to its junction and street.
 import icons { Icon }
 import ../rules/plan { Id }
-import ../rules/survey { Survey }
+import ../rules/street { Street }
+import ../rules/survey { Survey, Wave }
 import ../state
 import ../words
 
@@ -74,17 +75,16 @@ fn stops(surveyed: Survey, street: Size) -> List<Finding> {
   road = surveyed.street
   var found = List<Finding>()
   for wave in surveyed.waves {
-    for (run, ending) in wave.runs {
-      if ending == :end_of_street or wave.drifts_after(run.last()) { continue }
-      junction = road.junction_after(run.last() + 1, wave.direction)
-      (kind, cause) = if ending == :drift {
-        (Kind.drift, "falls out of step")
-      } else {
-        (Kind.red_light, "is stopped")
+    for broken in wave.breaks() {
+      junction = road.junction_after(broken.at, wave.direction)
+      name = state.name_of(junction)
+      (kind, detail) = match broken.cause {
+        :no_green => (Kind.red_light, "{name} never turns green.")
+        :drift(_) if wave.drifts_after(broken.at - 1) => continue
+        :drift(from) => (Kind.drift, "{run_from(road, wave, from)} falls out of step at {name}.")
+        :red_light(from) => (Kind.red_light, "{run_from(road, wave, from)} is stopped at {name}.")
       }
 
-      origin = words.gate_name(state.town, road, wave, run.first)
-      detail = "The run from {origin} {cause} at {state.name_of(junction)}."
       found.push(Finding {
         kind,
         title: words.route(road, wave.direction),
@@ -96,4 +96,8 @@ fn stops(surveyed: Survey, street: Size) -> List<Finding> {
   }
 
   found
+}
+
+fn run_from(road: Street, wave: Wave, first: Size) -> Text {
+  "The run from {words.gate_name(state.town, road, wave, first)}"
 }
