@@ -1,6 +1,7 @@
 import ./rules/city { Junction, usual_minimums }
 import ./rules/phases { Greens, Minimums }
 import ./rules/plan { Id, Name }
+import ./rules/runs { Ending }
 import ./rules/sample
 import ./rules/street { Link }
 
@@ -69,7 +70,7 @@ fn apply(edit town: City, peak: Peak, change: Edit) {
 }
 
 // The model knows streets and junctions by their names, which the edits above keep unique.
-data ModelRun { from: Text, to: Text, seconds: Int }
+data ModelRun { from: Text, to: Text, seconds: Int, ending: Ending }
 
 fn model_runs(town: City, peak: Peak) -> Map<Text, List<ModelRun>> {
   var found = Map<Text, List<ModelRun>>()
@@ -77,8 +78,8 @@ fn model_runs(town: City, peak: Peak) -> Map<Text, List<ModelRun>> {
     names = road.stops.map(stop => town.name_of(peak, stop.junction))
     for wave in survey.of_street(town, peak, road).waves {
       met = if wave.direction == :forward { names } else { names.reversed() }
-      found[words.route(road, wave.direction)] = wave.runs.map(((run, _)) => {
-        ModelRun { from: met[run.first], to: met[run.last()], seconds: run.window.width }
+      found[words.route(road, wave.direction)] = wave.runs.map(((run, ending)) => {
+        ModelRun { from: met[run.first], to: met[run.last()], seconds: run.window.width, ending }
       })
     }
   }
@@ -86,14 +87,23 @@ fn model_runs(town: City, peak: Peak) -> Map<Text, List<ModelRun>> {
   found
 }
 
+// A run with no cars is a break itself, and nothing of it is stopped at the next light.
+fn model_breaks(runs: [ModelRun]) -> List<Text> {
+  var names = List<Text>(), was_cut_short = false
+  for run in runs {
+    if was_cut_short or run.seconds == 0 { names.push(run.from) }
+    was_cut_short = run.seconds > 0 or run.ending == :drift
+  }
+
+  names
+}
+
 fn model_verdict(runs: [ModelRun]) -> Text {
-  match runs.size {
-    1 => "{runs[0].seconds} s"
-    2 => "broken at {runs[1].from}"
-    else => {
-      last = runs.size - 1
-      "broken at {runs[1..last].map(it => it.from).join(", ")} and {runs[last].from}"
-    }
+  names = model_breaks(runs)
+  match names.size {
+    0 => "{runs[0].seconds} s"
+    1 => "broken at {names[0]}"
+    else => "broken at {names[..names.size - 1].join(", ")} and {names[names.size - 1]}"
   }
 }
 
@@ -109,12 +119,13 @@ fn model_lines(before: City, after: City, peak: Peak) -> List<Effect> {
       continue
     }
 
-    if was[1..].map(it => it.from) != now[1..].map(it => it.from) {
-      lines.push(model_line(was.size - now.size, subject, whole))
+    if model_breaks(was) != model_breaks(now) {
+      lines.push(model_line(model_breaks(was).size - model_breaks(now).size, subject, whole))
     }
 
     for run in now.filter(it => it.from != it.to) {
-      for same in was.filter(it => it.from == run.from and it.to == run.to and it != run) {
+      for same in was.filter(it => it.from == run.from and it.to == run.to) {
+        if same.seconds == run.seconds { continue }
         outcome = "{run.from} to {run.to}: {same.seconds} s → {run.seconds} s"
         lines.push(model_line(run.seconds - same.seconds, subject, outcome))
       }

@@ -149,12 +149,9 @@ pub fn Wave.breaks(self) -> List<Break> {
 
   // No break is left out, and none is given twice.
   claim if is_divided and @gates.size > 1 { result.is_empty() == (@runs.size == 1) }
-  claim if is_divided {
-    every (run, ending) in @runs {
-      (run.window.width > 0 or any found in result { found.at == run.first })
-        and (ending == :end_of_street
-          or (ending == :red_light and run.window.width == 0)
-          or any found in result { found.at == run.first + run.gates.size })
+  claim every index, (run, _) in @runs {
+    if is_broken_before(@runs, index) {
+      any found in result { found.at == run.first }
     }
   }
 
@@ -163,15 +160,56 @@ pub fn Wave.breaks(self) -> List<Break> {
   }
 
   var found = List<Break>()
-  for index, (run, _) in @runs {
-    if index > 0 {
-      (before, ending) = @runs[index - 1]
-      cause: Cause = if ending == :drift { :drift(before.first) } else { :red_light(before.first) }
-      found.push(Break { at: run.first, cause })
+  for index in 0..@runs.size {
+    invariant every done in 0..index {
+      if is_broken_before(@runs, done) {
+        any it in found { it.at == @runs[done].0.first }
+      }
     }
+
+    invariant if is_divided {
+      every it in found { index > 0 and it.at <= @runs[index - 1].0.first }
+    }
+
+    invariant if is_divided {
+      every i in 1..found.size { found[i - 1].at < found[i].at }
+    }
+
+    invariant if is_divided and @gates.size > 1 and @runs.size == 1 { found.is_empty() }
+
+    if @break_before(index) is some(it) { found.push(it) }
   }
 
   found
+}
+
+// Returns the break at a run's first gate, if there's one.
+fn Wave.break_before(self, index: Size) -> Break? {
+  require index < @runs.size
+  claim (result is not none) == is_broken_before(@runs, index)
+  claim if result is some(found) { found.at == @runs[index].0.first }
+  claim if runs.is_divided_into(@gates, @runs) and result is some(found) {
+    is_to_blame(@gates, found)
+  }
+
+  run = @runs[index].0
+  if run.window.width == 0 {
+    proof if run.gates.size == 1 { has_no_green(run) }
+    return Break { at: run.first, cause: :no_green }
+  }
+
+  if index == 0 { return none }
+  (before, ending) = @runs[index - 1]
+  if ending == :drift { return Break { at: run.first, cause: :drift(before.first) } }
+  if before.window.width == 0 { return none }
+  prove window.passes(before.gates, before.window.from)
+  Break { at: run.first, cause: :red_light(before.first) }
+}
+
+// Either the run has no cars, or the one before it was cut short, by drift or with cars in it.
+spec fn is_broken_before(found: [(Run, Ending)], index: Int) -> Bool {
+  found[index].0.window.width == 0
+    or (index > 0 and (found[index - 1].1 == :drift or found[index - 1].0.window.width > 0))
 }
 
 // A junction is only said to stop a run if some of the run's cars do get that far.

@@ -1,4 +1,4 @@
-import ./phases { Cycle }
+import ./phases { Cycle, Greens }
 import ./sample { id_of }
 
 fn windows(town: City, peak: Peak, index: Size) -> List<(Int, Int)?> {
@@ -40,4 +40,12 @@ test "the cross street's green starts after the first amber, and is cut to leave
         .map(it => (it.start, Int(it.green)))
       == [(15, east_west), (18 + east_west, north_south)]
   }
+}
+
+test "a light with no green in the middle of a street is one break" {
+  var town = sample.town()
+  market = id_of(town, "Market Cross")
+  town.change_plan(:evening, it => it.set_greens(market, Greens { east_west: 80, north_south: 26 }))
+  expect of_street(town, :evening, town.streets[2]).waves.map(it => it.breaks())
+    == [[Break { at: 2, cause: :no_green }], [Break { at: 1, cause: :no_green }]]
 }

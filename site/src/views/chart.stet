@@ -68,7 +68,7 @@ view Bands(wave: Wave, ys: List<Int>, horizon: Size) {
         if run.gates.size > 1 {
           <polygon class="band" points={shapes.band(run.gates, @met[run.first..], shown)}/>
         }
-        if ending == :red_light {
+        if ending == :red_light and shown.width > 0 {
           last = run.last()
           <polygon
             class="stopped"

@@ -170,9 +170,10 @@ fn expect_bands(tab: BrowserTab, axis: Axis, entries: [Entry], wave: Wave, horiz
   expect widths == wave.runs
     .filter(it => it.0.gates.size > 1)
     .flat_map(it => { it.0.windows(horizon).map(shown => Int(shown.width)) })
-  expect stopped_widths == wave.runs
-    .filter(it => it.1 == :red_light)
-    .flat_map(it => { it.0.windows(horizon).map(shown => Int(shown.width)) })
+  expect stopped_widths
+    == wave.runs
+      .filter(it => it.1 == :red_light and it.0.window.width > 0)
+      .flat_map(it => { it.0.windows(horizon).map(shown => Int(shown.width)) })
 }
 
 fn Entry.needs(self) -> Int {
@@ -242,10 +243,15 @@ fn expect_breaks(tab: BrowserTab, wave: Wave) {
   for (run, ending) in wave.runs {
     for _ in 1..run.gates.size { lanes.push("flows") }
     if ending == :end_of_street { continue }
-    names.push(met[run.last() + 1])
     lanes.push(if ending == :drift { "drifts" } else { "stopped" })
-    if ending == :red_light {
-      stops.push("The run from {met[run.first]} is stopped at {met[run.last() + 1]}.")
+  }
+
+  for found in wave.breaks() {
+    names.push(met[found.at])
+    match found.cause {
+      :no_green => stops.push("{met[found.at]} never turns green.")
+      :red_light(from) => stops.push("The run from {met[from]} is stopped at {met[found.at]}.")
+      :drift(_) => {}
     }
   }
 

@@ -72,3 +72,15 @@ proof fn shows_both_as_entered(town: City, peak: Peak, junction: Id, second: Int
     )
   }
 }
+
+// Any green at all would let through the car that gets there as it begins.
+proof fn has_no_green(run: Run) {
+  require run.gates.size == 1 and run.window.width == 0
+  claim run.gates[0].signal.green == 0
+
+  spec gate = run.gates[0]
+  spec enters = (gate.signal.start - gate.reach).floor_mod(gate.signal.cycle)
+  prove (enters + gate.reach - gate.signal.start).floor_mod(gate.signal.cycle) == 0
+  prove not window.meets_only_green(run.gates, enters, 1)
+  prove not window.passes(run.gates, enters)
+}
