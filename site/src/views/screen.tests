@@ -331,6 +331,18 @@ test "a band keeps to a green that's cut, and none crosses one that's cut to not
   expect tab.texts(css(".forward .verdict")) == ["Broken at Pier 2"]
 }
 
+test "the dashed bands reach their stop, even if they set off before the chart begins" {
+  tab = open_tab("/")
+  entries = [
+    Entry { cycle: 60, offset: 0, greens: (20, 20) },
+    Entry { cycle: 60, offset: 50, greens: (20, 20), travel: (200, 10) },
+  ]
+  expect_page_as_entered(tab, :east_west, entries, 3)
+
+  // Cars leave in seconds 13 to 33 of each minute, and get there 200 seconds later.
+  expect bands(tab, :forward, "stopped", 180).map(it => it[1].from) == [33, 93, 153, 213, 273, 333]
+}
+
 test "in either plan, cycles that are too short or that drift are marked everywhere" {
   set_time_limit(120s)
   entries = [
