@@ -6,9 +6,11 @@ import ../helpers { figures, polygons, whole }
 import ../rules/city { City, Junction, Peak }
 import ../rules/phases { Amber, Axis, Cycle, Green, Greens, Minimums }
 import ../rules/plan { Node, Offset }
+import ../rules/runs { Run }
 import ../rules/signal { Light }
 import ../rules/street { Direction, Link, Travel }
 import ../rules/survey { Wave }
+import ../rules/window { Gate }
 
 with test_tabs
 
@@ -152,28 +154,41 @@ fn expect_travel_times(band: [Crossing], direction: Direction, entries: [Entry])
   }
 }
 
+// Tries every period that could matter, and keeps those in which some car is on the chart.
+fn repeats_in_view(run: Run, last: Gate, horizon: Size) -> List<(Int, Int)> {
+  var found = List<(Int, Int)>()
+  for turns in -100..100 {
+    from = run.window.from + turns * run.period
+    if from + run.gates[0].reach < horizon and from + run.window.width + last.reach > 0 {
+      found.push((from + last.reach, from + run.window.width + last.reach))
+    }
+  }
+
+  found
+}
+
 fn expect_bands(tab: BrowserTab, axis: Axis, entries: [Entry], wave: Wave, horizon: Size) {
-  var widths = List<Int>(), stopped_widths = List<Int>()
+  var arrivals = List<(Int, Int)>(), stopped_arrivals = List<(Int, Int)>()
   for band in bands(tab, wave.direction, "band", horizon) {
     expect_travel_times(band, wave.direction, entries)
     expect band.all(it => entries[it.row].lights(axis, it.from, it.to).all(lit => lit == :green))
-    widths.push(band[0].to - band[0].from)
+    arrivals.push((band[band.size - 1].from, band[band.size - 1].to))
   }
 
   for band in bands(tab, wave.direction, "stopped", horizon) {
     expect_travel_times(band, wave.direction, entries)
     expect not entries[band[1].row].lights(axis, band[1].from, band[1].to).has(:green)
-    stopped_widths.push(band[0].to - band[0].from)
+    stopped_arrivals.push((band[1].from, band[1].to))
   }
 
   // A chart with no bands would pass the rest, so each window that the rules found has to show.
-  expect widths == wave.runs
+  expect arrivals == wave.runs
     .filter(it => it.0.gates.size > 1)
-    .flat_map(it => { it.0.windows(horizon).map(shown => Int(shown.width)) })
-  expect stopped_widths
+    .flat_map(it => repeats_in_view(it.0, wave.gates[it.0.last()], horizon))
+  expect stopped_arrivals
     == wave.runs
       .filter(it => it.1 == :red_light and it.0.window.width > 0)
-      .flat_map(it => { it.0.windows(horizon).map(shown => Int(shown.width)) })
+      .flat_map(it => repeats_in_view(it.0, wave.gates[it.0.last() + 1], horizon))
 }
 
 fn Entry.needs(self) -> Int {
