@@ -123,14 +123,15 @@ fn run_through(gates: [Gate], first: Size, period: Cycle) -> Run {
   Run { first, gates, period, window: widest }
 }
 
-// The first car reaches the run before `until`, and the last hasn't left it by second 0.
-spec fn Run.is_on_the_road(self, from: Int, until: Int) -> Bool {
-  from + @gates[0].reach < until and from + @window.width + @gates[@gates.size - 1].reach > 0
+// The first car reaches the run before `until`, and the last is still being followed at second 0.
+spec fn Run.is_on_the_road(self, from: Int, until: Int, onward: Int) -> Bool {
+  from + @gates[0].reach < until
+    and from + @window.width + @gates[@gates.size - 1].reach + onward > 0
 }
 
 // Returns each repeat of the window that's on the road between second 0 and second `until`. These
-// are the windows that the chart draws.
-pub fn Run.windows(self, until: Size) -> List<GreenWindow> {
+// are the windows that the chart draws. Cars are followed for `onward` seconds past the last gate.
+pub fn Run.windows(self, until: Size, onward: Int = 0) -> List<GreenWindow> {
   claim every shown in result {
     shown.width == @window.width and meets_only_green(@gates, shown.from, shown.width)
   }
@@ -138,7 +139,7 @@ pub fn Run.windows(self, until: Size) -> List<GreenWindow> {
   // No repeat is left out, and none is drawn twice.
   claim every turns: Int {
     from = @window.from + turns * @period
-    if @is_on_the_road(from, until) {
+    if @is_on_the_road(from, until, onward) {
       any shown in result { shown.from == from }
     }
   }
@@ -146,7 +147,7 @@ pub fn Run.windows(self, until: Size) -> List<GreenWindow> {
   claim every at in 1..result.size { result[at].from == result[at - 1].from + @period }
 
   opens = @window.from + @gates[0].reach
-  closes = @window.from + @window.width + @gates[@gates.size - 1].reach
+  closes = @window.from + @window.width + @gates[@gates.size - 1].reach + onward
   var shown = List<GreenWindow>()
   for turns in (-closes).floor_div(@period) + 1..(until - opens).ceil_div(@period) {
     proof window.stays_green(@gates, @window.from, @window.width, @period, turns)

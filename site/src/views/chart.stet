@@ -64,16 +64,16 @@ view Bands(wave: Wave, ys: List<Int>, horizon: Size) {
 
   <g class="wave {wave.direction.name}">
     for (run, ending) in wave.runs key run.first {
-      for turn, shown in run.windows(horizon) key turn {
-        if run.gates.size > 1 {
+      if run.gates.size > 1 {
+        for turn, shown in run.windows(horizon) key turn {
           <polygon class="band" points={shapes.band(run.gates, @met[run.first..], shown)}/>
         }
-        if ending == :red_light and shown.width > 0 {
-          last = run.last()
-          <polygon
-            class="stopped"
-            points={shapes.band(wave.gates[last..last + 2], @met[last..], shown)}
-          />
+      }
+      if ending == :red_light and run.window.width > 0 {
+        last = run.last()
+        road = wave.gates[last..last + 2]
+        for turn, shown in run.windows(horizon, onward: road[1].reach - road[0].reach) key turn {
+          <polygon class="stopped" points={shapes.band(road, @met[last..], shown)}/>
         }
       }
     }
