@@ -78,3 +78,9 @@ test "each stretch of equal cycles is lined up around its own first junction" (
     expect stretch.map(it => it.signal.green).min() == window.widest(stretch, light.cycle).width
   }
 }
+
+test "a light that's always green doesn't narrow the windows" {
+  var found = survey_of([(1, 19, 1, 1), (1, 1, 6, 17), (1, 14, 17, 11), (1, 14, 2, 18)])
+  found.signals[1].green = cycle
+  expect narrower_after(found, shifts(found, :both_ways) else panic("it's possible")) == 12
+}

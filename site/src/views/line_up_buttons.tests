@@ -44,3 +44,15 @@ test "where cycles differ, each stretch is lined up by itself, and the page says
   expect figures(tab, "North Station") == "60 +15 15"
     and figures(tab, "Market Cross") == "80 +81 16"
 }
+
+test "lining up a direction doesn't break its run through a double cycle" {
+  tab = open_tab("/")
+  choose(tab, "Canal Bridge")
+  enter(tab, "East–west green", "10")
+  choose(tab, "Ferry Landing")
+  enter(tab, "Own cycle", "160")
+  enter(tab, "East–west green", "5")
+  expect windows(tab)[0] == "5 s"
+  tab.click("Eastbound")
+  expect windows(tab)[0] == "5 s" and tab.count(css(".toasts", showing: "Regroup")) == 0
+}
