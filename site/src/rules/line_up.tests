@@ -1,3 +1,4 @@
+import ./runs
 import ./signal { Signal }
 import ./street { Link, Stop, Street }
 import ./window { Gate }
@@ -19,13 +20,16 @@ fn survey_of(stops: [Drawn]) -> Survey {
   }
 }
 
-fn width_after(found: Survey, moves: [Int], direction: Direction) -> Int {
-  gates = List.filled_by(moves.size, at => Gate {
+fn gates_after(found: Survey, moves: [Int], direction: Direction) -> List<Gate> {
+  List.filled_by(moves.size, at => Gate {
     signal: Signal { ..found.signals[at], start: found.signals[at].start + moves[at] },
     reach: found.street.reach(at, direction),
   })
+}
 
-  window.widest(gates, cycle).width
+fn width_after(found: Survey, moves: [Int], direction: Direction) -> Int {
+  gates = gates_after(found, moves, direction)
+  window.widest(gates, gates.map(it => it.signal.cycle).max() else cycle).width
 }
 
 fn narrower_after(found: Survey, moves: [Int]) -> Int {
@@ -83,4 +87,64 @@ test "a light that's always green doesn't narrow the windows" {
   var found = survey_of([(1, 19, 1, 1), (1, 1, 6, 17), (1, 14, 17, 11), (1, 14, 2, 18)])
   found.signals[1].green = cycle
   expect narrower_after(found, shifts(found, :both_ways) else panic("it's possible")) == 12
+}
+
+// A light's cycle may be doubled, and it may be green for all of it.
+data Mixed { stop: Drawn, is_doubled: Bool, is_always_green: Bool }
+
+fn mixed_survey(stops: [Mixed]) -> Survey {
+  var found = survey_of(stops.map(it => it.stop))
+  for at, it in stops {
+    edit light = found.signals[at]
+    if it.is_doubled {
+      (light.cycle, light.green) = (2 * cycle, 2 * light.green - 1)
+    }
+
+    if it.is_always_green { light.green = light.cycle }
+  }
+
+  found
+}
+
+test "through cycles that keep in step, one way gets the whole of the shortest green" (
+  stops: List<Mixed>,
+  direction: Direction,
+) {
+  found = mixed_survey(stops)
+  moves = shifts(found, :one_way(direction)) else panic("one way is always possible")
+  shortest = found.signals.filter(it => it.green < it.cycle).map(it => it.green).min() else return
+  expect moves[0] == 0 and width_after(found, moves, direction) == shortest
+}
+
+test "through cycles that keep in step, no offsets do better both ways" (
+  a: Mixed,
+  b: Mixed,
+  c: Mixed,
+) {
+  set_time_limit(120s)
+  found = mixed_survey([a, b, c])
+  var best = 0
+  for second in 0..found.signals[1].cycle {
+    for third in 0..found.signals[2].cycle {
+      best = max(best, narrower_after(found, [0, second, third]))
+    }
+  }
+
+  expect (shifts(found, :both_ways).map(moves => narrower_after(found, moves)) else 0) == best
+}
+
+// Some of these go into others, and some drift.
+const cycles: List<Cycle> = [20, 30, 40, 60, 90, 180]
+
+test "whatever the cycles, no light stops a run in the direction that was lined up" (
+  stops: List<(Drawn, u8)>,
+  direction: Direction,
+) {
+  var found = survey_of(stops.map(it => it.0))
+  for at, (_, pick) in stops { found.signals[at].cycle = cycles[Int(pick) % cycles.size] }
+  moves = shifts(found, :one_way(direction)) else panic("one way is always possible")
+  gates = gates_after(found, moves, direction)
+  for (run, ending) in runs.divide(if direction == :forward { gates } else { gates.reversed() }) {
+    expect ending != :red_light and run.gates.map(it => it.signal.green).min() == run.window.width
+  }
 }
