@@ -31,8 +31,9 @@ fn pursue(found: Survey, goal: Goal) {
   })
 
   if not is_saved { return }
-  if not found.boundaries.is_empty() {
-    toasts.show("Only neighbors that share a cycle were lined up. Regroup them to join the rest.")
+  waves = survey.of_street(state.town, state.peak, found.street).waves
+  if waves.any(wave => wave.runs.any(((_, ending)) => ending == :drift)) {
+    toasts.show("Only cycles that keep in step were lined up. Regroup them to join the rest.")
   } else if state.timing == before {
     toasts.show("The greens are lined up that way already.")
   }

@@ -32,11 +32,11 @@ test "when no offsets can serve both ways, none is changed" {
   expect figures(tab, "Market Cross") == "80 +81 16"
 }
 
-test "where cycles differ, each stretch is lined up by itself, and the page says so" {
+test "where cycles drift, each stretch is lined up by itself, and the page says so" {
   tab = open_tab("/")
   show_street(tab, "Station Street")
   tab.click("Northbound")
-  expect tab.has_text(css(".toasts"), "Only neighbors that share a cycle were lined up.")
+  expect tab.has_text(css(".toasts"), "Only cycles that keep in step were lined up.")
 
   // Each window is the shorter of its two north–south greens.
   expect tab.texts(css(".backward .pieces li"))
