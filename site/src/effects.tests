@@ -244,3 +244,31 @@ test "names make no difference to what an edit lists" (
       == between(before, town, peak).map(it => it.tone)
   }
 }
+
+test "more time to walk isn't listed as worse, though it's still too little" {
+  mill = sample.id_of(sample_town, "Mill Gate")
+  [before, after] = [28, 21].map(north_south => {
+    var town = copy sample_town
+    greens = Greens { east_west: 40, north_south }
+    town.change_plan(:evening, it => it.set_greens(mill, greens))
+    town
+  }) else panic("there are two")
+
+  expect between(before, after, :evening).is_empty()
+}
+
+// Its junctions have the same ids as the sample's, and none of their names.
+fn other_city() -> City {
+  var other = City()
+  index = other.add_street("High Street", :east_west)
+  for at in 0..12 {
+    id = other.add_junction(Junction { name: "Corner {at}", minimums: usual_minimums })
+    other.join(index, at, id)
+  }
+
+  other
+}
+
+test "opening another city doesn't mend Elm School under another name" {
+  expect between(sample_town, other_city(), :morning).is_empty()
+}
