@@ -1,5 +1,5 @@
 import ./rules/city { Junction, usual_minimums }
-import ./rules/phases { Greens, Minimums }
+import ./rules/phases { Axis, Greens, Minimums }
 import ./rules/plan { Id, Name }
 import ./rules/runs { Ending }
 import ./rules/sample
@@ -271,4 +271,44 @@ fn other_city() -> City {
 
 test "opening another city doesn't mend Elm School under another name" {
   expect between(sample_town, other_city(), :morning).is_empty()
+}
+
+// Returns each flagged junction's fault by its name, with the street if it's about one.
+fn model_faults(town: City, peak: Peak) -> Map<Text, (Text, Axis?)> {
+  var faults = Map<Text, (Text, Axis?)>()
+  for id, problem in survey.shortfalls(town, peak) {
+    street: Axis? = if problem is :green_too_short(axis, _, _) { axis } else { none }
+    faults[town.name_of(peak, id)] = (words.shortfall_title(problem), street)
+  }
+
+  faults
+}
+
+fn expect_lines_on_phases(before: City, after: City, peak: Peak) {
+  (was, now) = (model_faults(before, peak), model_faults(after, peak))
+  var worse = List<Effect>(), better = List<Effect>()
+  for subject in after.junctions.values().map(it => it.name) {
+    match now.get(subject) {
+      some(fault) => if was.get(subject) != fault { worse.push(model_line(-1, subject, fault.0)) }
+      none => if was.has(subject) { better.push(model_line(1, subject, "Its phases fit now")) }
+    }
+  }
+
+  expect between(before, after, peak).filter(it => not it.subject.ends_with("bound"))
+    == worse + better
+}
+
+test "whatever the edit or the file, a junction is listed when its fault comes, changes or goes" (
+  peak: Peak,
+  changes: Edits,
+) {
+  var town = copy sample_town
+  for change in changes {
+    before = copy town
+    apply(edit town, peak, change)
+    expect_lines_on_phases(before, town, peak)
+  }
+
+  expect_lines_on_phases(town, other_city(), peak)
+  expect_lines_on_phases(other_city(), town, peak)
 }
