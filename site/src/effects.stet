@@ -1,5 +1,6 @@
 // Compares a city before and after a change, to say what it broke and what it mended.
 import ./rules/city { City, Peak }
+import ./rules/phases { Shortfall }
 import ./rules/plan { Id }
 import ./rules/runs { Run }
 import ./rules/street { Street }
@@ -23,6 +24,11 @@ fn on_phases(before: City, after: City, peak: Peak) -> List<Effect> {
   var found = List<Effect>()
   for id, junction in after.junctions {
     if earlier.get(id) == later.get(id) { continue }
+
+    // Another city's file uses the same ids for other junctions.
+    is_known = before.junctions.get(id)?.name == junction.name
+    was: Shortfall? = if is_known { earlier.get(id) } else { none }
+    if is_same_fault(was, later.get(id)) { continue }
     found.push(match later.get(id) {
       some(it) => Effect {
         tone: :worse,
@@ -34,6 +40,15 @@ fn on_phases(before: City, after: City, peak: Peak) -> List<Effect> {
   }
 
   found
+}
+
+// A fault that has only grown or shrunk is the same fault.
+fn is_same_fault(was: Shortfall?, now: Shortfall?) -> Bool {
+  match (was, now) {
+    (some(:green_too_short(one, _, _)), some(:green_too_short(other, _, _))) => one == other
+    (some(one), some(other)) => words.shortfall_title(one) == words.shortfall_title(other)
+    else => was == now
+  }
 }
 
 fn on_waves(before: City, after: City, peak: Peak) -> List<Effect> {
