@@ -1,4 +1,6 @@
+import ./line_up
 import ./sample { id_of }
+import ./survey
 
 test "a new junction joins its neighbor's group in each plan, with greens that fit" {
   var town = sample.town()
@@ -78,4 +80,42 @@ test "a junction can be added to a file that holds the largest id" {
     .replace(`"parent":17`, "\"parent\":{Int.max_value()}")
   var town = json.try_decode<City>(text) else panic("it's a city")
   expect town.add_junction(Junction { name: "Pier", minimums: usual_minimums }) == 17
+}
+
+const sample_text = json.encode(sample.town())
+
+// These are the limits on the file's numbers, and some that are past them.
+const odd_numbers: List<Int> = [
+  -1, 0, 1, 2, 9, 13, 17, 19, 20, 240, 241, 999, 9999, Int.max_value(), Int.min_value(),
+]
+
+// Replaces the first number that begins after `from`, if there's one.
+fn with_number(text: Str, from: Int, number: Int) -> Text {
+  digits = ascii_set("0123456789")
+  skipped = text.bytes.skip(from, digits)
+  begins = skipped + (text.bytes[skipped..].find_in(digits) else return text)
+  "{text[..begins]}{number}{text[text.bytes.skip(begins, digits)..]}"
+}
+
+type Damage = List<(u16, u8)> where it.size <= 3
+
+test "a file with any numbers changed is refused, or else can be used and saved" (damage: Damage) {
+  var text: Text = sample_text
+  for (at, pick) in damage {
+    text = with_number(text, Int(at) % text.size, odd_numbers[Int(pick) % odd_numbers.size])
+  }
+
+  var town = json.try_decode<City>(text) else return
+  for peak in Peak.all {
+    expect survey.shortfalls(town, peak).size <= town.junctions.size
+    for road in town.streets {
+      found = survey.of_street(town, peak, road)
+      expect found.waves.all(wave => wave.breaks().is_empty() == (wave.unbroken_run() is not none))
+      _ = line_up.shifts(found, :both_ways)
+    }
+  }
+
+  town.join(0, 1, town.add_junction(Junction { name: "Pier", minimums: usual_minimums }))
+  town.remove_street(1)
+  expect json.try_decode<City>(json.encode(town)) == town
 }
