@@ -124,6 +124,13 @@ pub fn City.remove_junction(edit self, id: Id) {
     other == id or @junctions.get(other) == (old @junctions).get(other)
   }
 
+  // No other junction is taken off a street, and a street that it wasn't on is left alone.
+  claim @streets.size == old @streets.size
+  claim every index, was in old @streets {
+    (every stop in was.stops { stop.junction == id or @streets[index].has(stop.junction) })
+      and (was.has(id) or @streets[index] == was)
+  }
+
   if not @junctions.has(id) { return }
   for edit road in @streets { road.remove(id) }
   @morning.remove(id)
@@ -141,8 +148,17 @@ pub fn City.rename_street(edit self, index: Size, name: Name) { @streets[index].
 
 // The junctions that are on no other street go too.
 pub fn City.remove_street(edit self, index: Size) {
+  // The other streets are left as they were, and so keep the junctions where they crossed it.
+  claim @streets.size == old @streets.size - 1
+  claim every at, road in @streets {
+    road == (old @streets)[if at < index { at } else { at + 1 }]
+  }
+
   removed = @streets.remove(index)
+  spec others = @streets
   for stop in removed.stops {
+    invariant @streets == others
+
     if not @streets.any(road => road.has(stop.junction)) { @remove_junction(stop.junction) }
   }
 }

@@ -106,6 +106,8 @@ pub fn Street.insert(edit self, position: Size, junction: Id) {
 // The roads on either side of the junction become one.
 pub fn Street.remove(edit self, junction: Id) {
   claim every stop in @stops { stop.junction != junction and (old self).has(stop.junction) }
+  claim every stop in old @stops { stop.junction == junction or @has(stop.junction) }
+  claim if not (old self).has(junction) { identical(self, old self) }
   claim @axis == old @axis
   claim if (old self).has_no_repeats() { @has_no_repeats() }
 
