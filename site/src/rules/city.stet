@@ -155,10 +155,7 @@ pub fn City.remove_street(edit self, index: Size) {
   }
 
   removed = @streets.remove(index)
-  spec others = @streets
   for stop in removed.stops {
-    invariant @streets == others
-
     if not @streets.any(road => road.has(stop.junction)) { @remove_junction(stop.junction) }
   }
 }

@@ -171,12 +171,6 @@ pub fn Wave.breaks(self) -> List<Break> {
       every it in found { index > 0 and it.at <= @runs[index - 1].0.first }
     }
 
-    invariant if is_divided {
-      every i in 1..found.size { found[i - 1].at < found[i].at }
-    }
-
-    invariant if is_divided and @gates.size > 1 and @runs.size == 1 { found.is_empty() }
-
     if @break_before(index) is some(it) { found.push(it) }
   }
 

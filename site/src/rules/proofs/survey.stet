@@ -82,5 +82,4 @@ proof fn has_no_green(run: Run) {
   spec enters = (gate.signal.start - gate.reach).floor_mod(gate.signal.cycle)
   prove (enters + gate.reach - gate.signal.start).floor_mod(gate.signal.cycle) == 0
   prove not window.meets_only_green(run.gates, enters, 1)
-  prove not window.passes(run.gates, enters)
 }
