@@ -1,4 +1,7 @@
 import test_tabs { BrowserTab, css }
+import ./rules/city { City, Peak }
+import ./rules/sample
+import ./rules/street { Course, Direction, Need, Protected }
 
 // Returns a row of the outline as its cycle, its offset and its start.
 pub fn figures(tab: BrowserTab, name: Str) -> Text {
@@ -39,3 +42,12 @@ pub fn polygons(tab: BrowserTab, wave: Str, kind: Str) -> List<List<(Int, Int)>>
 }
 
 pub fn whole(number: F64) -> Int { number.round().to_int() else panic("not a number") }
+
+// Protects the run between two of the sample's junctions, on whichever street joins them.
+pub fn protect(edit town: City, peak: Peak, from: Str, to: Str, need: Need) {
+  (first, last) = (sample.id_of(town, from), sample.id_of(town, to))
+  index = town.streets.find_where(it => it.has(first) and it.has(last)) else panic("no street")
+  expect Direction.all.any(direction => {
+    town.protect(index, Protected { course: Course { peak, direction, first, last }, need })
+  })
+}

@@ -2,12 +2,14 @@
 import json { Json }
 import ./phases { Axis, Greens, Minimums }
 import ./plan { Id, Name, Node, Plan }
-import ./street { Link, Street }
+import ./street { Course, Link, Protected, Street }
 
 pub table Peak | label: Str {
   morning      | "Morning"
   evening      | "Evening"
 }
+
+pub Peak is Json
 
 pub data Junction is Json { name: Name, minimums: Minimums }
 
@@ -30,6 +32,8 @@ pub type City {
   claim every later in 0..@streets.size {
     every earlier in 0..later { can_coexist(@streets[earlier], @streets[later]) }
   }
+  // Every protected run has two or more junctions, in order on its street, and is there only once.
+  claim every road in @streets { road.has_sound_runs() }
 
 pub City is Json
 
@@ -183,4 +187,15 @@ pub fn City.leave(edit self, index: Size, junction: Id) { @streets[index].remove
 // Sets the road that leads to the stop at `position` from the one before it.
 pub fn City.set_link(edit self, index: Size, position: Size, link: Link) {
   @streets[index].stops[position].link = link
+}
+
+// Returns false if the run's ends aren't in order on that street.
+pub fn City.protect(edit self, index: Size, run: Protected) -> ignorable Bool {
+  if not @streets[index].carries(run.course) { return false }
+  @streets[index].protect(run)
+  true
+}
+
+pub fn City.unprotect(edit self, index: Size, course: Course) {
+  @streets[index].protected.retain(run => run.course != course)
 }

@@ -1,5 +1,7 @@
+import ../helpers { protect }
 import ./line_up
 import ./sample { id_of }
+import ./street { Direction }
 import ./survey
 
 test "a new junction joins its neighbor's group in each plan, with greens that fit" {
@@ -118,4 +120,166 @@ test "a file with any numbers changed is refused, or else can be used and saved"
   town.join(0, 1, town.add_junction(Junction { name: "Pier", minimums: usual_minimums }))
   town.remove_street(1)
   expect json.try_decode<City>(json.encode(town)) == town
+}
+
+// The model keeps a run as all of its junctions, in the order that a car meets them.
+data ModelRun { street: Text, peak: Peak, junctions: List<Id>, need: Int }
+
+fn in_order(road: Street, direction: Direction) -> List<Id> {
+  ids = road.stops.map(it => it.junction)
+  if direction == :forward { ids } else { ids.reversed() }
+}
+
+fn as_model(town: City) -> List<ModelRun> {
+  town.streets.flat_map(road => road.protected.map(run => {
+    ids = in_order(road, run.course.direction)
+    first = ids.find(run.course.first) else panic("its first junction is off the street")
+    last = ids.find(run.course.last) else panic("its last junction is off the street")
+    ModelRun {
+      street: road.name,
+      peak: run.course.peak,
+      junctions: ids[first..last + 1],
+      need: run.need,
+    }
+  }))
+}
+
+fn is_same_run(one: ModelRun, other: ModelRun) -> Bool {
+  ModelRun { ..one, need: other.need } == other
+}
+
+type Pick = Int where 0 <= it <= 59
+
+type Step =
+  | protect(peak: Peak, direction: Direction, first: Pick, last: Pick, need: Pick)
+  | unprotect(Pick)
+  | add_junction(Pick)
+  | leave(Pick)
+  | delete_junction(Pick)
+  | delete_street
+  | copy_plan(Peak)
+
+fn take_step(edit town: City, edit model: List<ModelRun>, index: Size, step: Step) {
+  road = copy town.streets[index]
+  ids = in_order(road, :forward)
+  match step {
+    :protect(peak, direction, from, to, need) => {
+      met = in_order(road, direction)
+      (first, last) = (from % ids.size, to % ids.size)
+      course = Course { peak, direction, first: met[first], last: met[last] }
+      expect town.protect(index, Protected { course, need: need + 1 }) == (first < last)
+      if first >= last { return }
+      run = ModelRun { street: road.name, peak, junctions: met[first..last + 1], need: need + 1 }
+      model.retain(it => not is_same_run(it, run))
+      model.push(run)
+    }
+    :unprotect(pick) => if not road.protected.is_empty() {
+      at = pick % road.protected.size
+      run = as_model(town).filter(it => it.street == road.name)[at]
+      town.unprotect(index, road.protected[at].course)
+      model.retain(it => it != run)
+    }
+    :add_junction(pick) => {
+      at = pick % (ids.size + 1)
+      id = town.add_junction(Junction { name: "Pier", minimums: usual_minimums })
+      town.join(index, at, id)
+      if at == 0 or at == ids.size { return }
+      for edit run in model {
+        if run.street != road.name { continue }
+        one = run.junctions.find(ids[at - 1]) else continue
+        other = run.junctions.find(ids[at]) else continue
+        run.junctions.insert(max(one, other), id)
+      }
+    }
+    :leave(pick) => {
+      id = ids[pick % ids.size]
+      town.leave(index, id)
+      for edit run in model {
+        if run.street == road.name { run.junctions.retain(it => it != id) }
+      }
+    }
+    :delete_junction(pick) => {
+      id = ids[pick % ids.size]
+      town.remove_junction(id)
+      for edit run in model { run.junctions.retain(it => it != id) }
+    }
+    :delete_street => {
+      town.remove_street(index)
+      model.retain(it => it.street != road.name)
+    }
+    :copy_plan(peak) => {
+      other = copy town.plan(peak.other())
+      town.change_plan(peak, it => it = copy other)
+    }
+  }
+}
+
+fn tidied(model: [ModelRun]) -> List<ModelRun> {
+  var kept = List<ModelRun>()
+  for run in model.sorted_by(it => -it.need) {
+    if run.junctions.size > 1 and not kept.any(it => is_same_run(it, run)) { kept.push(run) }
+  }
+
+  kept
+}
+
+test "whatever the edits, protected runs hold the junctions that a plain model says" (
+  steps: List<(Pick, Step)>,
+) {
+  var town = sample.town()
+  protect(edit town, :morning, "Mill Gate", "Union Square", 30)
+  protect(edit town, :morning, "Canal Bridge", "Union Square", 20)
+  protect(edit town, :morning, "Mill Gate", "Market Cross", 40)
+  protect(edit town, :evening, "Ferry Landing", "Union Square", 10)
+  protect(edit town, :evening, "South Quay", "Orchard Cross", 5)
+  var model = as_model(town)
+  for (pick, step) in steps {
+    if town.streets.is_empty() { break }
+    index = pick % town.streets.size
+    if town.streets[index].stops.is_empty() { continue }
+    take_step(edit town, edit model, index, step)
+    model = tidied(model)
+    found = as_model(town)
+    expect found.size == model.size and model.all(it => found.has(it))
+  }
+
+  expect json.try_decode<City>(json.encode(town)) == town
+}
+
+test "two runs that become one keep the greater need, whichever shrank" {
+  (outer, inner) = each((30, 20), (20, 30))
+  var town = sample.town()
+  protect(edit town, :morning, "Mill Gate", "Union Square", outer)
+  protect(edit town, :morning, "Canal Bridge", "Union Square", inner)
+  protect(edit town, :evening, "Canal Bridge", "Union Square", 99)
+  town.remove_junction(id_of(town, "Mill Gate"))
+  expect as_model(town).map(it => (it.junctions.size, it.need)) == [(3, 30), (3, 99)]
+}
+
+test "a file whose protected runs break the rules doesn't read" {
+  var town = sample.town()
+  protect(edit town, :evening, "Canal Bridge", "Union Square", 17)
+  text = json.encode(town)
+  run = `{"course":{"peak":"evening","direction":"forward","first":2,"last":4},"need":17}`
+  expect text.contains(run) and json.try_decode<City>(text) == town
+  for (good, bad) in [
+    (`"need":17`, `"need":0`),
+    (`"need":17`, `"need":241`),
+    (`"need":17`, `"need":1.5`),
+    (`"last":4`, `"last":2`),
+    (`"last":4`, `"last":1`),
+    (`"last":4`, `"last":9`),
+    (`"first":2`, `"first":99`),
+    (`"forward"`, `"backward"`),
+    (`"evening"`, `"noon"`),
+  ] {
+    expect json.try_decode<City>(text.replace(run, run.replace(good, bad))) is none
+  }
+
+  expect json.try_decode<City>(text.replace(run, "{run},{run.replace("17", "18")}")) is none
+}
+
+test "a city from before protected runs opens with none" {
+  older = sample_text.replace(`,"protected":[]`, "")
+  expect not older.contains("protected") and json.try_decode<City>(older) == sample.town()
 }

@@ -1,24 +1,38 @@
 // A street is a row of junctions on the ground. It's the same in every plan.
 import json { Json }
+import ./city { Peak }
 import ./entered
 import ./phases { Axis }
 import ./plan { Id, Name }
 
 pub const max_meters = 9999
 pub const max_travel = 999
+pub const max_need = 240
 
 pub type Meters = Int where 1 <= it <= max_meters
 pub type Travel = Int where 1 <= it <= max_travel
+pub type Need = Int where 1 <= it <= max_need
 
 // Forward is from west to east, or from north to south.
 pub type Direction = forward | backward
+pub Direction is Json
 
 pub data Link is Json { meters: Meters = 300, forward: Travel = 25, backward: Travel = 25 }
 
 // `link` is the road from the stop before this one, so the first stop's isn't used.
 pub data Stop is Json { junction: Id, link: Link = Link {} }
 
-pub data Street is Json { name: Name, axis: Axis, stops: List<Stop> = [] }
+// A protected run is known by its plan, its direction and its ends. It holds all that lies between.
+pub data Course is Json { peak: Peak, direction: Direction, first: Id, last: Id }
+
+pub data Protected is Json { course: Course, need: Need }
+
+pub data Street is Json {
+  name: Name,
+  axis: Axis,
+  stops: List<Stop> = [],
+  protected: List<Protected> = [],
+}
 
 pub table heading(axis: Axis, direction: Direction) -> Str {
   :east_west   | :forward  => "Eastbound"
@@ -45,6 +59,71 @@ pub fn Street.has_no_repeats(self) -> Bool {
   }
 
   true
+}
+
+// Returns how many other stops a car has passed when it comes to a junction.
+pub fn Street.passed_at(self, junction: Id, direction: Direction) -> Size? {
+  @position_after(try @position_of(junction), direction)
+}
+
+// Says that both ends are on the street, and that a car comes to the first before the last.
+pub fn Street.carries(self, course: Course) -> Bool {
+  first = @passed_at(course.first, course.direction) else return false
+  last = @passed_at(course.last, course.direction) else return false
+  first < last
+}
+
+pub fn Street.has_sound_runs(self) -> Bool {
+  @protected.all(run => @carries(run.course)) and are_distinct(@protected)
+}
+
+fn are_distinct(runs: [Protected]) -> Bool {
+  for later in 0..runs.size {
+    for earlier in 0..later {
+      if runs[earlier].course == runs[later].course { return false }
+    }
+  }
+
+  true
+}
+
+pub fn Street.need_of(self, course: Course) -> Need? {
+  @protected.first_where(run => run.course == course)?.need
+}
+
+// Protecting the same run again only sets its need.
+pub fn Street.protect(edit self, run: Protected) {
+  match @protected.find_where(it => it.course == run.course) {
+    some(at) => @protected[at] = run
+    none => @protected.push(run)
+  }
+}
+
+// Returns the course without one junction, or none if that would leave it a single one.
+fn Street.shrunk(self, course: Course, junction: Id) -> Course? {
+  var first = try @passed_at(course.first, course.direction)
+  var last = try @passed_at(course.last, course.direction)
+  if course.first == junction { first += 1 } else if course.last == junction { last -= 1 }
+  if first >= last { return none }
+  Course {
+    ..course,
+    first: @junction_after(first, course.direction),
+    last: @junction_after(last, course.direction),
+  }
+}
+
+// Two runs that become one keep the greater need.
+fn Street.runs_without(self, junction: Id) -> List<Protected> {
+  var kept = List<Protected>()
+  for run in @protected {
+    course = @shrunk(run.course, junction) else continue
+    match kept.find_where(it => it.course == course) {
+      some(at) => kept[at].need = max(kept[at].need, run.need)
+      none => kept.push(Protected { course, need: run.need })
+    }
+  }
+
+  kept
 }
 
 pub fn Street.meters_to(self, position: Size) -> Int {
@@ -103,7 +182,7 @@ pub fn Street.insert(edit self, position: Size, junction: Id) {
   @stops.insert(position, Stop { junction, link })
 }
 
-// The roads on either side of the junction become one.
+// The roads on either side of the junction become one, and a protected run that it ends shrinks.
 pub fn Street.remove(edit self, junction: Id) {
   claim every stop in @stops { stop.junction != junction and (old self).has(stop.junction) }
   claim every stop in old @stops { stop.junction == junction or @has(stop.junction) }
@@ -112,6 +191,7 @@ pub fn Street.remove(edit self, junction: Id) {
   claim if (old self).has_no_repeats() { @has_no_repeats() }
 
   position = @position_of(junction) else return
+  @protected = @runs_without(junction)
   if position + 1 < @stops.size {
     @stops[position + 1].link = @stops[position].link.joined(@stops[position + 1].link)
   }
