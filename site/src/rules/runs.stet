@@ -113,6 +113,16 @@ fn period_with_next(run: Run, row: [Gate]) -> Cycle? {
   period
 }
 
+// Returns the run through just these gates, or none unless their cycles keep in step.
+pub fn steady_run(gates: [Gate], first: Size) -> Run? {
+  period = try gates.map(gate => gate.signal.cycle).max()
+  for at in 1..gates.size {
+    if boundary.drifts_between(gates[at - 1].signal.cycle, gates[at].signal.cycle) { return none }
+  }
+
+  if repeat_together(gates, period) { run_through(gates, first, period) } else { none }
+}
+
 fn run_through(gates: [Gate], first: Size, period: Cycle) -> Run {
   require gates.size > 0 and repeat_together(gates, period)
   proved require neighbors_keep_in_step(gates)

@@ -73,6 +73,15 @@ pub fn Street.carries(self, course: Course) -> Bool {
   first < last
 }
 
+// Returns how many stops a car has passed at each end of a course.
+pub fn Street.ends_of(self, course: Course) -> (Size, Size) {
+  require @carries(course)
+
+  first = @passed_at(course.first, course.direction) else panic("it's on the street")
+  last = @passed_at(course.last, course.direction) else panic("it's on the street")
+  (first, last)
+}
+
 pub fn Street.has_sound_runs(self) -> Bool {
   @protected.all(run => @carries(run.course)) and are_distinct(@protected)
 }
@@ -101,8 +110,7 @@ pub fn Street.protect(edit self, run: Protected) {
 
 // Returns the course without one junction, or none if that would leave it a single one.
 fn Street.shrunk(self, course: Course, junction: Id) -> Course? {
-  var first = try @passed_at(course.first, course.direction)
-  var last = try @passed_at(course.last, course.direction)
+  var (first, last) = @ends_of(course)
   if course.first == junction { first += 1 } else if course.last == junction { last -= 1 }
   if first >= last { return none }
   Course {
