@@ -14,6 +14,7 @@ import ./views/help { Help }
 import ./views/inspector { Inspector, PlanSettings }
 import ./views/last_change { LastChange }
 import ./views/outline { Outline }
+import ./views/protected_runs { ProtectForm, ProtectedRuns }
 import ./views/street_editor { StreetForms }
 import ./views/street_panel { StreetPanel }
 import ./views/town_map { TownMap }
@@ -50,6 +51,7 @@ view Page() {
     if @shows_help { <Help on.close={@shows_help = false}/> }
     <FileDialog/>
     <StreetForms/>
+    <ProtectForm/>
     <dialog.ConfirmDialog/>
     <toasts.ToastList/>
     <tooltips.Tooltips popup_class="tip"/>
@@ -80,6 +82,7 @@ view Details() {
   <TownMap/>
   if state.selected is some(id) { <Inspector id={id} key={(state.peak, id)}/> }
   <Findings/>
+  <ProtectedRuns/>
   <PlanSettings key={state.peak}/>
 }
 

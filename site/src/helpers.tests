@@ -51,3 +51,23 @@ pub fn protect(edit town: City, peak: Peak, from: Str, to: Str, need: Need) {
     town.protect(index, Protected { course: Course { peak, direction, first, last }, need })
   })
 }
+
+pub fn ask_to_protect(tab: BrowserTab, road: Str, heading: Str, from: Str, to: Str, need: Str) {
+  tab.click("Protect a run")
+  for (field, choice) in [("Street", road), ("Direction", heading), ("First junction", from), ("Last junction", to)] {
+    tab.type(css("select[aria-label='{field}']"), choice)
+  }
+
+  tab.type(css("input[aria-label=Need]"), need)
+  tab.click("Protect")
+}
+
+// Returns each protected run in the list as its name, its width and verdict, and its need.
+pub fn protected_runs(tab: BrowserTab) -> List<Text> {
+  List.filled_by(tab.count(css(".protected-runs li")), at => {
+    row = ".protected-runs li:nth-child({at + 1})"
+    name = tab.texts(css("{row} .note :is(b, small)")).join(" ")
+    standing = tab.texts(css("{row} :is(strong, .badge)")).join(" ")
+    "{name} | {standing} | {tab.value(css("{row} input"))}"
+  })
+}

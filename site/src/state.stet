@@ -4,7 +4,9 @@ import extra/undo
 import widgets/toasts
 import ./rules/city { City, Peak }
 import ./rules/plan { Id, Plan }
+import ./rules/protection
 import ./rules/sample
+import ./rules/street { Protected }
 import ./rules/survey
 import ./typing
 
@@ -36,6 +38,7 @@ pub live earlier_town: City? = if @town == @store.value { @before_change } else 
 pub live timing: Plan = copy @town.plan(@peak)
 pub live surveys = @town.streets.map(road => survey.of_street(@town, @peak, road))
 pub live shortfalls = survey.shortfalls(@town, @peak)
+pub live standings = protection.standings(@town, @peak)
 pub live is_save_unreadable = @store.is_unreadable
 pub live has_unreadable_city = @is_save_unreadable or @set_aside.found is not none
 pub live can_undo = @history.can_undo()
@@ -118,6 +121,10 @@ pub fn change_plan(make: fn(edit Plan)) -> ignorable Bool {
 
 pub fn shift_start(junction: Id, seconds: Int) {
   change_plan(it => it.shift_start(junction, seconds))
+}
+
+pub fn protect(index: Size, run: Protected) {
+  if change(it => { it.protect(index, run) }) { show_street(index) }
 }
 
 pub fn begin_slide(junction: Id) { @slide = Slide { junction, seconds: 0 } }

@@ -2,8 +2,9 @@
 import ./rules/boundary { Boundary }
 import ./rules/city { City }
 import ./rules/phases { Shortfall }
+import ./rules/protection { Standing }
 import ./rules/runs { Run }
-import ./rules/street { Direction, Street }
+import ./rules/street { Course, Direction, Street }
 import ./rules/survey { Wave }
 
 pub fn route(road: Street, direction: Direction) -> Text {
@@ -16,6 +17,18 @@ pub fn gate_name(town: City, road: Street, wave: Wave, passed: Size) -> Text {
 
 pub fn extent(town: City, road: Street, wave: Wave, run: Run) -> Text {
   "{gate_name(town, road, wave, run.first)} to {gate_name(town, road, wave, run.last())}"
+}
+
+pub fn ends(town: City, course: Course) -> Text {
+  "{town.junctions[course.first].name} to {town.junctions[course.last].name}"
+}
+
+pub fn protected_run(town: City, road: Street, course: Course) -> Text {
+  "{route(road, course.direction)} from {ends(town, course)}"
+}
+
+pub fn width(it: Standing) -> Text {
+  if it.is_always_green() { "Always green" } else { "{it.width()} s" }
 }
 
 pub fn breaks(town: City, road: Street, wave: Wave) -> Text {

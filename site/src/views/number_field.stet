@@ -12,6 +12,14 @@ pub table Measure | least: Int       | most: Int         | symbol: Str | units: 
   amber           | 0                | phases.max_amber  | "s"         | "seconds"
   travel          | 1                | street.max_travel | "s"         | "seconds"
   distance        | 1                | street.max_meters | "m"         | "meters"
+  need | 1 | street.max_need | "s" | "seconds"
+}
+
+// If the text isn't such a number, this says what it has to be.
+pub fn Measure.read(self, label: Str, typed: Str) -> Int? {
+  if typed.trim().to_int() is some(it) and @least <= it <= @most { return it }
+  toasts.show("{label} has to be from {@least} to {@most} whole {@units}.", kind: :warning)
+  none
 }
 
 // `caption` is shown in place of a label that's too long to fit.
@@ -36,13 +44,8 @@ pub view NumberInput(
   fn accept(typed: Str) {
     if typed.is_blank() and when_blank is not none {
       on.clear()
-    } else if typed.trim().to_int() is some(it) and measure.least <= it <= measure.most {
+    } else if measure.read(label, typed) is some(it) {
       on.set(it)
-    } else {
-      toasts.show(
-        "{label} has to be from {measure.least} to {measure.most} whole {measure.units}.",
-        kind: :warning,
-      )
     }
   }
 

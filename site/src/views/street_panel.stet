@@ -1,7 +1,8 @@
 // One street at a time: its windows in figures, and its chart.
 import icons { Icon }
 import widgets/tabs
-import ../rules/street { Direction, Street }
+import ../rules/runs { Run }
+import ../rules/street { Course, Direction, Protected, Street }
 import ../rules/survey { Survey, Wave }
 import ../state
 import ../words
@@ -81,6 +82,7 @@ view Timings(found: Survey) {
 
 view WaveCard(road: Street, wave: Wave) {
   live heading: Text = street.heading(road.axis, wave.direction)
+  live pieces = wave.runs.map(((run, _)) => run).filter(run => run.gates.size > 1)
 
   <section class="wave-card {wave.direction.name}">
     <label data-tip="Show on the chart">
@@ -103,15 +105,31 @@ view WaveCard(road: Street, wave: Wave) {
       </p>
     }
     <ul class="pieces">
-      for at, piece in pieces(road, wave) key at { <li>{piece}</li> }
+      for run in @pieces key run.first { <Piece road={road} wave={wave} run={run}/> }
+      if @pieces.is_empty() { <li>"No steady window joins two junctions"</li> }
     </ul>
   </section>
 }
 
-fn pieces(road: Street, wave: Wave) -> List<Text> {
-  through = wave.runs.filter(((run, _)) => run.gates.size > 1)
-  if through.is_empty() { return ["No steady window joins two junctions"] }
-  through.map(((run, _)) => "{words.extent(state.town, road, wave, run)}: {run.window.width} s")
+view Piece(road: Street, wave: Wave, run: Run) {
+  course = Course {
+    peak: state.peak,
+    direction: wave.direction,
+    first: road.junction_after(run.first, wave.direction),
+    last: road.junction_after(run.last(), wave.direction),
+  }
+
+  <li>
+    "{words.extent(state.town, road, wave, run)}: {run.window.width} s"
+    <button
+      class="ghost icon small"
+      aria-label="Protect {words.protected_run(state.town, road, course)}"
+      data-tip="Protect at {run.window.width} s"
+      on.click={state.protect(state.street_index, Protected { course, need: run.window.width })}
+    >
+      <Icon name={icons.shield_plus}/>
+    </button>
+  </li>
 }
 
 fn show_direction(direction: Direction, is_shown: Bool) {

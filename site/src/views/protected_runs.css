@@ -1,0 +1,16 @@
+.protected-runs { display: grid; gap: 6px }
+
+.protected-runs li {
+  --tone: var(--forward);
+
+  display: grid;
+  grid-template-columns: minmax(0, 1fr) auto;
+  align-items: start;
+  padding-bottom: 6px;
+}
+
+.protected-runs li.missed { --tone: var(--fault) }
+.standing { display: flex; grid-column: 1 / -1; align-items: center; gap: 8px; padding-inline-start: 24px }
+.standing :global(label) { display: flex; align-items: center; gap: 6px; margin-inline-start: auto; font-size: 0.78rem }
+.standing :global(.input) { gap: 4px; width: 68px; min-height: 28px; padding-inline: 6px }
+.standing :global(input) { width: 100%; min-width: 0; min-height: 0; text-align: end }
