@@ -11,6 +11,7 @@
   --red: light-dark(#dc4040, #ef5d5d);
   --forward: light-dark(#0f9463, #43d69b);
   --backward: light-dark(#2676d9, #6ab0ff);
+  --marked: light-dark(#7a3fd1, #c19bff);
   --drift: light-dark(#9a5b00, #f0b054);
   --fault: light-dark(#c02a2a, #ff8b8b);
   --paper: light-dark(#ffffff, #141a20);

@@ -6,6 +6,7 @@ import widgets/tabs
 import widgets/toasts
 import widgets/tooltips
 import ./rules/city { Peak }
+import ./rules/protection
 import ./rules/survey
 import ./state
 import ./views/file_menu { FileDialog, FileMenu }
@@ -81,8 +82,8 @@ view Column(index: Int) {
 view Details() {
   <TownMap/>
   if state.selected is some(id) { <Inspector id={id} key={(state.peak, id)}/> }
-  <Findings/>
   <ProtectedRuns/>
+  <Findings/>
   <PlanSettings key={state.peak}/>
 }
 
@@ -108,6 +109,11 @@ view TopBar() {
         if not survey.shortfalls(state.town, peak).is_empty() {
           <span class="flag" data-tip="Some phases in this plan don't fit">
             <Icon name={icons.footprints}/>
+          </span>
+        }
+        if protection.standings(state.town, peak).any(it => not it.is_met()) {
+          <span class="flag missed" data-tip="A protected run in this plan is missed">
+            <Icon name={icons.shield_alert}/>
           </span>
         }
       }

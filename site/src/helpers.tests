@@ -71,3 +71,6 @@ pub fn protected_runs(tab: BrowserTab) -> List<Text> {
     "{name} | {standing} | {tab.value(css("{row} input"))}"
   })
 }
+
+// Returns the plans whose tabs say that a protected run is missed.
+pub fn marked_tabs(tab: BrowserTab) -> List<Text> { tab.texts(css("[role=tab]:has(.missed)")) }

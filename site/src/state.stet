@@ -4,9 +4,9 @@ import extra/undo
 import widgets/toasts
 import ./rules/city { City, Peak }
 import ./rules/plan { Id, Plan }
-import ./rules/protection
+import ./rules/protection { Standing }
 import ./rules/sample
-import ./rules/street { Protected }
+import ./rules/street { Course, Protected }
 import ./rules/survey
 import ./typing
 
@@ -29,6 +29,7 @@ var before_change: City? = none
 pub var peak = Peak.morning
 var chosen_node: Id? = none
 var chosen_street: Size = 0
+var chosen_course: Course? = none
 
 // While a light is being slid along the chart, the page shows the result but doesn't save it.
 var slide: Slide? = none
@@ -47,6 +48,7 @@ pub live can_redo = @history.can_redo()
 // What was chosen may have been deleted since, or belong to the other plan.
 pub live selected: Id? = if @chosen_node is some(id) and @timing.nodes.has(id) { id } else { none }
 pub live street_index: Size = if @chosen_street < @town.streets.size { @chosen_street } else { 0 }
+pub live marked: Standing? = @standings.first_where(it => it.street == @street_index and it.course == @chosen_course)
 
 fn as_it_is(text: Str) -> Text? { text }
 
@@ -65,6 +67,11 @@ pub fn is_within_selection(id: Id) -> Bool {
 pub fn show_peak(chosen: Peak) { (@peak, @slide) = (chosen, none) }
 
 pub fn show_street(index: Size) { (@chosen_street, @slide) = (index, none) }
+
+pub fn mark(index: Size, course: Course?) {
+  show_street(index)
+  @chosen_course = course
+}
 
 // Selecting a junction brings up one of its streets, unless one is in view already.
 pub action select(id: Id?) {
@@ -111,7 +118,7 @@ fn save(edited: City) -> ignorable Bool {
 }
 
 pub fn replace_town(fresh: City) {
-  (@chosen_node, @chosen_street) = (none, 0)
+  (@chosen_node, @chosen_street, @chosen_course) = (none, 0, none)
   change(it => it = fresh)
 }
 
@@ -123,9 +130,7 @@ pub fn shift_start(junction: Id, seconds: Int) {
   change_plan(it => it.shift_start(junction, seconds))
 }
 
-pub fn protect(index: Size, run: Protected) {
-  if change(it => { it.protect(index, run) }) { show_street(index) }
-}
+pub fn protect(index: Size, run: Protected) { change(it => { it.protect(index, run) }) }
 
 pub fn begin_slide(junction: Id) { @slide = Slide { junction, seconds: 0 } }
 

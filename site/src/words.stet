@@ -31,6 +31,12 @@ pub fn width(it: Standing) -> Text {
   if it.is_always_green() { "Always green" } else { "{it.width()} s" }
 }
 
+pub fn about_window(it: Standing) -> Str {
+  if it.through is none { return "It has no window, since its cycles don't keep in step." }
+  if it.width() == 0 { return "It has no window, since no car meets green at all of its junctions." }
+  "Its window is marked in purple."
+}
+
 pub fn breaks(town: City, road: Street, wave: Wave) -> Text {
   listed(wave.breaks().map(it => gate_name(town, road, wave, it.at)))
 }

@@ -44,6 +44,7 @@
 .backward { color: var(--backward) }
 polygon { vector-effect: non-scaling-stroke }
 .band { fill: currentColor; fill-opacity: 0.2; stroke: currentColor; stroke-opacity: 0.7 }
+.marked { fill: var(--marked); fill-opacity: 0.3; stroke: var(--marked); stroke-width: 2 }
 .stopped { fill: var(--red); fill-opacity: 0.09; stroke: var(--red); stroke-dasharray: 4 4 }
 
 .boundary {

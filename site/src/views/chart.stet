@@ -3,6 +3,7 @@ import icons { Icon }
 import ../drive
 import ../rules/boundary { Boundary }
 import ../rules/plan { Id }
+import ../rules/protection { Standing }
 import ../rules/street { Direction }
 import ../rules/survey { Survey, Wave }
 import ../state
@@ -33,6 +34,7 @@ pub view Chart(found: Survey, horizon: Size, directions: List<Direction>) {
         for wave in found.waves key wave.direction {
           if directions.has(wave.direction) { <Bands wave={wave} ys={@ys} horizon={horizon}/> }
         }
+        if state.marked is some(it) { <Marked it={it} ys={@ys} horizon={horizon}/> }
       </svg>
       for (position, it) in found.boundaries key position {
         <BoundaryMark it={it} top={@ys[position - 1]} bottom={@ys[position]}/>
@@ -75,6 +77,19 @@ view Bands(wave: Wave, ys: List<Int>, horizon: Size) {
         for turn, shown in run.windows(horizon, onward: road[1].reach - road[0].reach) key turn {
           <polygon class="stopped" points={shapes.band(road, @met[last..], shown)}/>
         }
+      }
+    }
+  </g>
+}
+
+// A protected run's window is drawn even if its direction is hidden.
+view Marked(it: Standing, ys: List<Int>, horizon: Size) {
+  live met = if it.course.direction == :forward { ys } else { ys.reversed() }
+
+  <g class="chosen">
+    if it.through is some(run) and run.window.width > 0 {
+      for turn, shown in run.windows(horizon) key turn {
+        <polygon class="marked" points={shapes.band(run.gates, @met[run.first..], shown)}/>
       }
     }
   </g>

@@ -1,6 +1,6 @@
 import json
 import test_tabs { BrowserTab, css, open_tab, role, wait }
-import ../helpers { drag_into, polygons, rename, show_street, whole, windows }
+import ../helpers { ask_to_protect, drag_into, polygons, rename, show_street, whole, windows }
 import ../rules/city { Junction, usual_minimums }
 import ../rules/phases { Minimums }
 import ../rules/plan { Name }
@@ -27,8 +27,15 @@ fn green_lights(tab: BrowserTab, horizon: F64) -> List<(Int, Int, Int)> {
 }
 
 fn expect_bands_on_green(tab: BrowserTab, horizon: Int) {
+  expect_on_green(
+    tab,
+    polygons(tab, "forward", "band") + polygons(tab, "backward", "band"),
+    horizon,
+  )
+}
+
+fn expect_on_green(tab: BrowserTab, bands: [List<(Int, Int)>], horizon: Int) {
   lights = green_lights(tab, F64(horizon))
-  bands = polygons(tab, "forward", "band") + polygons(tab, "backward", "band")
   expect not bands.is_empty()
   for corners in bands {
     for at in 0..corners.size / 2 {
@@ -185,4 +192,54 @@ test "beside long names, the lights, bands, boundaries and cars share one time a
 
   ticks = tab.bounding_boxes(css(".tick"))
   expect ticks[0].x == axis.x and ticks[tick_count].x == axis.x + axis.width
+}
+
+fn choose_run(tab: BrowserTab, ends: Str) { tab.click(css(".protected-runs .note", showing: ends)) }
+
+test "choosing a protected run marks its own window, on green, on its street's chart" {
+  set_time_limit(120s)
+  tab = open_tab("/")
+  tab.click("Evening")
+  tab.click("3 min")
+  ask_to_protect(tab, "Orchard Road", "Eastbound", "Orchard Cross", "Infirmary", "17")
+  ask_to_protect(tab, "Harbor Avenue", "Westbound", "Market Cross", "Mill Gate", "5")
+  show_street(tab, "Station Street")
+  expect tab.count(css(".marked")) == 0
+
+  // Orchard Cross is green from 58 to 90, and Library, 33 s on, from 102 to 140. Infirmary, 37 s
+  // after that, is green from 144 to 182.
+  choose_run(tab, "Orchard Cross to Infirmary")
+  marked = polygons(tab, "chosen", "marked")
+  expect marked.map(corners => corners.map(it => it.0)).has([74, 107, 144, 160, 123, 90])
+  expect_on_green(tab, marked, 180)
+
+  choose_run(tab, "Market Cross to Mill Gate")
+  tab.click("Show Westbound")
+  expect_on_green(tab, polygons(tab, "chosen", "marked"), 180)
+  expect polygons(tab, "chosen", "marked")[0].map(it => it.1) == [166, 91, 26, 26, 91, 166]
+
+  tab.click("Morning")
+  expect tab.count(css(".marked")) == 0
+  tab.click("Evening")
+  choose_run(tab, "Market Cross to Mill Gate")
+  expect tab.count(css(".marked")) == 0
+}
+
+test "a protected run with no window gets no mark, and the chart says why" {
+  tab = open_tab("/")
+  tab.click("Evening")
+  for (road, heading, from, to, why) in [
+    (
+      "Harbor Avenue",
+      "Eastbound",
+      "Union Square",
+      "Chapel Corner",
+      "its cycles don't keep in step",
+    ),
+    ("Orchard Road", "Eastbound", "Elm School", "Library", "no car meets green"),
+  ] {
+    ask_to_protect(tab, road, heading, from, to, "1")
+    choose_run(tab, "{from} to {to}")
+    expect tab.has_text(css(".marked-note"), why) and tab.count(css(".marked")) == 0
+  }
 }

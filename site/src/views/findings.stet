@@ -1,14 +1,23 @@
 // Everything in the plan that needs a second look. Each finding leads to its junction and street.
 import icons { Icon }
 import ../rules/plan { Id }
-import ../rules/street { Street }
+import ../rules/protection { Standing }
+import ../rules/street { Course, Street }
 import ../rules/survey { Survey, Wave }
 import ../state
 import ../words
+import ./protected_runs
 
-type Kind = phases | drift | red_light
+type Kind = phases | missed | drift | red_light
 
-data Finding { kind: Kind, title: Text, detail: Text, junction: Id, street: Size? = none }
+data Finding {
+  kind: Kind,
+  title: Text,
+  detail: Text,
+  junction: Id,
+  street: Size? = none,
+  course: Course? = none,
+}
 
 pub view Findings() {
   live found = all_findings()
@@ -24,6 +33,7 @@ pub view Findings() {
           <button class="plain note {finding.kind.name}" on.click={go_to(finding)}>
             match finding.kind {
               :phases => <Icon name={icons.footprints}/>
+              :missed => <Icon name={icons.shield_alert}/>
               :drift => <Icon name={icons.unlink}/>
               :red_light => <Icon name={icons.octagon_x}/>
             }
@@ -40,6 +50,10 @@ pub view Findings() {
 }
 
 fn go_to(finding: Finding) {
+  if finding.street is some(index) and finding.course is some(course) {
+    return protected_runs.show_on_chart(index, course)
+  }
+
   if finding.street is some(index) { state.show_street(index) }
   state.select(finding.junction)
   Window.scroll_into_view("inspector")
@@ -53,11 +67,24 @@ fn all_findings() -> List<Finding> {
     found.push(Finding { kind: :phases, title: state.name_of(junction), detail, junction })
   }
 
+  found.append(state.standings.filter(it => not it.is_met()).map(it => missed(it)))
   for index, surveyed in state.surveys {
     found.append(drifts(surveyed, index) + stops(surveyed, index))
   }
 
   found.sorted_by(it => Int(it.kind))
+}
+
+fn missed(it: Standing) -> Finding {
+  ends = words.ends(state.town, it.course)
+  Finding {
+    kind: :missed,
+    title: words.route(state.town.streets[it.street], it.course.direction),
+    detail: "The protected run from {ends} is missed. It has {it.width()} s, and needs {it.need} s.",
+    junction: it.course.first,
+    street: it.street,
+    course: it.course,
+  }
 }
 
 fn drifts(surveyed: Survey, street: Size) -> List<Finding> {

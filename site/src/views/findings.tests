@@ -1,5 +1,5 @@
 import test_tabs { css, open_tab }
-import ../helpers { choose, enter }
+import ../helpers { ask_to_protect, choose, enter }
 
 with test_tabs
 
@@ -57,4 +57,22 @@ test "a light that never turns green is the break, and the one after it isn't bl
   ]
   expect tab.has_text(css(".last-change"), "26 s → broken at North Station")
   expect tab.count(css("g.forward .stopped")) == 0
+}
+
+test "a missed protected run comes straight after the phase flags, and leads to its window" {
+  tab = open_tab("/")
+  ask_to_protect(tab, "Harbor Avenue", "Westbound", "Ferry Landing", "Union Square", "38")
+  ask_to_protect(tab, "Orchard Road", "Eastbound", "Elm School", "Infirmary", "26")
+  expect tab.texts(css(".findings li b")) == [
+    "Elm School",
+    "Harbor Avenue westbound",
+    "Orchard Cross to Market Cross",
+    "Infirmary to Chapel Corner",
+  ]
+  expect tab.texts(css(".findings li small"))[1]
+    == "The protected run from Ferry Landing to Union Square is missed. It has 37 s, and needs 38 s."
+
+  tab.click(css(".findings .missed"))
+  expect tab.texts(css(".marked-note b"))
+    == ["Harbor Avenue westbound from Ferry Landing to Union Square."]
 }

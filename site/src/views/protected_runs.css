@@ -6,6 +6,7 @@
   display: grid;
   grid-template-columns: minmax(0, 1fr) auto;
   align-items: start;
+  gap: 2px;
   padding-bottom: 6px;
 }
 
@@ -14,3 +15,6 @@
 .standing :global(label) { display: flex; align-items: center; gap: 6px; margin-inline-start: auto; font-size: 0.78rem }
 .standing :global(.input) { gap: 4px; width: 68px; min-height: 28px; padding-inline: 6px }
 .standing :global(input) { width: 100%; min-width: 0; min-height: 0; text-align: end }
+.protected-runs .note { padding-inline: 0; border-radius: 6px }
+.protected-runs .note:hover { background: var(--muted) }
+.protected-runs .note[aria-pressed=true] { background: color-mix(in srgb, var(--marked) 15%, transparent) }

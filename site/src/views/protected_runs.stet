@@ -26,7 +26,9 @@ pub view ProtectedRuns() {
       for it in state.standings key (it.street, it.course) { <Row it={it}/> }
     </ul>
     if state.standings.is_empty() {
-      <p class="hint">"Lining up keeps the runs that you protect. This plan has none."</p>
+      <p class="hint">
+        "This plan has none. Press the shield beside a run under the chart, and lining up will keep it."
+      </p>
     }
   </section>
 }
@@ -39,11 +41,11 @@ view Row(it: Standing) {
   name = words.protected_run(state.town, road, it.course)
 
   <li class.missed={not it.is_met()}>
-    <div class="note">
+    <button class="plain note" aria-pressed={state.marked == it} on.click={toggle_mark(it)}>
       <Icon name={if it.is_met() { icons.shield_check } else { icons.shield_alert }}/>
       <b>"{words.route(road, it.course.direction)} "</b>
       <small>{words.ends(state.town, it.course)}</small>
-    </div>
+    </button>
     <button
       class="ghost icon small"
       aria-label="Stop protecting {name}"
@@ -68,6 +70,15 @@ view Row(it: Standing) {
       />
     </div>
   </li>
+}
+
+fn toggle_mark(it: Standing) {
+  if state.marked == it { state.mark(it.street, none) } else { show_on_chart(it.street, it.course) }
+}
+
+pub fn show_on_chart(index: Size, course: Course) {
+  state.mark(index, course)
+  Window.scroll_into_view("timings")
 }
 
 // This is drawn apart from the columns, which start afresh when the window's width changes.

@@ -1,5 +1,5 @@
 import test_tabs { BrowserTab, css, open_tab }
-import ../helpers { ask_to_protect, choose, enter, protected_runs, show_street }
+import ../helpers { ask_to_protect, choose, enter, marked_tabs, protected_runs, show_street }
 
 with test_tabs
 
@@ -16,9 +16,12 @@ test "a picked run is listed in its own plan, with its width and its need, as me
   ask_to_protect(tab, "Orchard Road", "Eastbound", "Orchard Cross", "Infirmary", "16")
   expect protected_runs(tab)
     == ["Orchard Road eastbound Orchard Cross to Infirmary | 16 s Met | 16"]
+  show_street(tab, "Orchard Road")
   expect tab.texts(css(".verdict"))[0] == "Broken at Library"
+  expect marked_tabs(tab).is_empty()
 
   enter(tab, "Need of {orchard}", "17")
+  expect marked_tabs(tab) == ["Evening"]
   ask_to_protect(tab, "Harbor Avenue", "Eastbound", "Union Square", "Chapel Corner", "1")
   expect protected_runs(tab) == [
     "Harbor Avenue eastbound Union Square to Chapel Corner | 0 s Missed | 1",
@@ -26,7 +29,7 @@ test "a picked run is listed in its own plan, with its width and its need, as me
   ]
 
   tab.click("Morning")
-  expect protected_runs(tab).is_empty()
+  expect protected_runs(tab).is_empty() and marked_tabs(tab) == ["Evening"]
 }
 
 test "a need outside 1 to 240 whole seconds isn't accepted, in the form or in the list" {

@@ -22,5 +22,6 @@
 .verdict strong { color: var(--wave); font-size: 1.6rem; line-height: 1.2; letter-spacing: -0.02em }
 .verdict.broken strong { color: var(--fault) }
 .pieces { padding: 0; list-style: none; color: var(--muted-foreground); font-size: 0.78rem }
-.pieces li { display: flex; justify-content: space-between; align-items: center; gap: 6px; margin: 0 }
+.pieces li { display: flex; justify-content: space-between; align-items: center; gap: 6px; margin: 0; overflow-wrap: anywhere }
 .pieces button { flex: none; color: var(--wave) }
+.marked-note b { color: var(--marked) }

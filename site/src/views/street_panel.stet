@@ -57,7 +57,7 @@ pub view StreetPanel() {
 }
 
 view Timings(found: Survey) {
-  <section class="panel">
+  <section class="panel" id="timings">
     <div class="heading">
       <h2>"Time and distance"</h2>
       <div class="segmented" role="group" aria-label="Time shown">
@@ -72,6 +72,12 @@ view Timings(found: Survey) {
       "Cars in a green or blue band never stop. Slide a row of lights to retime it."
     </p>
     <Chart found={found} horizon={@minutes * 60} directions={@directions}/>
+    if state.marked is some(it) {
+      <p class="hint marked-note" role="status">
+        <b>"{words.protected_run(state.town, found.street, it.course)}. "</b>
+        {words.about_window(it)}
+      </p>
+    }
     <div class="waves">
       for wave in found.waves key wave.direction { <WaveCard road={found.street} wave={wave}/> }
     </div>
@@ -127,7 +133,7 @@ view Piece(road: Street, wave: Wave, run: Run) {
       data-tip="Protect at {run.window.width} s"
       on.click={state.protect(state.street_index, Protected { course, need: run.window.width })}
     >
-      <Icon name={icons.shield_plus}/>
+      <Icon name={if road.need_of(course) is none { icons.shield_plus } else { icons.shield_check }}/>
     </button>
   </li>
 }
