@@ -2,8 +2,9 @@
 import ./rules/city { City, Peak }
 import ./rules/phases { Shortfall }
 import ./rules/plan { Id }
+import ./rules/protection
 import ./rules/runs { Run }
-import ./rules/street { Street }
+import ./rules/street { Course, Protected, Street }
 import ./rules/survey { Wave }
 import ./words
 
@@ -14,9 +15,70 @@ pub data Effect { tone: Tone, subject: Text, outcome: Text }
 // A route is one direction of a street, either before the change or after it.
 type Route { town: read City, road: read Street, wave: read Wave }
 
-// The bad news comes first.
+// The bad news comes first, except that any news of a protected run comes ahead of other runs.
 pub fn between(before: City, after: City, peak: Peak) -> List<Effect> {
-  (on_phases(before, after, peak) + on_waves(before, after, peak)).sorted_by(it => Int(it.tone))
+  phases = on_phases(before, after, peak)
+  lines = (phases + on_waves(before, after, peak)).sorted_by(it => Int(it.tone))
+  faults = phases.count(it => it.tone == :worse)
+  lines[..faults]
+    + on_protected(before, after, peak).sorted_by(it => Int(it.tone))
+    + lines[faults..]
+}
+
+// Streets are shared, so this covers both plans, and names the one that isn't `shown`.
+fn on_protected(before: City, after: City, shown: Peak) -> List<Effect> {
+  var found = List<Effect>()
+  for index, was in before.streets {
+    if was.protected.is_empty() { continue }
+    now = counterpart(after, before, was)
+    var listed = List<Course>()
+    for run in was.protected {
+      road = now else {
+        found.push(gone(before, was, run.course, shown, "Its street has gone."))
+        continue
+      }
+
+      [first, .., last] = was.junctions_of(run.course).filter(id => road.has(id)) else {
+        found.push(gone(before, was, run.course, shown, "It's left without two junctions."))
+        continue
+      }
+
+      course = Course { ..run.course, first, last }
+      heir = Protected { course, need: road.need_of(course) else continue }
+      standing = protection.measure(after, after.streets.find(road) else panic("it's there"), heir)
+      if standing.is_met() == protection.measure(before, index, run).is_met() { continue }
+
+      // Two runs may have become one.
+      if listed.has(course) { continue }
+      listed.push(course)
+      (tone, verdict) = if standing.is_met() {
+        (Tone.better, "met")
+      } else {
+        (Tone.worse, "missed")
+      }
+
+      found.push(Effect {
+        tone,
+        subject: words.route(road, course.direction),
+        outcome: "{run_named(after, course, shown)} is now {verdict}. {words.against_need(standing)}",
+      })
+    }
+  }
+
+  found
+}
+
+fn gone(before: City, road: Street, course: Course, shown: Peak, why: Str) -> Effect {
+  Effect {
+    tone: :worse,
+    subject: words.route(road, course.direction),
+    outcome: "{run_named(before, course, shown)} is gone. {why}",
+  }
+}
+
+fn run_named(town: City, course: Course, shown: Peak) -> Text {
+  whose = if course.peak == shown { "The" } else { "The {course.peak.name}'s" }
+  "{whose} protected run from {words.ends(town, course)}"
 }
 
 fn on_phases(before: City, after: City, peak: Peak) -> List<Effect> {
@@ -54,7 +116,7 @@ fn is_same_fault(was: Shortfall?, now: Shortfall?) -> Bool {
 fn on_waves(before: City, after: City, peak: Peak) -> List<Effect> {
   var found = List<Effect>()
   for road in after.streets {
-    earlier = survey.of_street(before, peak, as_it_was(before, after, road) else continue)
+    earlier = survey.of_street(before, peak, counterpart(before, after, road) else continue)
     if min(earlier.signals.size, road.stops.size) < 2 { continue }
     for at, wave in survey.of_street(after, peak, road).waves {
       was = Route { town: before, road: earlier.street, wave: earlier.waves[at] }
@@ -67,18 +129,18 @@ fn on_waves(before: City, after: City, peak: Peak) -> List<Effect> {
   found
 }
 
-// A street has no id, and an opened file may have it at another position. So it's known by its
-// junctions, or failing that by its name.
-fn as_it_was(before: City, after: City, road: Street) -> Street? {
-  for it in before.streets {
+// Finds a street of `town` in the `other` city. A street has no id, and an opened file may have it
+// at another position. So it's known by its junctions, or failing that by its name.
+fn counterpart(other: City, town: City, road: Street) -> Street? {
+  for it in other.streets {
     if it.axis == road.axis and it.stops == road.stops { return it }
   }
 
   // Another city's file uses the same ids for other junctions.
   kept = road.stops
     .map(stop => stop.junction)
-    .filter(id => before.junctions.get(id)?.name == after.junctions[id].name)
-  before.streets
+    .filter(id => other.junctions.get(id)?.name == town.junctions[id].name)
+  other.streets
     .filter(it => it.axis == road.axis and (it.name == road.name or kept.any(id => it.has(id))))
     .max_by(it => kept.count(id => it.has(id)))
 }

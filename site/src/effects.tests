@@ -1,3 +1,4 @@
+import ./helpers { protect }
 import ./rules/city { Junction, usual_minimums }
 import ./rules/phases { Axis, Greens, Minimums }
 import ./rules/plan { Id, Name }
@@ -311,4 +312,94 @@ test "whatever the edit or the file, a junction is listed when its fault comes, 
 
   expect_lines_on_phases(town, other_city(), peak)
   expect_lines_on_phases(other_city(), town, peak)
+}
+
+// Each run is just met or just missed, so that many edits change that. No two can become one.
+fn protected_town() -> City {
+  var town = copy sample_town
+  protect(edit town, :morning, "Mill Gate", "Union Square", 35)
+  protect(edit town, :morning, "Ferry Landing", "Union Square", 38)
+  protect(edit town, :morning, "North Station", "Orchard Cross", 14)
+  protect(edit town, :morning, "Elm School", "Infirmary", 26)
+  protect(edit town, :evening, "Union Square", "Mill Gate", 32)
+  protect(edit town, :evening, "Orchard Cross", "Infirmary", 17)
+  protect(edit town, :evening, "North Station", "South Quay", 26)
+  protect(edit town, :evening, "Infirmary", "Chapel Corner", 1)
+  town
+}
+
+// The model knows a protected run by its plan and its route, and gives its ends and its standing.
+fn model_protected(town: City) -> Map<(Peak, Text), (Text, protection.Standing)> {
+  Map.of(Peak.all.flat_map(peak => protection.standings(town, peak)), it => {
+    route = words.route(town.streets[it.street], it.course.direction)
+    ends = "{town.junctions[it.course.first].name} to {town.junctions[it.course.last].name}"
+    ((it.course.peak, route), (ends, it))
+  })
+}
+
+test "whatever the edit, each protected run that's missed, met or gone is listed ahead of other runs" (
+  peak: Peak,
+  changes: Edits,
+) {
+  var town = protected_town()
+  for change in changes {
+    before = copy town
+    apply(edit town, peak, change)
+    later = model_protected(town)
+    var lines = List<Effect>()
+    for (plan, subject), (ends, was) in model_protected(before) {
+      whose = if plan == peak { "The" } else { "The {plan.name}'s" }
+      (now_ends, now) = later.get((plan, subject)) else {
+        why = if change.kind == :delete_street {
+          "Its street has gone."
+        } else {
+          "It's left without two junctions."
+        }
+
+        lines.push(model_line(-1, subject, "{whose} protected run from {ends} is gone. {why}"))
+        continue
+      }
+
+      if now.is_met() == was.is_met() { continue }
+      (gain, verdict) = if now.is_met() { (1, "met") } else { (-1, "missed") }
+      figures = "It has {now.width()} s, and needs {now.need} s."
+      lines.push(
+        model_line(
+          gain,
+          subject,
+          "{whose} protected run from {now_ends} is now {verdict}. {figures}",
+        )
+      )
+    }
+
+    found = lines_on_runs(before, town, peak)
+    expect found[lines.size..] == model_lines(before, town, peak)
+    expect lines.all(it => found[..lines.size].has(it))
+    expect found[..lines.size].map(it => Int(it.tone)) == lines.map(it => Int(it.tone)).sorted()
+  }
+}
+
+fn outcomes(before: City, after: City) -> List<Text> {
+  between(before, after, :morning).map(it => it.outcome).filter(it => it.contains("protected"))
+}
+
+test "a change of need is listed if it makes a run missed, but a removal by hand isn't" {
+  before = protected_town()
+  var town = copy before
+  protect(edit town, :morning, "Elm School", "Infirmary", 27)
+  town.unprotect(0, town.streets[0].protected[0].course)
+  expect outcomes(before, town) == [
+    "The protected run from Elm School to Infirmary is now missed. It has 26 s, and needs 27 s.",
+  ]
+}
+
+test "two missed runs that become one met run get one line" {
+  var before = copy sample_town
+  protect(edit before, :evening, "Elm School", "Infirmary", 9)
+  protect(edit before, :evening, "Orchard Cross", "Infirmary", 17)
+  var town = copy before
+  for name in ["Elm School", "Orchard Cross"] { town.remove_junction(sample.id_of(before, name)) }
+  expect outcomes(before, town) == [
+    "The evening's protected run from Library to Infirmary is now met. It has 33 s, and needs 17 s.",
+  ]
 }

@@ -31,6 +31,11 @@ pub fn width(it: Standing) -> Text {
   if it.is_always_green() { "Always green" } else { "{it.width()} s" }
 }
 
+pub fn against_need(it: Standing) -> Text {
+  if it.is_always_green() { return "It's always green." }
+  "It has {it.width()} s, and needs {it.need} s."
+}
+
 pub fn about_window(it: Standing) -> Str {
   if it.through is none { return "It has no window, since its cycles don't keep in step." }
   if it.width() == 0 { return "It has no window, since no car meets green at all of its junctions." }

@@ -82,6 +82,14 @@ pub fn Street.ends_of(self, course: Course) -> (Size, Size) {
   (first, last)
 }
 
+// Returns the junctions that a course holds, in the order that a car meets them.
+pub fn Street.junctions_of(self, course: Course) -> List<Id> {
+  require @carries(course)
+
+  (first, last) = @ends_of(course)
+  List.filled_by(last + 1 - first, at => @junction_after(first + at, course.direction))
+}
+
 pub fn Street.has_sound_runs(self) -> Bool {
   @protected.all(run => @carries(run.course)) and are_distinct(@protected)
 }

@@ -80,7 +80,7 @@ fn missed(it: Standing) -> Finding {
   Finding {
     kind: :missed,
     title: words.route(state.town.streets[it.street], it.course.direction),
-    detail: "The protected run from {ends} is missed. It has {it.width()} s, and needs {it.need} s.",
+    detail: "The protected run from {ends} is missed. {words.against_need(it)}",
     junction: it.course.first,
     street: it.street,
     course: it.course,

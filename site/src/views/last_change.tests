@@ -1,5 +1,5 @@
 import test_tabs { BrowserTab, css, open_tab }
-import ../helpers { choose, drag_into, enter, rename, show_street }
+import ../helpers { ask_to_protect, choose, drag_into, enter, marked_tabs, rename, show_street }
 
 with test_tabs
 
@@ -156,5 +156,41 @@ test "undo and redo empty the list, however far they go" {
   for step in ["Undo", "Undo", "Redo", "Redo"] {
     tab.click(step)
     expect listed(tab).is_empty()
+  }
+}
+
+test "an edit that misses the other plan's protected run says so first, and marks its tab" {
+  set_time_limit(120s)
+  tab = open_evening()
+  ask_to_protect(tab, "Station Street", "Southbound", "North Station", "South Quay", "20")
+  tab.click("Morning")
+  show_street(tab, "Station Street")
+  enter(tab, "Southbound time, North Station – Orchard Cross", "40")
+  expect listed(tab) == [
+    "worse | Station Street southbound | The evening's protected run from North Station to South Quay is now missed. It has 16 s, and needs 20 s.",
+    "worse | Station Street southbound | North Station to Orchard Cross: 14 s → 4 s",
+  ]
+  expect marked_tabs(tab) == ["Evening"]
+  tab.reload()
+  expect marked_tabs(tab) == ["Evening"]
+}
+
+test "a protected run is listed when it shrinks and is met, and when it goes" {
+  tab = open_tab("/")
+  ask_to_protect(tab, "Harbor Avenue", "Westbound", "Ferry Landing", "Union Square", "38")
+  expect listed(tab).is_empty()
+  for (name, line) in [
+    (
+      "Ferry Landing",
+      "better | Harbor Avenue westbound | The protected run from Chapel Corner to Union Square is now met. It has 38 s, and needs 38 s.",
+    ),
+    (
+      "Chapel Corner",
+      "worse | Harbor Avenue westbound | The protected run from Chapel Corner to Union Square is gone. It's left without two junctions.",
+    ),
+  ] {
+    choose(tab, name)
+    tab.click("Delete {name}")
+    expect listed(tab)[0] == line
   }
 }
