@@ -154,16 +154,22 @@ fn on_whole_route(was: Route, now: Route) -> Effect? {
   }
 }
 
-// Lists the runs that have kept their ends, but not their width.
+// Lists the runs that have kept their ends, but not their width. A junction that has just come to
+// the street, or left it, doesn't count as an end.
 fn on_runs(was: Route, now: Route) -> List<Effect> {
   // The line for the whole route gives these widths.
   if was.wave.runs.size == 1 and now.wave.runs.size == 1 { return [] }
 
+  widths = Map.of(
+    was.wave.runs.filter(((run, _)) => run.gates.size > 1),
+    ((run, _)) => (was.ends_shared_with(now, run), run.window.width),
+  )
+
   var found = List<Effect>()
   for (run, _) in now.wave.runs {
     if run.gates.size < 2 { continue }
-    (same, _) = was.wave.runs.first_where(((it, _)) => was.ends(it) == now.ends(run)) else continue
-    (from, to) = (same.window.width, run.window.width)
+    ends = now.ends_shared_with(was, run) else continue
+    (from, to) = (widths.get(ends) else continue, run.window.width)
     if from == to { continue }
     found.push(Effect {
       tone: if to < from { :worse } else { :better },
@@ -177,8 +183,9 @@ fn on_runs(was: Route, now: Route) -> List<Effect> {
 
 fn Route.junction_after(self, passed: Size) -> Id { @road.junction_after(passed, @wave.direction) }
 
-fn Route.ends(self, run: Run) -> (Id, Id) {
-  (@junction_after(run.first), @junction_after(run.last()))
+fn Route.ends_shared_with(self, other: Route, run: Run) -> (Id, Id)? {
+  held = List.filled_by(run.gates.size, at => @junction_after(run.first + at))
+  (try held.first_where(id => other.road.has(id)), try held.last_where(id => other.road.has(id)))
 }
 
 fn Route.breaks(self) -> List<Id> { @wave.breaks().map(it => @junction_after(it.at)) }

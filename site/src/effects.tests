@@ -71,7 +71,7 @@ fn apply(edit town: City, peak: Peak, change: Edit) {
 }
 
 // The model knows streets and junctions by their names, which the edits above keep unique.
-data ModelRun { from: Text, to: Text, seconds: Int, ending: Ending }
+data ModelRun { from: Text, to: Text, names: List<Text>, seconds: Int, ending: Ending }
 
 fn model_runs(town: City, peak: Peak) -> Map<Text, List<ModelRun>> {
   var found = Map<Text, List<ModelRun>>()
@@ -80,7 +80,13 @@ fn model_runs(town: City, peak: Peak) -> Map<Text, List<ModelRun>> {
     for wave in survey.of_street(town, peak, road).waves {
       met = if wave.direction == :forward { names } else { names.reversed() }
       found[words.route(road, wave.direction)] = wave.runs.map(((run, ending)) => {
-        ModelRun { from: met[run.first], to: met[run.last()], seconds: run.window.width, ending }
+        ModelRun {
+          from: met[run.first],
+          to: met[run.last()],
+          names: met[run.first..run.last() + 1],
+          seconds: run.window.width,
+          ending,
+        }
       })
     }
   }
@@ -125,7 +131,14 @@ fn model_lines(before: City, after: City, peak: Peak) -> List<Effect> {
     }
 
     for run in now.filter(it => it.from != it.to) {
-      for same in was.filter(it => it.from == run.from and it.to == run.to) {
+      for same in was.filter(it => it.from != it.to) {
+        // It's the same run if it differs only by junctions that came to the street or left it.
+        kept = run.names.filter(name => was.any(it => it.names.has(name)))
+        left = same.names.filter(name => now.any(it => it.names.has(name)))
+        if kept.is_empty() or (kept.first(), kept.last()) != (left.first(), left.last()) {
+          continue
+        }
+
         if same.seconds == run.seconds { continue }
         outcome = "{run.from} to {run.to}: {same.seconds} s → {run.seconds} s"
         lines.push(model_line(run.seconds - same.seconds, subject, outcome))

@@ -194,3 +194,22 @@ test "a protected run is listed when it shrinks and is met, and when it goes" {
     expect listed(tab)[0] == line
   }
 }
+
+test "on a broken street, a run that gains or loses an end junction is listed under its new ends" {
+  tab = open_evening()
+  tab.click("Add junction")
+  tab.type("Junction name", "Pier")
+  tab.type("Place", "At the west end")
+  tab.click("Add")
+  expect listed(tab) == [
+    "worse | Harbor Avenue eastbound | Pier to Union Square: 26 s → 10 s",
+    "worse | Harbor Avenue westbound | Union Square to Pier: 32 s → 9 s",
+  ]
+
+  choose(tab, "Pier")
+  tab.click("Delete Pier")
+  expect listed(tab) == [
+    "better | Harbor Avenue eastbound | Mill Gate to Union Square: 10 s → 26 s",
+    "better | Harbor Avenue westbound | Union Square to Mill Gate: 9 s → 32 s",
+  ]
+}
