@@ -148,3 +148,93 @@ test "whatever the cycles, no light stops a run in the direction that was lined 
     expect ending != :red_light and run.gates.map(it => it.signal.green).min() == run.window.width
   }
 }
+
+fn ties_of(labels: [Int]) -> List<Tie> {
+  positions = List.filled_by(labels.size, at => Size(at))
+  Set.of(labels).keys().map(label => positions.filter(at => labels[at] == label))
+}
+
+fn reached(found: Survey, moves: [Int], goal: Goal) -> Int {
+  match goal {
+    :one_way(direction) => width_after(found, moves, direction)
+    :both_ways => narrower_after(found, moves)
+  }
+}
+
+fn moved(found: Survey, moves: [Int]) -> Survey {
+  var after = copy found
+  for at, seconds in moves { after.signals[at].start += seconds }
+  after
+}
+
+// Long greens leave ties a window more often.
+type Long = Int where 8 <= it < cycle
+data Roomy { start: Brief, green: Long, forward: Brief, backward: Brief, is_doubled: Bool }
+
+fn roomy_survey(stops: [Roomy]) -> Survey {
+  mixed_survey(stops.map(it => {
+    Mixed {
+      stop: (it.start, it.green, it.forward, it.backward),
+      is_doubled: it.is_doubled,
+      is_always_green: false,
+    }
+  }))
+}
+
+// Each way to tie four stops into two or three blocks, of which the first stop's is 0.
+const tyings: List<List<Int>> = [
+  [0, 0, 1, 2], [0, 1, 0, 2], [0, 1, 2, 0], [0, 1, 1, 2], [0, 1, 2, 1], [0, 1, 2, 2],
+  [0, 0, 1, 1], [0, 1, 0, 1], [0, 1, 1, 0], [0, 1, 1, 1], [0, 1, 0, 0],
+]
+
+// Returns every way to shift the second and third blocks.
+fn every_shift(found: Survey, labels: [Int]) -> List<List<Int>> {
+  var periods = [1, 1, 1]
+  for at, label in labels {
+    periods[label] = max(periods[label], found.signals[at].cycle)
+  }
+
+  List.filled_by(periods[1] * periods[2], turn => {
+    labels.map(label => [0, turn % periods[1], turn / periods[1]][label])
+  })
+}
+
+test "tied stops keep their spacing, and no offsets that keep it give wider windows" (
+  stops: [Roomy; 4],
+  pick: u8,
+  goal: Goal,
+) {
+  set_time_limit(120s)
+  (found, labels) = (roomy_survey(stops), tyings[Int(pick) % tyings.size])
+  best = every_shift(found, labels).map(moves => reached(found, moves, goal)).max()
+  moves = shifts(found, goal, ties: ties_of(labels)) else {
+    expect best == 0
+    return
+  }
+
+  expect best != 0 and reached(found, moves, goal) == best
+  expect moves[0] == 0 and ties_of(labels).all(tie => tie.all(at => moves[at] == moves[tie[0]]))
+  expect shifts(moved(found, moves), goal, ties: ties_of(labels)) == [0, 0, 0, 0]
+}
+
+test "a tie that reaches two stretches stays, and each is lined up around it" {
+  var found = survey_of([(1, 10, 5, 5), (3, 10, 5, 5), (5, 10, 5, 5), (7, 10, 5, 5)])
+  for at in 2..4 { found.signals[at].cycle = 33 }
+  expect shifts(found, :one_way(:forward), ties: [[1, 3]]) == [17, 0, 30, 0]
+}
+
+test "two ties that stay keep their spacing from each other too" {
+  var found = survey_of([(1, 10, 5, 5), (16, 10, 5, 5), (5, 10, 5, 5), (10, 10, 5, 5)])
+  for at in 2..4 { found.signals[at].cycle = 33 }
+  expect shifts(found, :one_way(:forward), ties: [[0, 2]]) == [0, 10, 0, 0]
+  expect shifts(found, :one_way(:forward), ties: [[0, 2], [1, 3]]) is none
+}
+
+test "tied cycles that drift are searched for longer than either" {
+  var found = survey_of([(1, 10, 5, 5), (1, 10, 5, 5), (1, 10, 5, 5)])
+  for at, seconds in [60, 30, 90] { found.signals[at].cycle = seconds }
+  found.signals[2].start = 41
+
+  // Only the car that enters at second 121 finds the first and the last both turning green.
+  expect shifts(found, :one_way(:forward), ties: [[0, 2]]) == [0, 5, 0]
+}
