@@ -1,7 +1,9 @@
 // Works out how far to shift each green so that a street gets its widest windows. It only proposes
 // offsets, and what's then drawn comes from the proved search in window.stet.
 import ./boundary
+import ./chains
 import ./phases { Cycle, max_cycle }
+import ./runs { Run }
 import ./street { Direction }
 import ./survey { Survey }
 
@@ -13,23 +15,42 @@ pub type Tie = List<Size>
 // Tied cycles that don't all go into the longest can take days to repeat.
 const longest_search = 3600
 
-// The two windows reach a green at these seconds, if both enter the street at second 0.
-data Meeting { position: Size, start: Int, green: Size, cycle: Cycle, first: Int, second: Int }
+// A width under 1 says how far off a window is, which guides the search. This is worse than any.
+const no_room = -max_cycle
+
+// A hold is a protected run on the street, which is met and has to stay so.
+pub data Hold { direction: Direction, run: Run, need: Int }
+
+// The two windows reach a green at `first` and `second`, if both enter the street at second 0.
+data Meeting {
+  position: Size,
+  start: Int,
+  green: Size,
+  cycle: Cycle,
+  first: Int,
+  second: Int,
+  held: List<Held>,
+}
+
+// A hold is given by its index, and its window now reaches the green at `arrives`.
+data Held { hold: Int, arrives: Int, need: Int }
 
 type Block = List<Meeting>
 
-// A window reaches a light `after` seconds after the first window has entered the street.
-data Visit { light: Meeting, after: Int }
+// One window gets to one light as it turns green, if the first window enters the street at `opens`.
+// Only a hold's window has a need.
+data Visit { opens: Int, green: Size, cycle: Cycle, need: Int? }
 
 // Returns a shift for each stop. Each stretch of cycles that keep in step is lined up by itself,
 // around its first junction, which stays where it is. A tie that reaches two stretches stays
 // instead. Returns none if some stretch can't have its windows.
-pub fn shifts(found: Survey, goal: Goal, ties: [Tie] = []) -> List<Int>? {
-  meetings = List.filled_by(found.signals.size, position => meeting_at(found, position, goal))
+pub fn shifts(found: Survey, goal: Goal, ties: [Tie] = [], holds: [Hold] = []) -> List<Int>? {
+  meetings =
+    List.filled_by(found.signals.size, position => meeting_at(found, position, goal, holds))
   var all = List<Int>()
   for end in 1..=meetings.size {
     if end == meetings.size or not can_take_last(meetings[all.size..end + 1], goal) {
-      all.append(try shift_stretch(meetings[all.size..end], goal, ties))
+      all.append(try shift_stretch(meetings[all.size..end], goal, ties, holds.size))
     }
   }
 
@@ -50,10 +71,17 @@ fn longest_cycle(stretch: [Meeting]) -> Cycle {
 }
 
 // To favor one way, both windows are taken to be that one.
-fn meeting_at(found: Survey, position: Size, goal: Goal) -> Meeting {
+fn meeting_at(found: Survey, position: Size, goal: Goal, holds: [Hold]) -> Meeting {
   (first, second) = match goal {
     :one_way(direction) => (direction, direction)
     :both_ways => (Direction.forward, Direction.backward)
+  }
+
+  var held = List<Held>()
+  for hold, it in holds {
+    passed = found.street.position_after(position, it.direction)
+    gate = it.run.gates.get(passed - it.run.first) else continue
+    held.push(Held { hold, arrives: it.run.window.from + gate.reach, need: it.need })
   }
 
   light = found.signals[position]
@@ -64,6 +92,7 @@ fn meeting_at(found: Survey, position: Size, goal: Goal) -> Meeting {
     cycle: light.cycle,
     first: found.street.reach(position, first),
     second: found.street.reach(position, second),
+    held,
   }
 }
 
@@ -84,64 +113,119 @@ fn blocks_of(stretch: [Meeting], ties: [Tie]) -> List<Block> {
   blocks
 }
 
-fn shift_stretch(stretch: [Meeting], goal: Goal, ties: [Tie]) -> List<Int>? {
+fn shift_stretch(stretch: [Meeting], goal: Goal, ties: [Tie], hold_count: Size) -> List<Int>? {
   blocks = blocks_of(stretch, ties)
-  lags = if goal == :both_ways { longest_cycle(stretch) } else { 1 }
-  (lag, width) = best_lag(blocks, lags)
+  period = longest_cycle(stretch)
+  delays = place_holds(blocks, hold_count, period)
+  lags = if goal == :both_ways { period } else { 1 }
+  (lag, width) = best_delay(blocks, lags, (block, tried) => room_in(block, tried, delays))
   if width <= 0 { return none }
 
-  // A tie may fit as well in several places, and isn't moved from one of them to another.
+  // Ties and holds may fit as well in several places, and aren't moved from one of them to another.
   var moves = List.filled(stretch.size, 0)
-  if blocks.size < stretch.size and best_lag([stretch], lags).1 >= width { return moves }
+  if not blocks.all(block => is_free(block)) {
+    whole = stretch.map(it => Meeting { ..it, held: [] })
+    (_, as_it_is) = best_delay([whole], lags, (block, tried) => room_in(block, tried, []))
+    if as_it_is >= width { return moves }
+  }
 
-  anchor = best_entry(blocks[0], lag, width)
+  anchor = best_entry(blocks[0], lag, delays, width)
   for block in blocks {
-    seconds = (anchor - best_entry(block, lag, width)).floor_mod(period_of(block))
+    seconds = (anchor - best_entry(block, lag, delays, width)).floor_mod(period_of(block))
     for it in block { moves[it.position - stretch[0].position] = seconds }
   }
 
   moves
 }
 
-// Once it's settled how far the second window lags the first, each block can be placed without
-// regard to the others. So trying every lag finds the widest pair of equal windows. Returns the lag
-// and that width.
-fn best_lag(blocks: [Block], lags: Int) -> (Int, Int) {
-  var lag = 0, width = 0
-  for tried in 0..lags {
-    if blocks.all(block => room_in(block, tried) > width) {
-      (lag, width) = (tried, blocks.map(block => room_in(block, tried)).min() else max_cycle)
+// Once it's settled how far one window lags another, each block can be placed without regard to the
+// others. So trying every delay finds the widest windows. Returns that delay, and their width.
+fn best_delay(blocks: [Block], period: Int, room: fn(Block, Int) -> Int) -> (Int, Int) {
+  var delay = 0, width = no_room
+  for tried in 0..period {
+    if blocks.all(block => room(block, tried) > width) {
+      (delay, width) = (tried, blocks.map(block => room(block, tried)).min() else max_cycle)
     }
   }
 
-  (lag, width)
+  (delay, width)
 }
 
-fn room_in(block: [Meeting], lag: Int) -> Int {
-  if block is [lone] { lone.room(lag) } else { widest_opening(block, lag).1 }
+// Returns a delay for each hold's window. Those that share blocks are delayed together, which keeps
+// them all met, and then one at a time. So the result may not be the best if any do share one.
+fn place_holds(blocks: [Block], hold_count: Size, period: Cycle) -> List<Int> {
+  var delays = List.filled(hold_count, 0)
+  for chain in chains.joined(blocks.map(block => holds_in(block))) {
+    var turns: List<List<Int>> = [chain.keys()]
+    if chain.size > 1 {
+      for hold in chain { turns.push([hold]) }
+    }
+
+    for moving in turns {
+      touched = blocks.filter(block => holds_in(block).any(it => moving.has(it)))
+      (seconds, _) = best_delay(
+        touched,
+        period,
+        (block, tried) => room_in(block, 0, delayed(delays, moving, tried)),
+      )
+      delays = delayed(delays, moving, seconds)
+    }
+  }
+
+  delays
+}
+
+fn holds_in(block: [Meeting]) -> List<Int> { block.flat_map(it => it.held.map(held => held.hold)) }
+
+fn delayed(delays: [Int], moving: [Int], seconds: Int) -> List<Int> {
+  var later: List<Int> = delays
+  for hold in moving { later[hold] += seconds }
+  later
+}
+
+// A light that's neither tied nor held needs no search.
+fn is_free(block: [Meeting]) -> Bool { block is [lone] and lone.held.is_empty() }
+
+fn room_in(block: [Meeting], lag: Int, delays: [Int]) -> Int {
+  if is_free(block) { return block[0].room(lag) }
+  widest_opening(visits_to(block, lag, delays), period_of(block)).1
 }
 
 // Returns the second at which the first window should enter the street, if the block stayed put.
-fn best_entry(block: [Meeting], lag: Int, width: Int) -> Int {
-  if block is [lone] { return lone.start - lone.best_start(lag, width) }
-  (enters, room) = widest_opening(block, lag)
-  enters + (room - width) / 2
+fn best_entry(block: [Meeting], lag: Int, delays: [Int], width: Int) -> Int {
+  if is_free(block) { return block[0].start - block[0].best_start(lag, width) }
+  visits = visits_to(block, lag, delays)
+  (enters, _) = widest_opening(visits, period_of(block))
+  spare = visits.map(it => it.green_left(enters) - (it.need else width)).min() else 0
+  enters + spare / 2
 }
 
-// Returns when the widest windows through a block enter the street, and their width. One of them
-// gets to some light just as it turns green, so only those seconds are tried.
-fn widest_opening(block: [Meeting], lag: Int) -> (Int, Int) {
-  visits = block.flat_map(it => [
-    Visit { light: it, after: it.first },
-    Visit { light: it, after: it.second + lag },
-  ])
-  searched = min(period_of(block), longest_search)
-  var best = 0, width = 0
+fn visits_to(block: [Meeting], lag: Int, delays: [Int]) -> List<Visit> {
+  var visits = List<Visit>()
+  for it in block {
+    visits.push(it.visit(it.first, none))
+    visits.push(it.visit(it.second + lag, none))
+    for held in it.held {
+      visits.push(it.visit(held.arrives + delays[held.hold], held.need))
+    }
+  }
+
+  visits
+}
+
+fn Meeting.visit(self, after: Int, need: Int?) -> Visit {
+  Visit { opens: @start - after, green: @green, cycle: @cycle, need }
+}
+
+// Returns when the widest windows enter the street, and their width. Some window gets to some light
+// just as it turns green, so only those seconds are tried.
+fn widest_opening(visits: [Visit], period: Int) -> (Int, Int) {
+  var best = 0, width = no_room
   for visit in visits {
-    for turn in 0..searched.ceil_div(visit.light.cycle) {
-      enters = visit.light.start - visit.after + turn * visit.light.cycle
-      if visits.all(it => it.green_left(enters) > width) {
-        (best, width) = (enters, visits.map(it => it.green_left(enters)).min() else max_cycle)
+    for turn in 0..min(period, longest_search).ceil_div(visit.cycle) {
+      enters = visit.opens + turn * visit.cycle
+      if visits.all(it => it.room(enters) > width) {
+        (best, width) = (enters, visits.map(it => it.room(enters)).min() else max_cycle)
       }
     }
   }
@@ -161,8 +245,13 @@ fn period_of(block: [Meeting]) -> Int {
 }
 
 fn Visit.green_left(self, enters: Int) -> Int {
-  if @light.green == @light.cycle { return max_cycle }
-  max(@light.green - (enters + @after - @light.start).floor_mod(@light.cycle), 0)
+  if @green == @cycle { max_cycle } else { @green - (enters - @opens).floor_mod(@cycle) }
+}
+
+// A hold that gets its need puts no limit on the other windows.
+fn Visit.room(self, enters: Int) -> Int {
+  need = @need else return @green_left(enters)
+  if @green_left(enters) >= need { max_cycle } else { no_room }
 }
 
 // Returns how long after the first window the second arrives, the short way round the cycle.

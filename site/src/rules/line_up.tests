@@ -238,3 +238,78 @@ test "tied cycles that drift are searched for longer than either" {
   // Only the car that enters at second 121 finds the first and the last both turning green.
   expect shifts(found, :one_way(:forward), ties: [[0, 2]]) == [0, 5, 0]
 }
+
+// Its numbers pick a row of two or more stops, and how much less than its width it needs.
+data Wish { direction: Direction, one: u8, other: u8, spare: Brief }
+
+fn Wish.gates(self, found: Survey, moves: [Int]) -> (List<Gate>, Size) {
+  first = Int(@one) % (moves.size - 1)
+  last = first + 1 + Int(@other) % (moves.size - 1 - first)
+  gates = gates_after(found, moves, @direction)
+  ((if @direction == :forward { gates } else { gates.reversed() })[first..last + 1], first)
+}
+
+fn Wish.run(self, found: Survey, moves: [Int]) -> Run {
+  (gates, first) = @gates(found, moves)
+  runs.steady_run(gates, first) else panic("these cycles keep in step")
+}
+
+// Returns each wish that has a window, with its hold.
+fn held(found: Survey, wishes: [Wish]) -> List<(Wish, Hold)> {
+  wishes.filter_map(wish => {
+    run = wish.run(found, found.signals.map(_ => 0))
+    if run.window.width == 0 { return none }
+    need = max(run.window.width - wish.spare % 4, 1)
+    some((wish, Hold { direction: wish.direction, run, need }))
+  })
+}
+
+fn keeps(found: Survey, moves: [Int], holds: [(Wish, Hold)]) -> Bool {
+  holds.all(((wish, hold)) => wish.run(found, moves).window.width >= hold.need)
+}
+
+test "one way gets the widest window that keeps its ties and one protected run" (
+  stops: [Roomy; 4],
+  pick: u8,
+  wish: Wish,
+  direction: Direction,
+) {
+  set_time_limit(120s)
+  labels: List<Int> = if pick % 2 == 0 { [0, 1, 2] } else { tyings[Int(pick) % tyings.size] }
+  found = roomy_survey(stops[..labels.size])
+  holds = held(found, [wish])
+  best = every_shift(found, labels)
+    .filter(moves => keeps(found, moves, holds))
+    .map(moves => width_after(found, moves, direction))
+    .max()
+  moves = shifts(
+    found,
+    :one_way(direction),
+    ties: ties_of(labels),
+    holds: holds.map(it => it.1),
+  ) else {
+    expect best == 0
+    return
+  }
+
+  expect best != 0 and width_after(found, moves, direction) == best and keeps(found, moves, holds)
+  expect moves[0] == 0 and ties_of(labels).all(tie => tie.all(at => moves[at] == moves[tie[0]]))
+}
+
+test "with several protected runs, one way keeps them all, and is no narrower than it was" (
+  stops: [Roomy; 6],
+  labels: [u8; 6],
+  wishes: [Wish; 4],
+  direction: Direction,
+) {
+  found = roomy_survey(stops)
+  holds = held(found, wishes)
+  was = width_after(found, stops.map(_ => 0), direction)
+  ties = ties_of(labels.map(it => Int(it) % 8))
+  moves = shifts(found, :one_way(direction), ties: ties, holds: holds.map(it => it.1)) else {
+    expect was == 0
+    return
+  }
+
+  expect keeps(found, moves, holds) and width_after(found, moves, direction) >= max(was, 1)
+}
