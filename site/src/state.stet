@@ -48,7 +48,9 @@ pub live can_redo = @history.can_redo()
 // What was chosen may have been deleted since, or belong to the other plan.
 pub live selected: Id? = if @chosen_node is some(id) and @timing.nodes.has(id) { id } else { none }
 pub live street_index: Size = if @chosen_street < @town.streets.size { @chosen_street } else { 0 }
-pub live marked: Standing? = @standings.first_where(it => it.street == @street_index and it.course == @chosen_course)
+
+pub live marked: Standing? =
+  @standings.first_where(it => it.street == @street_index and it.course == @chosen_course)
 
 fn as_it_is(text: Str) -> Text? { text }
 
@@ -130,7 +132,9 @@ pub fn shift_start(junction: Id, seconds: Int) {
   change_plan(it => it.shift_start(junction, seconds))
 }
 
-pub fn protect(index: Size, run: Protected) { change(it => { it.protect(index, run) }) }
+pub fn protect(index: Size, run: Protected) {
+  change(it => { it.protect(index, run) })
+}
 
 pub fn begin_slide(junction: Id) { @slide = Slide { junction, seconds: 0 } }
 

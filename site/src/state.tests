@@ -77,6 +77,7 @@ const saving_steps: List<List<Text>> = [
   ["Add corridor"],
   ["Eastbound"],
   ["Copy evening"],
+  ["Protect Harbor Avenue eastbound from Mill Gate to Ferry Landing"],
   ["Delete Mill Gate"],
   ["More for this street", "Delete this street"],
   ["City", "Start an empty city", "Replace"],

@@ -32,6 +32,11 @@ pub view Help(on.close) {
         "if they keep to the travel times. Amber counts as a stop, and queues aren't modeled."
       </p>
       <p>
+        <b>"Lining up keeps the runs that you protect. "</b>
+        "A protected run is met while its window is as wide as it needs. A met one on another street "
+        "moves as a whole, and if one would be missed, nothing changes. Your own edits are never refused."
+      </p>
+      <p>
         <b>"Try it in the sample town. "</b>
         "Drag Union Square into Harbor West, and the westbound run breaks. Line up the greens to "
         "mend it. Then drag Market Cross into Old Town, whose cycle is shorter."

@@ -1,9 +1,11 @@
 import icons { Icon }
 import widgets/toasts
 import ../rules/line_up { Goal }
+import ../rules/retiming { Refusal }
 import ../rules/street { Direction }
 import ../rules/survey { Survey }
 import ../state
+import ../words
 
 pub view LineUpButtons(found: Survey) {
   <div class="heading" role="group" aria-label="Line up the greens">
@@ -20,21 +22,37 @@ pub view LineUpButtons(found: Survey) {
 }
 
 fn pursue(found: Survey, goal: Goal) {
-  shifts = line_up.shifts(found, goal) else {
-    toasts.show("No offsets give that window. Try longer greens or another cycle.", kind: :warning)
-    return
-  }
-
   before = copy state.timing
-  is_saved = state.change_plan(it => {
-    for position, stop in found.street.stops { it.shift_start(stop.junction, shifts[position]) }
-  })
-
+  var refusal: Refusal? = none
+  is_saved = state.change(
+    it => refusal = retiming.line_up_street(edit it, state.peak, state.street_index, goal)
+  )
+  if refusal is some(why) { return explain(why) }
   if not is_saved { return }
+
   waves = survey.of_street(state.town, state.peak, found.street).waves
   if waves.any(wave => wave.runs.any(((_, ending)) => ending == :drift)) {
     toasts.show("Only cycles that keep in step were lined up. Regroup them to join the rest.")
   } else if state.timing == before {
     toasts.show("The greens are lined up that way already.")
+  }
+}
+
+fn explain(refusal: Refusal) {
+  match refusal {
+    :no_window => toasts.show(
+      "No offsets give that window. Try longer greens or another cycle.",
+      kind: :warning,
+    )
+    :in_the_way(runs) => {
+      names =
+        runs.map(it => words.protected_run(state.town, state.town.streets[it.street], it.course))
+      subject = if runs.size == 1 { "This protected run is" } else { "These protected runs are" }
+      toasts.show(
+        "Nothing was changed. {subject} in the way: {names.join("; ")}.",
+        kind: :warning,
+        duration: 20s,
+      )
+    }
   }
 }

@@ -1,5 +1,7 @@
-import test_tabs { css, open_tab }
-import ../helpers { choose, drag_into, enter, figures, show_street, windows }
+import test_tabs { BrowserTab, css, open_tab }
+import ../helpers {
+  ask_to_protect, choose, drag_into, enter, figures, protected_runs, show_street, windows,
+}
 
 with test_tabs
 
@@ -55,4 +57,63 @@ test "lining up a direction doesn't break its run through a double cycle" {
   expect windows(tab)[0] == "5 s"
   tab.click("Eastbound")
   expect windows(tab)[0] == "5 s" and tab.count(css(".toasts", showing: "Regroup")) == 0
+}
+
+fn starts(tab: BrowserTab) -> List<Text> { tab.texts(css(".entry .start")) }
+
+fn standings(tab: BrowserTab) -> List<Text> { tab.texts(css(".standing :is(strong, .badge)")) }
+
+fn open_protected() -> BrowserTab {
+  tab = open_tab("/")
+  tab.click("Evening")
+  tab.click("Protect Harbor Avenue westbound from Union Square to Mill Gate")
+  show_street(tab, "Station Street")
+  tab.click("Protect Station Street southbound from North Station to South Quay")
+  show_street(tab, "Orchard Road")
+  tab
+}
+
+test "lining up takes the protected runs that cross the street along, in one step" {
+  tab = open_protected()
+  before = starts(tab)
+  tab.click("Eastbound")
+  expect windows(tab)[0] == "32 s" and standings(tab) == ["32 s", "Met", "26 s", "Met"]
+  for (name, start) in [
+    ("Orchard Cross", 37), ("North Station", 15), ("Market Cross", 75), ("South Quay", 29),
+    ("Mill Gate", 74), ("Canal Bridge", 34), ("Union Square", 34),
+    ("Elm School", 8), ("Chapel Corner", 52), ("Ferry Landing", 10),
+  ] {
+    expect figures(tab, name).ends_with(" {start}")
+  }
+
+  tab.click("Undo")
+  expect starts(tab) == before and protected_runs(tab).size == 2
+}
+
+test "a missed run isn't taken along" {
+  tab = open_protected()
+  enter(tab, "Need of Station Street southbound from North Station to South Quay", "27")
+  tab.click("Eastbound")
+  expect standings(tab) == ["32 s", "Met", "5 s", "Missed"]
+  expect figures(tab, "Market Cross") == "80 +76 16"
+}
+
+test "one way leaves a protected run its need, and both ways names the run that it would miss" {
+  tab = open_tab("/")
+  ask_to_protect(tab, "Orchard Road", "Eastbound", "Elm School", "Infirmary", "20")
+  show_street(tab, "Orchard Road")
+  expect windows(tab) == ["26 s", "5 s"]
+  tab.click("Westbound")
+  expect windows(tab) == ["20 s", "11 s"] and standings(tab) == ["20 s", "Met"]
+
+  before = starts(tab)
+  tab.click("Both ways")
+  expect starts(tab) == before
+  expect tab.texts(css(".toasts")) == [
+    "Nothing was changed. This protected run is in the way: Orchard Road eastbound from Elm School to Infirmary. ×",
+  ]
+
+  tab.click("Stop protecting Orchard Road eastbound from Elm School to Infirmary")
+  tab.click("Both ways")
+  expect windows(tab).sorted() == ["15 s", "16 s"]
 }
