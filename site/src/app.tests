@@ -81,6 +81,35 @@ test "the page fits a phone, even with a long name" {
   expect not tab.overflows_horizontally(css("html"))
 }
 
+test "the outline shows names of 30 characters whole, and their rows can still be dragged" {
+  set_time_limit(120s)
+  tab = open_tab("/")
+  tab.resize(1440, 900)
+  wait(1s)
+  for (from, to) in [
+    ("Mill Gate", "Harbor Avenue & Mill Gate Road"),
+    ("Canal Bridge", "MEADOWBROOK ROAD & MAIN STREET"),
+    ("Market Cross", "WWWWWWWWWWWWWWWWWWWWWWWWWWWWWW"),
+    ("Elm School", "Oberwaldmannsdorferhauptstraße"),
+    ("Harbor East", "Commonwealth & Woodward Avenue"),
+  ] {
+    helpers.rename(tab, from, to)
+  }
+
+  expect not tab.overflows_horizontally(css(".entry, .entry .name, [role=treeitem]"))
+  rows = tab.bounding_boxes(css("[role=treeitem]"))
+  starts = tab.bounding_boxes(css(".entry .start"))
+  cycles = tab.bounding_boxes(css(".entry .cycle"))
+  for at, name in tab.bounding_boxes(css(".entry .name")) {
+    expect rows[at].y <= name.y and name.y + name.height <= rows[at].y + rows[at].height
+    expect not name.overlaps(cycles[at]) and starts[at].x == starts[0].x
+    expect at == 0 or not rows[at].overlaps(rows[at - 1])
+  }
+
+  drag_into(tab, "Harbor Avenue & Mill Gate Road", "Orchard")
+  expect figures(tab, "Harbor Avenue & Mill Gate Road") == "60 +0 8"
+}
+
 test "rows can be put in another order" {
   tab = open_tab("/")
   choose(tab, "Canal Bridge")

@@ -63,19 +63,23 @@ view RowText(id: Id, is_open: Bool) {
   node = state.timing.nodes.get(id) else return
 
   <span class="entry" class.group={node.role is not :junction(_)}>
-    <RoleIcon role={node.role}/>
-    <span class="name">{state.name_of(id)}</span>
-    // A closed group carries the flags of the junctions that it hides.
-    if not is_open and state.shortfalls.any((it, _) => state.timing.lineage(it).has(id)) {
-      <span class="flag" role="img" aria-label="Phases don't fit" data-tip="Phases don't fit">
-        <Icon name={icons.footprints}/>
-      </span>
-    }
-    <span class="figure cycle" class.own={node.cycle is not none}>
-      "{state.timing.cycle_of(id)}"
+    <span class="title">
+      <RoleIcon role={node.role}/>
+      <span class="name">{state.name_of(id)}</span>
+      // A closed group carries the flags of the junctions that it hides.
+      if not is_open and state.shortfalls.any((it, _) => state.timing.lineage(it).has(id)) {
+        <span class="flag" role="img" aria-label="Phases don't fit" data-tip="Phases don't fit">
+          <Icon name={icons.footprints}/>
+        </span>
+      }
     </span>
-    <span class="figure offset">"+{node.offset}"</span>
-    <span class="figure start">"{state.timing.start_of(id)}"</span>
+    <span class="figures">
+      <span class="figure cycle" class.own={node.cycle is not none}>
+        "{state.timing.cycle_of(id)}"
+      </span>
+      <span class="figure offset">"+{node.offset}"</span>
+      <span class="figure start">"{state.timing.start_of(id)}"</span>
+    </span>
   </span>
 }
 
