@@ -28,6 +28,9 @@ body { overflow-wrap: break-word }
 /* A name's tooltip lies over the chart's next row, which has to stay within reach. */
 body:has(.chart:hover) .tip { pointer-events: none }
 
+/* A refusal to line up can name many runs. */
+.toast { align-items: safe center; max-height: 50dvh; overflow-y: auto }
+
 .hint { margin: 0; color: var(--muted-foreground); font-size: 0.8rem; line-height: 1.45 }
 .heading { display: flex; flex-wrap: wrap; align-items: center; gap: 6px }
 .heading > :first-child { margin-inline-end: auto }
