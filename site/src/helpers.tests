@@ -54,7 +54,12 @@ pub fn protect(edit town: City, peak: Peak, from: Str, to: Str, need: Need) {
 
 pub fn ask_to_protect(tab: BrowserTab, road: Str, heading: Str, from: Str, to: Str, need: Str) {
   tab.click("Protect a run")
-  for (field, choice) in [("Street", road), ("Direction", heading), ("First junction", from), ("Last junction", to)] {
+  for (field, choice) in [
+    ("Street", road),
+    ("Direction", heading),
+    ("First junction", from),
+    ("Last junction", to),
+  ] {
     tab.type(css("select[aria-label='{field}']"), choice)
   }
 

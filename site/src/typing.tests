@@ -62,3 +62,13 @@ test "every form stays open, and filled in, when the screen is turned" {
   tab.click("Add")
   expect tab.count(css("dialog")) == 0 and tab.screen().contains("Boat Yard")
 }
+
+test "the form that protects a run stays filled in when the screen is turned" {
+  tab = open_tab("/")
+  tab.click("Protect a run")
+  tab.type(css("input[aria-label=Need]"), "12")
+  turn_screen(tab)
+  tab.click("Protect")
+  expect helpers.protected_runs(tab)
+    == ["Harbor Avenue eastbound Mill Gate to Ferry Landing | 35 s Met | 12"]
+}

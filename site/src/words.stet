@@ -37,8 +37,14 @@ pub fn against_need(it: Standing) -> Text {
 }
 
 pub fn about_window(it: Standing) -> Str {
-  if it.through is none { return "It has no window, since its cycles don't keep in step." }
-  if it.width() == 0 { return "It has no window, since no car meets green at all of its junctions." }
+  if it.through is none {
+    return "It has no window, since its cycles don't keep in step."
+  }
+
+  if it.width() == 0 {
+    return "It has no window, since no car meets green at all of its junctions."
+  }
+
   "Its window is marked in purple."
 }
 

@@ -12,7 +12,7 @@ pub table Measure | least: Int       | most: Int         | symbol: Str | units: 
   amber           | 0                | phases.max_amber  | "s"         | "seconds"
   travel          | 1                | street.max_travel | "s"         | "seconds"
   distance        | 1                | street.max_meters | "m"         | "meters"
-  need | 1 | street.max_need | "s" | "seconds"
+  need            | 1                | street.max_need   | "s"         | "seconds"
 }
 
 // If the text isn't such a number, this says what it has to be.

@@ -10,24 +10,18 @@ import ./number_field { Measure, NumberField }
 
 var is_asking = false
 
+pub fn ask_for_run() { @is_asking = true }
+
 pub view ProtectedRuns() {
   <section class="protected-runs" aria-label="Protected runs">
-    <div class="heading">
-      <h2>"Protected runs"</h2>
-      <button
-        class="small ghost"
-        disabled={not state.town.streets.any(road => road.stops.size > 1)}
-        on.click={@is_asking = true}
-      >
-        <Icon name={icons.plus}/>"Protect a run"
-      </button>
-    </div>
+    <h2>"Protected runs"</h2>
     <ul class="notes">
       for it in state.standings key (it.street, it.course) { <Row it={it}/> }
     </ul>
     if state.standings.is_empty() {
       <p class="hint">
-        "This plan has none. Press the shield beside a run under the chart, and lining up will keep it."
+        "This plan has none. Press Protect a run above the chart, or a shield below it, and lining "
+        "up will keep that run."
       </p>
     }
   </section>

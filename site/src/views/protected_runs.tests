@@ -123,3 +123,11 @@ test "another tab can delete the street that the form is on" {
   for step in ["City", "Start an empty city", "Replace"] { other.click(step) }
   expect tab.is_visible("No street has two junctions.") and tab.is_disabled("Protect")
 }
+
+test "the form opens at the first click, though that enters a number which raises a flag" {
+  tab = open_tab("/")
+  choose(tab, "Mill Gate")
+  tab.type(css("input[aria-label='Minimum walk']"), "60")
+  tab.click("Protect a run")
+  expect tab.count(css(".shortfall")) == 1 and tab.is_visible("Protect a run in the morning plan")
+}

@@ -8,6 +8,7 @@ import ../state
 import ../words
 import ./chart { Chart }
 import ./line_up_buttons { LineUpButtons }
+import ./protected_runs
 import ./street_editor { StreetEditor }
 import ./test_drive { DriveControls }
 
@@ -60,6 +61,9 @@ view Timings(found: Survey) {
   <section class="panel" id="timings">
     <div class="heading">
       <h2>"Time and distance"</h2>
+      <button class="small ghost" on.click={protected_runs.ask_for_run()}>
+        <Icon name={icons.shield_plus}/>"Protect a run"
+      </button>
       <div class="segmented" role="group" aria-label="Time shown">
         for choice in minute_choices {
           <button class="small" aria-pressed={@minutes == choice} on.click={@minutes = choice}>
@@ -133,7 +137,9 @@ view Piece(road: Street, wave: Wave, run: Run) {
       data-tip="Protect at {run.window.width} s"
       on.click={state.protect(state.street_index, Protected { course, need: run.window.width })}
     >
-      <Icon name={if road.need_of(course) is none { icons.shield_plus } else { icons.shield_check }}/>
+      <Icon
+        name={if road.need_of(course) is none { icons.shield_plus } else { icons.shield_check }}
+      />
     </button>
   </li>
 }
