@@ -81,3 +81,46 @@ pub spec fn gets_through(
     light_met(town, peak, road, direction, enters, passed) == :green
   }
 }
+
+pub spec fn is_in(town: City, road: Street) -> Bool {
+  every stop in road.stops { town.junctions.has(stop.junction) }
+}
+
+pub spec fn cycle_met(
+  town: City,
+  peak: Peak,
+  road: Street,
+  direction: Direction,
+  passed: Int,
+) -> Int {
+  require is_in(town, road) and 0 <= passed < road.stops.size
+  claim result > 0
+
+  inherited_cycle(town.plan(peak), junction_met(road, direction, passed))
+}
+
+// Says of the same junctions that no neighbors drift, and that all their cycles go into one of
+// them.
+pub spec fn keeps_in_step(
+  town: City,
+  peak: Peak,
+  road: Street,
+  direction: Direction,
+  first: Int,
+  next: Int,
+) -> Bool {
+  require is_in(town, road) and 0 <= first and next <= road.stops.size
+
+  (every passed in first + 1..next {
+    before = cycle_met(town, peak, road, direction, passed - 1)
+    after = cycle_met(town, peak, road, direction, passed)
+    before % after == 0 or after % before == 0
+  })
+    and any longest in first..next {
+      every passed in first..next {
+        cycle_met(town, peak, road, direction, longest)
+            % cycle_met(town, peak, road, direction, passed)
+          == 0
+      }
+    }
+}

@@ -54,6 +54,7 @@ pub fn Plan.lineage(self, id: Id) -> List<Id> {
 
 pub spec fn inherited_cycle(plan: Plan, id: Id) -> Int {
   require plan.nodes.has(id)
+  claim result > 0
   decreases tier(plan.nodes[id].role)
 
   node = plan.nodes[id]

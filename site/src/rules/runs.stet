@@ -115,6 +115,9 @@ fn period_with_next(run: Run, row: [Gate]) -> Cycle? {
 
 // Returns the run through just these gates, or none unless their cycles keep in step.
 pub fn steady_run(gates: [Gate], first: Size) -> Run? {
+  claim (result is not none) == is_steady(gates)
+  claim if result is some(run) { run.first == first and run.gates == gates }
+
   period = try gates.map(gate => gate.signal.cycle).max()
   for at in 1..gates.size {
     if boundary.drifts_between(gates[at - 1].signal.cycle, gates[at].signal.cycle) { return none }

@@ -76,6 +76,9 @@ pub fn Street.carries(self, course: Course) -> Bool {
 // Returns how many stops a car has passed at each end of a course.
 pub fn Street.ends_of(self, course: Course) -> (Size, Size) {
   require @carries(course)
+  claim result.0 < result.1 < @stops.size
+  claim entered.junction_met(self, course.direction, result.0) == course.first
+  claim entered.junction_met(self, course.direction, result.1) == course.last
 
   first = @passed_at(course.first, course.direction) else panic("it's on the street")
   last = @passed_at(course.last, course.direction) else panic("it's on the street")
@@ -95,6 +98,10 @@ pub fn Street.has_sound_runs(self) -> Bool {
 }
 
 fn are_distinct(runs: [Protected]) -> Bool {
+  claim result == every later in 0..runs.size {
+    every earlier in 0..later { runs[earlier].course != runs[later].course }
+  }
+
   for later in 0..runs.size {
     for earlier in 0..later {
       if runs[earlier].course == runs[later].course { return false }
@@ -118,6 +125,11 @@ pub fn Street.protect(edit self, run: Protected) {
 
 // Returns the course without one junction, or none if that would leave it a single one.
 fn Street.shrunk(self, course: Course, junction: Id) -> Course? {
+  require @carries(course)
+  claim if @has_no_repeats() and result is some(it) {
+    @carries(it) and it.first != junction and it.last != junction
+  }
+
   var (first, last) = @ends_of(course)
   if course.first == junction { first += 1 } else if course.last == junction { last -= 1 }
   if first >= last { return none }
@@ -130,6 +142,13 @@ fn Street.shrunk(self, course: Course, junction: Id) -> Course? {
 
 // Two runs that become one keep the greater need.
 fn Street.runs_without(self, junction: Id) -> List<Protected> {
+  claim are_distinct(result)
+  claim if @has_no_repeats() {
+    every run in result {
+      @carries(run.course) and run.course.first != junction and run.course.last != junction
+    }
+  }
+
   var kept = List<Protected>()
   for run in @protected {
     course = @shrunk(run.course, junction) else continue
@@ -179,6 +198,7 @@ pub fn Street.insert(edit self, position: Size, junction: Id) {
   require position <= @stops.size
   claim every stop in @stops { stop.junction == junction or (old self).has(stop.junction) }
   claim @axis == old @axis and @stops.size == old @stops.size + 1
+  claim @protected == old @protected
   claim every at, stop in @stops {
     stop.junction
       == if at == position {
@@ -205,6 +225,7 @@ pub fn Street.remove(edit self, junction: Id) {
   claim if not (old self).has(junction) { identical(self, old self) }
   claim @axis == old @axis
   claim if (old self).has_no_repeats() { @has_no_repeats() }
+  claim if (old self).has_no_repeats() and (old self).has_sound_runs() { @has_sound_runs() }
 
   position = @position_of(junction) else return
   @protected = @runs_without(junction)

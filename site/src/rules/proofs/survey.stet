@@ -1,7 +1,7 @@
 part of survey
 
 // The code wraps a junction's start and then adds the phase, which comes to the same lights.
-proof fn shows_what_was_entered(
+pub proof fn shows_what_was_entered(
   light: Signal,
   town: City,
   peak: Peak,
