@@ -191,6 +191,12 @@ pub fn City.set_link(edit self, index: Size, position: Size, link: Link) {
 
 // Returns false if the run's ends aren't in order on that street.
 pub fn City.protect(edit self, index: Size, run: Protected) -> ignorable Bool {
+  claim result == (old @streets)[index].carries(run.course)
+  claim if result { @streets[index].protected.has(run) } else { identical(self, old self) }
+  claim every other in (old @streets)[index].protected {
+    other.course == run.course or @streets[index].protected.has(other)
+  }
+
   if not @streets[index].carries(run.course) { return false }
   @streets[index].protect(run)
   true

@@ -3,7 +3,7 @@ import ./chains
 import ./city { City, Peak }
 import ./line_up { Goal, Hold, Tie }
 import ./plan { Id }
-import ./protection { Standing }
+import ./protection { Standing, is_delivered }
 import ./street { Protected }
 import ./survey { Survey }
 
@@ -13,6 +13,20 @@ pub type Refusal = no_window | in_the_way(List<Standing>)
 data Job { town: read City, street: Size, found: Survey, goal: Goal }
 
 pub fn line_up_street(edit town: City, peak: Peak, index: Size, goal: Goal) -> Refusal? {
+  claim if result is not none { identical(town, old town) }
+  claim identical(town.streets, (old town).streets)
+    and identical(town.junctions, (old town).junctions)
+  claim identical(town.plan(peak.other()), (old town).plan(peak.other()))
+
+  // A met run is never turned into a missed one.
+  claim every road in town.streets {
+    every run in road.protected {
+      if run.course.peak == peak and is_delivered(old town, road, run.course, run.need) {
+        is_delivered(town, road, run.course, run.need)
+      }
+    }
+  }
+
   met = protection.standings(town, peak).filter(it => it.is_met())
   job = Job { town, street: index, found: survey.of_street(town, peak, town.streets[index]), goal }
   if job.moves([]) is none { return :no_window }
@@ -26,10 +40,7 @@ pub fn line_up_street(edit town: City, peak: Peak, index: Size, goal: Goal) -> R
       for junction, seconds in moves { it.shift_start(junction, seconds) }
     })
 
-    missed = met.filter(
-      it => not protection.measure(tried, it.street, Protected { course: it.course, need: it.need })
-        .is_met()
-    )
+    missed = missed_in(tried, met)
     if missed.is_empty() {
       town = tried
       return none
@@ -37,6 +48,22 @@ pub fn line_up_street(edit town: City, peak: Peak, index: Size, goal: Goal) -> R
   }
 
   :in_the_way(missed)
+}
+
+fn missed_in(town: City, runs: [Standing]) -> List<Standing> {
+  claim if result.is_empty() {
+    every it in runs {
+      is_delivered(town, town.streets[it.street], it.course, it.need)
+    }
+  }
+
+  var missed = List<Standing>()
+  for it in runs {
+    now = protection.measure(town, it.street, Protected { course: it.course, need: it.need })
+    if not now.is_met() { missed.push(it) }
+  }
+
+  missed
 }
 
 // Returns the seconds by which to move each junction, heeding just these protected runs.

@@ -126,6 +126,7 @@ pub fn Street.protect(edit self, run: Protected) {
 // Returns the course without one junction, or none if that would leave it a single one.
 fn Street.shrunk(self, course: Course, junction: Id) -> Course? {
   require @carries(course)
+  claim if course.first != junction and course.last != junction { result == course }
   claim if @has_no_repeats() and result is some(it) {
     @carries(it) and it.first != junction and it.last != junction
   }
@@ -143,6 +144,12 @@ fn Street.shrunk(self, course: Course, junction: Id) -> Course? {
 // Two runs that become one keep the greater need.
 fn Street.runs_without(self, junction: Id) -> List<Protected> {
   claim are_distinct(result)
+  claim every run in @protected {
+    if @shrunk(run.course, junction) is some(course) {
+      any it in result { it.course == course and it.need >= run.need }
+    }
+  }
+
   claim if @has_no_repeats() {
     every run in result {
       @carries(run.course) and run.course.first != junction and run.course.last != junction
@@ -226,6 +233,13 @@ pub fn Street.remove(edit self, junction: Id) {
   claim @axis == old @axis
   claim if (old self).has_no_repeats() { @has_no_repeats() }
   claim if (old self).has_no_repeats() and (old self).has_sound_runs() { @has_sound_runs() }
+
+  // A protected run that the junction doesn't end is kept, and its need doesn't fall.
+  claim every run in old @protected {
+    run.course.first == junction
+      or run.course.last == junction
+      or any it in @protected { it.course == run.course and it.need >= run.need }
+  }
 
   position = @position_of(junction) else return
   @protected = @runs_without(junction)
