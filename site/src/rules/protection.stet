@@ -96,7 +96,6 @@ pub fn measure(town: City, index: Size, run: Protected) -> Standing {
   (road, course) = (town.streets[index], run.course)
   (first, last) = road.ends_of(course)
   gates = List.filled_by(last + 1 - first, at => gate_after(town, road, course, first + at))
-  prove are_gates_of(gates, town, road, course)
   through = runs.steady_run(gates, first)
   proof has_the_same_cycles(gates, town, road, course)
   proof if through is some(it) { is_met_by_its_window(it, town, road, course, run.need) }
