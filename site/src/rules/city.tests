@@ -1,5 +1,6 @@
 import ../helpers { protect }
 import ./line_up
+import ./retiming
 import ./sample { id_of }
 import ./street { Direction }
 import ./survey
@@ -84,7 +85,13 @@ test "a junction can be added to a file that holds the largest id" {
   expect town.add_junction(Junction { name: "Pier", minimums: usual_minimums }) == 17
 }
 
-const sample_text = json.encode(sample.town())
+fn protected_sample() -> City {
+  var town = sample.town()
+  protect(edit town, :morning, "Canal Bridge", "Union Square", 17)
+  protect(edit town, :evening, "Infirmary", "Orchard Cross", 20)
+  protect(edit town, :evening, "North Station", "Market Cross", 9)
+  town
+}
 
 // These are the limits on the file's numbers, and some that are past them.
 const odd_numbers: List<Int> = [
@@ -102,7 +109,7 @@ fn with_number(text: Str, from: Int, number: Int) -> Text {
 type Damage = List<(u16, u8)> where it.size <= 3
 
 test "a file with any numbers changed is refused, or else can be used and saved" (damage: Damage) {
-  var text: Text = sample_text
+  var text = json.encode(protected_sample())
   for (at, pick) in damage {
     text = with_number(text, Int(at) % text.size, odd_numbers[Int(pick) % odd_numbers.size])
   }
@@ -110,7 +117,9 @@ test "a file with any numbers changed is refused, or else can be used and saved"
   var town = json.try_decode<City>(text) else return
   for peak in Peak.all {
     expect survey.shortfalls(town, peak).size <= town.junctions.size
-    for road in town.streets {
+    for index, road in town.streets {
+      var lined_up = copy town
+      _ = retiming.line_up_street(edit lined_up, peak, index, :one_way(:forward))
       found = survey.of_street(town, peak, road)
       expect found.waves.all(wave => wave.breaks().is_empty() == (wave.unbroken_run() is not none))
       _ = line_up.shifts(found, :both_ways)
@@ -280,6 +289,6 @@ test "a file whose protected runs break the rules doesn't read" {
 }
 
 test "a city from before protected runs opens with none" {
-  older = sample_text.replace(`,"protected":[]`, "")
+  older = json.encode(sample.town()).replace(`,"protected":[]`, "")
   expect not older.contains("protected") and json.try_decode<City>(older) == sample.town()
 }

@@ -1,5 +1,5 @@
 import test_tabs { BrowserTab, css, open_tab, role }
-import ../helpers { choose, enter, figures, windows }
+import ../helpers { choose, enter, figures, protected_runs, windows }
 
 with test_tabs
 
@@ -22,6 +22,21 @@ test "a saved file opens in another browser" {
   other = open_tab("/", browser: "office")
   open_text(other, tab.downloads()[0].text())
   expect figures(other, "Mill Gate") == "80 +7 22"
+}
+
+test "protected runs go into a file, and one whose run is out of order is refused" {
+  tab = open_tab("/")
+  tab.click("Protect Harbor Avenue westbound from Ferry Landing to Mill Gate")
+  pick(tab, "Save to a file")
+  text = tab.downloads()[0].text()
+  other = open_tab("/", browser: "office")
+  open_text(other, text)
+  expect protected_runs(other)
+    == ["Harbor Avenue westbound Ferry Landing to Mill Gate | 28 s Met | 28"]
+
+  third = open_tab("/", browser: "home")
+  open_text(third, text.replace(`"direction":"backward"`, `"direction":"forward"`))
+  expect third.is_visible("That isn't a city that this page saved. Nothing has changed.")
 }
 
 test "a file is opened by its button, and that can be undone" {

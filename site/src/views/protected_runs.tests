@@ -131,3 +131,20 @@ test "the form opens at the first click, though that enters a number which raise
   tab.click("Protect a run")
   expect tab.count(css(".shortfall")) == 1 and tab.is_visible("Protect a run in the morning plan")
 }
+
+test "the mark goes with its run, when an end or the whole street is deleted" {
+  tab = open_tab("/")
+  tab.click("Protect Harbor Avenue westbound from Ferry Landing to Mill Gate")
+  tab.click(css(".protected-runs .note"))
+  choose(tab, "Ferry Landing")
+  tab.click("Delete Ferry Landing")
+  expect tab.count(css(".marked")) == 0
+
+  tab.click(css(".protected-runs .note"))
+  expect tab.count(css(".marked")) > 0
+  tab.click("More for this street")
+  tab.click("Delete this street")
+  expect tab.count(css(".marked")) == 0 and protected_runs(tab).is_empty()
+  expect tab.texts(css(".last-change small"))
+    == ["The protected run from Chapel Corner to Mill Gate is gone. Its street has gone."]
+}
