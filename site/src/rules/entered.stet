@@ -99,8 +99,8 @@ pub spec fn cycle_met(
   inherited_cycle(town.plan(peak), junction_met(road, direction, passed))
 }
 
-// Says of the same junctions that no neighbors drift, and that all their cycles go into one of
-// them.
+// Says that from the `first` junction that a car meets, up to `next`, no neighbors drift, and all
+// the cycles go into one of them.
 pub spec fn keeps_in_step(
   town: City,
   peak: Peak,
