@@ -3,6 +3,7 @@ import storage
 import extra/undo
 import widgets/toasts
 import ./rules/city { City, Peak }
+import ./rules/findings
 import ./rules/plan { Id, Plan }
 import ./rules/protection { Standing }
 import ./rules/sample
@@ -40,6 +41,7 @@ pub live timing: Plan = copy @town.plan(@peak)
 pub live surveys = @town.streets.map(road => survey.of_street(@town, @peak, road))
 pub live shortfalls = survey.shortfalls(@town, @peak)
 pub live standings = protection.standings(@town, @peak)
+pub live found = findings.gather(@town, @peak, @standings, @surveys)
 pub live is_save_unreadable = @store.is_unreadable
 pub live has_unreadable_city = @is_save_unreadable or @set_aside.found is not none
 pub live can_undo = @history.can_undo()

@@ -1,6 +1,7 @@
 // The sentences in which the page reports what the rules have found.
 import ./rules/boundary { Boundary }
-import ./rules/city { City }
+import ./rules/city { City, Peak }
+import ./rules/findings { Finding }
 import ./rules/phases { Shortfall }
 import ./rules/protection { Standing }
 import ./rules/runs { Run }
@@ -33,8 +34,10 @@ pub fn width(it: Standing) -> Text {
 
 pub fn against_need(it: Standing) -> Text {
   if it.is_always_green() { return "It's always green." }
-  "It has {it.width()} s, and needs {it.need} s."
+  has_and_needs(it.width(), it.need)
 }
+
+fn has_and_needs(seconds: Int, need: Int) -> Text { "It has {seconds} s, and needs {need} s." }
 
 pub fn about_window(it: Standing) -> Str {
   if it.through is none {
@@ -74,6 +77,34 @@ pub fn about_shortfall(problem: Shortfall, cycle: Int) -> Text {
     :walk_too_short(given, needed) => "The greens leave {given} s, and pedestrians need {needed} s."
     :green_too_short(axis, given, needed) =>
       "The {axis.label} green is {given} s, and needs {needed} s."
+  }
+}
+
+pub fn finding_title(town: City, it: Finding) -> Text {
+  name = town.junctions[it.junction()].name
+  direction = match it {
+    :phases(_, _, _) => return name
+    :drift(_, from, _, _, _) => return "{town.junctions[from].name} to {name}"
+    :missed(_, course, _, _) => course.direction
+    :out_of_step(_, way, _, _) | :stopped(_, way, _, _) | :no_green(_, way, _) => way
+  }
+
+  route(town.streets[it.street_in(town) else panic("it's on a street")], direction)
+}
+
+pub fn about_finding(town: City, peak: Peak, it: Finding) -> Text {
+  name = town.junctions[it.junction()].name
+  match it {
+    :phases(junction, problem, _) =>
+      "{shortfall_title(problem)}. {about_shortfall(problem, town.plan(peak).cycle_of(junction))}"
+    :missed(_, course, seconds, need) =>
+      "The protected run from {ends(town, course)} is missed. {has_and_needs(seconds, need)}"
+    :drift(_, _, _, before, after) =>
+      "{about_boundary(boundary.between(before, after) else panic("cycles that drift differ"))}."
+    :out_of_step(_, _, from, _) =>
+      "The run from {town.junctions[from].name} falls out of step at {name}."
+    :stopped(_, _, from, _) => "The run from {town.junctions[from].name} is stopped at {name}."
+    :no_green(_, _, _) => "{name} never turns green."
   }
 }
 

@@ -1,0 +1,107 @@
+// Everything in a plan that needs a second look.
+import ./city { City, Peak }
+import ./phases { Axis, Cycle, Shortfall }
+import ./plan { Id }
+import ./protection { Standing }
+import ./street { Course, Direction, Need }
+import ./survey { Survey }
+
+// A finding holds just what it says, without the names, so two are equal if they say the same thing
+// about the same junctions. Its street is the one of that axis which its junction is on.
+pub type Finding =
+  | phases(junction: Id, problem: Shortfall, quoted_cycle: Cycle?)
+  | missed(axis: Axis, course: Course, width: Size, need: Need)
+  | drift(axis: Axis, from: Id, junction: Id, before: Cycle, after: Cycle)
+  | out_of_step(axis: Axis, direction: Direction, from: Id, junction: Id)
+  | stopped(axis: Axis, direction: Direction, from: Id, junction: Id)
+  | no_green(axis: Axis, direction: Direction, junction: Id)
+
+// Findings are listed in this order.
+pub type Kind = phases | missed | drift | red_light
+
+pub fn Finding.kind(self) -> Kind {
+  match self {
+    :phases(_, _, _) => :phases
+    :missed(_, _, _, _) => :missed
+    :drift(_, _, _, _, _) | :out_of_step(_, _, _, _) => :drift
+    :stopped(_, _, _, _) | :no_green(_, _, _) => :red_light
+  }
+}
+
+pub fn Finding.junction(self) -> Id {
+  match self {
+    :phases(id, _, _) | :drift(_, _, id, _, _) | :no_green(_, _, id) => id
+    :out_of_step(_, _, _, id) | :stopped(_, _, _, id) => id
+    :missed(_, course, _, _) => course.first
+  }
+}
+
+// Returns the index of its street, or none if it's about a junction alone.
+pub fn Finding.street_in(self, town: City) -> Size? {
+  axis = match self {
+    :phases(_, _, _) => return none
+    :missed(it, _, _, _) | :drift(it, _, _, _, _) | :no_green(it, _, _) => it
+    :out_of_step(it, _, _, _) | :stopped(it, _, _, _) => it
+  }
+
+  town.streets.find_where(road => road.axis == axis and road.has(@junction()))
+}
+
+pub fn of_plan(town: City, peak: Peak) -> List<Finding> {
+  surveys = town.streets.map(road => survey.of_street(town, peak, road))
+  gather(town, peak, protection.standings(town, peak), surveys)
+}
+
+// This is `of_plan` for a caller that has measured the plan already.
+pub fn gather(town: City, peak: Peak, standings: [Standing], surveys: [Survey]) -> List<Finding> {
+  var found = List<Finding>()
+  for junction, problem in survey.shortfalls(town, peak) {
+    found.push(on_phases(town, peak, junction, problem))
+  }
+
+  for it in standings {
+    if not it.is_met() { found.push(on_miss(town, it)) }
+  }
+
+  for surveyed in surveys { found.append(drifts(surveyed) + stops(surveyed)) }
+
+  found.sorted_by(it => Int(it.kind()))
+}
+
+fn on_phases(town: City, peak: Peak, junction: Id, problem: Shortfall) -> Finding {
+  quotes_cycle = problem is :cycle_too_short(_) | :greens_overrun(_)
+  :phases(junction, problem, if quotes_cycle { town.plan(peak).cycle_of(junction) } else { none })
+}
+
+fn on_miss(town: City, it: Standing) -> Finding {
+  :missed(town.streets[it.street].axis, it.course, it.width(), it.need)
+}
+
+fn drifts(surveyed: Survey) -> List<Finding> {
+  road = surveyed.street
+  surveyed.boundaries.filter(it => it.1.drifts()).map(((position, it)) => {
+    (from, to) = (road.stops[position - 1].junction, road.stops[position].junction)
+    Finding.drift(road.axis, from, to, it.before, it.after)
+  })
+}
+
+// Lists each break that `drifts` hasn't. With cycles of 60, 30 and 90, no two neighbors drift, but
+// the ends do.
+fn stops(surveyed: Survey) -> List<Finding> {
+  road = surveyed.street
+  var found = List<Finding>()
+  for wave in surveyed.waves {
+    (axis, way) = (road.axis, wave.direction)
+    for broken in wave.breaks() {
+      junction = road.junction_after(broken.at, way)
+      found.push(match broken.cause {
+        :no_green => :no_green(axis, way, junction)
+        :drift(_) if wave.drifts_after(broken.at - 1) => continue
+        :drift(from) => :out_of_step(axis, way, road.junction_after(from, way), junction)
+        :red_light(from) => :stopped(axis, way, road.junction_after(from, way), junction)
+      })
+    }
+  }
+
+  found
+}
