@@ -93,6 +93,7 @@ pub fn change(make: fn(edit City)) -> ignorable Bool {
   before = copy @store.value
   var changed = copy before
   make(edit changed)
+  findings.forget_changed(edit changed)
   if changed == before { return true }
   if not save(changed) { return false }
   @history.record(before)

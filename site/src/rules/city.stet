@@ -1,5 +1,6 @@
 // A city is the whole document: the junctions and streets on the ground, and a plan for each peak.
 import json { Json }
+import ./findings { Finding }
 import ./phases { Axis, Greens, Minimums }
 import ./plan { Id, Name, Node, Plan }
 import ./street { Course, Link, Protected, Street }
@@ -20,6 +21,8 @@ pub type City {
   pub readonly streets: List<Street>,
   morning: Plan,
   evening: Plan,
+  // These are kept apart from the plans, so that copying a plan doesn't copy them.
+  dismissed: Set<(Peak, Finding)> = Set(),
 }
   // However they're regrouped, both plans time every junction, and no street leads to a lost one.
   claim times_exactly(@morning, @junctions) and times_exactly(@evening, @junctions)
@@ -34,6 +37,7 @@ pub type City {
   }
   // Every protected run has two or more junctions, in order on its street, and is there only once.
   claim every road in @streets { road.has_sound_runs() }
+  claim every (_, finding) in @dismissed { finding.can_be_dismissed() }
 
 pub City is Json
 
@@ -204,4 +208,46 @@ pub fn City.protect(edit self, index: Size, run: Protected) -> ignorable Bool {
 
 pub fn City.unprotect(edit self, index: Size, course: Course) {
   @streets[index].protected.retain(run => run.course != course)
+}
+
+pub fn City.is_dismissed(self, peak: Peak, finding: Finding) -> Bool {
+  @dismissed.has((peak, finding))
+}
+
+pub fn City.has_dismissals(self, peak: Peak) -> Bool { @dismissed.any(it => it.0 == peak) }
+
+pub spec fn differs_only_in_dismissals(after: City, before: City) -> Bool {
+  identical(after.junctions, before.junctions)
+    and identical(after.streets, before.streets)
+    and every peak: Peak { identical(after.plan(peak), before.plan(peak)) }
+}
+
+// Passes over any finding that can't be dismissed.
+pub fn City.dismiss(edit self, peak: Peak, chosen: [Finding]) {
+  claim differs_only_in_dismissals(self, old self)
+  claim every whose: Peak {
+    every it: Finding {
+      @is_dismissed(whose, it)
+        == ((old self).is_dismissed(whose, it)
+          or (whose == peak and chosen.has(it) and it.can_be_dismissed()))
+    }
+  }
+
+  for it in chosen {
+    if it.can_be_dismissed() { @dismissed.add((peak, it)) }
+  }
+}
+
+// Brings back all of a plan's findings but these.
+pub fn City.bring_back(edit self, peak: Peak, except: [Finding] = []) {
+  claim differs_only_in_dismissals(self, old self)
+  claim every whose: Peak {
+    every it: Finding {
+      @is_dismissed(whose, it)
+        == ((old self).is_dismissed(whose, it) and (whose != peak or except.has(it)))
+    }
+  }
+
+  kept = Set.of(except)
+  @dismissed.retain(((whose, it)) => whose != peak or kept.has(it))
 }

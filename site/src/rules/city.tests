@@ -109,12 +109,15 @@ fn with_number(text: Str, from: Int, number: Int) -> Text {
 type Damage = List<(u16, u8)> where it.size <= 3
 
 test "a file with any numbers changed is refused, or else can be used and saved" (damage: Damage) {
-  var text = json.encode(protected_sample())
+  var whole = protected_sample()
+  for peak in Peak.all { whole.dismiss(peak, findings.of_plan(whole, peak)) }
+  var text = json.encode(whole)
   for (at, pick) in damage {
     text = with_number(text, Int(at) % text.size, odd_numbers[Int(pick) % odd_numbers.size])
   }
 
   var town = json.try_decode<City>(text) else return
+  findings.forget_changed(edit town)
   for peak in Peak.all {
     expect survey.shortfalls(town, peak).size <= town.junctions.size
     for index, road in town.streets {

@@ -1,4 +1,5 @@
-// Everything in a plan that needs a second look.
+// Everything in a plan that needs a second look, and which of that she has dismissed.
+import json { Json }
 import ./city { City, Peak }
 import ./phases { Axis, Cycle, Shortfall }
 import ./plan { Id }
@@ -16,6 +17,8 @@ pub type Finding =
   | stopped(axis: Axis, direction: Direction, from: Id, junction: Id)
   | no_green(axis: Axis, direction: Direction, junction: Id)
 
+pub Finding is Json
+
 // Findings are listed in this order.
 pub type Kind = phases | missed | drift | red_light
 
@@ -27,6 +30,9 @@ pub fn Finding.kind(self) -> Kind {
     :stopped(_, _, _, _) | :no_green(_, _, _) => :red_light
   }
 }
+
+// The brief has a cycle that's too short always flagged.
+pub fn Finding.can_be_dismissed(self) -> Bool { self is not :phases(_, :cycle_too_short(_), _) }
 
 pub fn Finding.junction(self) -> Id {
   match self {
@@ -66,6 +72,13 @@ pub fn gather(town: City, peak: Peak, standings: [Standing], surveys: [Survey]) 
   for surveyed in surveys { found.append(drifts(surveyed) + stops(surveyed)) }
 
   found.sorted_by(it => Int(it.kind()))
+}
+
+// Every edit ends with this. Streets and minimums are shared, so it covers both plans.
+pub fn forget_changed(edit town: City) {
+  for peak in Peak.all {
+    if town.has_dismissals(peak) { town.bring_back(peak, except: of_plan(town, peak)) }
+  }
 }
 
 fn on_phases(town: City, peak: Peak, junction: Id, problem: Shortfall) -> Finding {

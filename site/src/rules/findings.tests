@@ -1,6 +1,10 @@
+import ../helpers { protect }
 import ../words
-import ./city { Junction }
+import ./city { Junction, usual_minimums }
+import ./phases { Greens, Minimums }
+import ./retiming
 import ./sample { id_of }
+import ./street { Link }
 
 fn said(town: City, peak: Peak, found: [Finding]) -> List<Text> {
   found.map(it => "{words.finding_title(town, it)}: {words.about_finding(town, peak, it)}")
@@ -41,4 +45,172 @@ test "two streets that drift between the same junctions have a finding each" {
   [one, other, ..] = of_plan(town, :evening) else panic("there are four")
   expect said(town, :evening, [one]) == said(town, :evening, [other]) and one != other
   expect one.street_in(town) == 0 and other.street_in(town) == 3
+}
+
+fn dismissed(town: City, peak: Peak) -> List<Finding> {
+  of_plan(town, peak).filter(it => town.is_dismissed(peak, it))
+}
+
+test "a cycle that's too short isn't dismissed, and a file that dismisses one doesn't read" {
+  var town = sample.town()
+  found = of_plan(town, :morning)
+  town.dismiss(:morning, found)
+  expect found[0] == :phases(id_of(town, "Elm School"), :cycle_too_short(64), 60)
+  expect dismissed(town, :morning) == found[1..]
+
+  text = json.encode(town)
+  expect json.try_decode<City>(text) == town
+  expect json.try_decode<City>(text.replace(json.encode(found[1]), json.encode(found[0]))) is none
+}
+
+test "a city from before dismissals opens with none" {
+  older = json.encode(sample.town()).replace(`,"dismissed":[]`, "")
+  expect not older.contains("dismissed") and json.try_decode<City>(older) == sample.town()
+}
+
+test "a longer cycle only changes a finding on phases if that quotes the cycle" {
+  (green, is_kept) = each((21, true), (41, false))
+  var town = sample.town()
+  id = id_of(town, "Mill Gate")
+  town.change_plan(:evening, it => it.set_greens(id, Greens { east_west: 40, north_south: green }))
+  finding = of_plan(town, :evening)[0]
+  town.dismiss(:evening, [finding])
+
+  // The time to walk, or the overrun, is as it was.
+  town.change_plan(:evening, it => {
+    it.set_cycle(id, 81)
+    it.set_greens(id, Greens { east_west: 41, north_south: green })
+  })
+
+  forget_changed(edit town)
+  expect town.is_dismissed(:evening, finding) == is_kept
+}
+
+// The model knows a finding by its words, with ids in place of the names.
+fn wording(town: City, peak: Peak) -> List<(Finding, Text)> {
+  var unnamed = copy town
+  for id, junction in town.junctions {
+    unnamed.set_junction(id, Junction { ..junction, name: "#{id}" })
+  }
+
+  for index in 0..town.streets.size { unnamed.rename_street(index, "A street") }
+
+  of_plan(town, peak).map(it => {
+    axis = it.street_in(town).map(index => town.streets[index].axis.name) else ""
+    (it, "{peak.name} {axis} {said(unnamed, peak, [it])[0]}")
+  })
+}
+
+type Pick = Int where 0 <= it <= 59
+
+type Edit =
+  | dismiss
+  | dismiss_all
+  | bring_back
+  | rename
+  | offset(Pick)
+  | cycle(Pick)
+  | greens(Pick)
+  | walk(Pick)
+  | travel(Pick)
+  | need(Pick)
+  | line_up
+  | add_junction
+  | leave
+  | delete_junction
+  | delete_street
+  | copy_plan
+
+const cycles: List<Cycle> = [40, 60, 80, 81, 100, 120]
+
+fn make(edit town: City, edit model: Set<Text>, peak: Peak, pick: Pick, step: Edit) {
+  index = pick % town.streets.size
+  road = copy town.streets[index]
+  if road.stops.is_empty() { return }
+  position = pick / 4 % road.stops.size
+  id = road.stops[position].junction
+  junction = copy town.junctions[id]
+  match step {
+    :dismiss | :dismiss_all => {
+      all = wording(town, peak)
+      chosen = if step == :dismiss_all or all.is_empty() { all } else { [all[pick % all.size]] }
+      town.dismiss(peak, chosen.map(it => it.0))
+      model.extend(chosen.map(it => it.1).filter(it => not it.contains("Cycle too short")))
+    }
+    :bring_back => {
+      town.bring_back(peak)
+      model.retain(it => not it.starts_with(peak.name))
+    }
+    :rename => {
+      town.set_junction(id, Junction { ..junction, name: "Twin" })
+      town.rename_street(index, "Twin Street")
+    }
+    :offset(seconds) => town.change_plan(peak, it => it.set_offset(id, seconds))
+    :cycle(at) => town.change_plan(peak, it => it.set_cycle(id, cycles[at % cycles.size]))
+    :greens(seconds) => town.change_plan(peak, it => {
+      it.set_greens(id, Greens { east_west: 2 * seconds + 1, north_south: 18 })
+    })
+    :walk(walk) =>
+      town.set_junction(id, Junction { ..junction, minimums: Minimums { ..usual_minimums, walk } })
+    :travel(seconds) => town.set_link(index, position, Link { forward: seconds + 1 })
+    :need(seconds) => if road.protected.first() is some(run) {
+      town.protect(index, street.Protected { ..run, need: seconds + 1 })
+    }
+    :line_up => _ = retiming.line_up_street(edit town, peak, index, :one_way(:forward))
+    :add_junction => town.join(index, position, town.add_junction(junction, id))
+    :leave => town.leave(index, id)
+    :delete_junction => town.remove_junction(id)
+    :delete_street => if town.streets.size > 1 { town.remove_street(index) }
+    :copy_plan => {
+      other = copy town.plan(peak.other())
+      town.change_plan(peak, it => it = copy other)
+    }
+  }
+}
+
+// This has every kind of finding.
+fn troubled() -> City {
+  var town = sample.town()
+  protect(edit town, :evening, "Orchard Cross", "Infirmary", 17)
+  protect(edit town, :morning, "Ferry Landing", "Union Square", 38)
+  (canal, mill) = (id_of(town, "Canal Bridge"), id_of(town, "Mill Gate"))
+  quay = id_of(town, "South Quay")
+  town.change_plan(:morning, it => {
+    it.set_cycle(canal, 40)
+    it.set_cycle(mill, 120)
+    it.set_greens(quay, Greens { east_west: 80, north_south: 10 })
+  })
+
+  town
+}
+
+test "whatever the edits, a finding is dismissed for as long as its words stay the same" (
+  steps: List<(Peak, Pick, Edit)>,
+) {
+  var town = troubled(), model = Set<Text>()
+  for peak in Peak.all { make(edit town, edit model, peak, 0, :dismiss_all) }
+  for (peak, pick, step) in steps {
+    make(edit town, edit model, peak, pick, step)
+    forget_changed(edit town)
+    now = Peak.all.flat_map(it => wording(town, it).map(found => found.1))
+    expect Set.of(now).size == now.size
+    model.retain(it => now.has(it))
+    for whose in Peak.all {
+      expect wording(town, whose)
+        .all(((it, text)) => town.is_dismissed(whose, it) == model.has(text))
+    }
+  }
+
+  expect json.try_decode<City>(json.encode(town)) == town
+}
+
+test "every kind of finding is saved, and read back" {
+  var town = troubled()
+  for peak in Peak.all { town.dismiss(peak, of_plan(town, peak)) }
+  text = json.encode(town)
+  for kind in ["phases", "missed", "drift", "out_of_step", "stopped", "no_green"] {
+    expect text.contains("\{\"{kind}\":")
+  }
+
+  expect json.try_decode<City>(text) == town
 }

@@ -33,6 +33,8 @@ pub type Shortfall =
   | walk_too_short(given: Int, needed: Int)
   | green_too_short(axis: Axis, given: Int, needed: Int)
 
+pub Shortfall is Json
+
 pub fn Minimums.shortest_cycle(self) -> Int { @east_west + @north_south + @walk + 2 * @amber }
 
 // Pedestrians get what the greens leave. Greens that overrun the cycle are cut, the later one
