@@ -79,3 +79,13 @@ pub fn protected_runs(tab: BrowserTab) -> List<Text> {
 
 // Returns the plans whose tabs say that a protected run is missed.
 pub fn marked_tabs(tab: BrowserTab) -> List<Text> { tab.texts(css("[role=tab]:has(.missed)")) }
+
+// Presses Dismiss on the one finding whose words hold `part`.
+pub fn dismiss(tab: BrowserTab, part: Str) {
+  tab.click(css(".findings li button[aria-label*='{part}']"))
+}
+
+// Returns the count of findings, and then what the page says of those that are dismissed.
+pub fn tally(tab: BrowserTab) -> Text {
+  tab.texts(css(".findings :is(.badge, .dismissed)")).join(" | ")
+}

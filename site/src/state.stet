@@ -3,7 +3,7 @@ import storage
 import extra/undo
 import widgets/toasts
 import ./rules/city { City, Peak }
-import ./rules/findings
+import ./rules/findings { Finding }
 import ./rules/plan { Id, Plan }
 import ./rules/protection { Standing }
 import ./rules/sample
@@ -42,6 +42,7 @@ pub live surveys = @town.streets.map(road => survey.of_street(@town, @peak, road
 pub live shortfalls = survey.shortfalls(@town, @peak)
 pub live standings = protection.standings(@town, @peak)
 pub live found = findings.gather(@town, @peak, @standings, @surveys)
+pub live listed = findings.listed(@town, @peak, @found)
 pub live is_save_unreadable = @store.is_unreadable
 pub live has_unreadable_city = @is_save_unreadable or @set_aside.found is not none
 pub live can_undo = @history.can_undo()
@@ -138,6 +139,10 @@ pub fn shift_start(junction: Id, seconds: Int) {
 pub fn protect(index: Size, run: Protected) {
   change(it => { it.protect(index, run) })
 }
+
+pub fn dismiss(chosen: [Finding]) { change(it => it.dismiss(@peak, chosen)) }
+
+pub fn bring_back() { change(it => it.bring_back(@peak)) }
 
 pub fn begin_slide(junction: Id) { @slide = Slide { junction, seconds: 0 } }
 

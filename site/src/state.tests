@@ -78,6 +78,7 @@ const saving_steps: List<List<Text>> = [
   ["Eastbound"],
   ["Copy evening"],
   ["Protect Harbor Avenue eastbound from Mill Gate to Ferry Landing"],
+  ["Dismiss all"],
   ["Delete Mill Gate"],
   ["More for this street", "Delete this street"],
   ["City", "Start an empty city", "Replace"],

@@ -74,6 +74,13 @@ pub fn gather(town: City, peak: Peak, standings: [Standing], surveys: [Survey]) 
   found.sorted_by(it => Int(it.kind()))
 }
 
+// Returns the findings that "Needs attention" lists.
+pub fn listed(town: City, peak: Peak, found: [Finding]) -> List<Finding> {
+  claim result == found.filter(it => not town.is_dismissed(peak, it))
+
+  found.filter(it => not town.is_dismissed(peak, it))
+}
+
 // Every edit ends with this. Streets and minimums are shared, so it covers both plans.
 pub fn forget_changed(edit town: City) {
   for peak in Peak.all {

@@ -1,5 +1,5 @@
 import test_tabs { BrowserTab, css, open_tab, role }
-import ../helpers { choose, enter, figures, protected_runs, windows }
+import ../helpers { choose, dismiss, enter, figures, protected_runs, tally, windows }
 
 with test_tabs
 
@@ -37,6 +37,21 @@ test "protected runs go into a file, and one whose run is out of order is refuse
   third = open_tab("/", browser: "home")
   open_text(third, text.replace(`"direction":"backward"`, `"direction":"forward"`))
   expect third.is_visible("That isn't a city that this page saved. Nothing has changed.")
+}
+
+test "dismissals go into a file, and an older file opens with none" {
+  tab = open_tab("/")
+  tab.click("Evening")
+  dismiss(tab, "Station Street northbound")
+  pick(tab, "Save to a file")
+  pick(tab, "Start an empty city")
+  tab.click("Replace")
+  expect tally(tab) == "0"
+  text = tab.downloads()[0].text()
+  open_text(tab, text)
+  expect tally(tab) == "3 | 1 finding is dismissed."
+  open_text(tab, "{text.cut_text(`,"dismissed":`).0}}")
+  expect tally(tab) == "4"
 }
 
 test "a file is opened by its button, and that can be undone" {

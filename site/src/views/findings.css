@@ -1,4 +1,7 @@
-.findings { display: grid; gap: 6px }
+.findings { display: grid; gap: 6px; outline: 0 }
+.heading { min-height: 30px }
+li { display: grid; grid-template-columns: minmax(0, 1fr) auto; align-items: start; gap: 2px }
+.always { width: min-content; padding: 5px 8px; font-size: 0.72rem; line-height: 1.3; text-align: end }
 button.note { width: 100%; padding-inline: 0; border-radius: 6px }
 button.note:hover { background: var(--muted) }
 .phases, .missed, .red_light { --tone: var(--fault) }

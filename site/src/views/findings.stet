@@ -8,34 +8,65 @@ import ./protected_runs
 data Row { key finding: Finding, title: Text, detail: Text }
 
 pub view Findings() {
-  live rows = state.found.map(it => row_for(it))
+  live rows = state.listed.map(it => row_for(it))
+  live dismissed = state.found.size - state.listed.size
 
-  <section class="findings">
-    <h2>
-      "Needs attention "
-      <span class="badge" class.danger={not @rows.is_empty()}>"{@rows.size}"</span>
-    </h2>
-    <ul class="notes">
-      for row in @rows {
-        kind = row.finding.kind()
-        <li>
-          <button class="plain note {kind.name}" on.click={go_to(row.finding)}>
-            match kind {
-              :phases => <Icon name={icons.footprints}/>
-              :missed => <Icon name={icons.shield_alert}/>
-              :drift => <Icon name={icons.unlink}/>
-              :red_light => <Icon name={icons.octagon_x}/>
-            }
-            <b>"{row.title} "</b>
-            <small>{row.detail}</small>
-          </button>
-        </li>
+  // Each of these buttons goes once it's pressed, and the section then takes the focus.
+  <section class="findings" tabindex="-1">
+    <div class="heading">
+      <h2>
+        "Needs attention "
+        <span class="badge" class.danger={not @rows.is_empty()}>"{@rows.size}"</span>
+      </h2>
+      if state.listed.any(it => it.can_be_dismissed()) {
+        <button class="small ghost" on.click={state.dismiss(copy state.listed)}>
+          "Dismiss all"
+        </button>
       }
+    </div>
+    if @dismissed > 0 {
+      <div class="heading">
+        <p class="hint dismissed">
+          "{@dismissed.with_noun("finding is", "findings are")} dismissed."
+        </p>
+        <button class="small ghost" on.click={state.bring_back()}>"Bring back"</button>
+      </div>
+    }
+    <ul class="notes">
+      for row in @rows { <Note row={row}/> }
     </ul>
     if state.found.is_empty() {
       <p class="hint">"No run is broken, and every junction's phases fit."</p>
     }
   </section>
+}
+
+view Note(row: Row) {
+  kind = row.finding.kind()
+
+  <li>
+    <button class="plain note {kind.name}" on.click={go_to(row.finding)}>
+      match kind {
+        :phases => <Icon name={icons.footprints}/>
+        :missed => <Icon name={icons.shield_alert}/>
+        :drift => <Icon name={icons.unlink}/>
+        :red_light => <Icon name={icons.octagon_x}/>
+      }
+      <b>"{row.title} "</b>
+      <small>{row.detail}</small>
+    </button>
+    if row.finding.can_be_dismissed() {
+      <button
+        class="small ghost"
+        aria-label="Dismiss {row.title}: {row.detail}"
+        on.click={state.dismiss([row.finding])}
+      >
+        "Dismiss"
+      </button>
+    } else {
+      <span class="hint always">"Can't be dismissed"</span>
+    }
+  </li>
 }
 
 fn row_for(finding: Finding) -> Row {

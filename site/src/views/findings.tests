@@ -1,11 +1,11 @@
-import test_tabs { css, open_tab }
-import ../helpers { ask_to_protect, choose, enter }
+import test_tabs { BrowserTab, css, open_tab }
+import ../helpers { ask_to_protect, choose, dismiss, enter, tally }
 
 with test_tabs
 
 test "each plan lists its own faults, and a finding leads to its street and junction" {
   tab = open_tab("/")
-  expect tab.texts(css(".findings li")) == [
+  expect tab.texts(css(".findings .note")) == [
     "Elm School Cycle too short for pedestrians. The minimum phases need 64 s, and the cycle is 60 s.",
     "Orchard Cross to Market Cross 60 s and 80 s cycles drift, and realign every 240 s.",
     "Infirmary to Chapel Corner 60 s and 80 s cycles drift, and realign every 240 s.",
@@ -51,7 +51,7 @@ test "a light that never turns green is the break, and the one after it isn't bl
   choose(tab, "North Station")
   enter(tab, "East–west green", "80")
   expect tab.texts(css(".verdict")) == ["Broken at North Station", "Broken at North Station"]
-  expect tab.texts(css(".findings li")).filter(it => it.starts_with("Station Street")) == [
+  expect tab.texts(css(".findings .note")).filter(it => it.starts_with("Station Street")) == [
     "Station Street southbound North Station never turns green.",
     "Station Street northbound North Station never turns green.",
   ]
@@ -75,4 +75,119 @@ test "a missed protected run comes straight after the phase flags, and leads to 
   tab.click(css(".findings .missed"))
   expect tab.texts(css(".marked-note b"))
     == ["Harbor Avenue westbound from Ferry Landing to Union Square."]
+}
+
+const all_clear = "No run is broken, and every junction's phases fit."
+
+fn open_evening() -> BrowserTab {
+  tab = open_tab("/")
+  tab.click("Evening")
+  tab
+}
+
+fn notes(tab: BrowserTab) -> List<Text> { tab.texts(css(".findings .note")) }
+
+test "a dismissed finding leaves the list but not the chart, and that's saved" {
+  tab = open_evening()
+  before = notes(tab)
+  expect tally(tab) == "4"
+  dismiss(tab, "Union Square to Chapel Corner")
+  expect tally(tab) == "3 | 1 finding is dismissed." and notes(tab) == before[1..]
+  expect tab.count(css(".boundary.drifts")) == 1 and tab.count(css(".map line.drifts")) == 4
+  expect tab.texts(css(".verdict"))[0] == "Broken at Chapel Corner"
+  tab.reload()
+  tab.click("Evening")
+  expect tally(tab) == "3 | 1 finding is dismissed."
+}
+
+test "all of one plan's findings are dismissed, and brought back, in one step each" {
+  tab = open_evening()
+  (before, figures) = (notes(tab), tab.texts(css(".entry .figure, .wave-card")))
+  tab.click("Dismiss all")
+  expect tally(tab) == "0 | 4 findings are dismissed." and not tab.is_visible(all_clear)
+  expect tab.texts(css(".entry .figure, .wave-card")) == figures
+  tab.click("Morning")
+  expect tally(tab) == "3"
+  tab.click("Evening")
+  tab.click("Undo")
+  expect notes(tab) == before and tab.is_disabled("Undo")
+  tab.click("Dismiss all")
+  tab.click("Bring back")
+  expect notes(tab) == before and tally(tab) == "4"
+  tab.press("ctrl+z")
+  expect tally(tab) == "0 | 4 findings are dismissed."
+}
+
+test "a plan with no findings says so" {
+  tab = open_tab("/")
+  for step in ["City", "Start an empty city", "Replace"] { tab.click(step) }
+  expect tab.is_visible(all_clear) and tally(tab) == "0" and not tab.is_visible("Dismiss all")
+}
+
+test "a dismissal outlasts a new name, but not new seconds" {
+  tab = open_evening()
+  drifts = notes(tab)[..2].map(it => it)
+  tab.click("Dismiss all")
+  helpers.rename(tab, "Library", "Old Library")
+  expect tally(tab) == "0 | 4 findings are dismissed."
+  choose(tab, "Ferry Port")
+  enter(tab, "Own cycle", "110")
+  expect notes(tab) == [
+    "Union Square to Chapel Corner 80 s and 110 s cycles drift, and realign every 880 s.",
+    "Infirmary to Chapel Corner 80 s and 110 s cycles drift, and realign every 880 s.",
+  ]
+  expect tally(tab) == "2 | 2 findings are dismissed."
+  enter(tab, "Own cycle", "100")
+  expect notes(tab) == drifts and tally(tab) == "2 | 2 findings are dismissed."
+}
+
+test "a trouble that moves and returns is listed again, until that's undone" {
+  tab = open_evening()
+  dismiss(tab, "Orchard Road eastbound")
+  choose(tab, "Library")
+  enter(tab, "Offset", "60")
+  expect notes(tab).has("Orchard Road eastbound The run from Elm School is stopped at Infirmary.")
+  enter(tab, "Offset", "72")
+  expect notes(tab).has("Orchard Road eastbound The run from Elm School is stopped at Library.")
+  expect tally(tab) == "4"
+  for _ in 0..2 { tab.click("Undo") }
+  expect tally(tab) == "3 | 1 finding is dismissed."
+  expect not notes(tab).any(it => it.starts_with("Orchard Road"))
+}
+
+test "copying a plan doesn't copy its dismissals, and keeps those that still hold" {
+  tab = open_evening()
+  tab.click("Dismiss all")
+  tab.click("Morning")
+  tab.click("Copy evening")
+  expect tally(tab) == "4"
+  dismiss(tab, "Station Street")
+  tab.click("Bring back")
+  tab.click("Evening")
+  tab.click("Copy morning")
+  expect tally(tab) == "0 | 4 findings are dismissed."
+}
+
+test "a cycle that's too short has no Dismiss button, and Dismiss all leaves it" {
+  tab = open_tab("/")
+  expect tab.texts(css(".findings li > :last-child"))
+    == ["Can't be dismissed", "Dismiss", "Dismiss"]
+  tab.click("Dismiss all")
+  expect tally(tab) == "1 | 2 findings are dismissed." and not tab.is_visible("Dismiss all")
+  expect tab.texts(css(".findings li b")) == ["Elm School"]
+}
+
+test "the last change lists nothing for a dismissal, and takes no notice of one" {
+  tab = open_evening()
+  choose(tab, "Library")
+  enter(tab, "Offset", "60")
+  lines = tab.texts(css(".last-change li"))
+  expect not lines.is_empty()
+  enter(tab, "Offset", "72")
+  tab.click("Dismiss all")
+  expect tab.count(css(".last-change li")) == 0
+  enter(tab, "Offset", "60")
+  expect tab.texts(css(".last-change li")) == lines
+  tab.click("Bring back")
+  expect tab.count(css(".last-change li")) == 0
 }

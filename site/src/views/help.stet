@@ -37,6 +37,11 @@ pub view Help(on.close) {
         "moves as a whole, and if one would be missed, nothing changes. Your own edits are never refused."
       </p>
       <p>
+        <b>"Dismiss a finding that you can live with. "</b>
+        "It leaves the list and takes its red marks along, until an edit changes what it says. A cycle "
+        "that's too short for its minimum phases is always flagged, so it can't be dismissed."
+      </p>
+      <p>
         <b>"Try it in the sample town. "</b>
         "Drag Union Square into Harbor West, and the westbound run breaks. Line up the greens to "
         "mend it. Then drag Market Cross into Old Town, whose cycle is shorter."

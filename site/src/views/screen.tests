@@ -220,7 +220,7 @@ fn expect_flags(tab: BrowserTab, entries: [Entry]) {
     expect tab.texts(css(place)) == flagged
   }
 
-  expect tab.texts(css(".findings li")).filter(it => it.contains("too short")) == too_short
+  expect tab.texts(css(".findings .note")).filter(it => it.contains("too short")) == too_short
 }
 
 // Hatching fills the road between two cycles that drift, and no band goes into it.
