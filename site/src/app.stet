@@ -6,8 +6,7 @@ import widgets/tabs
 import widgets/toasts
 import widgets/tooltips
 import ./rules/city { Peak }
-import ./rules/protection
-import ./rules/survey
+import ./rules/findings as finding_rules
 import ./state
 import ./views/file_menu { FileDialog, FileMenu }
 import ./views/findings { Findings }
@@ -106,12 +105,12 @@ view TopBar() {
         <Icon name={if peak == :morning { icons.sunrise } else { icons.sunset }}/>
         {peak.label}
         // Minimum phases are shared, so an edit can raise a flag in the plan that isn't showing.
-        if not survey.shortfalls(state.town, peak).is_empty() {
+        if not finding_rules.flagged(state.town, peak).is_empty() {
           <span class="flag" data-tip="Some phases in this plan don't fit">
             <Icon name={icons.footprints}/>
           </span>
         }
-        if protection.standings(state.town, peak).any(it => not it.is_met()) {
+        if finding_rules.flags_a_miss(state.town, peak) {
           <span class="flag missed" data-tip="A protected run in this plan is missed">
             <Icon name={icons.shield_alert}/>
           </span>

@@ -43,6 +43,7 @@ pub live shortfalls = survey.shortfalls(@town, @peak)
 pub live standings = protection.standings(@town, @peak)
 pub live found = findings.gather(@town, @peak, @standings, @surveys)
 pub live listed = findings.listed(@town, @peak, @found)
+pub live flagged = findings.flagged(@town, @peak)
 pub live is_save_unreadable = @store.is_unreadable
 pub live has_unreadable_city = @is_save_unreadable or @set_aside.found is not none
 pub live can_undo = @history.can_undo()

@@ -81,6 +81,22 @@ pub fn listed(town: City, peak: Peak, found: [Finding]) -> List<Finding> {
   found.filter(it => not town.is_dismissed(peak, it))
 }
 
+// Returns the junctions that get a red mark for their phases.
+pub fn flagged(town: City, peak: Peak) -> Set<Id> {
+  var marked = Set<Id>()
+  for id, problem in survey.shortfalls(town, peak) {
+    if not town.is_dismissed(peak, on_phases(town, peak, id, problem)) { marked.add(id) }
+  }
+
+  marked
+}
+
+// Says whether a plan's tab gets the red mark for a missed run.
+pub fn flags_a_miss(town: City, peak: Peak) -> Bool {
+  protection.standings(town, peak)
+    .any(it => not it.is_met() and not town.is_dismissed(peak, on_miss(town, it)))
+}
+
 // Every edit ends with this. Streets and minimums are shared, so it covers both plans.
 pub fn forget_changed(edit town: City) {
   for peak in Peak.all {

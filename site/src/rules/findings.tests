@@ -198,6 +198,12 @@ test "whatever the edits, a finding is dismissed for as long as its words stay t
     for whose in Peak.all {
       expect wording(town, whose)
         .all(((it, text)) => town.is_dismissed(whose, it) == model.has(text))
+
+      // The red marks are those of the findings that are left.
+      left = listed(town, whose, of_plan(town, whose))
+      expect flagged(town, whose).keys()
+        == left.filter(it => it.kind() == :phases).map(it => it.junction())
+      expect flags_a_miss(town, whose) == left.any(it => it.kind() == :missed)
     }
   }
 

@@ -111,7 +111,7 @@ view StopLabel(id: Id, meters: Int, cycle: Int) {
 
   <button class="plain stop-label" data-tip={junction.name} on.click={state.select(id)}>
     <b>{junction.name}</b>
-    if state.shortfalls.has(id) {
+    if state.flagged.has(id) {
       <small class="flagged"><Icon name={icons.footprints}/>"{meters} m · {cycle} s"</small>
     } else {
       <small>"{meters} m · {cycle} s"</small>

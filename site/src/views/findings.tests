@@ -191,3 +191,82 @@ test "the last change lists nothing for a dismissal, and takes no notice of one"
   tab.click("Bring back")
   expect tab.count(css(".last-change li")) == 0
 }
+
+// Returns each place that has a red mark for phases.
+fn marks(tab: BrowserTab) -> List<Text> {
+  tab.texts(css("[role=tab]:has(.flag:not(.missed))"))
+    + tab.texts(css(".entry:has(.flag) .name")).map(it => "outline {it}")
+    + tab.texts(css(".stop-label:has(.flagged) b")).map(it => "chart {it}")
+    + ["{tab.count(css(".lamp.short"))} on the map"]
+}
+
+test "a dismissed finding's marks go, and come back with it" {
+  tab = open_evening()
+  choose(tab, "Mill Gate")
+  enter(tab, "North–south green", "21")
+  marked = marks(tab)
+  expect marked == ["Morning", "Evening", "outline Mill Gate", "chart Mill Gate", "1 on the map"]
+  dismiss(tab, "The greens leave 13 s, and pedestrians need 14 s.")
+  expect marks(tab) == ["Morning", "0 on the map"]
+  expect tab.has_text(css(".shortfall"), "The greens leave 13 s, and pedestrians need 14 s.")
+  enter(tab, "North–south green", "22")
+  expect notes(tab)[0]
+    == "Mill Gate Too little time to walk. The greens leave 12 s, and pedestrians need 14 s."
+  expect marks(tab) == marked
+}
+
+test "a tab, or a closed group, keeps its mark while another finding calls for it" {
+  set_time_limit(120s)
+  tab = open_evening()
+  for name in ["Mill Gate", "Canal Bridge"] {
+    choose(tab, name)
+    enter(tab, "North–south green", "21")
+  }
+
+  choose(tab, "Harbor West")
+  tab.press("left")
+  dismiss(tab, "Mill Gate: Too little")
+  expect marks(tab)
+    == ["Morning", "Evening", "outline Harbor West", "chart Canal Bridge", "1 on the map"]
+  dismiss(tab, "Canal Bridge: Too little")
+  expect marks(tab) == ["Morning", "0 on the map"]
+}
+
+test "a shared minimum ends a dismissal in the plan that isn't showing" {
+  tab = open_evening()
+  choose(tab, "Mill Gate")
+  enter(tab, "North–south green", "21")
+  dismiss(tab, "Mill Gate: Too little")
+  tab.click("Morning")
+  expect not marks(tab).has("Evening")
+  for walk in ["13", "14"] { enter(tab, "Minimum walk", walk) }
+  expect marks(tab).has("Evening")
+}
+
+test "a cycle that's too short keeps all of its marks, even if a lesser fault was dismissed" {
+  tab = open_evening()
+  choose(tab, "Mill Gate")
+  enter(tab, "North–south green", "21")
+  tab.click("Dismiss all")
+  enter(tab, "Own cycle", "44")
+  tab.click("Dismiss all")
+  expect notes(tab) == [
+    "Mill Gate Cycle too short for pedestrians. The minimum phases need 45 s, and the cycle is 44 s.",
+  ]
+  expect marks(tab)
+    == ["Morning", "Evening", "outline Mill Gate", "chart Mill Gate", "1 on the map"]
+}
+
+test "a dismissed miss loses its tab's mark, until its need changes" {
+  set_time_limit(120s)
+  tab = open_evening()
+  ask_to_protect(tab, "Orchard Road", "Eastbound", "Orchard Cross", "Infirmary", "17")
+  expect helpers.marked_tabs(tab) == ["Evening"]
+  dismiss(tab, "It has 16 s, and needs 17 s.")
+  expect helpers.marked_tabs(tab).is_empty() and tally(tab) == "4 | 1 finding is dismissed."
+  expect helpers.protected_runs(tab)
+    == ["Orchard Road eastbound Orchard Cross to Infirmary | 16 s Missed | 17"]
+  enter(tab, "Need of Orchard Road eastbound from Orchard Cross to Infirmary", "18")
+  expect helpers.marked_tabs(tab) == ["Evening"] and tally(tab) == "5"
+  expect notes(tab)[0].ends_with("It has 16 s, and needs 18 s.")
+}

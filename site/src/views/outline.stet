@@ -67,7 +67,7 @@ view RowText(id: Id, is_open: Bool) {
       <RoleIcon role={node.role}/>
       <span class="name">{state.name_of(id)}</span>
       // A closed group carries the flags of the junctions that it hides.
-      if not is_open and state.shortfalls.any((it, _) => state.timing.lineage(it).has(id)) {
+      if not is_open and state.flagged.any(it => state.timing.lineage(it).has(id)) {
         <span class="flag" role="img" aria-label="Phases don't fit" data-tip="Phases don't fit">
           <Icon name={icons.footprints}/>
         </span>

@@ -90,7 +90,7 @@ view Lamp(id: Id, point: Point) {
     role="presentation"
     class="lamp"
     class.selected={state.is_within_selection(id)}
-    class.short={state.shortfalls.has(id)}
+    class.short={state.flagged.has(id)}
     transform="translate({point.x} {point.y})"
     data-tip={junction.name}
     on.click={state.select(id)}
