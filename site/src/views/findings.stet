@@ -25,11 +25,11 @@ pub view Findings() {
       }
     </div>
     if @dismissed > 0 {
-      <div class="heading">
+      <div class="row">
         <p class="hint dismissed">
           "{@dismissed.with_noun("finding is", "findings are")} dismissed."
         </p>
-        <button class="small ghost" on.click={state.bring_back()}>"Bring back"</button>
+        <button class="small" on.click={state.bring_back()}>"Bring back"</button>
       </div>
     }
     <ul class="notes">

@@ -118,6 +118,13 @@ test "all of one plan's findings are dismissed, and brought back, in one step ea
   expect tally(tab) == "0 | 4 findings are dismissed."
 }
 
+test "Bring back doesn't appear where Dismiss was just pressed" {
+  tab = open_evening()
+  pressed = tab.bounding_box(css(".findings li:first-child > :last-child"))
+  dismiss(tab, "Union Square to Chapel Corner")
+  expect not tab.bounding_box("Bring back").overlaps(pressed)
+}
+
 test "a plan with no findings says so" {
   tab = open_tab("/")
   for step in ["City", "Start an empty city", "Replace"] { tab.click(step) }
