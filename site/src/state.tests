@@ -32,6 +32,22 @@ test "a grid of 144 junctions is lined up and retimed" with test_tabs {
   expect tab.texts(css(".stop.selected b")) == ["Corner 4/2"]
 }
 
+test "in a grid whose findings are all dismissed, a new one stands alone" with test_tabs {
+  set_time_limit(120s)
+  tab = open_tab("/")
+  tab.store(:local, "city", json.encode(grid()))
+
+  // Junctions are 25 s apart, so each way a green of 36 s has 5 stops, and one of 24 s has 11.
+  expect helpers.tally(tab) == "384"
+  helpers.dismiss(tab, "Street 11 northbound: The run from Corner 3/11")
+  expect helpers.tally(tab) == "383 | 1 finding is dismissed."
+  tab.click("Dismiss all")
+  tab.click(css(".lamp[data-tip='Corner 4/2']"))
+  helpers.enter(tab, "Minimum walk", "15")
+  expect helpers.tally(tab) == "1 | 384 findings are dismissed."
+  expect tab.texts(css(".findings li b")) == ["Corner 4/2"]
+}
+
 test "a change still shows, and can be undone, when it can't be saved" with test_tabs {
   tab = open_tab("/")
   tab.set_storage_full(true)

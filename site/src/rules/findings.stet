@@ -1,6 +1,7 @@
 // Everything in a plan that needs a second look, and which of that she has dismissed.
 import json { Json }
 import ./city { City, Peak }
+import ./entered
 import ./phases { Axis, Cycle, Shortfall }
 import ./plan { Id }
 import ./protection { Standing }
@@ -60,29 +61,58 @@ pub fn of_plan(town: City, peak: Peak) -> List<Finding> {
 
 // This is `of_plan` for a caller that has measured the plan already.
 pub fn gather(town: City, peak: Peak, standings: [Standing], surveys: [Survey]) -> List<Finding> {
+  claim every id, problem in survey.shortfalls(town, peak) {
+    result.has(on_phases(town, peak, id, problem))
+  }
+
+  claim every it in standings { it.is_met() or result.has(on_miss(town, it)) }
+
   var found = List<Finding>()
   for junction, problem in survey.shortfalls(town, peak) {
     found.push(on_phases(town, peak, junction, problem))
   }
 
-  for it in standings {
+  for at, it in standings {
+    invariant every done in standings[..at] { done.is_met() or found.has(on_miss(town, done)) }
+
     if not it.is_met() { found.push(on_miss(town, it)) }
   }
 
-  for surveyed in surveys { found.append(drifts(surveyed) + stops(surveyed)) }
+  for surveyed in surveys {
+    invariant every it in standings { it.is_met() or found.has(on_miss(town, it)) }
+
+    found.append(drifts(surveyed) + stops(surveyed))
+  }
 
   found.sorted_by(it => Int(it.kind()))
 }
 
 // Returns the findings that "Needs attention" lists.
 pub fn listed(town: City, peak: Peak, found: [Finding]) -> List<Finding> {
-  claim result == found.filter(it => not town.is_dismissed(peak, it))
+  claim every it in result { found.has(it) and not town.is_dismissed(peak, it) }
+
+  // Nothing is hidden unless she dismissed it, and a cycle that's too short never is.
+  claim every it in found { result.has(it) or town.is_dismissed(peak, it) }
+  claim every it in found {
+    result.has(it) or it is not :phases(_, :cycle_too_short(_), _)
+  }
 
   found.filter(it => not town.is_dismissed(peak, it))
 }
 
 // Returns the junctions that get a red mark for their phases.
 pub fn flagged(town: City, peak: Peak) -> Set<Id> {
+  claim every id: Id {
+    result.has(id)
+      == (survey.shortfalls(town, peak).get(id) is some(problem)
+        and not town.is_dismissed(peak, on_phases(town, peak, id, problem)))
+  }
+
+  // Whatever has been dismissed, a cycle too short for the minimum phases is flagged.
+  claim every id, junction in town.junctions {
+    result.has(id) or town.plan(peak).cycle_of(id) >= junction.minimums.shortest_cycle()
+  }
+
   var marked = Set<Id>()
   for id, problem in survey.shortfalls(town, peak) {
     if not town.is_dismissed(peak, on_phases(town, peak, id, problem)) { marked.add(id) }
@@ -99,6 +129,13 @@ pub fn flags_a_miss(town: City, peak: Peak) -> Bool {
 
 // Every edit ends with this. Streets and minimums are shared, so it covers both plans.
 pub fn forget_changed(edit town: City) {
+  claim city.differs_only_in_dismissals(town, old town)
+  claim every peak: Peak {
+    every it: Finding {
+      (old town).is_dismissed(peak, it) or not town.is_dismissed(peak, it)
+    }
+  }
+
   for peak in Peak.all {
     if town.has_dismissals(peak) { town.bring_back(peak, except: of_plan(town, peak)) }
   }
@@ -140,4 +177,15 @@ fn stops(surveyed: Survey) -> List<Finding> {
   }
 
   found
+}
+
+// Dismissing findings, or bringing them back, changes no light at any second, and so no window.
+pub proof fn dismissals_change_no_light(after: City, before: City, peak: Peak, junction: Id) {
+  require city.differs_only_in_dismissals(after, before) and before.junctions.has(junction)
+  claim every axis: Axis {
+    every second: Int {
+      entered.light(after, peak, junction, axis, second)
+        == entered.light(before, peak, junction, axis, second)
+    }
+  }
 }

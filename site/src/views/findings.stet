@@ -5,6 +5,7 @@ import ../state
 import ../words
 import ./protected_runs
 
+// With this key, a press can't land on another finding when an edit redraws the list under it.
 data Row { key finding: Finding, title: Text, detail: Text }
 
 pub view Findings() {
