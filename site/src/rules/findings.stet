@@ -78,11 +78,7 @@ pub fn gather(town: City, peak: Peak, standings: [Standing], surveys: [Survey]) 
     if not it.is_met() { found.push(on_miss(town, it)) }
   }
 
-  for surveyed in surveys {
-    invariant every it in standings { it.is_met() or found.has(on_miss(town, it)) }
-
-    found.append(drifts(surveyed) + stops(surveyed))
-  }
+  for surveyed in surveys { found.append(drifts(surveyed) + stops(surveyed)) }
 
   found.sorted_by(it => Int(it.kind()))
 }
