@@ -86,6 +86,19 @@ test "a longer cycle only changes a finding on phases if that quotes the cycle" 
   expect town.is_dismissed(:evening, finding) == is_kept
 }
 
+test "a junction that's added in the middle of a run doesn't end its dismissal" {
+  var town = troubled()
+  miss = of_plan(town, :evening)[0]
+  expect miss is :missed(_, _, 16, 17)
+  town.dismiss(:evening, [miss])
+
+  // It's green all the time, so the run keeps its width.
+  minimums = Minimums { east_west: 80, north_south: 1, walk: 0, amber: 0 }
+  town.join(1, 2, town.add_junction(Junction { name: "Pier", minimums }))
+  forget_changed(edit town)
+  expect dismissed(town, :evening) == [miss]
+}
+
 // The model knows a finding by its words, with ids in place of the names.
 fn wording(town: City, peak: Peak) -> List<(Finding, Text)> {
   var unnamed = copy town

@@ -12,7 +12,7 @@ pub view Findings() {
   live rows = state.listed.map(it => row_for(it))
   live dismissed = state.found.size - state.listed.size
 
-  // Each of these buttons goes once it's pressed, and the section then takes the focus.
+  // Dismiss all and Bring back go once they're pressed, and the section then takes the focus.
   <section class="findings" tabindex="-1">
     <div class="heading">
       <h2>
@@ -34,7 +34,7 @@ pub view Findings() {
       </div>
     }
     <ul class="notes">
-      for row in @rows { <Note row={row}/> }
+      for at, row in @rows { <Note at={at} row={row}/> }
     </ul>
     if state.found.is_empty() {
       <p class="hint">"No run is broken, and every junction's phases fit."</p>
@@ -42,11 +42,11 @@ pub view Findings() {
   </section>
 }
 
-view Note(row: Row) {
+view Note(at: Int, row: Row) {
   kind = row.finding.kind()
 
   <li>
-    <button class="plain note {kind.name}" on.click={go_to(row.finding)}>
+    <button id="finding-{at}" class="plain note {kind.name}" on.click={go_to(row.finding)}>
       match kind {
         :phases => <Icon name={icons.footprints}/>
         :missed => <Icon name={icons.shield_alert}/>
@@ -60,7 +60,7 @@ view Note(row: Row) {
       <button
         class="small ghost"
         aria-label="Dismiss {row.title}: {row.detail}"
-        on.click={state.dismiss([row.finding])}
+        on.click={dismiss_row(row.finding, at)}
       >
         "Dismiss"
       </button>
@@ -76,6 +76,12 @@ fn row_for(finding: Finding) -> Row {
     title: words.finding_title(state.town, finding),
     detail: words.about_finding(state.town, state.peak, finding),
   }
+}
+
+// The focus goes to the finding that takes its place, so that Tab carries on down the list.
+fn dismiss_row(finding: Finding, at: Int) {
+  state.dismiss([finding])
+  if not state.listed.is_empty() { Window.focus("finding-{min(at, state.listed.size - 1)}") }
 }
 
 fn go_to(finding: Finding) {

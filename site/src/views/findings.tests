@@ -125,6 +125,14 @@ test "Bring back doesn't appear where Dismiss was just pressed" {
   expect not tab.bounding_box("Bring back").overlaps(pressed)
 }
 
+test "after Dismiss is pressed by the keyboard, Tab goes to the next one" {
+  tab = open_evening()
+  tab.press_in(css(".findings li:nth-child(2) > :last-child"), "enter")
+  for key in ["tab", "enter"] { tab.press(key) }
+  expect tab.texts(css(".findings li b"))
+    == ["Union Square to Chapel Corner", "Station Street northbound"]
+}
+
 test "a plan with no findings says so" {
   tab = open_tab("/")
   for step in ["City", "Start an empty city", "Replace"] { tab.click(step) }

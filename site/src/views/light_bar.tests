@@ -45,3 +45,17 @@ test "the arrow keys move a start, and wrap round the cycle" {
   tab.press("shift+right")
   expect figures(tab, "Mill Gate") == "80 +4 19"
 }
+
+test "a slide lists a finding that it changes, but only ends a dismissal once it's let go" {
+  tab = open_tab("/")
+  tab.click("Evening")
+  helpers.dismiss(tab, "Orchard Road eastbound")
+  helpers.show_street(tab, "Orchard Road")
+  point_at_second(tab, "Start of Library", 100.0)
+  tab.pointer_down()
+  point_at_second(tab, "Start of Library", 88.0)
+  expect tab.has_text(css(".findings"), "The run from Elm School is stopped at Infirmary.")
+  tab.press("escape")
+  tab.pointer_up()
+  expect helpers.tally(tab) == "3 | 1 finding is dismissed."
+}
