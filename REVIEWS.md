@@ -54,3 +54,56 @@ nothing is listed or marked.
 - Files that are cut short, doubled, empty, not text, or break a rule, which were all refused. Ones
   with a byte order mark, the largest id or a stale dismissal opened.
 - Bad numbers in a field, and names with markup, emoji, Hebrew, 61 characters or another's name.
+
+## 2027-01-08, second review, at 8a57c27
+
+I looked where the review above didn't, and found two bugs. Both need uncommon input, and both were
+seen in the built page, in Chromium. The code hasn't changed, so the bug above is still open.
+
+### Bug: a slide that's cut off by a change of layout stays on the page, and is never saved
+
+**Input.** On a first visit, in a window 1,440 pixels wide, slide Canal Bridge's lights from offset 37
+to 69. Before letting go, narrow the window to 1,000 pixels. Let go, and then enter 10 as Canal Bridge's
+offset. Turning a tablet with a finger on the lights also leaves the slide shown and unsaved: it did in
+two of three tries, with emulated touch, from 1,180 pixels to 820.
+
+**The right answer.** The slide is either saved or dropped. After that, the offset is the 10 that she
+entered, and the start is 10 + 5 + 10 = 25, on the page, in the browser's save and in a file.
+
+**What it did.** After she let go, the page showed offset 69, with windows of 6 s and 3 s in place of
+35 s and 28 s. Nothing was saved, Undo was disabled, and there was no warning. When she entered 10, the
+field and the outline said **42**, with a start of 57. "Save to a file" wrote 42, while the browser kept
+10. The extra 32 s outlasted other edits, and went without a word at a reload or a change of plan.
+
+### Bug: "Both ways" can break a working direction, on cycles that keep in step
+
+**Input.** In the morning, give Elm School, Orchard Cross, Library and Infirmary their own cycles of 60,
+30, 90 and 180, and offsets of 0, 0, 57 and 19. Orchard Road's westbound window is 24 s through all
+four. Press Both ways.
+
+**The right answer.** A window each way, the narrower being 8 s. These cycles keep in step as README.md
+defines it, and it says that lining up carries on through such cycles and makes the narrower window as
+wide as it can be. Offsets of 0, 18, 75 and 37 give 9 s eastbound and 8 s westbound, and a search of
+every offset finds none better. With the same street entered from its other end, Both ways does find
+9 s and 8 s.
+
+**What it did.** Westbound became "Broken at Elm School", with no window at all, and the page told her
+to regroup. Pressed on the best offsets, it narrowed both windows, to 4 s and 7 s. (The eastbound widths
+are from a separate model.) These are the cycles under "Limits" in README.md, but that only admits
+that the chart says "Broken" wrongly. Here the offsets are changed for the worse. "What the last
+change did" does list the break.
+
+### What else I tried, and found right
+
+- About 11,000 random clicks, entries and slides, often with the test drive running. Nothing panicked.
+  Reloads kept the timings, the protected runs and all six kinds of dismissed finding. In the last
+  3,400 steps I also compared the fields with the saved city, and they agreed.
+- Dropping rows above, on and below junctions and groups, into empty groups and where they can't go,
+  and moving them by the keys. Scrolling and dragging in an outline of 196 junctions with long names.
+- Leaving a half-typed field for another plan, street, row or light, by mouse and by touch. Each value
+  went where it was typed. Tabbing and scrolling through the travel times of a street of 120 junctions.
+- 60 random sets of choices in "Protect a run", and a double click on "Stop protecting".
+- Several edits and an undo with storage full, and an unreadable save with storage full, which wasn't
+  overwritten. Names with a null, a lone surrogate or a line separator didn't spoil the save.
+- Grids with every whole street protected both ways. At 196 junctions, opening, editing and lining up
+  each took under a second. At 900, the slowest was a refused line-up, at 4 s.
