@@ -285,3 +285,36 @@ test "a dismissed miss loses its tab's mark, until its need changes" {
   expect helpers.marked_tabs(tab) == ["Evening"] and tally(tab) == "5"
   expect notes(tab)[0].ends_with("It has 16 s, and needs 18 s.")
 }
+
+test "a dismissed green doesn't hide the other street's" {
+  set_time_limit(120s)
+  east_west = "Green under its minimum. The east–west green is 14 s, and needs 15 s."
+  north_south = "Green under its minimum. The north–south green is 2 s, and needs 10 s."
+  tab = open_evening()
+  choose(tab, "Mill Gate")
+  enter(tab, "East–west green", "14")
+  dismiss(tab, east_west)
+  enter(tab, "North–south green", "2")
+  expect tally(tab) == "5 | 1 finding is dismissed." and notes(tab)[0] == "Mill Gate {north_south}"
+  expect marks(tab)
+    == ["Morning", "Evening", "outline Mill Gate", "chart Mill Gate", "1 on the map"]
+  expect tab.texts(css(".last-change li")) == ["Mill Gate Green under its minimum"]
+  expect tab.texts(css(".shortfall p")) == [east_west, north_south]
+  tab.click("Bring back")
+  expect tally(tab) == "6"
+  expect notes(tab)[..2] == ["Mill Gate {east_west}", "Mill Gate {north_south}"]
+}
+
+test "a dismissed overrun doesn't hide a green that it cuts to less than its minimum" {
+  set_time_limit(120s)
+  tab = open_evening()
+  choose(tab, "Mill Gate")
+  enter(tab, "East–west green", "60")
+  dismiss(tab, "cut by 4 s")
+  enter(tab, "Minimum north–south green", "16")
+  expect tally(tab) == "5 | 1 finding is dismissed."
+  expect notes(tab)[0]
+    == "Mill Gate Green under its minimum. The north–south green is 14 s, and needs 16 s."
+  tab.click("Morning")
+  expect tally(tab) == "3" and notes(tab).count(it => it.starts_with("Elm School")) == 1
+}
