@@ -1,7 +1,7 @@
 // What the numbers that the engineer entered mean for a driver. Claims hold the page's arithmetic
 // to these definitions, so they call none of it.
 import ./city { City, Peak }
-import ./phases { Axis }
+import ./phases { Axis, Shortfall }
 import ./plan { Id, inherited_cycle, inherited_offsets }
 import ./signal { Light }
 import ./street { Direction, Street }
@@ -17,6 +17,28 @@ pub spec fn green_phase(town: City, peak: Peak, junction: Id, axis: Axis) -> (In
     :east_west => (0, first_ends)
     :north_south =>
       (first_ends + amber, min(first_ends + amber + greens.north_south, cycle - amber))
+  }
+}
+
+// Says that a junction's phases have this fault, with these seconds. A cycle that's too short is
+// its junction's only fault.
+pub spec fn has_fault(town: City, peak: Peak, junction: Id, fault: Shortfall) -> Bool {
+  if not town.junctions.has(junction) { return false }
+  :junction(greens) = town.plan(peak).nodes[junction].role else return false
+  least = town.junctions[junction].minimums
+  room = inherited_cycle(town.plan(peak), junction) - 2 * least.amber
+  wanted = least.east_west + least.north_south + least.walk
+  left = room - greens.east_west - greens.north_south
+  match fault {
+    :cycle_too_short(needed) => room < wanted and needed == wanted + 2 * least.amber
+    _ if room < wanted => false
+    :greens_overrun(excess) => left < 0 and excess == -left
+    :walk_too_short(given, needed) => 0 <= given < needed and given == left and needed == least.walk
+    :green_too_short(axis, given, needed) => {
+      (begins, ends) = green_phase(town, peak, junction, axis)
+      minimum = if axis == :east_west { least.east_west } else { least.north_south }
+      given < needed and given == ends - begins and needed == minimum
+    }
   }
 }
 

@@ -61,8 +61,11 @@ pub fn of_plan(town: City, peak: Peak) -> List<Finding> {
 
 // This is `of_plan` for a caller that has measured the plan already.
 pub fn gather(town: City, peak: Peak, standings: [Standing], surveys: [Survey]) -> List<Finding> {
-  claim every id, problem in survey.shortfalls(town, peak) {
-    result.has(on_phases(town, peak, id, problem))
+  // Every fault in a junction's phases has a finding of its own.
+  claim every id: Id {
+    every fault: Shortfall {
+      if entered.has_fault(town, peak, id, fault) { result.has(on_phases(town, peak, id, fault)) }
+    }
   }
 
   claim every it in standings { it.is_met() or result.has(on_miss(town, it)) }
