@@ -89,27 +89,30 @@ fn on_phases(before: City, after: City, peak: Peak) -> List<Effect> {
 
     // Another city's file uses the same ids for other junctions.
     is_known = before.junctions.get(id)?.name == junction.name
-    was: Shortfall? = if is_known { earlier.get(id) } else { none }
-    if is_same_fault(was, later.get(id)) { continue }
-    found.push(match later.get(id) {
-      some(it) => Effect {
+    was: List<Shortfall> = if is_known { earlier.get(id) else [] } else { [] }
+    now = later.get(id) else []
+    for fault in now {
+      if was.any(it => is_same_fault(it, fault)) { continue }
+      found.push(Effect {
         tone: :worse,
         subject: junction.name,
-        outcome: words.shortfall_title(it),
-      }
-      none => Effect { tone: :better, subject: junction.name, outcome: "Its phases fit now" }
-    })
+        outcome: words.shortfall_title(fault),
+      })
+    }
+
+    if now.is_empty() and not was.is_empty() {
+      found.push(Effect { tone: :better, subject: junction.name, outcome: "Its phases fit now" })
+    }
   }
 
   found
 }
 
 // A fault that has only grown or shrunk is the same fault.
-fn is_same_fault(was: Shortfall?, now: Shortfall?) -> Bool {
+fn is_same_fault(was: Shortfall, now: Shortfall) -> Bool {
   match (was, now) {
-    (some(:green_too_short(one, _, _)), some(:green_too_short(other, _, _))) => one == other
-    (some(one), some(other)) => words.shortfall_title(one) == words.shortfall_title(other)
-    else => was == now
+    (:green_too_short(one, _, _), :green_too_short(other, _, _)) => one == other
+    else => words.shortfall_title(was) == words.shortfall_title(now)
   }
 }
 

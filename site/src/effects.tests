@@ -271,6 +271,15 @@ test "more time to walk isn't listed as worse, though it's still too little" {
   expect between(before, after, :evening).is_empty()
 }
 
+test "mending one of two short greens doesn't list the other as new" {
+  mill = sample.id_of(sample_town, "Mill Gate")
+  var before = copy sample_town, after = copy sample_town
+  before.change_plan(:evening, it => it.set_greens(mill, Greens { east_west: 14, north_south: 2 }))
+  after.change_plan(:evening, it => it.set_greens(mill, Greens { east_west: 15, north_south: 2 }))
+  expect on_phases(before, after, :evening).is_empty()
+  expect on_phases(after, before, :evening).map(it => it.outcome) == ["Green under its minimum"]
+}
+
 // Its junctions have the same ids as the sample's, and none of their names.
 fn other_city() -> City {
   var other = City()
@@ -287,12 +296,14 @@ test "opening another city doesn't mend Elm School under another name" {
   expect between(sample_town, other_city(), :morning).is_empty()
 }
 
-// Returns each flagged junction's fault by its name, with the street if it's about one.
-fn model_faults(town: City, peak: Peak) -> Map<Text, (Text, Axis?)> {
-  var faults = Map<Text, (Text, Axis?)>()
-  for id, problem in survey.shortfalls(town, peak) {
-    street: Axis? = if problem is :green_too_short(axis, _, _) { axis } else { none }
-    faults[town.name_of(peak, id)] = (words.shortfall_title(problem), street)
+// Returns each fault by its junction's name and its title, with the street if it's about one.
+fn model_faults(town: City, peak: Peak) -> List<(Text, Text, Axis?)> {
+  var faults = List<(Text, Text, Axis?)>()
+  for id, problems in survey.shortfalls(town, peak) {
+    for problem in problems {
+      street: Axis? = if problem is :green_too_short(axis, _, _) { axis } else { none }
+      faults.push((town.name_of(peak, id), words.shortfall_title(problem), street))
+    }
   }
 
   faults
@@ -300,19 +311,17 @@ fn model_faults(town: City, peak: Peak) -> Map<Text, (Text, Axis?)> {
 
 fn expect_lines_on_phases(before: City, after: City, peak: Peak) {
   (was, now) = (model_faults(before, peak), model_faults(after, peak))
-  var worse = List<Effect>(), better = List<Effect>()
-  for subject in after.junctions.values().map(it => it.name) {
-    match now.get(subject) {
-      some(fault) => if was.get(subject) != fault { worse.push(model_line(-1, subject, fault.0)) }
-      none => if was.has(subject) { better.push(model_line(1, subject, "Its phases fit now")) }
-    }
-  }
+  worse = now.filter(it => not was.has(it)).map(it => model_line(-1, it.0, it.1))
+  better = after.junctions.values()
+    .map(it => it.name)
+    .filter(name => was.any(it => it.0 == name) and not now.any(it => it.0 == name))
+    .map(name => model_line(1, name, "Its phases fit now"))
 
   expect between(before, after, peak).filter(it => not it.subject.ends_with("bound"))
     == worse + better
 }
 
-test "whatever the edit or the file, a junction is listed when its fault comes, changes or goes" (
+test "whatever the edit or the file, a junction is listed for each new fault, or when its last one goes" (
   peak: Peak,
   changes: Edits,
 ) {

@@ -71,8 +71,8 @@ pub fn gather(town: City, peak: Peak, standings: [Standing], surveys: [Survey]) 
   claim every it in standings { it.is_met() or result.has(on_miss(town, it)) }
 
   var found = List<Finding>()
-  for junction, problem in survey.shortfalls(town, peak) {
-    found.push(on_phases(town, peak, junction, problem))
+  for junction, faults in survey.shortfalls(town, peak) {
+    for fault in faults { found.push(on_phases(town, peak, junction, fault)) }
   }
 
   for at, it in standings {
@@ -102,9 +102,10 @@ pub fn listed(town: City, peak: Peak, found: [Finding]) -> List<Finding> {
 // Returns the junctions that get a red mark for their phases.
 pub fn flagged(town: City, peak: Peak) -> Set<Id> {
   claim every id: Id {
-    result.has(id)
-      == (survey.shortfalls(town, peak).get(id) is some(problem)
-        and not town.is_dismissed(peak, on_phases(town, peak, id, problem)))
+    result.has(id) == any fault: Shortfall {
+      entered.has_fault(town, peak, id, fault)
+        and not town.is_dismissed(peak, on_phases(town, peak, id, fault))
+    }
   }
 
   // Whatever has been dismissed, a cycle too short for the minimum phases is flagged.
@@ -113,8 +114,10 @@ pub fn flagged(town: City, peak: Peak) -> Set<Id> {
   }
 
   var marked = Set<Id>()
-  for id, problem in survey.shortfalls(town, peak) {
-    if not town.is_dismissed(peak, on_phases(town, peak, id, problem)) { marked.add(id) }
+  for id, faults in survey.shortfalls(town, peak) {
+    if faults.any(it => not town.is_dismissed(peak, on_phases(town, peak, id, it))) {
+      marked.add(id)
+    }
   }
 
   marked

@@ -68,6 +68,17 @@ test "a city from before dismissals opens with none" {
   expect not older.contains("dismissed") and json.try_decode<City>(older) == sample.town()
 }
 
+test "a saved dismissal holds, and the fault that it used to hide is listed" {
+  var town = sample.town()
+  id = id_of(town, "Mill Gate")
+  town.change_plan(:evening, it => it.set_greens(id, Greens { east_west: 14, north_south: 2 }))
+  saved = `"dismissed":[["evening",{"phases":[1,{"green_too_short":["east_west",14,15]},null]}]]`
+  opened = json.decode<City>(json.encode(town).replace(`"dismissed":[]`, saved))
+  expect dismissed(opened, :evening) == [:phases(id, :green_too_short(:east_west, 14, 15), none)]
+  expect listed(opened, :evening, of_plan(opened, :evening))[0]
+    == :phases(id, :green_too_short(:north_south, 2, 10), none)
+}
+
 test "a longer cycle only changes a finding on phases if that quotes the cycle" {
   (green, is_kept) = each((21, true), (41, false))
   var town = sample.town()
@@ -215,7 +226,7 @@ test "whatever the edits, a finding is dismissed for as long as its words stay t
       // The red marks are those of the findings that are left.
       left = listed(town, whose, of_plan(town, whose))
       expect flagged(town, whose).keys()
-        == left.filter(it => it.kind() == :phases).map(it => it.junction())
+        == Set.of(left.filter(it => it.kind() == :phases).map(it => it.junction())).keys()
       expect flags_a_miss(town, whose) == left.any(it => it.kind() == :missed)
     }
   }

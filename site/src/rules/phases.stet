@@ -53,37 +53,47 @@ pub fn split(cycle: Cycle, greens: Greens, amber: Amber) -> Split {
   Split { east_west, north_south, walk: room - east_west - north_south, amber }
 }
 
-// Returns the worst thing that's wrong with a junction's phases, if anything is.
-pub fn shortfall(cycle: Cycle, greens: Greens, least: Minimums) -> Shortfall? {
+// Returns all that's wrong with a junction's phases. Nothing else is said of a cycle that's too
+// short.
+pub fn shortfalls(cycle: Cycle, greens: Greens, least: Minimums) -> List<Shortfall> {
   spec needed = least.east_west + least.amber + least.north_south + least.amber + least.walk
-  claim (result is some(:cycle_too_short(_))) == (cycle < needed)
-  claim if result is some(:cycle_too_short(reported)) { reported == needed }
+  claim result.any(it => it is :cycle_too_short(_)) == (cycle < needed)
+  claim if cycle < needed {
+    result is [:cycle_too_short(reported)] and reported == needed
+  }
 
   // Nobody is left in the road, or short of green, at a junction that has no flag.
-  claim (result is none)
+  claim result.is_empty()
     == (cycle - greens.east_west - greens.north_south - 2 * least.amber >= least.walk
       and greens.east_west >= least.east_west
       and greens.north_south >= least.north_south)
 
+  if cycle < least.shortest_cycle() { return [:cycle_too_short(least.shortest_cycle())] }
+
+  var found = List<Shortfall>()
   walk = cycle - greens.east_west - greens.north_south - 2 * least.amber
-  if cycle < least.shortest_cycle() { return :cycle_too_short(least.shortest_cycle()) }
-  if walk < 0 { return :greens_overrun(-walk) }
-  if walk < least.walk { return :walk_too_short(walk, least.walk) }
-  if greens.east_west < least.east_west {
-    return :green_too_short(:east_west, greens.east_west, least.east_west)
+  if walk < 0 {
+    found.push(:greens_overrun(-walk))
+  } else if walk < least.walk {
+    found.push(:walk_too_short(walk, least.walk))
   }
 
-  if greens.north_south < least.north_south {
-    return :green_too_short(:north_south, greens.north_south, least.north_south)
+  given = split(cycle, greens, least.amber)
+  if given.east_west < least.east_west {
+    found.push(:green_too_short(:east_west, given.east_west, least.east_west))
   }
 
-  none
+  if given.north_south < least.north_south {
+    found.push(:green_too_short(:north_south, given.north_south, least.north_south))
+  }
+
+  found
 }
 
 // Gives every phase its minimum, and shares the spare seconds in the ratio of the present greens.
 pub fn fit_greens(cycle: Cycle, greens: Greens, least: Minimums) -> Greens? {
   claim (result is none) == (cycle < least.shortest_cycle())
-  claim if result is some(fitted) { shortfall(cycle, fitted, least) is none }
+  claim if result is some(fitted) { shortfalls(cycle, fitted, least).is_empty() }
 
   spare = cycle - least.shortest_cycle()
   if spare < 0 { return none }

@@ -12,18 +12,27 @@ test "greens that overrun the cycle are cut, and the ambers are kept" {
 
 test "a cycle is flagged from one second under the minimum phases" {
   tight = Greens { east_west: 15, north_south: 10 }
-  expect shortfall(50, tight, least) is none
-  expect shortfall(49, tight, least) == some(:cycle_too_short(50))
+  expect shortfalls(50, tight, least).is_empty()
+  expect shortfalls(49, tight, least) == [:cycle_too_short(50)]
 }
 
 test "a cycle that's long enough can still be shared out badly" {
-  expect shortfall(60, greens, least) == some(:greens_overrun(8))
-  expect shortfall(84, greens, least) == some(:walk_too_short(16, 17))
-  expect shortfall(85, greens, least) is none
-  expect shortfall(90, Greens { ..greens, east_west: 14 }, least)
-    == some(:green_too_short(:east_west, 14, 15))
-  expect shortfall(90, Greens { ..greens, north_south: 9 }, least)
-    == some(:green_too_short(:north_south, 9, 10))
+  expect shortfalls(60, greens, least) == [:greens_overrun(8)]
+  expect shortfalls(84, greens, least) == [:walk_too_short(16, 17)]
+  expect shortfalls(85, greens, least).is_empty()
+  expect shortfalls(90, Greens { ..greens, east_west: 14 }, least)
+    == [:green_too_short(:east_west, 14, 15)]
+  expect shortfalls(90, Greens { ..greens, north_south: 9 }, least)
+    == [:green_too_short(:north_south, 9, 10)]
+}
+
+test "the walk or the overrun comes first, and then each green at the length that it's cut to" {
+  expect shortfalls(50, Greens { east_west: 14, north_south: 20 }, least)
+    == [:walk_too_short(8, 17), :green_too_short(:east_west, 14, 15)]
+  expect shortfalls(50, greens, least)
+    == [:greens_overrun(18), :green_too_short(:north_south, 2, 10)]
+  expect shortfalls(50, Greens { east_west: 14, north_south: 9 }, least)
+    == [:green_too_short(:east_west, 14, 15), :green_too_short(:north_south, 9, 10)]
 }
 
 test "fitting shares the spare seconds two to one, as the greens were" {

@@ -225,25 +225,35 @@ pub fn Wave.drifts_after(self, passed: Size) -> Bool {
   boundary.drifts_between(@gates[passed].signal.cycle, @gates[passed + 1].signal.cycle)
 }
 
-// Returns every junction whose phases don't fit, whether or not it's on a street.
-pub fn shortfalls(town: City, peak: Peak) -> Map<Id, Shortfall> {
+// Returns the faults of every junction whose phases don't fit, whether or not it's on a street.
+pub fn shortfalls(town: City, peak: Peak) -> Map<Id, List<Shortfall>> {
   claim every id, junction in town.junctions {
-    (result.get(id) is some(:cycle_too_short(_)))
+    (result.get(id) is some([:cycle_too_short(_)]))
       == (town.plan(peak).cycle_of(id) < junction.minimums.shortest_cycle())
   }
 
   claim every id, junction in town.junctions {
     timing = town.plan(peak)
-    result.get(id) == phases.shortfall(timing.cycle_of(id), timing.greens_of(id), junction.minimums)
+    faults = phases.shortfalls(timing.cycle_of(id), timing.greens_of(id), junction.minimums)
+    if faults.is_empty() { not result.has(id) } else { result.get(id) == faults }
   }
 
-  claim every id, _ in result { town.junctions.has(id) }
+  claim every id: Id {
+    every fault: Shortfall {
+      (result.get(id) is some(faults) and faults.has(fault))
+        == entered.has_fault(town, peak, id, fault)
+    }
+  } by {
+    if town.junctions.has(id) { finds_the_entered_faults(town, peak, id, fault) }
+  }
+
+  claim every id, faults in result { town.junctions.has(id) and not faults.is_empty() }
 
   timing = town.plan(peak)
-  var found = Map<Id, Shortfall>()
+  var found = Map<Id, List<Shortfall>>()
   for id, junction in town.junctions {
-    problem = phases.shortfall(timing.cycle_of(id), timing.greens_of(id), junction.minimums)
-    if problem is some(it) { found[id] = it }
+    faults = phases.shortfalls(timing.cycle_of(id), timing.greens_of(id), junction.minimums)
+    if not faults.is_empty() { found[id] = faults }
   }
 
   found

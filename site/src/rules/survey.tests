@@ -22,7 +22,7 @@ test "moving Market Cross to Old Town breaks that, and leaves its pedestrians sh
   town.change_plan(:morning, timing => { timing.move(market, old_town) })
   expect windows(town, :morning, 0) == [none, none]
   expect of_street(town, :morning, town.streets[0]).boundaries.map(it => it.0) == [2, 3]
-  expect shortfalls(town, :morning).get(market) == some(:cycle_too_short(62))
+  expect shortfalls(town, :morning).get(market) is some([:cycle_too_short(62)])
   expect shortfalls(town, :evening).is_empty()
 }
 

@@ -195,19 +195,22 @@ fn Entry.needs(self) -> Int {
   least.east_west + least.north_south + least.walk + 2 * @amber
 }
 
-fn Entry.is_flagged(self) -> Bool {
+fn Entry.fault_count(self) -> Int {
+  if @cycle < @needs() { return 1 }
   lights = Axis.all.map(axis => @one_cycle(axis))
   greens = lights.map(seconds => Int(seconds.count(it => it == :green)))
   walk = @cycle - lights.sum(seconds => seconds.count(it => it != :red))
-  greens[0] < least.east_west or greens[1] < least.north_south or walk < least.walk
+  [walk < least.walk, greens[0] < least.east_west, greens[1] < least.north_south].count(it => it)
 }
 
-// A flag shows in the outline, on the chart, on the map and in the findings.
+// A flag shows in the outline, on the chart and on the map, and each fault has a finding.
 fn expect_flags(tab: BrowserTab, entries: [Entry]) {
-  var flagged = List<Text>(), too_short = List<Text>()
+  var flagged = List<Text>(), faults = List<Text>(), too_short = List<Text>()
   for row, entry in entries {
-    if entry.is_flagged() { flagged.push("Pier {row}") }
-    expect (tab.count(css(".lamp.short[data-tip='Pier {row}']")) == 1) == entry.is_flagged()
+    is_flagged = entry.fault_count() > 0
+    if is_flagged { flagged.push("Pier {row}") }
+    for _ in 0..entry.fault_count() { faults.push("Pier {row}") }
+    expect (tab.count(css(".lamp.short[data-tip='Pier {row}']")) == 1) == is_flagged
     if entry.cycle < entry.needs() {
       too_short.push(
         "Pier {row} Cycle too short for pedestrians. "
@@ -216,10 +219,11 @@ fn expect_flags(tab: BrowserTab, entries: [Entry]) {
     }
   }
 
-  for place in [".entry:has(.flag) .name", ".stop-label:has(.flagged) b", ".note.phases b"] {
+  for place in [".entry:has(.flag) .name", ".stop-label:has(.flagged) b"] {
     expect tab.texts(css(place)) == flagged
   }
 
+  expect tab.texts(css(".note.phases b")) == faults
   expect tab.texts(css(".findings .note")).filter(it => it.contains("too short")) == too_short
 }
 

@@ -73,6 +73,14 @@ proof fn shows_both_as_entered(town: City, peak: Peak, junction: Id, second: Int
   }
 }
 
+proof fn finds_the_entered_faults(town: City, peak: Peak, junction: Id, fault: Shortfall) {
+  require town.junctions.has(junction)
+
+  spec (cycle, greens) = (town.plan(peak).cycle_of(junction), town.plan(peak).greens_of(junction))
+  claim phases.shortfalls(cycle, greens, town.junctions[junction].minimums).has(fault)
+    == entered.has_fault(town, peak, junction, fault)
+}
+
 // Any green at all would let through the car that gets there as it begins.
 proof fn has_no_green(run: Run) {
   require run.gates.size == 1 and run.window.width == 0
