@@ -89,3 +89,15 @@ pub fn dismiss(tab: BrowserTab, part: Str) {
 pub fn tally(tab: BrowserTab) -> Text {
   tab.texts(css(".findings :is(.badge, .dismissed)")).join(" | ")
 }
+
+// Picks an item of the City menu.
+pub fn pick(tab: BrowserTab, item: Str) {
+  tab.click("City")
+  tab.click(item)
+}
+
+pub fn open_text(tab: BrowserTab, text: Str) {
+  tab.add_file("city.json", "application/json", text.bytes)
+  pick(tab, "Open a file…")
+  tab.drop_files(css(".drop-zone"), ["city.json"])
+}

@@ -1,18 +1,9 @@
 import test_tabs { BrowserTab, css, open_tab, role }
-import ../helpers { choose, dismiss, enter, figures, protected_runs, tally, windows }
+import ../helpers {
+  choose, dismiss, enter, figures, open_text, pick, protected_runs, tally, windows,
+}
 
 with test_tabs
-
-fn pick(tab: BrowserTab, item: Str) {
-  tab.click("City")
-  tab.click(item)
-}
-
-fn open_text(tab: BrowserTab, text: Str) {
-  tab.add_file("city.json", "application/json", text.bytes)
-  pick(tab, "Open a file…")
-  tab.drop_files(css(".drop-zone"), ["city.json"])
-}
 
 test "a saved file opens in another browser" {
   tab = open_tab("/")

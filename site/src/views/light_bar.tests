@@ -1,5 +1,5 @@
-import test_tabs { BrowserTab, css, open_tab }
-import ../helpers { figures, windows }
+import test_tabs { BrowserTab, css, open_tab, wait }
+import ../helpers { enter, figures, open_text, pick, windows }
 
 with test_tabs
 
@@ -58,4 +58,35 @@ test "a slide lists a finding that it changes, but only ends a dismissal once it
   tab.press("escape")
   tab.pointer_up()
   expect helpers.tally(tab) == "3 | 1 finding is dismissed."
+}
+
+fn slide_canal_bridge_to_69(tab: BrowserTab) {
+  point_at_second(tab, "Start of Canal Bridge", 100.0)
+  tab.pointer_down()
+  point_at_second(tab, "Start of Canal Bridge", 132.0)
+  expect figures(tab, "Canal Bridge") == "80 +69 4"
+}
+
+fn resize(tab: BrowserTab, width: Int) {
+  tab.resize(width, 900)
+  wait(1s)
+}
+
+test "a slide that's cut off by a change of layout is dropped" {
+  set_time_limit(120s)
+  tab = open_tab("/")
+  resize(tab, 1440)
+  slide_canal_bridge_to_69(tab)
+  resize(tab, 1000)
+  tab.pointer_up()
+  expect figures(tab, "Canal Bridge") == "80 +37 52" and windows(tab) == ["35 s", "28 s"]
+  expect tab.is_disabled("Undo")
+
+  enter(tab, "Offset", "10")
+  pick(tab, "Save to a file")
+  (reloaded, office) = (open_tab("/"), open_tab("/", browser: "office"))
+  open_text(office, tab.downloads()[0].text())
+  for it in [tab, reloaded, office] {
+    expect figures(it, "Canal Bridge") == "80 +10 25" and windows(it) == ["10 s", "6 s"]
+  }
 }
