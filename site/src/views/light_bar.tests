@@ -1,5 +1,8 @@
+import json
 import test_tabs { BrowserTab, css, open_tab, wait }
 import ../helpers { enter, figures, open_text, pick, windows }
+import ../rules/city { City }
+import ../rules/sample
 
 with test_tabs
 
@@ -68,7 +71,7 @@ fn slide_canal_bridge_to_69(tab: BrowserTab) {
 }
 
 fn resize(tab: BrowserTab, width: Int) {
-  tab.resize(width, 900)
+  tab.resize(width, 1400)
   wait(1s)
 }
 
@@ -89,4 +92,97 @@ test "a slide that's cut off by a change of layout is dropped" {
   for it in [tab, reloaded, office] {
     expect figures(it, "Canal Bridge") == "80 +10 25" and windows(it) == ["10 s", "6 s"]
   }
+}
+
+// Each of these takes the row of lights away from the pointer that's holding it.
+type Cut =
+  | new_layout
+  | other_plan
+  | other_street
+  | junction_elsewhere
+  | row_replaced
+  | chart_gone
+  | tab_hidden
+
+fn save_elsewhere(tab: BrowserTab, make: fn(edit City)) {
+  var town = sample.town()
+  make(edit town)
+  tab.store(:local, "city", json.encode(town))
+}
+
+fn cut_off(tab: BrowserTab, cut: Cut) {
+  match cut {
+    :new_layout => resize(tab, 1000)
+    :other_plan => tab.press_in("Evening", "enter")
+    :other_street => tab.press_in(css("[role=tab]", text: "Chapel Lane"), "enter")
+    :junction_elsewhere => {
+      for key in ["end", "enter"] { tab.press_in(css("[role=tree]"), key) }
+    }
+    :row_replaced => save_elsewhere(tab, it => it.leave(0, sample.id_of(it, "Mill Gate")))
+    :chart_gone => save_elsewhere(tab, it => {
+      for stop in copy it.streets[0].stops {
+        if stop.junction != sample.id_of(it, "Canal Bridge") { it.leave(0, stop.junction) }
+      }
+    })
+    :tab_hidden => {
+      tab.hide()
+      tab.show()
+    }
+  }
+}
+
+// The page shows the same as one that's opened now, and its file is what the browser has kept.
+fn expect_as_saved(tab: BrowserTab) {
+  tab.click("Morning")
+  expect tab.texts(css(".entry")) == open_tab("/").texts(css(".entry"))
+  pick(tab, "Save to a file")
+  expect tab.downloads()[0].text() == (tab.stored(:local, "city") else json.encode(sample.town()))
+}
+
+test "whatever cuts a slide off, it's dropped, and the page and a file show what's saved" {
+  set_time_limit(120s)
+  cut = Cut.all[each(0..Cut.all.size)]
+  tab = open_tab("/")
+  slide_canal_bridge_to_69(tab)
+  cut_off(tab, cut)
+
+  // The pointer is still down, and may pass over the row that took the old one's place.
+  if cut != :chart_gone {
+    tab.point_at(css(".plot > :nth-child(2 of .stop) .bar"), 40.0, 12.0)
+  }
+
+  tab.pointer_up()
+  expect tab.is_disabled("Undo")
+  expect_as_saved(tab)
+}
+
+test "a dialog doesn't take the row away, so a slide that's let go behind one is saved" {
+  tab = open_tab("/")
+  slide_canal_bridge_to_69(tab)
+  tab.press("?")
+  tab.pointer_up()
+  tab.click("Close")
+  expect figures(tab, "Canal Bridge") == "80 +69 4"
+  expect_as_saved(tab)
+}
+
+test "a second finger drops the first one's slide, and only its own lifting saves its own" {
+  tab = open_tab("/")
+  second = tab.bounding_box("Start of Mill Gate").width / 360.0
+  tab.finger_down("Start of Canal Bridge", 100.0 * second, 12.0)
+  tab.finger_move("Start of Canal Bridge", 132.0 * second, 12.0)
+  tab.finger_down("Start of Mill Gate", 100.0 * second, 12.0, finger: 2)
+  tab.finger_up()
+  tab.finger_move("Start of Mill Gate", 120.0 * second, 12.0, finger: 2)
+  tab.finger_up(finger: 2)
+  expect figures(tab, "Canal Bridge") == "80 +37 52" and figures(tab, "Mill Gate") == "80 +20 35"
+  expect_as_saved(tab)
+}
+
+test "a file that's saved in the middle of a slide doesn't have it" {
+  tab = open_tab("/")
+  slide_canal_bridge_to_69(tab)
+  tab.press_in("City", "enter")
+  tab.press_in("Save to a file", "enter")
+  expect tab.downloads()[0].text() == json.encode(sample.town())
 }
