@@ -35,6 +35,7 @@ var chosen_course: Course? = none
 // While a light is being slid along the chart, the page shows the result but doesn't save it.
 var slide: Slide? = none
 
+pub live saved_town: City = @store.value
 pub live town = after_slide(@store.value, @peak, @slide)
 pub live earlier_town: City? = if @town == @store.value { @before_change } else { @store.value }
 pub live timing: Plan = copy @town.plan(@peak)
@@ -153,8 +154,14 @@ pub fn slide_by(junction: Id, seconds: Int) {
 
 pub fn cancel_slide() { @slide = none }
 
-pub fn finish_slide() {
-  if replace(edit @slide, none) is some(it) { shift_start(it.junction, it.seconds) }
+// This leaves alone a slide that another finger has begun since.
+pub fn cancel_slide_of(junction: Id) {
+  if @slide?.junction == junction { @slide = none }
+}
+
+pub fn finish_slide(junction: Id) {
+  if @slide?.junction != junction { return }
+  if replace(edit @slide, none) is some(it) { shift_start(junction, it.seconds) }
 }
 
 fn after_slide(saved: City, shown: Peak, moved: Slide?) -> City {

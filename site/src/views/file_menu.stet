@@ -73,7 +73,7 @@ view OpenFile(on.close) {
 }
 
 fn download() {
-  Files.download(File([json.encode(state.town)], "signal-timings.json"))
+  Files.download(File([json.encode(state.saved_town)], "signal-timings.json"))
 }
 
 fn download_unreadable() {

@@ -19,6 +19,19 @@ pub view LightBar(id: Id, light: Signal, horizon: Size) {
     state.slide_by(id, seconds.round().to_int() else return)
   }
 
+  // Only this bar can hear her let go. So its slide is dropped if the bar goes or shows another
+  // junction, or if she leaves the window.
+  task drop_cut_off_slide {
+    restart on id
+
+    shown = id
+    _exit = on_exit(() => state.cancel_slide_of(shown))
+    loop {
+      await Window.wait_for(["blur", "visibilitychange"])
+      state.cancel_slide_of(shown)
+    }
+  }
+
   if not state.timing.nodes.has(id) { return }
 
   <div
@@ -31,8 +44,9 @@ pub view LightBar(id: Id, light: Signal, horizon: Size) {
     aria-valuenow={state.timing.start_of(id)}
     on.pointerdown={grab(event)}
     on.pointermove={follow(event)}
-    on.pointerup={state.finish_slide()}
-    on.pointercancel={state.cancel_slide()}
+    on.pointerup={state.finish_slide(id)}
+    on.pointercancel={state.cancel_slide_of(id)}
+    on.lostpointercapture={state.cancel_slide_of(id)}
     on.keydown={press_key(id, event)}
   >
     for at, span in light.spans(horizon) key at {

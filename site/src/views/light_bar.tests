@@ -103,6 +103,7 @@ type Cut =
   | row_replaced
   | chart_gone
   | tab_hidden
+  | pointer_lost
 
 fn save_elsewhere(tab: BrowserTab, make: fn(edit City)) {
   var town = sample.town()
@@ -128,6 +129,7 @@ fn cut_off(tab: BrowserTab, cut: Cut) {
       tab.hide()
       tab.show()
     }
+    :pointer_lost => tab.fire_event("Start of Canal Bridge", "lostpointercapture")
   }
 }
 
