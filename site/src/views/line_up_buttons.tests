@@ -59,6 +59,51 @@ test "lining up a direction doesn't break its run through a double cycle" {
   expect windows(tab)[0] == "5 s" and tab.count(css(".toasts", showing: "Regroup")) == 0
 }
 
+const orchard_road: List<Text> = ["Elm School", "Orchard Cross", "Library", "Infirmary"]
+
+fn enter_along_orchard_road(tab: BrowserTab, field: Str, numbers: [Int]) {
+  for at, name in orchard_road {
+    choose(tab, name)
+    enter(tab, field, "{numbers[at]}")
+  }
+}
+
+// All four go into 180, though the first three don't go into 90.
+fn open_with_mixed_cycles() -> BrowserTab {
+  tab = open_tab("/")
+  enter_along_orchard_road(tab, "Own cycle", [60, 30, 90, 180])
+  tab
+}
+
+test "a street that keeps in step isn't broken where a part of it doesn't" {
+  set_time_limit(120s)
+  tab = open_with_mixed_cycles()
+  expect tab.texts(css(".verdict"))
+    == ["24 s of every 180 s, through 4 junctions", "Broken at Elm School"]
+  expect tab.texts(css(".findings .note", showing: "Orchard Road"))
+    == ["Orchard Road westbound The run from Infirmary is stopped at Elm School."]
+
+  enter_along_orchard_road(tab, "Offset", [0, 18, 75, 37])
+  expect tab.texts(css(".verdict"))
+    == ["9 s of every 180 s, through 4 junctions", "8 s of every 180 s, through 4 junctions"]
+}
+
+test "such a street is lined up as a whole, and nothing says to regroup it" {
+  set_time_limit(120s)
+  tab = open_with_mixed_cycles()
+  enter_along_orchard_road(tab, "Offset", [0, 0, 57, 19])
+  expect windows(tab) == ["Broken", "24 s"]
+  expect tab.has_text(css(".findings"), "The run from Elm School falls out of step at Library.")
+
+  tab.click("Both ways")
+  expect windows(tab).sorted() == ["8 s", "9 s"] and figures(tab, "Elm School") == "60 +0 8"
+  expect tab.count(css(".verdict", showing: "through 4 junctions")) == 2
+  tab.click("Eastbound")
+  expect windows(tab)[0] == "24 s"
+  tab.click("Westbound")
+  expect windows(tab)[1] == "24 s" and tab.count(css(".toasts", showing: "Regroup")) == 0
+}
+
 fn starts(tab: BrowserTab) -> List<Text> { tab.texts(css(".entry .start")) }
 
 fn standings(tab: BrowserTab) -> List<Text> { tab.texts(css(".standing :is(strong, .badge)")) }
