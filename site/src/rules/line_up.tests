@@ -181,6 +181,44 @@ fn roomy_survey(stops: [Roomy]) -> Survey {
   }))
 }
 
+// Returns lights whose cycles keep in step as a whole, though 40 and 60 may both come before
+// the 120.
+fn steady_survey(stops: [(Roomy, u8)], longest_at: Int) -> Survey {
+  var found = roomy_survey(stops.map(it => it.0)), before: Cycle = 20
+  for at, (stop, pick) in stops {
+    choices = [20, 40, 60].filter(it => it != before and max(it, before) % min(it, before) == 0)
+    before = if at == longest_at { 120 } else { choices[Int(pick) % choices.size] }
+    (found.signals[at].cycle, found.signals[at].green) = (before, stop.green * before / cycle)
+  }
+
+  found
+}
+
+fn from_the_other_end(found: Survey) -> Survey {
+  var turned = copy found
+  turned.signals.reverse()
+  for at in 1..found.signals.size {
+    link = found.street.stops[found.signals.size - at].link
+    turned.street.stops[at].link = Link { forward: link.backward, backward: link.forward }
+  }
+
+  turned
+}
+
+fn best_both_ways(found: Survey) -> Int {
+  shifts(found, :both_ways).map(moves => narrower_after(found, moves)) else 0
+}
+
+test "wherever the longest cycle is, both ways do as well as other offsets, and from either end" (
+  stops: [(Roomy, u8); 5],
+  longest_at: u8,
+  others: [u8; 5],
+) {
+  found = steady_survey(stops, Int(longest_at) % stops.size)
+  expect best_both_ways(found) >= narrower_after(found, others.map(it => Int(it)))
+  expect best_both_ways(found) == best_both_ways(from_the_other_end(found))
+}
+
 // Each way to tie four stops into two or three blocks, of which the first stop's is 0.
 const tyings: List<List<Int>> = [
   [0, 0, 1, 2], [0, 1, 0, 2], [0, 1, 2, 0], [0, 1, 1, 2], [0, 1, 2, 1], [0, 1, 2, 2],

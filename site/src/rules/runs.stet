@@ -43,6 +43,11 @@ pub spec fn has_to_end(gates: [Gate], first: Int, next: Int, ending: Ending) -> 
   ending == :red_light and every second: Int { not passes(longer, second) }
 }
 
+// Says that these lights could be one run: they're steady, and some car gets through them all.
+pub spec fn could_be_a_run(gates: [Gate]) -> Bool {
+  is_steady(gates) and any second: Int { passes(gates, second) }
+}
+
 // The runs follow one another from the first gate to the last, and none ends sooner than it has to.
 pub spec fn is_divided_into(gates: [Gate], found: [(Run, Ending)]) -> Bool {
   (if found.last() is some((run, _)) { run.first + run.gates.size } else { 0 }) == gates.size
@@ -58,6 +63,7 @@ pub spec fn is_run_of(gates: [Gate], run: Run, ending: Ending) -> Bool {
     and run.gates == gates[run.first..next]
     and (run.gates.size == 1 or run.window.width > 0)
     and has_to_end(gates, run.first, next, ending)
+    and every further in next + 1..=gates.size { not could_be_a_run(gates[run.first..further]) }
 }
 
 // Each run goes as far as it can, and the next begins at the gate that stopped it.

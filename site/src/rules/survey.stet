@@ -297,6 +297,23 @@ pub proof fn no_car_gets_past_a_stop(town: City, peak: Peak, road: Street, wave:
   }
 }
 
+// A direction is never said to be broken if its cycles keep in step and some car gets through all of
+// its lights.
+pub proof fn a_working_direction_is_unbroken(
+  town: City,
+  peak: Peak,
+  road: Street,
+  wave: Wave,
+  enters: Int,
+) {
+  require entered.is_in(town, road) and is_wave_of(wave, town, peak, road)
+  require entered.keeps_in_step(town, peak, road, wave.direction, 0, road.stops.size)
+  require entered.gets_through(town, peak, road, wave.direction, enters, 0, road.stops.size)
+  claim wave.unbroken_run() is not none
+
+  gates_stand_for_junctions(wave, town, peak, road, enters, 0, road.stops.size)
+}
+
 // Whatever was entered, cars from two streets are never let into a junction at once.
 pub proof fn streets_take_turns(town: City, peak: Peak, junction: Id, second: Int) {
   require town.junctions.has(junction)
