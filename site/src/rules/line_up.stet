@@ -48,22 +48,24 @@ pub fn shifts(found: Survey, goal: Goal, ties: [Tie] = [], holds: [Hold] = []) -
   meetings =
     List.filled_by(found.signals.size, position => meeting_at(found, position, goal, holds))
   var all = List<Int>()
-  for end in 1..=meetings.size {
-    if end == meetings.size or not can_take_last(meetings[all.size..end + 1], goal) {
-      all.append(try shift_stretch(meetings[all.size..end], goal, ties, holds.size))
-    }
+  while all.size < meetings.size {
+    all.append(try shift_stretch(first_stretch(meetings[all.size..], goal), goal, ties, holds.size))
   }
 
   all
 }
 
 // One way's greens can follow a single car, whatever their cycles. Two windows also need a period
-// in which to settle their lag.
-fn can_take_last(stretch: [Meeting], goal: Goal) -> Bool {
-  last = stretch.size - 1
-  if boundary.drifts_between(stretch[last - 1].cycle, stretch[last].cycle) { return false }
-  period = longest_cycle(stretch)
-  goal is :one_way(_) or stretch.all(it => period % it.cycle == 0)
+// in which to settle their lag, and that may be the cycle of a junction further on.
+fn first_stretch(rest: [Meeting], goal: Goal) -> [Meeting] {
+  var size = 1, period = rest[0].cycle
+  for last in 1..rest.size {
+    if boundary.drifts_between(rest[last - 1].cycle, rest[last].cycle) { break }
+    period = max(period, rest[last].cycle)
+    if goal is :one_way(_) or rest[..last + 1].all(it => period % it.cycle == 0) { size = last + 1 }
+  }
+
+  rest[..size]
 }
 
 fn longest_cycle(stretch: [Meeting]) -> Cycle {

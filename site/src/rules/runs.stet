@@ -3,6 +3,8 @@ import ./boundary { keep_in_step }
 import ./phases { Cycle }
 import ./window { Gate, GreenWindow, has_none_wider, meets_only_green, passes, repeat_together }
 
+part proofs/runs
+
 // A run is a row of neighbors that some cars pass without stopping, in every period. `first` is
 // the position of its first gate along the street.
 pub type Run {
@@ -18,7 +20,7 @@ pub type Run {
   // The window is the widest that there is, unless the lights are green all the time.
   claim @window.width == @period or has_none_wider(@gates, @window.width)
 
-// A run ends early where none of its cars would meet a green, or where the next cycle drifts.
+// A run that ends early is named for the next light: its cycle drifts, or else it stops every car.
 pub type Ending = end_of_street | red_light | drift
 
 pub fn Run.last(self) -> Size { @first + @gates.size - 1 }
@@ -89,34 +91,65 @@ fn longest_from(gates: [Gate], first: Size) -> (Run, Ending) {
   require first < gates.size
   claim result.0.first == first and is_run_of(gates, result.0, result.1)
 
-  var run = run_through(gates[first..first + 1], first, gates[first].signal.cycle)
-  for last in first + 1..gates.size {
-    invariant run.first == first and run.gates == gates[first..last]
+  run = furthest_run(gates, first)
+  next = run.last() + 1
+  if next == gates.size { return (run, :end_of_street) }
+  (run, if steady_period(gates[first..next + 1]) is none { :drift } else { :red_light })
+}
 
+fn furthest_run(gates: [Gate], first: Size) -> Run {
+  require first < gates.size
+
+  spec next = first + result.gates.size
+  claim result.first == first and next <= gates.size and result.gates == gates[first..next]
+  claim result.gates.size == 1 or result.window.width > 0
+  claim every further in next + 1..=gates.size { not could_be_a_run(gates[first..further]) }
+
+  var period = gates[first].signal.cycle
+  var run = run_through(gates[first..first + 1], first, period)
+  for last in first + 1..gates.size {
+    invariant run.first == first and run.last() < last and run.gates == gates[first..run.last() + 1]
+    invariant run.gates.size == 1 or run.window.width > 0
+    invariant neighbors_keep_in_step(gates[first..last])
+    invariant every gate in gates[first..last] { gate.signal.cycle <= period }
+    invariant any gate in gates[first..last] { gate.signal.cycle == period }
+    invariant every further in run.last() + 2..=last { not is_steady(gates[first..further]) }
+
+    if boundary.drifts_between(gates[last - 1].signal.cycle, gates[last].signal.cycle) {
+      proof drift_ends_every_run(gates, first, last)
+      break
+    }
+
+    // Cycles of 60, 30 and 90 don't keep in step, but they do once a 180 follows them.
     row = gates[first..last + 1]
-    period = period_with_next(run, row) else return (run, :drift)
+    period = max(period, gates[last].signal.cycle)
+    if not repeat_together(row, period) { continue }
+
     longer = run_through(row, first, period)
-    if longer.window.width == 0 { return (run, :red_light) }
+    if longer.window.width == 0 {
+      proof a_stop_ends_every_run(gates, first, last)
+      break
+    }
+
     run = longer
   }
 
-  (run, :end_of_street)
+  run
 }
 
-// `row` is the run's gates and the one after them. Returns none if that one falls out of step.
-fn period_with_next(run: Run, row: [Gate]) -> Cycle? {
-  proved require row.size == run.gates.size + 1 and run.gates == row[..run.gates.size]
-  claim (result is not none) == is_steady(row)
+// Returns the longest of these cycles, or none unless they keep in step.
+pub fn steady_period(gates: [Gate]) -> Cycle? {
+  claim (result is not none) == is_steady(gates)
   claim if result is some(period) {
-    repeat_together(row, period) and any gate in row { gate.signal.cycle == period }
+    repeat_together(gates, period) and any gate in gates { gate.signal.cycle == period }
   }
 
-  (before, after) = (row[row.size - 2].signal.cycle, row[row.size - 1].signal.cycle)
-  period = max(run.period, after)
-  prove every gate in row { gate.signal.cycle <= period }
-  prove any gate in row { gate.signal.cycle == period }
-  if boundary.drifts_between(before, after) or not repeat_together(row, period) { return none }
-  period
+  period = try gates.map(gate => gate.signal.cycle).max()
+  for at in 1..gates.size {
+    if boundary.drifts_between(gates[at - 1].signal.cycle, gates[at].signal.cycle) { return none }
+  }
+
+  if repeat_together(gates, period) { period } else { none }
 }
 
 // Returns the run through just these gates, or none unless their cycles keep in step.
@@ -124,12 +157,7 @@ pub fn steady_run(gates: [Gate], first: Size) -> Run? {
   claim (result is not none) == is_steady(gates)
   claim if result is some(run) { run.first == first and run.gates == gates }
 
-  period = try gates.map(gate => gate.signal.cycle).max()
-  for at in 1..gates.size {
-    if boundary.drifts_between(gates[at - 1].signal.cycle, gates[at].signal.cycle) { return none }
-  }
-
-  if repeat_together(gates, period) { run_through(gates, first, period) } else { none }
+  run_through(gates, first, try steady_period(gates))
 }
 
 fn run_through(gates: [Gate], first: Size, period: Cycle) -> Run {

@@ -38,10 +38,17 @@ test "a run breaks between neighbors that drift, even if both go into an earlier
     == ["0-1: 20 s from 0, drift", "2-2: 20 s from 0, end_of_street"]
 }
 
-test "a run doesn't look ahead for a longer cycle that would hold all of its own" {
+test "a run looks ahead for a longer cycle that holds all of its own" {
   gates = [60, 30, 90, 180].map(cycle => gate(0, 0, 20, cycle: Cycle(cycle)))
-  expect described(gates) == ["0-1: 20 s from 0, drift", "2-3: 20 s from 0, end_of_street"]
+  expect described(gates) == ["0-3: 20 s from 0, end_of_street"]
   expect described(gates.reversed()) == ["0-3: 20 s from 0, end_of_street"]
+  expect described(gates[..3]) == ["0-1: 20 s from 0, drift", "2-2: 20 s from 0, end_of_street"]
+}
+
+test "a run that no car takes as far as that cycle still falls out of step" {
+  gates = [60, 30, 90].map(cycle => gate(0, 0, 20, cycle: Cycle(cycle)))
+  expect described(gates + [gate(0, 90, 20, cycle: 180)])
+    == ["0-1: 20 s from 0, drift", "2-3: 20 s from 90, end_of_street"]
 }
 
 test "a street with no junctions has no runs, and a light with no green has no window" {
@@ -107,15 +114,15 @@ fn model_width(row: [Gate]) -> Int? {
 test "with cycles of any kind, the runs are those that cars find" (lights: DrawnLights) {
   gates = gates_of(lights)
   var expected = List<(Int, Int?, Ending)>(), first = 0
-  for next in 1..=gates.size {
+  while first < gates.size {
+    var next = gates.size
+    while next > first + 1 and (model_width(gates[first..next]) else 0) == 0 { next -= 1 }
     ending: Ending = if next == gates.size {
       :end_of_street
+    } else if model_width(gates[first..next + 1]) is none {
+      :drift
     } else {
-      match model_width(gates[first..next + 1]) {
-        none => :drift
-        some(0) => :red_light
-        some(_) => continue
-      }
+      :red_light
     }
 
     expected.push((first, model_width(gates[first..next]), ending))

@@ -297,8 +297,8 @@ pub proof fn no_car_gets_past_a_stop(town: City, peak: Peak, road: Street, wave:
   }
 }
 
-// A direction is never said to be broken if its cycles keep in step and some car gets through all of
-// its lights.
+// A direction is never said to be broken if its cycles keep in step and some car gets through all
+// of its lights.
 pub proof fn a_working_direction_is_unbroken(
   town: City,
   peak: Peak,
@@ -312,6 +312,14 @@ pub proof fn a_working_direction_is_unbroken(
   claim wave.unbroken_run() is not none
 
   gates_stand_for_junctions(wave, town, peak, road, enters, 0, road.stops.size)
+  prove every passed, gate in wave.gates {
+    gate.signal.cycle == entered.cycle_met(town, peak, road, wave.direction, passed)
+  }
+
+  prove runs.is_steady(wave.gates)
+  prove runs.could_be_a_run(wave.gates[0..road.stops.size])
+  prove wave.runs.size > 0 and wave.runs[0].0.gates.size == wave.gates.size
+  if wave.runs.size > 1 { prove wave.runs[1].0.first == wave.gates.size }
 }
 
 // Whatever was entered, cars from two streets are never let into a junction at once.

@@ -2,6 +2,7 @@ import icons { Icon }
 import widgets/toasts
 import ../rules/line_up { Goal }
 import ../rules/retiming { Refusal }
+import ../rules/runs
 import ../rules/street { Direction }
 import ../rules/survey { Survey }
 import ../state
@@ -30,8 +31,7 @@ fn pursue(found: Survey, goal: Goal) {
   if refusal is some(why) { return explain(why) }
   if not is_saved { return }
 
-  waves = survey.of_street(state.town, state.peak, found.street).waves
-  if waves.any(wave => wave.runs.any(((_, ending)) => ending == :drift)) {
+  if runs.steady_period(found.waves[0].gates) is none {
     toasts.show("Only cycles that keep in step were lined up. Regroup them to join the rest.")
   } else if state.timing == before {
     toasts.show("The greens are lined up that way already.")
@@ -44,10 +44,10 @@ fn explain(refusal: Refusal) {
       "No offsets give that window. Try longer greens or another cycle.",
       kind: :warning,
     )
-    :in_the_way(runs) => {
+    :in_the_way(named) => {
       names =
-        runs.map(it => words.protected_run(state.town, state.town.streets[it.street], it.course))
-      subject = if runs.size == 1 { "This protected run is" } else { "These protected runs are" }
+        named.map(it => words.protected_run(state.town, state.town.streets[it.street], it.course))
+      subject = if named.size == 1 { "This protected run is" } else { "These protected runs are" }
       toasts.show(
         "Nothing was changed. {subject} in the way: {names.join("; ")}.",
         kind: :warning,
