@@ -1,5 +1,5 @@
 import test_tabs { BrowserTab, css, open_tab, wait }
-import ./helpers { choose, figures }
+import ./helpers { ask_to_protect, choose, figures, tally }
 
 with test_tabs
 
@@ -71,4 +71,45 @@ test "the form that protects a run stays filled in when the screen is turned" {
   tab.click("Protect")
   expect helpers.protected_runs(tab)
     == ["Harbor Avenue eastbound Mill Gate to Ferry Landing | 35 s Met | 12"]
+}
+
+fn open_evening() -> BrowserTab {
+  tab = open_tab("/")
+  tab.resize(1440, 1400)
+  wait(1s)
+  tab.click("Evening")
+  tab
+}
+
+fn begin_typing(tab: BrowserTab, name: Str, field: Str, text: Str) {
+  choose(tab, name)
+  tab.type(css("input[aria-label='{field}']"), text)
+}
+
+test "Dismiss all doesn't take a finding that the number being typed brings" {
+  tab = open_evening()
+  begin_typing(tab, "Library", "Offset", "60")
+  tab.click("Dismiss all")
+  expect figures(tab, "Library") == "80 +60 10" and tally(tab) == "1 | 3 findings are dismissed."
+  expect tab.texts(css(".findings .note"))
+    == ["Orchard Road eastbound The run from Elm School is stopped at Infirmary."]
+}
+
+test "Dismiss all works though the number being typed moves it" {
+  tab = open_evening()
+  begin_typing(tab, "Mill Gate", "North–south green", "25")
+  tab.click("Dismiss all")
+  expect tab.value(css("input[aria-label='North–south green']")) == "25"
+  expect tally(tab) == "1 | 4 findings are dismissed."
+  expect tab.has_text(css(".findings .note"), "The greens leave 9 s")
+}
+
+test "a protected run is chosen though the number being typed moves it" {
+  set_time_limit(120s)
+  tab = open_evening()
+  ask_to_protect(tab, "Harbor Avenue", "Eastbound", "Mill Gate", "Union Square", "5")
+  begin_typing(tab, "Mill Gate", "North–south green", "25")
+  tab.click(css(".protected-runs .note"))
+  expect tab.value(css("input[aria-label='North–south green']")) == "25"
+  expect tab.count(css(".chart .marked")) > 0
 }
