@@ -1,5 +1,8 @@
+import json
 import test_tabs { BrowserTab, css, open_tab, wait }
 import ./helpers { ask_to_protect, choose, figures, tally }
+import ./rules/findings
+import ./rules/sample
 
 with test_tabs
 
@@ -112,4 +115,94 @@ test "a protected run is chosen though the number being typed moves it" {
   tab.click(css(".protected-runs .note"))
   expect tab.value(css("input[aria-label='North–south green']")) == "25"
   expect tab.count(css(".chart .marked")) > 0
+}
+
+// The evening has a protected run and a dismissal, and 44 is being typed as Ferry Landing's cycle.
+// That adds a warning above the lists, and takes away two of the chart's runs.
+fn open_half_typed(browser: Str) -> BrowserTab {
+  var town = sample.town()
+  helpers.protect(edit town, :evening, "Union Square", "Ferry Landing", 5)
+  helpers.protect(edit town, :evening, "Mill Gate", "Union Square", 5)
+  town.dismiss(:evening, findings.of_plan(town, :evening).filter(it => it.kind() == :missed))
+  tab = test_tabs.open_blank_tab(browser: browser)
+  tab.resize(1440, 1600)
+  tab.store(:local, "city", json.encode(town))
+  tab.visit("/")
+  tab.click("Evening")
+  begin_typing(tab, "Ferry Landing", "Own cycle", "44")
+  tab
+}
+
+const controls: List<Text> = [
+  ".findings [aria-label^='Dismiss Station Street']",
+  ".findings li:last-child .note",
+  ".findings .row button",
+  ".protected-runs li:last-child .note svg",
+  ".protected-runs li:last-child [aria-label^=Stop]",
+  "[aria-label='Default cycle']",
+  ".inspector .fields > button",
+  ".forward .pieces li:first-child button",
+  ".wave-card.backward input",
+  "[aria-label='Line up the greens'] button:first-child",
+  "[aria-label='More for this street']",
+  "summary",
+  ".lamp[data-tip=Library]",
+  "[role=treeitem]:has(.entry:not(.group)):last-child",
+  ".plans [aria-selected=false]",
+]
+
+fn expect_same_as_after_enter(press: fn(BrowserTab)) {
+  (hasty, patient) = (open_half_typed("hasty"), open_half_typed("patient"))
+  patient.press("enter")
+  for tab in [hasty, patient] { press(tab) }
+  expect hasty.stored(:local, "city") == patient.stored(:local, "city")
+  expect hasty.screen() == patient.screen()
+  expect hasty.texts(css(":focus")) == patient.texts(css(":focus"))
+}
+
+test "whatever is clicked while a number is being typed, it's as if Enter had come first" {
+  set_time_limit(120s)
+  control = css(controls[each(0..controls.size)])
+  expect_same_as_after_enter(tab => tab.click(control))
+}
+
+test "so is a tap" {
+  set_time_limit(120s)
+  control = css(controls[each(0, 3, 8)])
+  expect_same_as_after_enter(tab => tab.tap(control))
+}
+
+// Holds the pointer down on a control, and lets go without moving it.
+fn press_and_release(tab: BrowserTab, control: Str) {
+  tab.hover(control)
+  tab.pointer_down()
+  tab.pointer_up()
+}
+
+test "a click on something that the number takes away, or that was disabled, only enters it" {
+  set_time_limit(120s)
+  (name, field, text, control) = each(
+    ("Library", "Offset", "60", "[aria-label^='Dismiss Orchard Road']"),
+    ("Ferry Port", "Own cycle", "110", "[aria-label^='Dismiss Union Square']"),
+    ("Union Square", "Own cycle", "70", ".forward .pieces li:first-child button"),
+    ("Library", "Offset", "60", "[aria-label=Undo]"),
+  )
+  tab = open_evening()
+  begin_typing(tab, name, field, text)
+  press_and_release(tab, css(control))
+  expect tab.value(css("input[aria-label='{field}']")) == text
+  tab.click("Undo")
+  expect tab.is_disabled("Undo") and tally(tab) == "4"
+}
+
+test "a press that's taken back, by moving off Dismiss all, counts for nothing then or later" {
+  tab = open_evening()
+  begin_typing(tab, "Library", "Offset", "60")
+  tab.hover("Dismiss all")
+  tab.pointer_down()
+  tab.point_at(css(".findings h2"), 5.0, 5.0)
+  tab.pointer_up()
+  expect figures(tab, "Library") == "80 +60 10" and tally(tab) == "4"
+  tab.press_in("Dismiss all", "enter")
+  expect tally(tab) == "0 | 4 findings are dismissed."
 }
