@@ -1,3 +1,4 @@
+import browser
 import icons { Icon }
 import extra/panes { Pane, Panes }
 import widgets/dialog
@@ -8,6 +9,7 @@ import widgets/tooltips
 import ./rules/city { Peak }
 import ./rules/findings as finding_rules
 import ./state
+import ./typing
 import ./views/file_menu { FileDialog, FileMenu }
 import ./views/findings { Findings }
 import ./views/help { Help }
@@ -39,7 +41,7 @@ fn press_key(press: KeyEvent) {
 }
 
 view Page() {
-  <div class="app" on.keydown={press_key(event)}>
+  <div class="app" on.keydown={press_key(event)} on.mount={typing.watch_presses(element)}>
     <TopBar/>
     if state.is_save_unreadable {
       <p class="alert warning" role="alert">

@@ -1,10 +1,61 @@
-// A field that's removed while it has the focus never sends what was typed in it. A mouse moves the
-// focus first, but a finger or a turn of the screen doesn't.
+// What's being typed in the workspace is entered before anything else acts.
 import browser
 
-// Enters whatever is being typed in the workspace. Await this before its fields are replaced.
+const field_in_use = "main input:focus"
+const focusable = "button, input, summary, [tabindex]"
+
+// These need the focus as soon as they're pressed, and a click adds nothing.
+const other_fields = "input:not([type=checkbox]), select"
+
+var has_unentered_text = false
+var last_entered_at = 0.0
+var is_focus_kept = false
+
+// A field that's removed while it has the focus never sends what was typed in it. A mouse moves the
+// focus first, but a finger or a turn of the screen doesn't. So await this before replacing fields.
 pub fn finish() {
-  field = document.query_selector("main input:focus") else return
+  field = document.query_selector(field_in_use) else return
   field.blur()
   await next_draw()
+}
+
+// A press would enter the text by taking the focus, and that can move what was pressed from under
+// the pointer. So the focus only moves once the click is on its way. The page is redrawn after each
+// listener, and so before the click arrives.
+pub fn watch_presses(page: HTMLElement) {
+  page.on_input(_ => @has_unentered_text = true)
+  page.on_change(change => (@has_unentered_text, @last_entered_at) = (false, change.time_stamp))
+  page.on_pointerdown(press => follow_row(press), capture: true)
+  page.on_mousedown(press => keep_focus(press), capture: true)
+  page.on_click(click => pass_focus(click), capture: true)
+  page.on_click(click => stop_if_gone(click), capture: true)
+}
+
+// The outline ends the typing by itself, before a press gets here, so the row may have moved. If it
+// holds the pointer, it gets the click wherever it is.
+fn follow_row(press: browser.PointerEvent) {
+  pressed = press.target_element else return
+  if @last_entered_at >= press.time_stamp and pressed.closest("[role=treeitem]") is not none {
+    pressed.set_pointer_capture(press.pointer_id)
+  }
+}
+
+fn keep_focus(press: browser.MouseEvent) {
+  @is_focus_kept = @has_unentered_text
+    and press.button == 0
+    and document.query_selector(field_in_use) is not none
+    and press.target_element?.closest(other_fields) is none
+  if @is_focus_kept { press.prevent_default() }
+}
+
+fn pass_focus(click: browser.MouseEvent) {
+  if not replace(edit @is_focus_kept, false) { return }
+  document.query_selector(field_in_use)?.blur()
+  click.target_element?.closest(focusable)?.focus(focus_visible: false, prevent_scroll: true)
+}
+
+// The path is the one that the click set out on, so it still has a button whose icon was redrawn.
+fn stop_if_gone(click: browser.MouseEvent) {
+  button = click.composed_path().filter_map(it => it.as<HTMLButtonElement>()).first() else return
+  if not button.is_connected or button.disabled { click.stop_propagation() }
 }

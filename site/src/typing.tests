@@ -119,13 +119,13 @@ test "a protected run is chosen though the number being typed moves it" {
 
 // The evening has a protected run and a dismissal, and 44 is being typed as Ferry Landing's cycle.
 // That adds a warning above the lists, and takes away two of the chart's runs.
-fn open_half_typed(browser: Str) -> BrowserTab {
+fn open_half_typed(browser: Str, width: Int) -> BrowserTab {
   var town = sample.town()
   helpers.protect(edit town, :evening, "Union Square", "Ferry Landing", 5)
   helpers.protect(edit town, :evening, "Mill Gate", "Union Square", 5)
   town.dismiss(:evening, findings.of_plan(town, :evening).filter(it => it.kind() == :missed))
   tab = test_tabs.open_blank_tab(browser: browser)
-  tab.resize(1440, 1600)
+  tab.resize(width, 2600)
   tab.store(:local, "city", json.encode(town))
   tab.visit("/")
   tab.click("Evening")
@@ -146,18 +146,27 @@ const controls: List<Text> = [
   "[aria-label='Line up the greens'] button:first-child",
   "[aria-label='More for this street']",
   "summary",
-  ".lamp[data-tip=Library]",
-  "[role=treeitem]:has(.entry:not(.group)):last-child",
   ".plans [aria-selected=false]",
 ]
 
-fn expect_same_as_after_enter(press: fn(BrowserTab)) {
-  (hasty, patient) = (open_half_typed("hasty"), open_half_typed("patient"))
+fn focused(tab: BrowserTab) -> Text? {
+  if tab.count(css(":focus")) == 0 { none } else { tab.name_of(css(":focus")) }
+}
+
+fn expect_same_as_after_enter(press: fn(BrowserTab), width: Int = 1440) {
+  (hasty, patient) = (open_half_typed("hasty", width), open_half_typed("patient", width))
   patient.press("enter")
-  for tab in [hasty, patient] { press(tab) }
+  for tab in [hasty, patient] {
+    press(tab)
+
+    // The two pointers end up over different things, which may have tooltips. A menu covers them.
+    if not tab.is_visible("Delete this street") { tab.hover(css("h1")) }
+    wait(1s)
+  }
+
   expect hasty.stored(:local, "city") == patient.stored(:local, "city")
   expect hasty.screen() == patient.screen()
-  expect hasty.texts(css(":focus")) == patient.texts(css(":focus"))
+  expect focused(hasty) == focused(patient)
 }
 
 test "whatever is clicked while a number is being typed, it's as if Enter had come first" {
@@ -172,6 +181,21 @@ test "so is a tap" {
   expect_same_as_after_enter(tab => tab.tap(control))
 }
 
+test "so is a click in a narrow window, where the outline and the map are below the chart" {
+  set_time_limit(120s)
+  control = each(css(".entry .name", text: "Library"), css(".lamp[data-tip=Library]"))
+  expect_same_as_after_enter(tab => tab.click(control), width: 1000)
+}
+
+test "so is a drag, of a row or of the edge that closes the field's pane" {
+  set_time_limit(120s)
+  (from, to) = each(
+    (css(".entry .name", text: "Union Square"), css(".entry .name", text: "Station")),
+    (css(":nth-child(2 of [role=separator])"), "Help"),
+  )
+  expect_same_as_after_enter(tab => tab.drag(from, to))
+}
+
 // Holds the pointer down on a control, and lets go without moving it.
 fn press_and_release(tab: BrowserTab, control: Str) {
   tab.hover(control)
@@ -179,13 +203,12 @@ fn press_and_release(tab: BrowserTab, control: Str) {
   tab.pointer_up()
 }
 
-test "a click on something that the number takes away, or that was disabled, only enters it" {
+test "a click on something that the number takes away only enters it" {
   set_time_limit(120s)
   (name, field, text, control) = each(
     ("Library", "Offset", "60", "[aria-label^='Dismiss Orchard Road']"),
     ("Ferry Port", "Own cycle", "110", "[aria-label^='Dismiss Union Square']"),
     ("Union Square", "Own cycle", "70", ".forward .pieces li:first-child button"),
-    ("Library", "Offset", "60", "[aria-label=Undo]"),
   )
   tab = open_evening()
   begin_typing(tab, name, field, text)
@@ -193,6 +216,40 @@ test "a click on something that the number takes away, or that was disabled, onl
   expect tab.value(css("input[aria-label='{field}']")) == text
   tab.click("Undo")
   expect tab.is_disabled("Undo") and tally(tab) == "4"
+}
+
+test "Undo, which the number being typed enables, takes that number back" {
+  tab = open_evening()
+  begin_typing(tab, "Library", "Offset", "60")
+  press_and_release(tab, "Undo")
+  expect figures(tab, "Library") == "80 +72 22"
+  tab.click("Redo")
+  expect figures(tab, "Library") == "80 +60 10"
+}
+
+test "Redo, which the number being typed disables, leaves the last change listed" {
+  tab = open_evening()
+  for step in ["Add district", "Undo"] { tab.click(step) }
+  begin_typing(tab, "Library", "Offset", "60")
+  press_and_release(tab, "Redo")
+  expect figures(tab, "Library") == "80 +60 10" and tab.count(css(".last-change li")) > 0
+}
+
+test "Fit the greens starts from the number that's being typed" {
+  tab = open_evening()
+  choose(tab, "Mill Gate")
+  helpers.enter(tab, "North–south green", "25")
+  tab.type(css("input[aria-label='Minimum walk']"), "27")
+  tab.click("Fit the greens to the cycle")
+  expect tab.texts(css(".shares")) == ["Runs 28 s E–W, 19 s N–S, and leaves 27 s to walk."]
+}
+
+test "a protected run is chosen by its icon, though the number being typed changes that icon" {
+  tab = open_evening()
+  tab.click("Protect Harbor Avenue eastbound from Mill Gate to Union Square")
+  begin_typing(tab, "Mill Gate", "East–west green", "30")
+  tab.click(css(".protected-runs .note svg"))
+  expect tab.count(css(".protected-runs .missed [aria-pressed=true]")) == 1
 }
 
 test "a press that's taken back, by moving off Dismiss all, counts for nothing then or later" {

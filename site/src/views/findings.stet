@@ -19,11 +19,7 @@ pub view Findings() {
         "Needs attention "
         <span class="badge" class.danger={not @rows.is_empty()}>"{@rows.size}"</span>
       </h2>
-      if state.listed.any(it => it.can_be_dismissed()) {
-        <button class="small ghost" on.click={state.dismiss(copy state.listed)}>
-          "Dismiss all"
-        </button>
-      }
+      if state.listed.any(it => it.can_be_dismissed()) { <DismissAll/> }
     </div>
     if @dismissed > 0 {
       <div class="row">
@@ -40,6 +36,22 @@ pub view Findings() {
       <p class="hint">"No run is broken, and every junction's phases fit."</p>
     }
   </section>
+}
+
+// A number that's being typed is entered between the press and the click, and may bring findings
+// that she hasn't seen. A click by the keyboard has no such press.
+view DismissAll() {
+  var seen: List<Finding>? = none
+
+  fn dismiss(click: PointerEvent) {
+    state.dismiss(
+      if click.click_count > 0 and @seen is some(seen) { seen } else { copy state.listed }
+    )
+  }
+
+  <button class="small ghost" on.mousedown={@seen = state.listed} on.click={dismiss(event)}>
+    "Dismiss all"
+  </button>
 }
 
 view Note(at: Int, row: Row) {

@@ -115,7 +115,7 @@ view WaveCard(road: Street, wave: Wave) {
       </p>
     }
     <ul class="pieces">
-      for run in @pieces key run.first { <Piece road={road} wave={wave} run={run}/> }
+      for run in @pieces key (run.first, run.last()) { <Piece road={road} wave={wave} run={run}/> }
       if @pieces.is_empty() { <li>"No steady window joins two junctions"</li> }
     </ul>
   </section>
