@@ -1,4 +1,4 @@
-import test_tabs { css, open_tab }
+import test_tabs { css, open_tab, wait }
 import ../helpers { enter, windows }
 
 with test_tabs
@@ -17,4 +17,25 @@ test "a distance changes the speeds and the chart's scale, but no window" {
   expect tab.texts(css(".travel small"))[0] == "60 and 57 km/h"
   expect tab.texts(css(".stop-label small"))[2] == "1120 m · 80 s"
   expect windows(tab) == ["35 s", "28 s"]
+}
+
+test "no digit of a distance or a time is cut off" {
+  set_time_limit(120s)
+  tab = open_tab("/")
+  tab.resize(1440, 1400)
+  wait(1s)
+  expect not tab.overflows_horizontally(css(".travel input"))
+  for (field, text) in [
+    ("Distance", "9999"), ("Eastbound time", "999"), ("Westbound time", "999"),
+  ] {
+    enter(tab, "{field}, Mill Gate – Canal Bridge", text)
+  }
+
+  for width in [1440, 1120, 390] {
+    tab.resize(width, 1400)
+    wait(1s)
+    if width == 390 { tab.click("Distances and travel times") }
+    expect tab.value(css("input[aria-label='Distance, Mill Gate – Canal Bridge']")) == "9999"
+    expect not tab.overflows_horizontally(css(".travel, .travel input"))
+  }
 }
