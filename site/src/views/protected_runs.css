@@ -13,7 +13,7 @@
 .protected-runs li.missed { --tone: var(--fault) }
 .standing { display: flex; grid-column: 1 / -1; align-items: center; gap: 8px; padding-inline-start: 24px }
 .standing :global(label) { display: flex; align-items: center; gap: 6px; margin-inline-start: auto; font-size: 0.78rem }
-.standing :global(.input) { gap: 4px; width: 68px; min-height: 28px; padding-inline: 6px }
+.standing :global(.input) { width: 68px; min-height: 28px }
 .standing :global(input) { width: 100%; min-width: 0; min-height: 0; text-align: end }
 .protected-runs .note { padding-inline: 0; border-radius: 6px }
 .protected-runs .note:hover { background: var(--muted) }

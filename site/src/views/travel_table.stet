@@ -12,15 +12,10 @@ Block is fields.Fields
 pub view TravelTable(index: Size, road: Street) {
   live blocks = blocks_of(road)
   live columns = [
-    data_table.column("name", "Between", sortable: false, width: 230, cell_class: "wrap"),
-    data_table.column("meters", "Distance", sortable: false, width: 104),
-    data_table.column("forward", street.heading(road.axis, :forward), sortable: false, width: 104),
-    data_table.column(
-      "backward",
-      street.heading(road.axis, :backward),
-      sortable: false,
-      width: 104,
-    ),
+    data_table.column("name", "Between", sortable: false, cell_class: "wrap"),
+    data_table.column("meters", "Distance", sortable: false),
+    data_table.column("forward", street.heading(road.axis, :forward), sortable: false),
+    data_table.column("backward", street.heading(road.axis, :backward), sortable: false),
   ]
   live table = data_table.table(@blocks, block => "{block.position}", @columns, is_paged: false)
 
