@@ -3,6 +3,7 @@ import test_tabs { BrowserTab, css, open_tab, wait }
 import ./helpers { ask_to_protect, choose, figures, tally }
 import ./rules/findings
 import ./rules/sample
+import ./rules/street { Link, Meters }
 
 with test_tabs
 
@@ -119,8 +120,9 @@ test "a protected run is chosen though the number being typed moves it" {
 
 // The evening has a protected run and a dismissal, and 44 is being typed as Ferry Landing's cycle.
 // That adds a warning above the lists, and takes away two of the chart's runs.
-fn open_half_typed(browser: Str, width: Int) -> BrowserTab {
+fn open_half_typed(browser: Str, width: Int, meters: Meters) -> BrowserTab {
   var town = sample.town()
+  town.set_link(0, 1, Link { ..town.streets[0].stops[1].link, meters })
   helpers.protect(edit town, :evening, "Union Square", "Ferry Landing", 5)
   helpers.protect(edit town, :evening, "Mill Gate", "Union Square", 5)
   town.dismiss(:evening, findings.of_plan(town, :evening).filter(it => it.kind() == :missed))
@@ -153,8 +155,9 @@ fn focused(tab: BrowserTab) -> Text? {
   if tab.count(css(":focus")) == 0 { none } else { tab.name_of(css(":focus")) }
 }
 
-fn expect_same_as_after_enter(press: fn(BrowserTab), width: Int = 1440) {
-  (hasty, patient) = (open_half_typed("hasty", width), open_half_typed("patient", width))
+fn expect_same_as_after_enter(press: fn(BrowserTab), width: Int = 1440, meters: Meters = 450) {
+  hasty = open_half_typed("hasty", width, meters)
+  patient = open_half_typed("patient", width, meters)
   patient.press("enter")
   for tab in [hasty, patient] {
     press(tab)
@@ -185,6 +188,15 @@ test "so is a click in a narrow window, where the outline and the map are below 
   set_time_limit(120s)
   control = each(css(".entry .name", text: "Library"), css(".lamp[data-tip=Library]"))
   expect_same_as_after_enter(tab => tab.click(control), width: 1000)
+}
+
+test "so is a click on a map that's large enough to be dragged" {
+  set_time_limit(120s)
+  expect_same_as_after_enter(
+    tab => tab.click(css(".lamp[data-tip=Library]")),
+    width: 1000,
+    meters: 3000,
+  )
 }
 
 test "so is a drag, of a row or of the edge that closes the field's pane" {
