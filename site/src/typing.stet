@@ -25,18 +25,17 @@ pub fn finish() {
 pub fn watch_presses(page: HTMLElement) {
   page.on_input(_ => @has_unentered_text = true)
   page.on_change(change => (@has_unentered_text, @last_entered_at) = (false, change.time_stamp))
-  page.on_pointerdown(press => follow_row(press), capture: true)
+  page.on_pointerdown(press => hold_pointer(press), capture: true)
   page.on_mousedown(press => keep_focus(press), capture: true)
   page.on_click(click => pass_focus(click), capture: true)
   page.on_click(click => stop_if_gone(click), capture: true)
 }
 
-// The outline ends the typing by itself, before a press gets here, so the row may have moved. If it
-// holds the pointer, it gets the click wherever it is.
-fn follow_row(press: browser.PointerEvent) {
-  pressed = press.target_element else return
-  if @last_entered_at >= press.time_stamp and pressed.closest("[role=treeitem]") is not none {
-    pressed.set_pointer_capture(press.pointer_id)
+// A press on something that can be dragged, such as the outline, has entered the text before it
+// gets here. What was pressed may have moved, but it gets the click if it holds the pointer.
+fn hold_pointer(press: browser.PointerEvent) {
+  if @last_entered_at >= press.time_stamp {
+    press.target_element?.set_pointer_capture(press.pointer_id)
   }
 }
 
