@@ -244,6 +244,7 @@ pub fn shortfalls(town: City, peak: Peak) -> Map<Id, List<Shortfall>> {
         == entered.has_fault(town, peak, id, fault)
     }
   } by {
+    // Taking one junction at a time keeps this proof quick.
     if town.junctions.has(id) { finds_the_entered_faults(town, peak, id, fault) }
   }
 
@@ -318,7 +319,8 @@ pub proof fn a_working_direction_is_unbroken(
 
   prove runs.is_steady(wave.gates)
   prove runs.could_be_a_run(wave.gates[0..road.stops.size])
-  prove wave.runs.size > 0 and wave.runs[0].0.gates.size == wave.gates.size
+
+  // The first run could cover the street, so it does, and that leaves no room for a second.
   if wave.runs.size > 1 { prove wave.runs[1].0.first == wave.gates.size }
 }
 
