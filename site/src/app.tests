@@ -1,5 +1,5 @@
 import test_tabs { css, open_tab, wait }
-import ./helpers { choose, drag_into, figures, windows }
+import ./helpers { choose, drag_into, figures, resize, windows }
 
 with test_tabs
 
@@ -71,8 +71,7 @@ test "a row is regrouped, and that's undone and redone, by the keyboard" {
 
 test "the page fits a phone, even with a long name" {
   tab = open_tab("/")
-  tab.resize(360, 740)
-  wait(1s)
+  resize(tab, 360, 740)
   choose(tab, "Market Cross")
   helpers.enter(tab, "Name", "W".repeat(60))
   helpers.enter(tab, "Own cycle", "50")
@@ -84,8 +83,7 @@ test "the page fits a phone, even with a long name" {
 test "the outline shows names of 30 characters whole, and their rows can still be dragged" {
   set_time_limit(120s)
   tab = open_tab("/")
-  tab.resize(1440, 900)
-  wait(1s)
+  resize(tab, 1440, 900)
   for (from, to) in [
     ("Mill Gate", "Harbor Avenue & Mill Gate Road"),
     ("Canal Bridge", "MEADOWBROOK ROAD & MAIN STREET"),

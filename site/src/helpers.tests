@@ -1,7 +1,27 @@
-import test_tabs { BrowserTab, css }
+import test_tabs { BoundingBox, BrowserTab, css, open_tab, wait }
 import ./rules/city { City, Peak }
 import ./rules/sample
+import ./rules/signal { Light }
 import ./rules/street { Course, Direction, Need, Protected }
+
+// Waits for the page to lay itself out again.
+pub fn resize(tab: BrowserTab, width: Int, height: Int) {
+  tab.resize(width, height)
+  wait(1s)
+}
+
+// All three columns show in this window, and little has to be scrolled to.
+pub fn open_wide() -> BrowserTab {
+  tab = open_tab("/")
+  resize(tab, 1440, 1400)
+  tab
+}
+
+pub fn open_evening(is_wide: Bool = false) -> BrowserTab {
+  tab = if is_wide { open_wide() } else { open_tab("/") }
+  tab.click("Evening")
+  tab
+}
 
 // Returns a row of the outline as its cycle, its offset and its start.
 pub fn figures(tab: BrowserTab, name: Str) -> Text {
@@ -42,6 +62,29 @@ pub fn polygons(tab: BrowserTab, wave: Str, kind: Str) -> List<List<(Int, Int)>>
 }
 
 pub fn whole(number: F64) -> Int { number.round().to_int() else panic("not a number") }
+
+// bounding_boxes fails if nothing matches, but a light may have no amber, or a street no bands.
+pub fn boxes(tab: BrowserTab, selector: Str) -> List<BoundingBox> {
+  if tab.count(css(selector)) == 0 { [] } else { tab.bounding_boxes(css(selector)) }
+}
+
+// Returns the second that's at `x` on a chart of `horizon` seconds.
+pub fn second_at(plot: BoundingBox, x: F64, horizon: Size) -> Int {
+  whole((x - plot.x) * F64(horizon) / plot.width)
+}
+
+// A light is drawn from second `from` until `to`, and `y` pixels down the chart.
+pub data Lit { from: Int, to: Int, y: Int }
+
+// Measures where one row of the chart shows a light.
+pub fn lights_on_screen(tab: BrowserTab, row: Int, light: Light, horizon: Size) -> List<Lit> {
+  plot = tab.bounding_box(css(".plot > svg"))
+  boxes(tab, ".plot > :nth-child({row + 1} of .stop) .bar .lit-{light.name}").map(box => Lit {
+    from: second_at(plot, box.x, horizon),
+    to: second_at(plot, box.x + box.width, horizon),
+    y: whole(box.y + box.height / 2.0 - plot.y),
+  })
+}
 
 // Protects the run between two of the sample's junctions, on whichever street joins them.
 pub fn protect(edit town: City, peak: Peak, from: Str, to: Str, need: Need) {

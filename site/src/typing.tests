@@ -1,6 +1,6 @@
 import json
 import test_tabs { BrowserTab, css, open_tab, wait }
-import ./helpers { ask_to_protect, choose, figures, tally }
+import ./helpers { ask_to_protect, choose, figures, open_evening, resize, tally }
 import ./rules/findings
 import ./rules/sample
 import ./rules/street { Link, Meters }
@@ -20,10 +20,7 @@ fn drag_by_finger(tab: BrowserTab) {
   tab.finger_up()
 }
 
-fn turn_screen(tab: BrowserTab) {
-  tab.resize(800, 1280)
-  wait(1s)
-}
+fn turn_screen(tab: BrowserTab) { resize(tab, 800, 1280) }
 
 test "an offset that's being typed is kept when a finger touches another row of lights" {
   tab = open_tab("/")
@@ -77,21 +74,13 @@ test "the form that protects a run stays filled in when the screen is turned" {
     == ["Harbor Avenue eastbound Mill Gate to Ferry Landing | 35 s Met | 12"]
 }
 
-fn open_evening() -> BrowserTab {
-  tab = open_tab("/")
-  tab.resize(1440, 1400)
-  wait(1s)
-  tab.click("Evening")
-  tab
-}
-
 fn begin_typing(tab: BrowserTab, name: Str, field: Str, text: Str) {
   choose(tab, name)
   tab.type(css("input[aria-label='{field}']"), text)
 }
 
 test "Dismiss all doesn't take a finding that the number being typed brings" {
-  tab = open_evening()
+  tab = open_evening(is_wide: true)
   begin_typing(tab, "Library", "Offset", "60")
   tab.click("Dismiss all")
   expect figures(tab, "Library") == "80 +60 10" and tally(tab) == "1 | 3 findings are dismissed."
@@ -100,7 +89,7 @@ test "Dismiss all doesn't take a finding that the number being typed brings" {
 }
 
 test "Dismiss all works though the number being typed moves it" {
-  tab = open_evening()
+  tab = open_evening(is_wide: true)
   begin_typing(tab, "Mill Gate", "North–south green", "25")
   tab.click("Dismiss all")
   expect tab.value(css("input[aria-label='North–south green']")) == "25"
@@ -110,7 +99,7 @@ test "Dismiss all works though the number being typed moves it" {
 
 test "a protected run is chosen though the number being typed moves it" {
   set_time_limit(120s)
-  tab = open_evening()
+  tab = open_evening(is_wide: true)
   ask_to_protect(tab, "Harbor Avenue", "Eastbound", "Mill Gate", "Union Square", "5")
   begin_typing(tab, "Mill Gate", "North–south green", "25")
   tab.click(css(".protected-runs .note"))
@@ -222,7 +211,7 @@ test "a click on something that the number takes away only enters it" {
     ("Ferry Port", "Own cycle", "110", "[aria-label^='Dismiss Union Square']"),
     ("Union Square", "Own cycle", "70", ".forward .pieces li:first-child button"),
   )
-  tab = open_evening()
+  tab = open_evening(is_wide: true)
   begin_typing(tab, name, field, text)
   press_and_release(tab, css(control))
   expect tab.value(css("input[aria-label='{field}']")) == text
@@ -231,7 +220,7 @@ test "a click on something that the number takes away only enters it" {
 }
 
 test "Undo, which the number being typed enables, takes that number back" {
-  tab = open_evening()
+  tab = open_evening(is_wide: true)
   begin_typing(tab, "Library", "Offset", "60")
   press_and_release(tab, "Undo")
   expect figures(tab, "Library") == "80 +72 22"
@@ -240,7 +229,7 @@ test "Undo, which the number being typed enables, takes that number back" {
 }
 
 test "Redo, which the number being typed disables, leaves the last change listed" {
-  tab = open_evening()
+  tab = open_evening(is_wide: true)
   for step in ["Add district", "Undo"] { tab.click(step) }
   begin_typing(tab, "Library", "Offset", "60")
   press_and_release(tab, "Redo")
@@ -248,7 +237,7 @@ test "Redo, which the number being typed disables, leaves the last change listed
 }
 
 test "Fit the greens starts from the number that's being typed" {
-  tab = open_evening()
+  tab = open_evening(is_wide: true)
   choose(tab, "Mill Gate")
   helpers.enter(tab, "North–south green", "25")
   tab.type(css("input[aria-label='Minimum walk']"), "27")
@@ -257,7 +246,7 @@ test "Fit the greens starts from the number that's being typed" {
 }
 
 test "a protected run is chosen by its icon, though the number being typed changes that icon" {
-  tab = open_evening()
+  tab = open_evening(is_wide: true)
   tab.click("Protect Harbor Avenue eastbound from Mill Gate to Union Square")
   begin_typing(tab, "Mill Gate", "East–west green", "30")
   tab.click(css(".protected-runs .note svg"))
@@ -265,7 +254,7 @@ test "a protected run is chosen by its icon, though the number being typed chang
 }
 
 test "a press that's taken back, by moving off Dismiss all, counts for nothing then or later" {
-  tab = open_evening()
+  tab = open_evening(is_wide: true)
   begin_typing(tab, "Library", "Offset", "60")
   tab.hover("Dismiss all")
   tab.pointer_down()

@@ -1,6 +1,9 @@
 import json
 import test_tabs { BrowserTab, css, open_tab, role, wait }
-import ../helpers { ask_to_protect, drag_into, polygons, rename, show_street, whole, windows }
+import ../helpers {
+  Lit, ask_to_protect, drag_into, lights_on_screen, open_evening, polygons, rename, resize,
+  show_street, whole, windows,
+}
 import ../rules/city { Junction, usual_minimums }
 import ../rules/phases { Minimums }
 import ../rules/plan { Name }
@@ -9,24 +12,12 @@ import ../rules/street { Link }
 
 with test_tabs
 
-// Measures each green light on the screen, as its first second, its last and its y.
-fn green_lights(tab: BrowserTab, horizon: F64) -> List<(Int, Int, Int)> {
-  plot = tab.bounding_box(css(".plot > svg"))
-  var found = List<(Int, Int, Int)>()
-  for row in 1..=tab.count(css(".bar")) {
-    bar = ".plot > :nth-child({row} of .stop) .bar"
-    for at in 1..=tab.count(css("{bar} .lit-green")) {
-      box = tab.bounding_box(css("{bar} :nth-child({at} of .lit-green)"))
-      from = (box.x - plot.x) * horizon / plot.width
-      to = from + box.width * horizon / plot.width
-      found.push((whole(from), whole(to), whole(box.y + box.height / 2.0 - plot.y)))
-    }
-  }
-
-  found
+fn greens_in_every_row(tab: BrowserTab, horizon: Size) -> List<Lit> {
+  rows = List.filled_by(tab.count(css(".bar")), row => row)
+  rows.flat_map(row => lights_on_screen(tab, row, :green, horizon))
 }
 
-fn expect_bands_on_green(tab: BrowserTab, horizon: Int) {
+fn expect_bands_on_green(tab: BrowserTab, horizon: Size) {
   expect_on_green(
     tab,
     polygons(tab, "forward", "band") + polygons(tab, "backward", "band"),
@@ -34,13 +25,14 @@ fn expect_bands_on_green(tab: BrowserTab, horizon: Int) {
   )
 }
 
-fn expect_on_green(tab: BrowserTab, bands: [List<(Int, Int)>], horizon: Int) {
-  lights = green_lights(tab, F64(horizon))
+fn expect_on_green(tab: BrowserTab, bands: [List<(Int, Int)>], horizon: Size) {
+  lights = greens_in_every_row(tab, horizon)
   expect not bands.is_empty()
   for corners in bands {
     for at in 0..corners.size / 2 {
       (from, to) = (max(corners[at].0, 0), min(corners[corners.size - 1 - at].0, horizon))
-      expect from >= to or lights.any(it => it.0 <= from and to <= it.1 and it.2 == corners[at].1)
+      expect from >= to
+        or lights.any(it => it.from <= from and to <= it.to and it.y == corners[at].1)
     }
   }
 }
@@ -51,7 +43,7 @@ test "the lights and the bands are drawn where the timings put them" {
   expect tab.texts(css(".verdict"))
     == ["35 s of every 80 s, through 6 junctions", "28 s of every 80 s, through 6 junctions"]
   expect tab.texts(css(".stop-label small"))[2] == "970 m · 80 s"
-  expect green_lights(tab, 180.0)[..5]
+  expect greens_in_every_row(tab, 180)[..5].map(it => (it.from, it.to, it.y))
     == [(15, 55, 26), (95, 135, 26), (175, 180, 26), (0, 12, 91), (52, 92, 91)]
 
   eastbound = polygons(tab, "forward", "band").map(corners => corners.map(it => it.0))
@@ -118,8 +110,7 @@ fn expect_labels_clear(tab: BrowserTab) {
 
 test "names made of two streets show whole" {
   tab = open_tab("/")
-  tab.resize(1440, 900)
-  wait(1s)
+  resize(tab, 1440, 900)
   rename(tab, "Mill Gate", "Harbor Avenue & Mill Street")
   rename(tab, "Canal Bridge", "Harbor Avenue & Canal Street")
   expect tab.count(css(".last-change li")) == 0
@@ -141,8 +132,7 @@ fn open_crowded(names: [Name], width: Int) -> BrowserTab {
 
   tab = open_tab("/")
   tab.store(:local, "city", json.encode(town))
-  tab.resize(width, 900)
-  wait(1s)
+  resize(tab, width, 900)
   expect tab.texts(css(".stop-label b")) == names
   tab
 }
@@ -179,8 +169,7 @@ test "at any width the longest names leave room for the lights, and show whole w
 
 test "beside long names, the lights, bands, boundaries and cars share one time axis" {
   set_time_limit(120s)
-  tab = open_tab("/")
-  tab.click("Evening")
+  tab = open_evening()
   tab.click("3 min")
   rename(tab, "Canal Bridge", "Harbor Avenue & Canal Street")
   expect_bands_on_green(tab, 180)
@@ -198,8 +187,7 @@ fn choose_run(tab: BrowserTab, ends: Str) { tab.click(css(".protected-runs .note
 
 test "choosing a protected run marks its own window, on green, on its street's chart" {
   set_time_limit(120s)
-  tab = open_tab("/")
-  tab.click("Evening")
+  tab = open_evening()
   tab.click("3 min")
   ask_to_protect(tab, "Orchard Road", "Eastbound", "Orchard Cross", "Infirmary", "17")
   ask_to_protect(tab, "Harbor Avenue", "Westbound", "Market Cross", "Mill Gate", "5")
@@ -226,8 +214,7 @@ test "choosing a protected run marks its own window, on green, on its street's c
 }
 
 test "a protected run with no window gets no mark, and the chart says why" {
-  tab = open_tab("/")
-  tab.click("Evening")
+  tab = open_evening()
   for (road, heading, from, to, why) in [
     (
       "Harbor Avenue",

@@ -1,6 +1,6 @@
 import test_tabs { BrowserTab, css, open_tab, role }
 import ../helpers {
-  choose, dismiss, enter, figures, open_text, pick, protected_runs, tally, windows,
+  choose, dismiss, enter, figures, open_evening, open_text, pick, protected_runs, tally, windows,
 }
 
 with test_tabs
@@ -31,8 +31,7 @@ test "protected runs go into a file, and one whose run is out of order is refuse
 }
 
 test "dismissals go into a file, and an older file opens with none" {
-  tab = open_tab("/")
-  tab.click("Evening")
+  tab = open_evening()
   dismiss(tab, "Station Street northbound")
   pick(tab, "Save to a file")
   pick(tab, "Start an empty city")

@@ -1,5 +1,5 @@
 import test_tabs { BrowserTab, css, open_tab }
-import ../helpers { ask_to_protect, choose, dismiss, enter, tally }
+import ../helpers { ask_to_protect, choose, dismiss, enter, open_evening, tally }
 
 with test_tabs
 
@@ -45,8 +45,7 @@ test "no window crosses a boundary that drifts, even if a longer cycle before it
 }
 
 test "a light that never turns green is the break, and the one after it isn't blamed" {
-  tab = open_tab("/")
-  tab.click("Evening")
+  tab = open_evening()
   helpers.show_street(tab, "Station Street")
   choose(tab, "North Station")
   enter(tab, "East–west green", "80")
@@ -78,12 +77,6 @@ test "a missed protected run comes straight after the phase flags, and leads to 
 }
 
 const all_clear = "No run is broken, and every junction's phases fit."
-
-fn open_evening() -> BrowserTab {
-  tab = open_tab("/")
-  tab.click("Evening")
-  tab
-}
 
 fn notes(tab: BrowserTab) -> List<Text> { tab.texts(css(".findings .note")) }
 

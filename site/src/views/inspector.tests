@@ -1,5 +1,5 @@
 import test_tabs { css, open_tab }
-import ../helpers { choose, enter, figures, windows }
+import ../helpers { choose, enter, figures, open_evening, windows }
 
 with test_tabs
 
@@ -114,8 +114,7 @@ test "deleting a group keeps its junctions, and deleting a junction takes it fro
 }
 
 test "one plan can start as a copy of the other" {
-  tab = open_tab("/")
-  tab.click("Evening")
+  tab = open_evening()
   tab.click("Copy morning")
   expect windows(tab) == ["35 s", "28 s"]
   tab.click("Undo")

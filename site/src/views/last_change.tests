@@ -1,5 +1,7 @@
 import test_tabs { BrowserTab, css, open_tab }
-import ../helpers { ask_to_protect, choose, drag_into, enter, marked_tabs, rename, show_street }
+import ../helpers {
+  ask_to_protect, choose, drag_into, enter, marked_tabs, open_evening, rename, show_street,
+}
 
 with test_tabs
 
@@ -10,12 +12,6 @@ fn listed(tab: BrowserTab) -> List<Text> {
     tone = ["worse", "changed", "better"].filter(it => tab.count(css("{line}.{it}")) == 1).join(" ")
     "{tone} | {tab.texts(css("{line} :is(b, small)")).join(" | ")}"
   })
-}
-
-fn open_evening() -> BrowserTab {
-  tab = open_tab("/")
-  tab.click("Evening")
-  tab
 }
 
 test "a regrouping reports what it broke on both of the junction's streets" {

@@ -1,6 +1,6 @@
 import json
 import test_tabs { BrowserTab, css, open_tab, wait }
-import ../helpers { enter, figures, open_text, pick, windows }
+import ../helpers { enter, figures, open_evening, open_text, open_wide, pick, resize, windows }
 import ../rules/city { City }
 import ../rules/sample
 
@@ -50,8 +50,7 @@ test "the arrow keys move a start, and wrap round the cycle" {
 }
 
 test "a slide lists a finding that it changes, but only ends a dismissal once it's let go" {
-  tab = open_tab("/")
-  tab.click("Evening")
+  tab = open_evening()
   helpers.dismiss(tab, "Orchard Road eastbound")
   helpers.show_street(tab, "Orchard Road")
   point_at_second(tab, "Start of Library", 100.0)
@@ -70,17 +69,11 @@ fn slide_canal_bridge_to_69(tab: BrowserTab) {
   expect figures(tab, "Canal Bridge") == "80 +69 4"
 }
 
-fn resize(tab: BrowserTab, width: Int) {
-  tab.resize(width, 1400)
-  wait(1s)
-}
-
 test "a slide that's cut off by a change of layout is dropped" {
   set_time_limit(120s)
-  tab = open_tab("/")
-  resize(tab, 1440)
+  tab = open_wide()
   slide_canal_bridge_to_69(tab)
-  resize(tab, 1000)
+  resize(tab, 1000, 1400)
   tab.pointer_up()
   expect figures(tab, "Canal Bridge") == "80 +37 52" and windows(tab) == ["35 s", "28 s"]
   expect tab.is_disabled("Undo")
@@ -113,7 +106,7 @@ fn save_elsewhere(tab: BrowserTab, make: fn(edit City)) {
 
 fn cut_off(tab: BrowserTab, cut: Cut) {
   match cut {
-    :new_layout => resize(tab, 1000)
+    :new_layout => resize(tab, 1000, 1400)
     :other_plan => tab.press_in("Evening", "enter")
     :other_street => tab.press_in(css("[role=tab]", text: "Chapel Lane"), "enter")
     :junction_elsewhere => {

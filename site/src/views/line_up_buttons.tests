@@ -1,6 +1,7 @@
 import test_tabs { BrowserTab, css, open_tab }
 import ../helpers {
-  ask_to_protect, choose, drag_into, enter, figures, protected_runs, show_street, windows,
+  ask_to_protect, choose, drag_into, enter, figures, open_evening, protected_runs, show_street,
+  windows,
 }
 
 with test_tabs
@@ -15,8 +16,7 @@ test "lining up mends a run that a regrouping broke" {
 }
 
 test "a north–south street is lined up by its own greens" {
-  tab = open_tab("/")
-  tab.click("Evening")
+  tab = open_evening()
   show_street(tab, "Station Street")
   tab.click("Northbound")
   expect windows(tab)[1] == "26 s"
@@ -109,8 +109,7 @@ fn starts(tab: BrowserTab) -> List<Text> { tab.texts(css(".entry .start")) }
 fn standings(tab: BrowserTab) -> List<Text> { tab.texts(css(".standing :is(strong, .badge)")) }
 
 fn open_protected() -> BrowserTab {
-  tab = open_tab("/")
-  tab.click("Evening")
+  tab = open_evening()
   tab.click("Protect Harbor Avenue westbound from Union Square to Mill Gate")
   show_street(tab, "Station Street")
   tab.click("Protect Station Street southbound from North Station to South Quay")

@@ -1,6 +1,6 @@
 import json
 import test_tabs { BrowserTab, css, open_blank_tab, wait }
-import ../helpers
+import ../helpers { resize }
 import ../rules/city { City, Junction }
 import ../rules/phases { Greens, Minimums }
 import ../rules/sample
@@ -47,8 +47,7 @@ test "every number field shows its largest value whole, in any window from 390 p
   tab.visit("/")
   helpers.choose(tab, "Mill Gate")
   for width in [390, 480, 600, 641, 700, 760, 1119, 1920, 1440, 1360, 1280, 1200, 1120] {
-    tab.resize(width, 2400)
-    wait(1s)
+    resize(tab, width, 2400)
     expect_whole_numbers(tab)
   }
 

@@ -1,15 +1,11 @@
 import test_tabs { BrowserTab, css, open_tab }
-import ../helpers { ask_to_protect, choose, enter, marked_tabs, protected_runs, show_street }
+import ../helpers {
+  ask_to_protect, choose, enter, marked_tabs, open_evening, protected_runs, show_street,
+}
 
 with test_tabs
 
 const orchard = "Orchard Road eastbound from Orchard Cross to Infirmary"
-
-fn open_evening() -> BrowserTab {
-  tab = open_tab("/")
-  tab.click("Evening")
-  tab
-}
 
 test "a picked run is listed in its own plan, with its width and its need, as met or missed" {
   tab = open_evening()

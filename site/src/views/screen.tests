@@ -2,7 +2,7 @@
 import json
 import random
 import test_tabs { BoundingBox, BrowserTab, css, open_tab }
-import ../helpers { figures, polygons, whole }
+import ../helpers { boxes, figures, lights_on_screen, polygons, second_at, whole }
 import ../rules/city { City, Junction, Peak }
 import ../rules/phases { Amber, Axis, Cycle, Green, Greens, Minimums }
 import ../rules/plan { Node, Offset }
@@ -83,19 +83,12 @@ fn Entry.lights(self, axis: Axis, from: Int, to: Int) -> List<Light> {
   List.filled_by(to - from, at => seconds[(from + at - @start()).floor_mod(@cycle)])
 }
 
-// bounding_boxes fails if nothing matches, but a light may have no amber, or a street no bands.
-fn measure(tab: BrowserTab, selector: Str) -> List<BoundingBox> {
-  if tab.count(css(selector)) == 0 { [] } else { tab.bounding_boxes(css(selector)) }
-}
-
-// Measures a row of the chart, and returns the light that covers each second.
-fn lights_on_screen(tab: BrowserTab, row: Int, horizon: Size) -> List<Light?> {
-  plot = tab.bounding_box(css(".plot > svg"))
+// No two lights of a row may cover the same second.
+fn light_in_each_second(tab: BrowserTab, row: Int, horizon: Size) -> List<Light?> {
   var seconds = List<Light?>.filled(horizon, none)
   for light in Light.all {
-    for box in measure(tab, ".plot > :nth-child({row + 1} of .stop) .lit-{light.name}") {
-      from = (box.x - plot.x) * F64(horizon) / plot.width
-      for second in whole(from)..whole(from + box.width * F64(horizon) / plot.width) {
+    for lit in lights_on_screen(tab, row, light, horizon) {
+      for second in lit.from..lit.to {
         expect seconds[second] is none
         seconds[second] = light
       }
@@ -108,7 +101,7 @@ fn lights_on_screen(tab: BrowserTab, row: Int, horizon: Size) -> List<Light?> {
 // Each number on the axis is the second that it stands under.
 fn expect_time_axis(tab: BrowserTab, horizon: Size) {
   plot = tab.bounding_box(css(".plot > svg"))
-  seconds = measure(tab, ".tick").map(it => whole((it.x - plot.x) * F64(horizon) / plot.width))
+  seconds = boxes(tab, ".tick").map(it => second_at(plot, it.x, horizon))
   expect seconds.last() == horizon and tab.texts(css(".tick")) == seconds.map(it => "{it}")
 }
 
@@ -119,11 +112,11 @@ data Crossing { row: Int, from: Int, to: Int }
 fn bands(tab: BrowserTab, direction: Direction, kind: Str, horizon: Size) -> List<List<Crossing>> {
   plot = tab.bounding_box(css(".plot > svg"))
   levels = tab.bounding_boxes(css(".bar")).map(it => whole(it.y + it.height / 2.0 - plot.y))
-  boxes = measure(tab, "g.{direction.name} .{kind}")
+  outlines = boxes(tab, "g.{direction.name} .{kind}")
   var found = List<List<Crossing>>()
   for index, corners in polygons(tab, direction.name, kind) {
-    (box, last) = (boxes[index], corners.size / 2 - 1)
-    edges = [box.x, box.x + box.width].map(x => whole((x - plot.x) * F64(horizon) / plot.width))
+    (box, last) = (outlines[index], corners.size / 2 - 1)
+    edges = [box.x, box.x + box.width].map(x => second_at(plot, x, horizon))
     expect edges == [corners[0].0, corners[last + 1].0]
     expect [whole(box.y - plot.y), whole(box.y + box.height - plot.y)]
       == [corners[0].1, corners[last].1].sorted()
@@ -250,7 +243,7 @@ fn expect_boundaries(tab: BrowserTab, entries: [Entry]) {
 }
 
 fn heights(tab: BrowserTab, selector: Str) -> List<(Int, Int)> {
-  measure(tab, selector).map(it => (whole(it.y), whole(it.y + it.height)))
+  boxes(tab, selector).map(it => (whole(it.y), whole(it.y + it.height)))
 }
 
 // Each break that the rules found is on its direction's card and on the map, and each stop is in
@@ -305,7 +298,8 @@ fn expect_page_as_entered(
   expect_time_axis(tab, horizon)
   for row, entry in entries {
     expect figures(tab, "Pier {row}") == "{entry.cycle} +{entry.offset} {entry.start()}"
-    expect lights_on_screen(tab, row, horizon) == entry.lights(axis, 0, horizon).map(it => some(it))
+    expect light_in_each_second(tab, row, horizon)
+      == entry.lights(axis, 0, horizon).map(it => some(it))
   }
 
   expect_flags(tab, entries)

@@ -1,5 +1,5 @@
 import test_tabs { css, open_tab, wait }
-import ../helpers { enter, windows }
+import ../helpers { enter, open_wide, resize, windows }
 
 with test_tabs
 
@@ -21,9 +21,7 @@ test "a distance changes the speeds and the chart's scale, but no window" {
 
 test "no digit of a distance or a time is cut off" {
   set_time_limit(120s)
-  tab = open_tab("/")
-  tab.resize(1440, 1400)
-  wait(1s)
+  tab = open_wide()
   expect not tab.overflows_horizontally(css(".travel input"))
   for (field, text) in [
     ("Distance", "9999"), ("Eastbound time", "999"), ("Westbound time", "999"),
@@ -32,8 +30,7 @@ test "no digit of a distance or a time is cut off" {
   }
 
   for width in [1440, 1120, 390] {
-    tab.resize(width, 1400)
-    wait(1s)
+    resize(tab, width, 1400)
     if width == 390 { tab.click("Distances and travel times") }
     expect tab.value(css("input[aria-label='Distance, Mill Gate – Canal Bridge']")) == "9999"
     expect not tab.overflows_horizontally(css(".travel, .travel input"))
