@@ -45,6 +45,21 @@ pub fn enter(tab: BrowserTab, field: Str, text: Str) {
   tab.press("enter")
 }
 
+// Leaves the text in its field, without pressing Enter.
+pub fn begin_typing(tab: BrowserTab, name: Str, field: Str, text: Str) {
+  choose(tab, name)
+  tab.type(css("input[aria-label='{field}']"), text)
+}
+
+pub const orchard_road: List<Text> = ["Elm School", "Orchard Cross", "Library", "Infirmary"]
+
+pub fn enter_along_orchard_road(tab: BrowserTab, field: Str, numbers: [Int]) {
+  for at, name in orchard_road {
+    choose(tab, name)
+    enter(tab, field, "{numbers[at]}")
+  }
+}
+
 pub fn rename(tab: BrowserTab, from: Str, to: Str) {
   choose(tab, from)
   enter(tab, "Name", to)

@@ -1,6 +1,6 @@
 import json
 import test_tabs { BrowserTab, css, open_tab, wait }
-import ./helpers { ask_to_protect, choose, figures, open_evening, resize, tally }
+import ./helpers { ask_to_protect, begin_typing, choose, figures, open_evening, resize, tally }
 import ./rules/findings
 import ./rules/sample
 import ./rules/street { Link, Meters }
@@ -72,11 +72,6 @@ test "the form that protects a run stays filled in when the screen is turned" {
   tab.click("Protect")
   expect helpers.protected_runs(tab)
     == ["Harbor Avenue eastbound Mill Gate to Ferry Landing | 35 s Met | 12"]
-}
-
-fn begin_typing(tab: BrowserTab, name: Str, field: Str, text: Str) {
-  choose(tab, name)
-  tab.type(css("input[aria-label='{field}']"), text)
 }
 
 test "Dismiss all doesn't take a finding that the number being typed brings" {

@@ -1,8 +1,5 @@
 import test_tabs { BrowserTab, css, open_tab }
-import ../helpers {
-  ask_to_protect, choose, drag_into, enter, figures, open_evening, protected_runs, show_street,
-  windows,
-}
+import ../helpers { ask_to_protect, choose, drag_into, enter, enter_along_orchard_road, figures, open_evening, protected_runs, show_street, windows }
 
 with test_tabs
 
@@ -57,15 +54,6 @@ test "lining up a direction doesn't break its run through a double cycle" {
   expect windows(tab)[0] == "5 s"
   tab.click("Eastbound")
   expect windows(tab)[0] == "5 s" and tab.count(css(".toasts", showing: "Regroup")) == 0
-}
-
-const orchard_road: List<Text> = ["Elm School", "Orchard Cross", "Library", "Infirmary"]
-
-fn enter_along_orchard_road(tab: BrowserTab, field: Str, numbers: [Int]) {
-  for at, name in orchard_road {
-    choose(tab, name)
-    enter(tab, field, "{numbers[at]}")
-  }
 }
 
 // All four go into 180, though the first three don't go into 90.
