@@ -1,12 +1,15 @@
-import ./helpers { protect }
 import ./rules/city { Junction, usual_minimums }
 import ./rules/phases { Axis, Greens, Minimums }
 import ./rules/plan { Id, Name }
 import ./rules/runs { Ending }
 import ./rules/sample
 import ./rules/street { Link }
+import ./rules/towns { Pier, protect, quay }
 
 const sample_town = sample.town()
+
+// Its junctions have the same ids as the sample's, and none of their names.
+fn other_city(size: Size = 12) -> City { quay(List.filled(size, Pier {})) }
 
 // An edit's numbers pick what it's made to, and the values that it sets.
 data Edit { kind: Kind, target: u8, first: u8, second: u8 }
@@ -200,15 +203,7 @@ test "a street isn't taken for another of the same name, or for one in another c
   fewer.remove_street(0)
   expect between(twins, fewer, :evening).is_empty()
   expect between(sample_town, fewer, :evening).is_empty()
-
-  var other = City()
-  index = other.add_street("High Street", :east_west)
-  for at in 0..6 {
-    id = other.add_junction(Junction { name: "Corner {at}", minimums: usual_minimums })
-    other.join(index, at, id)
-  }
-
-  expect between(sample_town, other, :evening).is_empty()
+  expect between(sample_town, other_city(size: 6), :evening).is_empty()
 }
 
 const few_names: List<Name> = ["Harbor Avenue", "Station Street", "Mill Gate"]
@@ -278,18 +273,6 @@ test "mending one of two short greens doesn't list the other as new" {
   after.change_plan(:evening, it => it.set_greens(mill, Greens { east_west: 15, north_south: 2 }))
   expect on_phases(before, after, :evening).is_empty()
   expect on_phases(after, before, :evening).map(it => it.outcome) == ["Green under its minimum"]
-}
-
-// Its junctions have the same ids as the sample's, and none of their names.
-fn other_city() -> City {
-  var other = City()
-  index = other.add_street("High Street", :east_west)
-  for at in 0..12 {
-    id = other.add_junction(Junction { name: "Corner {at}", minimums: usual_minimums })
-    other.join(index, at, id)
-  }
-
-  other
 }
 
 test "opening another city doesn't mend Elm School under another name" {

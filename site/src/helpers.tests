@@ -1,8 +1,6 @@
+// Steps and questions for the page's tests. The cities that tests share are in rules/towns.tests.
 import test_tabs { BoundingBox, BrowserTab, css, open_tab, wait }
-import ./rules/city { City, Peak }
-import ./rules/sample
 import ./rules/signal { Light }
-import ./rules/street { Course, Direction, Need, Protected }
 
 // Waits for the page to lay itself out again.
 pub fn resize(tab: BrowserTab, width: Int, height: Int) {
@@ -98,15 +96,6 @@ pub fn lights_on_screen(tab: BrowserTab, row: Int, light: Light, horizon: Size) 
     from: second_at(plot, box.x, horizon),
     to: second_at(plot, box.x + box.width, horizon),
     y: whole(box.y + box.height / 2.0 - plot.y),
-  })
-}
-
-// Protects the run between two of the sample's junctions, on whichever street joins them.
-pub fn protect(edit town: City, peak: Peak, from: Str, to: Str, need: Need) {
-  (first, last) = (sample.id_of(town, from), sample.id_of(town, to))
-  index = town.streets.find_where(it => it.has(first) and it.has(last)) else panic("no street")
-  expect Direction.all.any(direction => {
-    town.protect(index, Protected { course: Course { peak, direction, first, last }, need })
   })
 }
 

@@ -4,6 +4,7 @@ import ./helpers { ask_to_protect, begin_typing, choose, figures, open_evening, 
 import ./rules/findings
 import ./rules/sample
 import ./rules/street { Link, Meters }
+import ./rules/towns { protect }
 
 with test_tabs
 
@@ -107,8 +108,8 @@ test "a protected run is chosen though the number being typed moves it" {
 fn open_half_typed(browser: Str, width: Int, meters: Meters) -> BrowserTab {
   var town = sample.town()
   town.set_link(0, 1, Link { ..town.streets[0].stops[1].link, meters })
-  helpers.protect(edit town, :evening, "Union Square", "Ferry Landing", 5)
-  helpers.protect(edit town, :evening, "Mill Gate", "Union Square", 5)
+  protect(edit town, :evening, "Union Square", "Ferry Landing", 5)
+  protect(edit town, :evening, "Mill Gate", "Union Square", 5)
   town.dismiss(:evening, findings.of_plan(town, :evening).filter(it => it.kind() == :missed))
   tab = test_tabs.open_blank_tab(browser: browser)
   tab.resize(width, 2600)

@@ -1,4 +1,4 @@
-import ../helpers { protect }
+import ./towns { protect }
 import ./line_up
 import ./retiming
 import ./sample { id_of }

@@ -1,4 +1,4 @@
-import ../helpers { protect }
+import ./towns { protect }
 import ../words
 import ./city { Junction, usual_minimums }
 import ./phases { Greens, Minimums }

@@ -1,54 +1,46 @@
-import ../helpers { protect }
 import ./city { Junction, usual_minimums }
 import ./phases { Cycle, Greens, Minimums }
 import ./sample
 import ./street { Direction, Link }
+import ./towns { Pier, protect, quay }
 
-fn figures(town: City, peak: Peak) -> List<(Int, Bool)> {
+fn widths_and_verdicts(town: City, peak: Peak) -> List<(Int, Bool)> {
   standings(town, peak).map(it => (Int(it.width()), it.is_met()))
 }
 
 test "a run is measured through its own junctions, and is 0 where they drift" {
   var town = sample.town()
   protect(edit town, :evening, "Orchard Cross", "Infirmary", 16)
-  expect figures(town, :evening) == [(16, true)]
+  expect widths_and_verdicts(town, :evening) == [(16, true)]
   protect(edit town, :evening, "Orchard Cross", "Infirmary", 17)
   protect(edit town, :evening, "Union Square", "Chapel Corner", 1)
-  expect figures(town, :evening) == [(0, false), (16, false)]
-  expect figures(town, :morning).is_empty()
+  expect widths_and_verdicts(town, :evening) == [(0, false), (16, false)]
+  expect widths_and_verdicts(town, :morning).is_empty()
 }
 
-// Each light starts at its offset, with its green, and has no amber. It's 10 seconds from the last.
-fn quay(lights: [(Cycle, Int, Int)]) -> City {
-  var town = City()
-  index = town.add_street("Quay", :east_west)
-  for at, (cycle, offset, green) in lights {
-    minimums = Minimums { ..usual_minimums, amber: 0 }
-    id = town.add_junction(Junction { name: "Pier {at}", minimums })
-    town.join(index, at, id)
-    town.set_link(index, at, Link { forward: 10, backward: 10 })
-    town.change_plan(:morning, it => {
-      it.set_cycle(id, cycle)
-      it.set_offset(id, offset)
-      it.set_greens(id, Greens { east_west: green, north_south: 1 })
-    })
+// The light starts at its offset, with its green, and has no amber. It's 10 seconds from the last.
+fn pier(cycle: Cycle, offset: Int, green: Int) -> Pier {
+  Pier {
+    cycle,
+    offset,
+    greens: Greens { east_west: green, north_south: 1 },
+    minimums: Minimums { ..usual_minimums, amber: 0 },
+    link: Link { forward: 10, backward: 10 },
   }
-
-  town
 }
 
 test "cycles keep in step if no neighbors drift and all go into the longest" {
   (cycles, width) = each(([60, 30, 90, 180], 12), ([60, 30, 90, 90], 0), ([120, 40, 60, 120], 0))
-  var town = quay(List.filled_by(4, at => (Cycle(cycles[at]), 10 * at, 12)))
+  var town = quay(List.filled_by(4, at => pier(Cycle(cycles[at]), 10 * at, 12)))
   protect(edit town, :morning, "Pier 0", "Pier 3", 12)
-  expect figures(town, :morning) == [(width, width == 12)]
+  expect widths_and_verdicts(town, :morning) == [(width, width == 12)]
 }
 
 test "lights that are always green meet a need that's longer than their cycle" {
-  var town = quay([(40, 0, 40), (20, 7, 20), (40, 0, 39)])
+  var town = quay([pier(40, 0, 40), pier(20, 7, 20), pier(40, 0, 39)])
   protect(edit town, :morning, "Pier 0", "Pier 1", 240)
   protect(edit town, :morning, "Pier 0", "Pier 2", 40)
-  expect figures(town, :morning) == [(40, true), (39, false)]
+  expect widths_and_verdicts(town, :morning) == [(40, true), (39, false)]
 }
 
 type Seconds = Int where 1 <= it <= 60
@@ -68,7 +60,7 @@ test "a run is met just when cars can be sent through it for as long as it needs
   skipped = if lights.size > 2 { 1 } else { 0 }
   met = if direction == :forward { lights[skipped..] } else { lights.reversed()[skipped..] }
   ends = if direction == :forward { names } else { names.reversed() }
-  var town = quay(lights)
+  var town = quay(lights.map(((cycle, offset, green)) => pier(cycle, offset, green)))
   protect(edit town, :morning, ends[skipped], ends[ends.size - 1], need)
 
   longest = met.map(it => it.0).max() else 1
@@ -87,5 +79,5 @@ test "a run is met just when cars can be sent through it for as long as it needs
     if is_steady { widest = max(widest, streak) }
   }
 
-  expect figures(town, :morning) == [(min(widest, longest), widest >= need)]
+  expect widths_and_verdicts(town, :morning) == [(min(widest, longest), widest >= need)]
 }

@@ -1,4 +1,4 @@
-import ../helpers { protect }
+import ./towns { protect }
 import ./phases { Cycle, Greens }
 import ./sample { id_of }
 import ./street { Course, Direction }
@@ -13,7 +13,7 @@ fn widths(town: City, peak: Peak) -> List<Int> {
   protection.standings(town, peak).map(it => Int(it.width()))
 }
 
-fn windows(town: City, peak: Peak, index: Size) -> List<Int> {
+fn unbroken_widths(town: City, peak: Peak, index: Size) -> List<Int> {
   survey.of_street(town, peak, town.streets[index]).waves
     .map(wave => wave.unbroken_run()?.window.width else 0)
 }
@@ -33,7 +33,7 @@ test "ties chain from one protected run to the next, and nothing else moves" {
   protect(edit town, :evening, "North Station", "South Quay", 26)
   protect(edit town, :evening, "Union Square", "Mill Gate", 32)
   expect line_up_street(edit town, :evening, orchard, :one_way(:forward)) is none
-  expect windows(town, :evening, orchard)[0] == 32 and widths(town, :evening) == [32, 26]
+  expect unbroken_widths(town, :evening, orchard)[0] == 32 and widths(town, :evening) == [32, 26]
   expect starts(town, :evening, ["Orchard Cross", "North Station", "Market Cross", "South Quay"])
     == [37, 15, 75, 29]
   expect starts(town, :evening, ["Mill Gate", "Canal Bridge", "Union Square"]) == [74, 34, 34]
@@ -54,9 +54,9 @@ test "a missed run ties nothing, and nor does one in the other plan" {
 test "one way leaves the other way its need, and both ways is refused if it wouldn't" {
   var town = sample.town()
   protect(edit town, :morning, "Elm School", "Infirmary", 20)
-  expect windows(town, :morning, orchard) == [26, 5]
+  expect unbroken_widths(town, :morning, orchard) == [26, 5]
   expect line_up_street(edit town, :morning, orchard, :one_way(:backward)) is none
-  expect windows(town, :morning, orchard) == [20, 11]
+  expect unbroken_widths(town, :morning, orchard) == [20, 11]
 
   before = copy town
   refusal = line_up_street(edit town, :morning, orchard, :both_ways)
@@ -84,7 +84,8 @@ test "junctions of the street that are tied to each other keep their spacing" {
   expect line_up_street(edit town, :evening, orchard, :one_way(:forward)) is none
   [cross, infirmary] = starts(town, :evening, ["Orchard Cross", "Infirmary"]) else panic("two")
   expect (infirmary - cross).floor_mod(80) == 6
-  expect windows(town, :evening, orchard)[0] == 16 and widths(town, :evening) == [26, 26, 16]
+  expect unbroken_widths(town, :evening, orchard)[0] == 16
+    and widths(town, :evening) == [26, 26, 16]
 }
 
 test "where ties leave no window, just the runs that make them are named" {

@@ -1,7 +1,7 @@
 import ./phases { Cycle, Greens }
 import ./sample { id_of }
 
-fn windows(town: City, peak: Peak, index: Size) -> List<(Int, Int)?> {
+fn unbroken_windows(town: City, peak: Peak, index: Size) -> List<(Int, Int)?> {
   of_street(town, peak, town.streets[index]).waves.map(wave => {
     run = try wave.unbroken_run()
     some((run.window.from, Int(run.window.width)))
@@ -11,7 +11,7 @@ fn windows(town: City, peak: Peak, index: Size) -> List<(Int, Int)?> {
 test "Harbor Avenue has a window each way in the morning" {
   // Eastbound, Union Square opens last, at 19, and Market Cross closes first, at 54.
   // Westbound, Market Cross opens last, at 60, and Ferry Landing closes first, at 88.
-  expect windows(sample.town(), :morning, 0) == [some((19, 35)), some((60, 28))]
+  expect unbroken_windows(sample.town(), :morning, 0) == [some((19, 35)), some((60, 28))]
 }
 
 test "moving Market Cross to Old Town breaks that, and leaves its pedestrians short" {
@@ -20,7 +20,7 @@ test "moving Market Cross to Old Town breaks that, and leaves its pedestrians sh
   expect shortfalls(town, :morning).keys() == [id_of(town, "Elm School")]
 
   town.change_plan(:morning, timing => { timing.move(market, old_town) })
-  expect windows(town, :morning, 0) == [none, none]
+  expect unbroken_windows(town, :morning, 0) == [none, none]
   expect of_street(town, :morning, town.streets[0]).boundaries.map(it => it.0) == [2, 3]
   expect shortfalls(town, :morning).get(market) is some([:cycle_too_short(62)])
   expect shortfalls(town, :evening).is_empty()

@@ -1,5 +1,8 @@
 import test_tabs { BrowserTab, css, open_tab }
-import ../helpers { ask_to_protect, choose, drag_into, enter, enter_along_orchard_road, figures, open_evening, protected_runs, show_street, windows }
+import ../helpers {
+  ask_to_protect, choose, drag_into, enter, enter_along_orchard_road, figures, open_evening,
+  protected_runs, show_street, windows,
+}
 
 with test_tabs
 

@@ -5,6 +5,7 @@ import ../rules/city { City, Junction }
 import ../rules/phases { Greens, Minimums }
 import ../rules/sample
 import ../rules/street { Link }
+import ../rules/towns
 
 with test_tabs
 
@@ -24,7 +25,7 @@ fn largest_town() -> City {
 
   travel = Measure.travel.most
   town.set_link(0, 1, Link { meters: Measure.distance.most, forward: travel, backward: travel })
-  helpers.protect(edit town, :morning, "Mill Gate", "Union Square", Measure.need.most)
+  towns.protect(edit town, :morning, "Mill Gate", "Union Square", Measure.need.most)
   town
 }
 

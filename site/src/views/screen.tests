@@ -10,6 +10,7 @@ import ../rules/runs { Run }
 import ../rules/signal { Light }
 import ../rules/street { Direction, Link, Travel }
 import ../rules/survey { Wave }
+import ../rules/towns { Pier, quay }
 import ../rules/window { Gate }
 
 with test_tabs
@@ -28,30 +29,24 @@ data Entry {
   travel: (Travel, Travel) = (25, 31),
 }
 
-// The other plan keeps its defaults, so a view that reads the wrong one is noticed.
-fn town_of(peak: Peak, axis: Axis, entries: [Entry]) -> City {
-  var town = City()
-  index = town.add_street("Quay", axis)
-  (district, corridor) = (1, 2)
+fn Entry.pier(self) -> Pier {
+  Pier {
+    cycle: @cycle,
+    offset: @offset,
+    greens: Greens { east_west: @greens.0, north_south: @greens.1 },
+    minimums: Minimums { ..least, amber: @amber },
+    link: Link { forward: @travel.0, backward: @travel.1 },
+  }
+}
+
+fn put_in_a_corridor(edit town: City, peak: Peak) {
+  (district, junctions) = (town.unused_id(), town.junctions.keys())
+  corridor = district + 1
   town.change_plan(peak, it => {
     it.add(district, Node { role: :district("Port"), offset: district_offset })
     it.add(corridor, Node { role: :corridor("Docks"), parent: district, offset: corridor_offset })
+    for id in junctions { it.move(id, corridor) }
   })
-
-  for at, entry in entries {
-    minimums = Minimums { ..least, amber: entry.amber }
-    id = town.add_junction(Junction { name: "Pier {at}", minimums })
-    town.join(index, at, id)
-    town.set_link(index, at, Link { forward: entry.travel.0, backward: entry.travel.1 })
-    town.change_plan(peak, it => {
-      it.move(id, corridor)
-      it.set_cycle(id, entry.cycle)
-      it.set_offset(id, entry.offset)
-      it.set_greens(id, Greens { east_west: entry.greens.0, north_south: entry.greens.1 })
-    })
-  }
-
-  town
 }
 
 fn Entry.start(self) -> Int { (district_offset + corridor_offset + @offset) % @cycle }
@@ -290,7 +285,8 @@ fn expect_page_as_entered(
   minutes: Size,
   peak: Peak = :morning,
 ) {
-  town = town_of(peak, axis, entries)
+  var town = quay(entries.map(it => it.pier()), peak: peak, axis: axis)
+  put_in_a_corridor(edit town, peak)
   tab.store(:local, "city", json.encode(town))
   tab.click(css("[role=tab]", showing: peak.label))
   tab.click("{minutes} min")
