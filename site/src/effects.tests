@@ -1,9 +1,9 @@
 import ./rules/city { Junction, usual_minimums }
+import ./rules/edits { Edit }
 import ./rules/phases { Axis, Greens, Minimums }
 import ./rules/plan { Id, Name }
 import ./rules/runs { Ending }
 import ./rules/sample
-import ./rules/street { Link }
 import ./rules/towns { Pier, protect, quay }
 
 const sample_town = sample.town()
@@ -11,67 +11,11 @@ const sample_town = sample.town()
 // Its junctions have the same ids as the sample's, and none of their names.
 fn other_city(size: Size = 12) -> City { quay(List.filled(size, Pier {})) }
 
-// An edit's numbers pick what it's made to, and the values that it sets.
-data Edit { kind: Kind, target: u8, first: u8, second: u8 }
-type Edits = List<Edit> where it.size <= 12
+type TimingOrStreetEdit = Edit
+  where it.kind is :regroup | :set_offset | :set_cycle | :set_greens | :set_amber | :set_travel
+    | :add_junction | :cross | :leave | :delete_junction | :add_street | :delete_street
 
-type Kind =
-  | regroup
-  | set_offset
-  | set_cycle
-  | set_greens
-  | set_amber
-  | set_travel
-  | add_junction
-  | cross
-  | leave
-  | delete_junction
-  | add_street
-  | delete_street
-
-fn pick(ids: [Id], number: u8) -> Id { ids[Int(number) % ids.size] }
-
-fn apply(edit town: City, peak: Peak, change: Edit) {
-  if town.junctions.size == 0 or town.streets.is_empty() { return }
-
-  (first, second) = (Int(change.first), Int(change.second))
-  nodes = town.plan(peak).nodes.keys()
-  (node, junction) = (pick(nodes, change.target), pick(town.junctions.keys(), change.target))
-  index = first % town.streets.size
-  stops = town.streets[index].stops.size
-  match change.kind {
-    :regroup => {
-      group = pick(nodes.filter(id => not town.junctions.has(id)), change.first)
-      town.change_plan(peak, it => { it.move(node, group) })
-    }
-    :set_offset => town.change_plan(peak, it => it.set_offset(node, first))
-    :set_cycle => town.change_plan(peak, it => it.set_cycle(node, 40 + first % 4 * 20))
-    :set_greens => {
-      greens = Greens { east_west: 1 + first % 60, north_south: 1 + second % 40 }
-      town.change_plan(peak, it => it.set_greens(junction, greens))
-    }
-    :set_amber => {
-      minimums = Minimums { ..usual_minimums, amber: first % 10 }
-      town.set_junction(junction, Junction { name: town.name_of(peak, junction), minimums })
-    }
-    :set_travel => if stops > 0 {
-      link = Link { forward: 1 + first, backward: 1 + second }
-      town.set_link(index, Int(change.target) % stops, link)
-    }
-    :add_junction => {
-      added = Junction { name: "Junction {town.unused_id()}", minimums: usual_minimums }
-      id = town.add_junction(added, junction)
-      town.join(index, second % (stops + 1), id)
-    }
-    :cross => town.join(index, second % (stops + 1), junction)
-    :leave => town.leave(index, junction)
-    :delete_junction => town.remove_junction(junction)
-    :add_street => if not town.streets.any(it => it.name == "Street {first}") {
-      _ = town.add_street("Street {first}", town.streets[index].axis)
-    }
-    :delete_street => town.remove_street(index)
-  }
-}
+type Edits = List<TimingOrStreetEdit> where it.size <= 12
 
 // The model knows streets and junctions by their names, which the edits above keep unique.
 data ModelRun { from: Text, to: Text, names: List<Text>, seconds: Int, ending: Ending }
@@ -164,7 +108,7 @@ test "whatever the edit, the list has each run that it changed" (peak: Peak, cha
   var town = copy sample_town
   for change in changes {
     before = copy town
-    apply(edit town, peak, change)
+    change.make(edit town, peak)
     expect lines_on_runs(before, town, peak) == model_lines(before, town, peak)
   }
 }
@@ -191,7 +135,7 @@ test "opening another save of a city lists each run that differs" (peak: Peak, c
   var town = copy sample_town
 
   // A new street through a deleted one's junctions can't be told from that street renamed.
-  for change in changes.filter(it => it.kind != :cross) { apply(edit town, peak, change) }
+  for change in changes.filter(it => it.kind != :cross) { change.make(edit town, peak) }
   expect lines_on_runs(sample_town, town, peak) == model_lines(sample_town, town, peak)
   expect lines_on_runs(town, sample_town, peak) == model_lines(town, sample_town, peak)
 }
@@ -236,7 +180,7 @@ fn name_at(picks: [u8?], turn: Int) -> Name? {
 
 test "a change to names alone lists nothing" (peak: Peak, changes: Edits, picks: List<u8?>) {
   var town = copy sample_town
-  for change in changes { apply(edit town, peak, change) }
+  for change in changes { change.make(edit town, peak) }
   expect between(town, renamed(town, picks), peak).is_empty()
 }
 
@@ -248,7 +192,7 @@ test "names make no difference to what an edit lists" (
   var town = copy sample_town
   for change in changes {
     before = copy town
-    apply(edit town, peak, change)
+    change.make(edit town, peak)
     expect between(renamed(before, picks), renamed(town, picks), peak).map(it => it.tone)
       == between(before, town, peak).map(it => it.tone)
   }
@@ -311,7 +255,7 @@ test "whatever the edit or the file, a junction is listed for each new fault, or
   var town = copy sample_town
   for change in changes {
     before = copy town
-    apply(edit town, peak, change)
+    change.make(edit town, peak)
     expect_lines_on_phases(before, town, peak)
   }
 
@@ -349,7 +293,7 @@ test "whatever the edit, each protected run that's missed, met or gone is listed
   var town = protected_town()
   for change in changes {
     before = copy town
-    apply(edit town, peak, change)
+    change.make(edit town, peak)
     later = model_protected(town)
     var lines = List<Effect>()
     for (plan, subject), (ends, was) in model_protected(before) {

@@ -1,4 +1,5 @@
 import ./towns { protect }
+import ./edits { Edit, Made }
 import ./line_up
 import ./retiming
 import ./sample { id_of }
@@ -160,69 +161,45 @@ fn is_same_run(one: ModelRun, other: ModelRun) -> Bool {
   ModelRun { ..one, need: other.need } == other
 }
 
-type Pick = Int where 0 <= it <= 59
+// These may change a protected run, or could be thought to.
+type RunEdit = Edit
+  where it.kind is :protect | :unprotect | :add_junction | :leave | :delete_junction
+    | :delete_street | :copy_plan
 
-type Step =
-  | protect(peak: Peak, direction: Direction, first: Pick, last: Pick, need: Pick)
-  | unprotect(Pick)
-  | add_junction(Pick)
-  | leave(Pick)
-  | delete_junction(Pick)
-  | delete_street
-  | copy_plan(Peak)
-
-fn take_step(edit town: City, edit model: List<ModelRun>, index: Size, step: Step) {
-  road = copy town.streets[index]
-  ids = in_order(road, :forward)
-  match step {
-    :protect(peak, direction, from, to, need) => {
-      met = in_order(road, direction)
-      (first, last) = (from % ids.size, to % ids.size)
-      course = Course { peak, direction, first: met[first], last: met[last] }
-      expect town.protect(index, Protected { course, need: need + 1 }) == (first < last)
+// `before` is the city that the edit was made to.
+fn follow(edit model: List<ModelRun>, before: City, made: Made) {
+  match made {
+    :asked_to_protect(index, Protected { course, need }, was_accepted) => {
+      road = before.streets[index]
+      ids = in_order(road, course.direction)
+      first = ids.find(course.first) else panic("it was picked from the street")
+      last = ids.find(course.last) else panic("it was picked from the street")
+      expect was_accepted == (first < last)
       if first >= last { return }
-      run = ModelRun { street: road.name, peak, junctions: met[first..last + 1], need: need + 1 }
+      run = ModelRun { street: road.name, peak: course.peak, junctions: ids[first..last + 1], need }
       model.retain(it => not is_same_run(it, run))
       model.push(run)
     }
-    :unprotect(pick) => if not road.protected.is_empty() {
-      at = pick % road.protected.size
-      run = as_model(town).filter(it => it.street == road.name)[at]
-      town.unprotect(index, road.protected[at].course)
+    :unprotected(index, at) => {
+      run = as_model(before).filter(it => it.street == before.streets[index].name)[at]
       model.retain(it => it != run)
     }
-    :add_junction(pick) => {
-      at = pick % (ids.size + 1)
-      id = town.add_junction(Junction { name: "Pier", minimums: usual_minimums })
-      town.join(index, at, id)
+    :added_junction(index, at, id) => {
+      ids = in_order(before.streets[index], :forward)
       if at == 0 or at == ids.size { return }
       for edit run in model {
-        if run.street != road.name { continue }
+        if run.street != before.streets[index].name { continue }
         one = run.junctions.find(ids[at - 1]) else continue
         other = run.junctions.find(ids[at]) else continue
         run.junctions.insert(max(one, other), id)
       }
     }
-    :leave(pick) => {
-      id = ids[pick % ids.size]
-      town.leave(index, id)
-      for edit run in model {
-        if run.street == road.name { run.junctions.retain(it => it != id) }
-      }
+    :left(index, id) => for edit run in model {
+      if run.street == before.streets[index].name { run.junctions.retain(it => it != id) }
     }
-    :delete_junction(pick) => {
-      id = ids[pick % ids.size]
-      town.remove_junction(id)
-      for edit run in model { run.junctions.retain(it => it != id) }
-    }
-    :delete_street => {
-      town.remove_street(index)
-      model.retain(it => it.street != road.name)
-    }
-    :copy_plan(peak) => {
-      other = copy town.plan(peak.other())
-      town.change_plan(peak, it => it = copy other)
-    }
+    :deleted_junction(id) => for edit run in model { run.junctions.retain(it => it != id) }
+    :deleted_street(index) => model.retain(it => it.street != before.streets[index].name)
+    else => {}
   }
 }
 
@@ -236,7 +213,7 @@ fn tidied(model: [ModelRun]) -> List<ModelRun> {
 }
 
 test "whatever the edits, protected runs hold the junctions that a plain model says" (
-  steps: List<(Pick, Step)>,
+  steps: List<(Peak, RunEdit)>,
 ) {
   var town = sample.town()
   protect(edit town, :morning, "Mill Gate", "Union Square", 30)
@@ -245,11 +222,9 @@ test "whatever the edits, protected runs hold the junctions that a plain model s
   protect(edit town, :evening, "Ferry Landing", "Union Square", 10)
   protect(edit town, :evening, "South Quay", "Orchard Cross", 5)
   var model = as_model(town)
-  for (pick, step) in steps {
-    if town.streets.is_empty() { break }
-    index = pick % town.streets.size
-    if town.streets[index].stops.is_empty() { continue }
-    take_step(edit town, edit model, index, step)
+  for (peak, step) in steps {
+    before = copy town
+    follow(edit model, before, step.make(edit town, peak))
     model = tidied(model)
     found = as_model(town)
     expect found.size == model.size and model.all(it => found.has(it))

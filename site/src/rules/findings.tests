@@ -1,10 +1,9 @@
 import ./towns { protect }
 import ../words
 import ./city { Junction, usual_minimums }
+import ./edits { Edit }
 import ./phases { Greens, Minimums }
-import ./retiming
 import ./sample { id_of }
-import ./street { Link }
 
 fn said(town: City, peak: Peak, found: [Finding]) -> List<Text> {
   found.map(it => "{words.finding_title(town, it)}: {words.about_finding(town, peak, it)}")
@@ -125,70 +124,17 @@ fn wording(town: City, peak: Peak) -> List<(Finding, Text)> {
   })
 }
 
-type Pick = Int where 0 <= it <= 59
+// These may change a finding, or what's dismissed.
+type FindingEdit = Edit
+  where it.kind is not :regroup | :set_amber | :cross | :add_street | :protect | :unprotect
 
-type Edit =
-  | dismiss
-  | dismiss_all
-  | bring_back
-  | rename
-  | offset(Pick)
-  | cycle(Pick)
-  | greens(Pick)
-  | walk(Pick)
-  | travel(Pick)
-  | need(Pick)
-  | line_up
-  | add_junction
-  | leave
-  | delete_junction
-  | delete_street
-  | copy_plan
-
-const cycles: List<Cycle> = [40, 60, 80, 81, 100, 120]
-
-fn make(edit town: City, edit model: Set<Text>, peak: Peak, pick: Pick, step: Edit) {
-  index = pick % town.streets.size
-  road = copy town.streets[index]
-  if road.stops.is_empty() { return }
-  position = pick / 4 % road.stops.size
-  id = road.stops[position].junction
-  junction = copy town.junctions[id]
-  match step {
-    :dismiss | :dismiss_all => {
-      all = wording(town, peak)
-      chosen = if step == :dismiss_all or all.is_empty() { all } else { [all[pick % all.size]] }
-      town.dismiss(peak, chosen.map(it => it.0))
-      model.extend(chosen.map(it => it.1).filter(it => not it.contains("Cycle too short")))
+fn take_step(edit town: City, edit model: Set<Text>, peak: Peak, step: Edit) {
+  match step.make(edit town, peak) {
+    :dismissed(chosen) => for (it, text) in wording(town, peak) {
+      if chosen.has(it) and not text.contains("Cycle too short") { model.add(text) }
     }
-    :bring_back => {
-      town.bring_back(peak)
-      model.retain(it => not it.starts_with(peak.name))
-    }
-    :rename => {
-      town.set_junction(id, Junction { ..junction, name: "Twin" })
-      town.rename_street(index, "Twin Street")
-    }
-    :offset(seconds) => town.change_plan(peak, it => it.set_offset(id, seconds))
-    :cycle(at) => town.change_plan(peak, it => it.set_cycle(id, cycles[at % cycles.size]))
-    :greens(seconds) => town.change_plan(peak, it => {
-      it.set_greens(id, Greens { east_west: 2 * seconds + 1, north_south: 18 })
-    })
-    :walk(walk) =>
-      town.set_junction(id, Junction { ..junction, minimums: Minimums { ..usual_minimums, walk } })
-    :travel(seconds) => town.set_link(index, position, Link { forward: seconds + 1 })
-    :need(seconds) => if road.protected.first() is some(run) {
-      town.protect(index, street.Protected { ..run, need: seconds + 1 })
-    }
-    :line_up => _ = retiming.line_up_street(edit town, peak, index, :one_way(:forward))
-    :add_junction => town.join(index, position, town.add_junction(junction, id))
-    :leave => town.leave(index, id)
-    :delete_junction => town.remove_junction(id)
-    :delete_street => if town.streets.size > 1 { town.remove_street(index) }
-    :copy_plan => {
-      other = copy town.plan(peak.other())
-      town.change_plan(peak, it => it = copy other)
-    }
+    :brought_back => model.retain(it => not it.starts_with(peak.name))
+    else => {}
   }
 }
 
@@ -209,12 +155,15 @@ fn troubled() -> City {
 }
 
 test "whatever the edits, a finding is dismissed for as long as its words stay the same" (
-  steps: List<(Peak, Pick, Edit)>,
+  steps: List<(Peak, FindingEdit)>,
 ) {
   var town = troubled(), model = Set<Text>()
-  for peak in Peak.all { make(edit town, edit model, peak, 0, :dismiss_all) }
-  for (peak, pick, step) in steps {
-    make(edit town, edit model, peak, pick, step)
+  for peak in Peak.all {
+    take_step(edit town, edit model, peak, Edit { kind: :dismiss_all })
+  }
+
+  for (peak, step) in steps {
+    take_step(edit town, edit model, peak, step)
     forget_changed(edit town)
     now = Peak.all.flat_map(it => wording(town, it).map(found => found.1))
     expect Set.of(now).size == now.size
