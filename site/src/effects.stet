@@ -1,6 +1,6 @@
 // Compares a city before and after a change, to say what it broke and what it mended.
 import ./rules/city { City, Peak }
-import ./rules/phases { Shortfall }
+import ./rules/phases { Fault }
 import ./rules/plan { Id }
 import ./rules/protection
 import ./rules/runs { Run }
@@ -82,22 +82,19 @@ fn run_named(town: City, course: Course, shown: Peak) -> Text {
 }
 
 fn on_phases(before: City, after: City, peak: Peak) -> List<Effect> {
-  (earlier, later) = (survey.shortfalls(before, peak), survey.shortfalls(after, peak))
+  (earlier, later) =
+    (survey.faults_by_junction(before, peak), survey.faults_by_junction(after, peak))
   var found = List<Effect>()
   for id, junction in after.junctions {
     if earlier.get(id) == later.get(id) { continue }
 
     // Another city's file uses the same ids for other junctions.
     is_known = before.junctions.get(id)?.name == junction.name
-    was: List<Shortfall> = if is_known { earlier.get(id) else [] } else { [] }
+    was: List<Fault> = if is_known { earlier.get(id) else [] } else { [] }
     now = later.get(id) else []
     for fault in now {
       if was.any(it => is_same_fault(it, fault)) { continue }
-      found.push(Effect {
-        tone: :worse,
-        subject: junction.name,
-        outcome: words.shortfall_title(fault),
-      })
+      found.push(Effect { tone: :worse, subject: junction.name, outcome: words.fault_title(fault) })
     }
 
     if now.is_empty() and not was.is_empty() {
@@ -109,10 +106,10 @@ fn on_phases(before: City, after: City, peak: Peak) -> List<Effect> {
 }
 
 // A fault that has only grown or shrunk is the same fault.
-fn is_same_fault(was: Shortfall, now: Shortfall) -> Bool {
+fn is_same_fault(was: Fault, now: Fault) -> Bool {
   match (was, now) {
     (:green_too_short(one, _, _), :green_too_short(other, _, _)) => one == other
-    else => words.shortfall_title(was) == words.shortfall_title(now)
+    else => words.fault_title(was) == words.fault_title(now)
   }
 }
 

@@ -226,10 +226,10 @@ test "opening another city doesn't mend Elm School under another name" {
 // Returns each fault by its junction's name and its title, with the street if it's about one.
 fn model_faults(town: City, peak: Peak) -> List<(Text, Text, Axis?)> {
   var faults = List<(Text, Text, Axis?)>()
-  for id, problems in survey.shortfalls(town, peak) {
-    for problem in problems {
-      street: Axis? = if problem is :green_too_short(axis, _, _) { axis } else { none }
-      faults.push((town.name_of(peak, id), words.shortfall_title(problem), street))
+  for id, its_faults in survey.faults_by_junction(town, peak) {
+    for fault in its_faults {
+      street: Axis? = if fault is :green_too_short(axis, _, _) { axis } else { none }
+      faults.push((town.name_of(peak, id), words.fault_title(fault), street))
     }
   }
 

@@ -40,7 +40,7 @@ pub live town = after_slide(@store.value, @peak, @slide)
 pub live earlier_town: City? = if @town == @store.value { @before_change } else { @store.value }
 pub live timing: Plan = copy @town.plan(@peak)
 pub live surveys = @town.streets.map(road => survey.of_street(@town, @peak, road))
-pub live shortfalls = survey.shortfalls(@town, @peak)
+pub live faults = survey.faults_by_junction(@town, @peak)
 pub live standings = protection.standings(@town, @peak)
 pub live found = findings.gather(@town, @peak, @standings, @surveys)
 pub live listed = findings.listed(@town, @peak, @found)

@@ -2,7 +2,7 @@
 import ./rules/boundary { Boundary }
 import ./rules/city { City, Peak }
 import ./rules/findings { Finding }
-import ./rules/phases { Shortfall }
+import ./rules/phases { Fault }
 import ./rules/protection { Standing }
 import ./rules/runs { Run }
 import ./rules/street { Course, Direction, Street }
@@ -63,15 +63,15 @@ pub fn about_boundary(it: Boundary) -> Text {
   }
 }
 
-pub table shortfall_title(problem: Shortfall) -> Str {
+pub table fault_title(fault: Fault) -> Str {
   :cycle_too_short(_)       => "Cycle too short for pedestrians"
   :greens_overrun(_)        => "Greens overrun the cycle"
   :walk_too_short(_, _)     => "Too little time to walk"
   :green_too_short(_, _, _) => "Green under its minimum"
 }
 
-pub fn about_shortfall(problem: Shortfall, cycle: Int) -> Text {
-  match problem {
+pub fn about_fault(fault: Fault, cycle: Int) -> Text {
+  match fault {
     :cycle_too_short(needed) => "The minimum phases need {needed} s, and the cycle is {cycle} s."
     :greens_overrun(excess) => "They're cut by {excess} s to fit {cycle} s, with no time to walk."
     :walk_too_short(given, needed) => "The greens leave {given} s, and pedestrians need {needed} s."
@@ -95,8 +95,8 @@ pub fn finding_title(town: City, it: Finding) -> Text {
 pub fn about_finding(town: City, peak: Peak, it: Finding) -> Text {
   name = town.junctions[it.junction()].name
   match it {
-    :phases(junction, problem, _) =>
-      "{shortfall_title(problem)}. {about_shortfall(problem, town.plan(peak).cycle_of(junction))}"
+    :phases(junction, fault, _) =>
+      "{fault_title(fault)}. {about_fault(fault, town.plan(peak).cycle_of(junction))}"
     :missed(_, course, seconds, need) =>
       "The protected run from {ends(town, course)} is missed. {has_and_needs(seconds, need)}"
     :drift(_, _, _, before, after) =>

@@ -120,7 +120,7 @@ test "a file with any numbers changed is refused, or else can be used and saved"
   var town = json.try_decode<City>(text) else return
   findings.forget_changed(edit town)
   for peak in Peak.all {
-    expect survey.shortfalls(town, peak).size <= town.junctions.size
+    expect survey.faults_by_junction(town, peak).size <= town.junctions.size
     for index, road in town.streets {
       var lined_up = copy town
       _ = retiming.line_up_street(edit lined_up, peak, index, :one_way(:forward))

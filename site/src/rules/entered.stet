@@ -1,7 +1,7 @@
 // What the numbers that the engineer entered mean for a driver. Claims hold the page's arithmetic
 // to these definitions, so they call none of it.
 import ./city { City, Peak }
-import ./phases { Axis, Shortfall }
+import ./phases { Axis, Fault }
 import ./plan { Id, inherited_cycle, inherited_offsets }
 import ./signal { Light }
 import ./street { Direction, Street }
@@ -22,7 +22,7 @@ pub spec fn green_phase(town: City, peak: Peak, junction: Id, axis: Axis) -> (In
 
 // Says that a junction's phases have this fault, with these seconds. A cycle that's too short is
 // its junction's only fault.
-pub spec fn has_fault(town: City, peak: Peak, junction: Id, fault: Shortfall) -> Bool {
+pub spec fn has_fault(town: City, peak: Peak, junction: Id, fault: Fault) -> Bool {
   if not town.junctions.has(junction) { return false }
   :junction(greens) = town.plan(peak).nodes[junction].role else return false
   least = town.junctions[junction].minimums

@@ -2,7 +2,7 @@
 import json { Json }
 import ./city { City, Peak }
 import ./entered
-import ./phases { Axis, Cycle, Shortfall }
+import ./phases { Axis, Cycle, Fault }
 import ./plan { Id }
 import ./protection { Standing }
 import ./street { Course, Direction, Need }
@@ -11,7 +11,7 @@ import ./survey { Survey }
 // A finding holds just what it says, without the names, so two are equal if they say the same thing
 // about the same junctions. Its street is the one of that axis which its junction is on.
 pub type Finding =
-  | phases(junction: Id, problem: Shortfall, quoted_cycle: Cycle?)
+  | phases(junction: Id, fault: Fault, quoted_cycle: Cycle?)
   | missed(axis: Axis, course: Course, width: Size, need: Need)
   | drift(axis: Axis, from: Id, junction: Id, before: Cycle, after: Cycle)
   | out_of_step(axis: Axis, direction: Direction, from: Id, junction: Id)
@@ -63,7 +63,7 @@ pub fn of_plan(town: City, peak: Peak) -> List<Finding> {
 pub fn gather(town: City, peak: Peak, standings: [Standing], surveys: [Survey]) -> List<Finding> {
   // Every fault in a junction's phases has a finding of its own.
   claim every id: Id {
-    every fault: Shortfall {
+    every fault: Fault {
       if entered.has_fault(town, peak, id, fault) { result.has(on_phases(town, peak, id, fault)) }
     }
   }
@@ -71,7 +71,7 @@ pub fn gather(town: City, peak: Peak, standings: [Standing], surveys: [Survey]) 
   claim every it in standings { it.is_met() or result.has(on_miss(town, it)) }
 
   var found = List<Finding>()
-  for junction, faults in survey.shortfalls(town, peak) {
+  for junction, faults in survey.faults_by_junction(town, peak) {
     for fault in faults { found.push(on_phases(town, peak, junction, fault)) }
   }
 
@@ -102,7 +102,7 @@ pub fn listed(town: City, peak: Peak, found: [Finding]) -> List<Finding> {
 // Returns the junctions that get a red mark for their phases.
 pub fn flagged(town: City, peak: Peak) -> Set<Id> {
   claim every id: Id {
-    result.has(id) == any fault: Shortfall {
+    result.has(id) == any fault: Fault {
       entered.has_fault(town, peak, id, fault)
         and not town.is_dismissed(peak, on_phases(town, peak, id, fault))
     }
@@ -114,7 +114,7 @@ pub fn flagged(town: City, peak: Peak) -> Set<Id> {
   }
 
   var marked = Set<Id>()
-  for id, faults in survey.shortfalls(town, peak) {
+  for id, faults in survey.faults_by_junction(town, peak) {
     if faults.any(it => not town.is_dismissed(peak, on_phases(town, peak, id, it))) {
       marked.add(id)
     }
@@ -143,9 +143,9 @@ pub fn forget_changed(edit town: City) {
   }
 }
 
-fn on_phases(town: City, peak: Peak, junction: Id, problem: Shortfall) -> Finding {
-  quotes_cycle = problem is :cycle_too_short(_) | :greens_overrun(_)
-  :phases(junction, problem, if quotes_cycle { town.plan(peak).cycle_of(junction) } else { none })
+fn on_phases(town: City, peak: Peak, junction: Id, fault: Fault) -> Finding {
+  quotes_cycle = fault is :cycle_too_short(_) | :greens_overrun(_)
+  :phases(junction, fault, if quotes_cycle { town.plan(peak).cycle_of(junction) } else { none })
 }
 
 fn on_miss(town: City, it: Standing) -> Finding {

@@ -27,13 +27,15 @@ pub data Minimums is Json { east_west: Green, north_south: Green, walk: Walk, am
 // These are the seconds that each phase really gets.
 pub data Split { east_west: Size, north_south: Size, walk: Size, amber: Amber }
 
-pub type Shortfall =
+// A fault is one way in which a junction's phases don't fit. Dismissing its finding takes away the
+// junction's red flag, and leaves the fault. So a junction with no flag may still have one.
+pub type Fault =
   | cycle_too_short(needed: Int)
   | greens_overrun(excess: Int)
   | walk_too_short(given: Int, needed: Int)
   | green_too_short(axis: Axis, given: Int, needed: Int)
 
-pub Shortfall is Json
+pub Fault is Json
 
 pub fn Minimums.shortest_cycle(self) -> Int { @east_west + @north_south + @walk + 2 * @amber }
 
@@ -55,14 +57,14 @@ pub fn split(cycle: Cycle, greens: Greens, amber: Amber) -> Split {
 
 // Returns all that's wrong with a junction's phases. Nothing else is said of a cycle that's too
 // short.
-pub fn shortfalls(cycle: Cycle, greens: Greens, least: Minimums) -> List<Shortfall> {
+pub fn faults_of(cycle: Cycle, greens: Greens, least: Minimums) -> List<Fault> {
   spec needed = least.east_west + least.amber + least.north_south + least.amber + least.walk
   claim result.any(it => it is :cycle_too_short(_)) == (cycle < needed)
   claim if cycle < needed {
     result is [:cycle_too_short(reported)] and reported == needed
   }
 
-  // Nobody is left in the road, or short of green, at a junction that has no flag.
+  // Nobody is left in the road, or short of green, at a junction that has no fault.
   claim result.is_empty()
     == (cycle - greens.east_west - greens.north_south - 2 * least.amber >= least.walk
       and greens.east_west >= least.east_west
@@ -70,7 +72,7 @@ pub fn shortfalls(cycle: Cycle, greens: Greens, least: Minimums) -> List<Shortfa
 
   if cycle < least.shortest_cycle() { return [:cycle_too_short(least.shortest_cycle())] }
 
-  var found = List<Shortfall>()
+  var found = List<Fault>()
   walk = cycle - greens.east_west - greens.north_south - 2 * least.amber
   if walk < 0 {
     found.push(:greens_overrun(-walk))
@@ -93,7 +95,7 @@ pub fn shortfalls(cycle: Cycle, greens: Greens, least: Minimums) -> List<Shortfa
 // Gives every phase its minimum, and shares the spare seconds in the ratio of the present greens.
 pub fn fit_greens(cycle: Cycle, greens: Greens, least: Minimums) -> Greens? {
   claim (result is none) == (cycle < least.shortest_cycle())
-  claim if result is some(fitted) { shortfalls(cycle, fitted, least).is_empty() }
+  claim if result is some(fitted) { faults_of(cycle, fitted, least).is_empty() }
 
   spare = cycle - least.shortest_cycle()
   if spare < 0 { return none }

@@ -12,26 +12,26 @@ test "greens that overrun the cycle are cut, and the ambers are kept" {
 
 test "a cycle is flagged from one second under the minimum phases" {
   tight = Greens { east_west: 15, north_south: 10 }
-  expect shortfalls(50, tight, least).is_empty()
-  expect shortfalls(49, tight, least) == [:cycle_too_short(50)]
+  expect faults_of(50, tight, least).is_empty()
+  expect faults_of(49, tight, least) == [:cycle_too_short(50)]
 }
 
 test "a cycle that's long enough can still be shared out badly" {
-  expect shortfalls(60, greens, least) == [:greens_overrun(8)]
-  expect shortfalls(84, greens, least) == [:walk_too_short(16, 17)]
-  expect shortfalls(85, greens, least).is_empty()
-  expect shortfalls(90, Greens { ..greens, east_west: 14 }, least)
+  expect faults_of(60, greens, least) == [:greens_overrun(8)]
+  expect faults_of(84, greens, least) == [:walk_too_short(16, 17)]
+  expect faults_of(85, greens, least).is_empty()
+  expect faults_of(90, Greens { ..greens, east_west: 14 }, least)
     == [:green_too_short(:east_west, 14, 15)]
-  expect shortfalls(90, Greens { ..greens, north_south: 9 }, least)
+  expect faults_of(90, Greens { ..greens, north_south: 9 }, least)
     == [:green_too_short(:north_south, 9, 10)]
 }
 
 test "the walk or the overrun comes first, and then each green at the length that it's cut to" {
-  expect shortfalls(50, Greens { east_west: 14, north_south: 20 }, least)
+  expect faults_of(50, Greens { east_west: 14, north_south: 20 }, least)
     == [:walk_too_short(8, 17), :green_too_short(:east_west, 14, 15)]
-  expect shortfalls(50, greens, least)
+  expect faults_of(50, greens, least)
     == [:greens_overrun(18), :green_too_short(:north_south, 2, 10)]
-  expect shortfalls(50, Greens { east_west: 14, north_south: 9 }, least)
+  expect faults_of(50, Greens { east_west: 14, north_south: 9 }, least)
     == [:green_too_short(:east_west, 14, 15), :green_too_short(:north_south, 9, 10)]
 }
 

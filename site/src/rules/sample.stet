@@ -1,4 +1,4 @@
-// The town that a first visit shows. Each plan has a good wave to look at, and some faults to mend.
+// The town that a first visit shows. Each plan has a good wave to look at, and some things to mend.
 import ./city { City, Junction, Peak, usual_minimums }
 import ./phases { Axis, Cycle, Green, Greens, Minimums }
 import ./plan { Id, Name, Node, Offset, Role }

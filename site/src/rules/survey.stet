@@ -2,7 +2,7 @@
 import ./boundary { Boundary }
 import ./city { City, Peak }
 import ./entered
-import ./phases { Axis, Shortfall }
+import ./phases { Axis, Fault }
 import ./plan { Id }
 import ./runs { Ending, Run }
 import ./signal { Signal, shows }
@@ -226,7 +226,7 @@ pub fn Wave.drifts_after(self, passed: Size) -> Bool {
 }
 
 // Returns the faults of every junction whose phases don't fit, whether or not it's on a street.
-pub fn shortfalls(town: City, peak: Peak) -> Map<Id, List<Shortfall>> {
+pub fn faults_by_junction(town: City, peak: Peak) -> Map<Id, List<Fault>> {
   claim every id, junction in town.junctions {
     (result.get(id) is some([:cycle_too_short(_)]))
       == (town.plan(peak).cycle_of(id) < junction.minimums.shortest_cycle())
@@ -234,12 +234,12 @@ pub fn shortfalls(town: City, peak: Peak) -> Map<Id, List<Shortfall>> {
 
   claim every id, junction in town.junctions {
     timing = town.plan(peak)
-    faults = phases.shortfalls(timing.cycle_of(id), timing.greens_of(id), junction.minimums)
+    faults = phases.faults_of(timing.cycle_of(id), timing.greens_of(id), junction.minimums)
     if faults.is_empty() { not result.has(id) } else { result.get(id) == faults }
   }
 
   claim every id: Id {
-    every fault: Shortfall {
+    every fault: Fault {
       (result.get(id) is some(faults) and faults.has(fault))
         == entered.has_fault(town, peak, id, fault)
     }
@@ -251,9 +251,9 @@ pub fn shortfalls(town: City, peak: Peak) -> Map<Id, List<Shortfall>> {
   claim every id, faults in result { town.junctions.has(id) and not faults.is_empty() }
 
   timing = town.plan(peak)
-  var found = Map<Id, List<Shortfall>>()
+  var found = Map<Id, List<Fault>>()
   for id, junction in town.junctions {
-    faults = phases.shortfalls(timing.cycle_of(id), timing.greens_of(id), junction.minimums)
+    faults = phases.faults_of(timing.cycle_of(id), timing.greens_of(id), junction.minimums)
     if not faults.is_empty() { found[id] = faults }
   }
 
@@ -333,9 +333,9 @@ pub proof fn streets_take_turns(town: City, peak: Peak, junction: Id, second: In
   shows_both_as_entered(town, peak, junction, second)
 }
 
-// At a junction with no flag, every cycle ends with both streets held at red for the minimum walk.
-pub proof fn no_flag_means_time_to_walk(town: City, peak: Peak, junction: Id, second: Int) {
-  require town.junctions.has(junction) and not shortfalls(town, peak).has(junction)
+// At a junction with no fault, every cycle ends with both streets held at red for the minimum walk.
+pub proof fn no_fault_means_time_to_walk(town: City, peak: Peak, junction: Id, second: Int) {
+  require town.junctions.has(junction) and not faults_by_junction(town, peak).has(junction)
 
   spec cycle = plan.inherited_cycle(town.plan(peak), junction)
   spec elapsed = (second - plan.inherited_offsets(town.plan(peak), junction)).floor_mod(cycle)
@@ -347,9 +347,9 @@ pub proof fn no_flag_means_time_to_walk(town: City, peak: Peak, junction: Id, se
   shows_both_as_entered(town, peak, junction, second)
 }
 
-// At a junction with no flag, each street gets at least its minimum green.
-pub proof fn no_flag_means_enough_green(town: City, peak: Peak, junction: Id) {
-  require town.junctions.has(junction) and not shortfalls(town, peak).has(junction)
+// At a junction with no fault, each street gets at least its minimum green.
+pub proof fn no_fault_means_enough_green(town: City, peak: Peak, junction: Id) {
+  require town.junctions.has(junction) and not faults_by_junction(town, peak).has(junction)
 
   spec least = town.junctions[junction].minimums
   claim signal_at(town, peak, junction, :east_west).green >= least.east_west

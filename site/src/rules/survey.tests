@@ -17,13 +17,13 @@ test "Harbor Avenue has a window each way in the morning" {
 test "moving Market Cross to Old Town breaks that, and leaves its pedestrians short" {
   var town = sample.town()
   (market, old_town) = (id_of(town, "Market Cross"), id_of(town, "Old Town"))
-  expect shortfalls(town, :morning).keys() == [id_of(town, "Elm School")]
+  expect faults_by_junction(town, :morning).keys() == [id_of(town, "Elm School")]
 
   town.change_plan(:morning, timing => { timing.move(market, old_town) })
   expect unbroken_windows(town, :morning, 0) == [none, none]
   expect of_street(town, :morning, town.streets[0]).boundaries.map(it => it.0) == [2, 3]
-  expect shortfalls(town, :morning).get(market) is some([:cycle_too_short(62)])
-  expect shortfalls(town, :evening).is_empty()
+  expect faults_by_junction(town, :morning).get(market) is some([:cycle_too_short(62)])
+  expect faults_by_junction(town, :evening).is_empty()
 }
 
 test "the cross street's green starts after the first amber, and is cut to leave room for its own" {

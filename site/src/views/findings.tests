@@ -3,7 +3,7 @@ import ../helpers { ask_to_protect, choose, dismiss, enter, open_evening, tally 
 
 with test_tabs
 
-test "each plan lists its own faults, and a finding leads to its street and junction" {
+test "each plan lists its own findings, and a finding leads to its street and junction" {
   tab = open_tab("/")
   expect tab.texts(css(".findings .note")) == [
     "Elm School Cycle too short for pedestrians. The minimum phases need 64 s, and the cycle is 60 s.",
@@ -216,7 +216,7 @@ test "a dismissed finding's marks go, and come back with it" {
   expect marked == ["Morning", "Evening", "outline Mill Gate", "chart Mill Gate", "1 on the map"]
   dismiss(tab, "The greens leave 13 s, and pedestrians need 14 s.")
   expect marks(tab) == ["Morning", "0 on the map"]
-  expect tab.has_text(css(".shortfall"), "The greens leave 13 s, and pedestrians need 14 s.")
+  expect tab.has_text(css(".faults"), "The greens leave 13 s, and pedestrians need 14 s.")
   enter(tab, "North–south green", "22")
   expect notes(tab)[0]
     == "Mill Gate Too little time to walk. The greens leave 12 s, and pedestrians need 14 s."
@@ -292,7 +292,7 @@ test "a dismissed green doesn't hide the other street's" {
   expect marks(tab)
     == ["Morning", "Evening", "outline Mill Gate", "chart Mill Gate", "1 on the map"]
   expect tab.texts(css(".last-change li")) == ["Mill Gate Green under its minimum"]
-  expect tab.texts(css(".shortfall p")) == [east_west, north_south]
+  expect tab.texts(css(".faults p")) == [east_west, north_south]
   tab.click("Bring back")
   expect tally(tab) == "6"
   expect notes(tab)[..2] == ["Mill Gate {east_west}", "Mill Gate {north_south}"]

@@ -68,7 +68,7 @@ test "greens that overrun the cycle are cut and flagged, and the phases are draw
   expect (share * 80.0).round() == 16.0
   enter(tab, "North–south green", "50")
   expect tab.texts(css(".shares")) == ["Runs 40 s E–W, 34 s N–S, and leaves 0 s to walk."]
-  expect tab.texts(css(".shortfall p"))
+  expect tab.texts(css(".faults p"))
     == ["Greens overrun the cycle. They're cut by 16 s to fit 80 s, with no time to walk."]
 }
 
@@ -79,15 +79,15 @@ test "minimum phases are flagged from the first second that they don't fit" {
   enter(tab, "Minimum north–south green", "12")
   enter(tab, "Each amber", "4")
   enter(tab, "Minimum walk", "40")
-  expect tab.texts(css(".shortfall"))
+  expect tab.texts(css(".faults"))
     == ["Cycle too short for pedestrians. The minimum phases need 81 s, and the cycle is 80 s."]
 
   enter(tab, "Minimum walk", "39")
-  expect tab.texts(css(".shortfall p"))
+  expect tab.texts(css(".faults p"))
     == ["Too little time to walk. The greens leave 14 s, and pedestrians need 39 s."]
   tab.click("Fit the greens to the cycle")
   expect tab.texts(css(".shares")) == ["Runs 21 s E–W, 12 s N–S, and leaves 39 s to walk."]
-  expect tab.count(css(".shortfall")) == 0
+  expect tab.count(css(".faults")) == 0
 }
 
 test "a junction is regrouped without dragging, and renamed in both plans" {

@@ -14,7 +14,7 @@
 .walk { background: light-dark(#51606d, #a5b3bf) }
 h3 small { font-weight: 400 }
 
-.shortfall {
+.faults {
   display: grid;
   gap: 8px;
   justify-items: start;
@@ -24,5 +24,5 @@ h3 small { font-weight: 400 }
   font-size: 0.85rem;
 }
 
-.shortfall p { margin: 0 }
-.shortfall b { color: var(--fault) }
+.faults p { margin: 0 }
+.faults b { color: var(--fault) }

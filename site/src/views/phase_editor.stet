@@ -27,10 +27,10 @@ pub view PhaseEditor(id: Id, greens: Greens, cycle: Cycle) {
   <SplitBar split={phases.split(cycle, greens, least.amber)}/>
   <h3>"Minimum phases " <small class="hint">"in both plans"</small></h3>
   <MinimumFields id={id} least={least}/>
-  if state.shortfalls.get(id) is some(faults) {
-    <div class="shortfall" role="alert">
+  if state.faults.get(id) is some(faults) {
+    <div class="faults" role="alert">
       for at, fault in faults key at {
-        <p><b>"{words.shortfall_title(fault)}. "</b>{words.about_shortfall(fault, cycle)}</p>
+        <p><b>"{words.fault_title(fault)}. "</b>{words.about_fault(fault, cycle)}</p>
       }
       if phases.fit_greens(cycle, greens, least) is some(fitted) {
         <button class="small" on.click={set_greens(id, fitted)}>

@@ -125,7 +125,7 @@ test "the form opens at the first click, though that enters a number which raise
   choose(tab, "Mill Gate")
   tab.type(css("input[aria-label='Minimum walk']"), "60")
   tab.click("Protect a run")
-  expect tab.count(css(".shortfall")) == 1 and tab.is_visible("Protect a run in the morning plan")
+  expect tab.count(css(".faults")) == 1 and tab.is_visible("Protect a run in the morning plan")
 }
 
 test "the mark goes with its run, when an end or the whole street is deleted" {

@@ -73,11 +73,11 @@ proof fn shows_both_as_entered(town: City, peak: Peak, junction: Id, second: Int
   }
 }
 
-proof fn finds_the_entered_faults(town: City, peak: Peak, junction: Id, fault: Shortfall) {
+proof fn finds_the_entered_faults(town: City, peak: Peak, junction: Id, fault: Fault) {
   require town.junctions.has(junction)
 
   spec (cycle, greens) = (town.plan(peak).cycle_of(junction), town.plan(peak).greens_of(junction))
-  claim phases.shortfalls(cycle, greens, town.junctions[junction].minimums).has(fault)
+  claim phases.faults_of(cycle, greens, town.junctions[junction].minimums).has(fault)
     == entered.has_fault(town, peak, junction, fault)
 }
 
