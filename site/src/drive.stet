@@ -18,8 +18,8 @@ pub live second = @clock.floor().to_int() else 0
 live finish = F64(@cars.filter_map(car => car.passes.last()?.leaves).max() else @departure)
 
 fn cars_leaving_at(enters: Int) -> List<Car> {
-  found = state.surveys.get(state.street_index) else return []
-  found.waves.filter_map(wave => trip.drive(wave.gates, enters)
+  surveyed = state.surveys.get(state.street_index) else return []
+  surveyed.waves.filter_map(wave => trip.drive(wave.gates, enters)
     .map(passes => Car { direction: wave.direction, passes }))
 }
 

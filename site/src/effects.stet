@@ -27,19 +27,19 @@ pub fn between(before: City, after: City, peak: Peak) -> List<Effect> {
 
 // Streets are shared, so this covers both plans, and names the one that isn't `shown`.
 fn on_protected(before: City, after: City, shown: Peak) -> List<Effect> {
-  var found = List<Effect>()
+  var lines = List<Effect>()
   for index, was in before.streets {
     if was.protected.is_empty() { continue }
     now = counterpart(after, before, was)
     var listed = List<Course>()
     for run in was.protected {
       road = now else {
-        found.push(gone(before, was, run.course, shown, "Its street has gone."))
+        lines.push(gone(before, was, run.course, shown, "Its street has gone."))
         continue
       }
 
       [first, .., last] = was.junctions_of(run.course).filter(id => road.has(id)) else {
-        found.push(gone(before, was, run.course, shown, "It's left without two junctions."))
+        lines.push(gone(before, was, run.course, shown, "It's left without two junctions."))
         continue
       }
 
@@ -57,7 +57,7 @@ fn on_protected(before: City, after: City, shown: Peak) -> List<Effect> {
         (Tone.worse, "missed")
       }
 
-      found.push(Effect {
+      lines.push(Effect {
         tone,
         subject: words.route(road, course.direction),
         outcome: "{run_named(after, course, shown)} is now {verdict}. {words.against_need(standing)}",
@@ -65,7 +65,7 @@ fn on_protected(before: City, after: City, shown: Peak) -> List<Effect> {
     }
   }
 
-  found
+  lines
 }
 
 fn gone(before: City, road: Street, course: Course, shown: Peak, why: Str) -> Effect {
@@ -84,7 +84,7 @@ fn run_named(town: City, course: Course, shown: Peak) -> Text {
 fn on_phases(before: City, after: City, peak: Peak) -> List<Effect> {
   (earlier, later) =
     (survey.faults_by_junction(before, peak), survey.faults_by_junction(after, peak))
-  var found = List<Effect>()
+  var lines = List<Effect>()
   for id, junction in after.junctions {
     if earlier.get(id) == later.get(id) { continue }
 
@@ -94,15 +94,15 @@ fn on_phases(before: City, after: City, peak: Peak) -> List<Effect> {
     now = later.get(id) else []
     for fault in now {
       if was.any(it => is_same_fault(it, fault)) { continue }
-      found.push(Effect { tone: :worse, subject: junction.name, outcome: words.fault_title(fault) })
+      lines.push(Effect { tone: :worse, subject: junction.name, outcome: words.fault_title(fault) })
     }
 
     if now.is_empty() and not was.is_empty() {
-      found.push(Effect { tone: :better, subject: junction.name, outcome: "Its phases fit now" })
+      lines.push(Effect { tone: :better, subject: junction.name, outcome: "Its phases fit now" })
     }
   }
 
-  found
+  lines
 }
 
 // A fault that has only grown or shrunk is the same fault.
@@ -114,19 +114,19 @@ fn is_same_fault(was: Fault, now: Fault) -> Bool {
 }
 
 fn on_waves(before: City, after: City, peak: Peak) -> List<Effect> {
-  var found = List<Effect>()
+  var lines = List<Effect>()
   for road in after.streets {
     earlier = survey.of_street(before, peak, counterpart(before, after, road) else continue)
     if min(earlier.signals.size, road.stops.size) < 2 { continue }
     for at, wave in survey.of_street(after, peak, road).waves {
       was = Route { town: before, road: earlier.street, wave: earlier.waves[at] }
       now = Route { town: after, road, wave }
-      if on_whole_route(was, now) is some(it) { found.push(it) }
-      found.append(on_runs(was, now))
+      if on_whole_route(was, now) is some(it) { lines.push(it) }
+      lines.append(on_runs(was, now))
     }
   }
 
-  found
+  lines
 }
 
 // Finds a street of `town` in the `other` city. A street has no id, and an opened file may have it
@@ -165,20 +165,20 @@ fn on_runs(was: Route, now: Route) -> List<Effect> {
     ((run, _)) => (was.ends_shared_with(now, run), run.window.width),
   )
 
-  var found = List<Effect>()
+  var lines = List<Effect>()
   for (run, _) in now.wave.runs {
     if run.gates.size < 2 { continue }
     ends = now.ends_shared_with(was, run) else continue
     (from, to) = (widths.get(ends) else continue, run.window.width)
     if from == to { continue }
-    found.push(Effect {
+    lines.push(Effect {
       tone: if to < from { :worse } else { :better },
       subject: now.title(),
       outcome: "{words.extent(now.town, now.road, now.wave, run)}: {from} s → {to} s",
     })
   }
 
-  found
+  lines
 }
 
 fn Route.junction_after(self, passed: Size) -> Id { @road.junction_after(passed, @wave.direction) }

@@ -21,16 +21,16 @@ type Edits = List<TimingOrStreetEdit> where it.size <= 12
 data ModelRun { from: Text, to: Text, names: List<Text>, seconds: Int, ending: Ending }
 
 fn model_runs(town: City, peak: Peak) -> Map<Text, List<ModelRun>> {
-  var found = Map<Text, List<ModelRun>>()
+  var by_route = Map<Text, List<ModelRun>>()
   for road in town.streets.filter(it => it.stops.size >= 2) {
     names = road.stops.map(stop => town.name_of(peak, stop.junction))
     for wave in survey.of_street(town, peak, road).waves {
-      met = if wave.direction == :forward { names } else { names.reversed() }
-      found[words.route(road, wave.direction)] = wave.runs.map(((run, ending)) => {
+      in_order = if wave.direction == :forward { names } else { names.reversed() }
+      by_route[words.route(road, wave.direction)] = wave.runs.map(((run, ending)) => {
         ModelRun {
-          from: met[run.first],
-          to: met[run.last()],
-          names: met[run.first..run.last() + 1],
+          from: in_order[run.first],
+          to: in_order[run.last()],
+          names: in_order[run.first..run.last() + 1],
           seconds: run.window.width,
           ending,
         }
@@ -38,7 +38,7 @@ fn model_runs(town: City, peak: Peak) -> Map<Text, List<ModelRun>> {
     }
   }
 
-  found
+  by_route
 }
 
 // A run with no cars is a break itself, and nothing of it is stopped at the next light.
@@ -321,10 +321,10 @@ test "whatever the edit, each protected run that's missed, met or gone is listed
       )
     }
 
-    found = lines_on_runs(before, town, peak)
-    expect found[lines.size..] == model_lines(before, town, peak)
-    expect lines.all(it => found[..lines.size].has(it))
-    expect found[..lines.size].map(it => Int(it.tone)) == lines.map(it => Int(it.tone)).sorted()
+    listed = lines_on_runs(before, town, peak)
+    expect listed[lines.size..] == model_lines(before, town, peak)
+    expect lines.all(it => listed[..lines.size].has(it))
+    expect listed[..lines.size].map(it => Int(it.tone)) == lines.map(it => Int(it.tone)).sorted()
   }
 }
 

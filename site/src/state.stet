@@ -42,8 +42,8 @@ pub live timing: Plan = copy @town.plan(@peak)
 pub live surveys = @town.streets.map(road => survey.of_street(@town, @peak, road))
 pub live faults = survey.faults_by_junction(@town, @peak)
 pub live standings = protection.standings(@town, @peak)
-pub live found = findings.gather(@town, @peak, @standings, @surveys)
-pub live listed = findings.listed(@town, @peak, @found)
+pub live all_findings = findings.gather(@town, @peak, @standings, @surveys)
+pub live listed = findings.listed(@town, @peak, @all_findings)
 pub live flagged = findings.flagged(@town, @peak)
 pub live is_save_unreadable = @store.is_unreadable
 pub live has_unreadable_city = @is_save_unreadable or @set_aside.found is not none

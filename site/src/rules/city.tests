@@ -124,9 +124,11 @@ test "a file with any numbers changed is refused, or else can be used and saved"
     for index, road in town.streets {
       var lined_up = copy town
       _ = retiming.line_up_street(edit lined_up, peak, index, :one_way(:forward))
-      found = survey.of_street(town, peak, road)
-      expect found.waves.all(wave => wave.breaks().is_empty() == (wave.unbroken_run() is not none))
-      _ = line_up.shifts(found, :both_ways)
+      surveyed = survey.of_street(town, peak, road)
+      expect surveyed.waves.all(
+        wave => wave.breaks().is_empty() == (wave.unbroken_run() is not none)
+      )
+      _ = line_up.shifts(surveyed, :both_ways)
     }
   }
 
@@ -226,8 +228,8 @@ test "whatever the edits, protected runs hold the junctions that a plain model s
     before = copy town
     follow(edit model, before, step.make(edit town, peak))
     model = tidied(model)
-    found = as_model(town)
-    expect found.size == model.size and model.all(it => found.has(it))
+    actual = as_model(town)
+    expect actual.size == model.size and model.all(it => actual.has(it))
   }
 
   expect json.try_decode<City>(json.encode(town)) == town

@@ -53,7 +53,7 @@ pub spec fn light(town: City, peak: Peak, junction: Id, axis: Axis, second: Int)
 }
 
 // Returns the junction that a car comes to after it has passed `passed` others.
-pub spec fn junction_met(road: Street, direction: Direction, passed: Int) -> Id {
+pub spec fn junction_reached(road: Street, direction: Direction, passed: Int) -> Id {
   require 0 <= passed < road.stops.size
 
   road.stops[if direction == :forward { passed } else { road.stops.size - 1 - passed }].junction
@@ -73,7 +73,7 @@ pub spec fn travel(road: Street, direction: Direction, passed: Int) -> Int {
 }
 
 // Returns the light that a car finds there, if it enters the street at `enters` and isn't held up.
-pub spec fn light_met(
+pub spec fn light_reached(
   town: City,
   peak: Peak,
   road: Street,
@@ -84,7 +84,7 @@ pub spec fn light_met(
   require 0 <= passed < road.stops.size
 
   arrives = enters + travel(road, direction, passed)
-  light(town, peak, junction_met(road, direction, passed), road.axis, arrives)
+  light(town, peak, junction_reached(road, direction, passed), road.axis, arrives)
 }
 
 // Says that such a car finds green at each junction from the `first` that it meets, up to `next`.
@@ -100,7 +100,7 @@ pub spec fn gets_through(
   require 0 <= first and next <= road.stops.size
 
   every passed in first..next {
-    light_met(town, peak, road, direction, enters, passed) == :green
+    light_reached(town, peak, road, direction, enters, passed) == :green
   }
 }
 
@@ -108,7 +108,7 @@ pub spec fn is_in(town: City, road: Street) -> Bool {
   every stop in road.stops { town.junctions.has(stop.junction) }
 }
 
-pub spec fn cycle_met(
+pub spec fn cycle_reached(
   town: City,
   peak: Peak,
   road: Street,
@@ -118,7 +118,7 @@ pub spec fn cycle_met(
   require is_in(town, road) and 0 <= passed < road.stops.size
   claim result > 0
 
-  inherited_cycle(town.plan(peak), junction_met(road, direction, passed))
+  inherited_cycle(town.plan(peak), junction_reached(road, direction, passed))
 }
 
 // Says that from the `first` junction that a car meets, up to `next`, no neighbors drift, and all
@@ -134,14 +134,14 @@ pub spec fn keeps_in_step(
   require is_in(town, road) and 0 <= first and next <= road.stops.size
 
   (every passed in first + 1..next {
-    before = cycle_met(town, peak, road, direction, passed - 1)
-    after = cycle_met(town, peak, road, direction, passed)
+    before = cycle_reached(town, peak, road, direction, passed - 1)
+    after = cycle_reached(town, peak, road, direction, passed)
     before % after == 0 or after % before == 0
   })
     and any longest in first..next {
       every passed in first..next {
-        cycle_met(town, peak, road, direction, longest)
-            % cycle_met(town, peak, road, direction, passed)
+        cycle_reached(town, peak, road, direction, longest)
+            % cycle_reached(town, peak, road, direction, passed)
           == 0
       }
     }

@@ -70,33 +70,33 @@ pub fn gather(town: City, peak: Peak, standings: [Standing], surveys: [Survey]) 
 
   claim every it in standings { it.is_met() or result.has(on_miss(town, it)) }
 
-  var found = List<Finding>()
+  var all = List<Finding>()
   for junction, faults in survey.faults_by_junction(town, peak) {
-    for fault in faults { found.push(on_phases(town, peak, junction, fault)) }
+    for fault in faults { all.push(on_phases(town, peak, junction, fault)) }
   }
 
   for at, it in standings {
-    invariant every done in standings[..at] { done.is_met() or found.has(on_miss(town, done)) }
+    invariant every done in standings[..at] { done.is_met() or all.has(on_miss(town, done)) }
 
-    if not it.is_met() { found.push(on_miss(town, it)) }
+    if not it.is_met() { all.push(on_miss(town, it)) }
   }
 
-  for surveyed in surveys { found.append(drifts(surveyed) + stops(surveyed)) }
+  for surveyed in surveys { all.append(drifts(surveyed) + stops(surveyed)) }
 
-  found.sorted_by(it => Int(it.kind()))
+  all.sorted_by(it => Int(it.kind()))
 }
 
 // Returns the findings that "Needs attention" lists.
-pub fn listed(town: City, peak: Peak, found: [Finding]) -> List<Finding> {
-  claim every it in result { found.has(it) and not town.is_dismissed(peak, it) }
+pub fn listed(town: City, peak: Peak, all: [Finding]) -> List<Finding> {
+  claim every it in result { all.has(it) and not town.is_dismissed(peak, it) }
 
   // Nothing is hidden unless she dismissed it, and a cycle that's too short never is.
-  claim every it in found { result.has(it) or town.is_dismissed(peak, it) }
-  claim every it in found {
+  claim every it in all { result.has(it) or town.is_dismissed(peak, it) }
+  claim every it in all {
     result.has(it) or it is not :phases(_, :cycle_too_short(_), _)
   }
 
-  found.filter(it => not town.is_dismissed(peak, it))
+  all.filter(it => not town.is_dismissed(peak, it))
 }
 
 // Returns the junctions that get a red mark for their phases.
@@ -164,12 +164,12 @@ fn drifts(surveyed: Survey) -> List<Finding> {
 // the ends do.
 fn stops(surveyed: Survey) -> List<Finding> {
   road = surveyed.street
-  var found = List<Finding>()
+  var stopping = List<Finding>()
   for wave in surveyed.waves {
     (axis, way) = (road.axis, wave.direction)
     for broken in wave.breaks() {
       junction = road.junction_after(broken.at, way)
-      found.push(match broken.cause {
+      stopping.push(match broken.cause {
         :no_green => :no_green(axis, way, junction)
         :drift(_) if wave.drifts_after(broken.at - 1) => continue
         :drift(from) => :out_of_step(axis, way, road.junction_after(from, way), junction)
@@ -178,7 +178,7 @@ fn stops(surveyed: Survey) -> List<Finding> {
     }
   }
 
-  found
+  stopping
 }
 
 // Dismissing findings, or bringing them back, changes no light at any second, and so no window.

@@ -5,8 +5,8 @@ import ./edits { Edit }
 import ./phases { Greens, Minimums }
 import ./sample { id_of }
 
-fn said(town: City, peak: Peak, found: [Finding]) -> List<Text> {
-  found.map(it => "{words.finding_title(town, it)}: {words.about_finding(town, peak, it)}")
+fn said(town: City, peak: Peak, all: [Finding]) -> List<Text> {
+  all.map(it => "{words.finding_title(town, it)}: {words.about_finding(town, peak, it)}")
 }
 
 test "the sample's evening has two drifts and two stops" {
@@ -52,14 +52,14 @@ fn dismissed(town: City, peak: Peak) -> List<Finding> {
 
 test "a cycle that's too short isn't dismissed, and a file that dismisses one doesn't read" {
   var town = sample.town()
-  found = of_plan(town, :morning)
-  town.dismiss(:morning, found)
-  expect found[0] == :phases(id_of(town, "Elm School"), :cycle_too_short(64), 60)
-  expect dismissed(town, :morning) == found[1..]
+  all = of_plan(town, :morning)
+  town.dismiss(:morning, all)
+  expect all[0] == :phases(id_of(town, "Elm School"), :cycle_too_short(64), 60)
+  expect dismissed(town, :morning) == all[1..]
 
   text = json.encode(town)
   expect json.try_decode<City>(text) == town
-  expect json.try_decode<City>(text.replace(json.encode(found[1]), json.encode(found[0]))) is none
+  expect json.try_decode<City>(text.replace(json.encode(all[1]), json.encode(all[0]))) is none
 }
 
 test "a city from before dismissals opens with none" {
@@ -165,7 +165,7 @@ test "whatever the edits, a finding is dismissed for as long as its words stay t
   for (peak, step) in steps {
     take_step(edit town, edit model, peak, step)
     forget_changed(edit town)
-    now = Peak.all.flat_map(it => wording(town, it).map(found => found.1))
+    now = Peak.all.flat_map(it => wording(town, it).map(worded => worded.1))
     expect Set.of(now).size == now.size
     model.retain(it => now.has(it))
     for whose in Peak.all {

@@ -44,9 +44,9 @@ data Visit { opens: Int, green: Size, cycle: Cycle, need: Int? }
 // Returns a shift for each stop. Each stretch of cycles that keep in step is lined up by itself,
 // around its first junction, which stays where it is. A tie that reaches two stretches stays
 // instead. Returns none if some stretch can't have its windows.
-pub fn shifts(found: Survey, goal: Goal, ties: [Tie] = [], holds: [Hold] = []) -> List<Int>? {
+pub fn shifts(surveyed: Survey, goal: Goal, ties: [Tie] = [], holds: [Hold] = []) -> List<Int>? {
   meetings =
-    List.filled_by(found.signals.size, position => meeting_at(found, position, goal, holds))
+    List.filled_by(surveyed.signals.size, position => meeting_at(surveyed, position, goal, holds))
   var all = List<Int>()
   while all.size < meetings.size {
     all.append(try shift_stretch(first_stretch(meetings[all.size..], goal), goal, ties, holds.size))
@@ -73,7 +73,7 @@ fn longest_cycle(stretch: [Meeting]) -> Cycle {
 }
 
 // To favor one way, both windows are taken to be that one.
-fn meeting_at(found: Survey, position: Size, goal: Goal, holds: [Hold]) -> Meeting {
+fn meeting_at(surveyed: Survey, position: Size, goal: Goal, holds: [Hold]) -> Meeting {
   (first, second) = match goal {
     :one_way(direction) => (direction, direction)
     :both_ways => (Direction.forward, Direction.backward)
@@ -81,19 +81,19 @@ fn meeting_at(found: Survey, position: Size, goal: Goal, holds: [Hold]) -> Meeti
 
   var held = List<Held>()
   for hold, it in holds {
-    passed = found.street.position_after(position, it.direction)
+    passed = surveyed.street.position_after(position, it.direction)
     gate = it.run.gates.get(passed - it.run.first) else continue
     held.push(Held { hold, arrives: it.run.window.from + gate.reach, need: it.need })
   }
 
-  light = found.signals[position]
+  light = surveyed.signals[position]
   Meeting {
     position,
     start: light.start,
     green: light.green,
     cycle: light.cycle,
-    first: found.street.reach(position, first),
-    second: found.street.reach(position, second),
+    first: surveyed.street.reach(position, first),
+    second: surveyed.street.reach(position, second),
     held,
   }
 }

@@ -20,40 +20,42 @@ fn survey_of(stops: [Drawn]) -> Survey {
   }
 }
 
-fn gates_after(found: Survey, moves: [Int], direction: Direction) -> List<Gate> {
+fn gates_after(surveyed: Survey, moves: [Int], direction: Direction) -> List<Gate> {
   List.filled_by(moves.size, at => Gate {
-    signal: Signal { ..found.signals[at], start: found.signals[at].start + moves[at] },
-    reach: found.street.reach(at, direction),
+    signal: Signal { ..surveyed.signals[at], start: surveyed.signals[at].start + moves[at] },
+    reach: surveyed.street.reach(at, direction),
   })
 }
 
-fn width_after(found: Survey, moves: [Int], direction: Direction) -> Int {
-  gates = gates_after(found, moves, direction)
+fn width_after(surveyed: Survey, moves: [Int], direction: Direction) -> Int {
+  gates = gates_after(surveyed, moves, direction)
   window.widest(gates, gates.map(it => it.signal.cycle).max() else cycle).width
 }
 
-fn narrower_after(found: Survey, moves: [Int]) -> Int {
-  min(width_after(found, moves, :forward), width_after(found, moves, :backward))
+fn narrower_after(surveyed: Survey, moves: [Int]) -> Int {
+  min(width_after(surveyed, moves, :forward), width_after(surveyed, moves, :backward))
 }
 
 test "one way gets the whole of the shortest green" (stops: List<Drawn>, direction: Direction) {
-  found = survey_of(stops)
-  moves = shifts(found, :one_way(direction)) else panic("one way is always possible")
+  surveyed = survey_of(stops)
+  moves = shifts(surveyed, :one_way(direction)) else panic("one way is always possible")
   expect moves.size == stops.size
   shortest = stops.map(it => Int(it.1)).min() else return
-  expect moves[0] == 0 and width_after(found, moves, direction) == shortest
+  expect moves[0] == 0 and width_after(surveyed, moves, direction) == shortest
 }
 
 test "both ways do as well as a search of every offset" (a: Drawn, b: Drawn, c: Drawn) {
   set_time_limit(120s)
-  found = survey_of([a, b, c])
+  surveyed = survey_of([a, b, c])
   var best = 0
   for second in 0..cycle {
-    for third in 0..cycle { best = max(best, narrower_after(found, [0, second, third])) }
+    for third in 0..cycle {
+      best = max(best, narrower_after(surveyed, [0, second, third]))
+    }
   }
 
-  match shifts(found, :both_ways) {
-    some(moves) => expect best > 0 and narrower_after(found, moves) == best
+  match shifts(surveyed, :both_ways) {
+    some(moves) => expect best > 0 and narrower_after(surveyed, moves) == best
     none => expect best == 0
   }
 }
@@ -63,39 +65,39 @@ test "each stretch of equal cycles is lined up around its own first junction" (
   direction: Direction,
 ) {
   // The other cycle is odd, so it has no exact half.
-  var found = survey_of(stops.map(it => it.0))
+  var surveyed = survey_of(stops.map(it => it.0))
   for at, (_, is_other) in stops {
-    if is_other { found.signals[at].cycle = 33 }
+    if is_other { surveyed.signals[at].cycle = 33 }
   }
 
-  moves = shifts(found, :one_way(direction)) else panic("one way is always possible")
+  moves = shifts(surveyed, :one_way(direction)) else panic("one way is always possible")
   expect moves.size == stops.size
   var stretch = List<Gate>()
-  for at, light in found.signals {
+  for at, light in surveyed.signals {
     if at == 0 or stops[at].1 != stops[at - 1].1 {
       expect moves[at] == 0
       stretch.clear()
     }
 
     signal = Signal { ..light, start: light.start + moves[at] }
-    stretch.push(Gate { signal, reach: found.street.reach(at, direction) })
+    stretch.push(Gate { signal, reach: surveyed.street.reach(at, direction) })
     expect stretch.map(it => it.signal.green).min() == window.widest(stretch, light.cycle).width
   }
 }
 
 test "a light that's always green doesn't narrow the windows" {
-  var found = survey_of([(1, 19, 1, 1), (1, 1, 6, 17), (1, 14, 17, 11), (1, 14, 2, 18)])
-  found.signals[1].green = cycle
-  expect narrower_after(found, shifts(found, :both_ways) else panic("it's possible")) == 12
+  var surveyed = survey_of([(1, 19, 1, 1), (1, 1, 6, 17), (1, 14, 17, 11), (1, 14, 2, 18)])
+  surveyed.signals[1].green = cycle
+  expect narrower_after(surveyed, shifts(surveyed, :both_ways) else panic("it's possible")) == 12
 }
 
 // A light's cycle may be doubled, and it may be green for all of it.
 data Mixed { stop: Drawn, is_doubled: Bool, is_always_green: Bool }
 
 fn mixed_survey(stops: [Mixed]) -> Survey {
-  var found = survey_of(stops.map(it => it.stop))
+  var surveyed = survey_of(stops.map(it => it.stop))
   for at, it in stops {
-    edit light = found.signals[at]
+    edit light = surveyed.signals[at]
     if it.is_doubled {
       (light.cycle, light.green) = (2 * cycle, 2 * light.green - 1)
     }
@@ -103,17 +105,18 @@ fn mixed_survey(stops: [Mixed]) -> Survey {
     if it.is_always_green { light.green = light.cycle }
   }
 
-  found
+  surveyed
 }
 
 test "through cycles that keep in step, one way gets the whole of the shortest green" (
   stops: List<Mixed>,
   direction: Direction,
 ) {
-  found = mixed_survey(stops)
-  moves = shifts(found, :one_way(direction)) else panic("one way is always possible")
-  shortest = found.signals.filter(it => it.green < it.cycle).map(it => it.green).min() else return
-  expect moves[0] == 0 and width_after(found, moves, direction) == shortest
+  surveyed = mixed_survey(stops)
+  moves = shifts(surveyed, :one_way(direction)) else panic("one way is always possible")
+  shortest =
+    surveyed.signals.filter(it => it.green < it.cycle).map(it => it.green).min() else return
+  expect moves[0] == 0 and width_after(surveyed, moves, direction) == shortest
 }
 
 test "through cycles that keep in step, no offsets do better both ways" (
@@ -122,15 +125,15 @@ test "through cycles that keep in step, no offsets do better both ways" (
   c: Mixed,
 ) {
   set_time_limit(120s)
-  found = mixed_survey([a, b, c])
+  surveyed = mixed_survey([a, b, c])
   var best = 0
-  for second in 0..found.signals[1].cycle {
-    for third in 0..found.signals[2].cycle {
-      best = max(best, narrower_after(found, [0, second, third]))
+  for second in 0..surveyed.signals[1].cycle {
+    for third in 0..surveyed.signals[2].cycle {
+      best = max(best, narrower_after(surveyed, [0, second, third]))
     }
   }
 
-  expect (shifts(found, :both_ways).map(moves => narrower_after(found, moves)) else 0) == best
+  expect (shifts(surveyed, :both_ways).map(moves => narrower_after(surveyed, moves)) else 0) == best
 }
 
 // Some of these go into others, and some drift.
@@ -140,10 +143,10 @@ test "whatever the cycles, no light stops a run in the direction that was lined 
   stops: List<(Drawn, u8)>,
   direction: Direction,
 ) {
-  var found = survey_of(stops.map(it => it.0))
-  for at, (_, pick) in stops { found.signals[at].cycle = cycles[Int(pick) % cycles.size] }
-  moves = shifts(found, :one_way(direction)) else panic("one way is always possible")
-  gates = gates_after(found, moves, direction)
+  var surveyed = survey_of(stops.map(it => it.0))
+  for at, (_, pick) in stops { surveyed.signals[at].cycle = cycles[Int(pick) % cycles.size] }
+  moves = shifts(surveyed, :one_way(direction)) else panic("one way is always possible")
+  gates = gates_after(surveyed, moves, direction)
   for (run, ending) in runs.divide(if direction == :forward { gates } else { gates.reversed() }) {
     expect ending != :red_light and run.gates.map(it => it.signal.green).min() == run.window.width
   }
@@ -154,15 +157,15 @@ fn ties_of(labels: [Int]) -> List<Tie> {
   Set.of(labels).keys().map(label => positions.filter(at => labels[at] == label))
 }
 
-fn reached(found: Survey, moves: [Int], goal: Goal) -> Int {
+fn reached(surveyed: Survey, moves: [Int], goal: Goal) -> Int {
   match goal {
-    :one_way(direction) => width_after(found, moves, direction)
-    :both_ways => narrower_after(found, moves)
+    :one_way(direction) => width_after(surveyed, moves, direction)
+    :both_ways => narrower_after(surveyed, moves)
   }
 }
 
-fn moved(found: Survey, moves: [Int]) -> Survey {
-  var after = copy found
+fn moved(surveyed: Survey, moves: [Int]) -> Survey {
+  var after = copy surveyed
   for at, seconds in moves { after.signals[at].start += seconds }
   after
 }
@@ -184,29 +187,29 @@ fn roomy_survey(stops: [Roomy]) -> Survey {
 // Returns lights whose cycles keep in step as a whole, though 40 and 60 may both come before
 // the 120.
 fn steady_survey(stops: [(Roomy, u8)], longest_at: Int) -> Survey {
-  var found = roomy_survey(stops.map(it => it.0)), before: Cycle = 20
+  var surveyed = roomy_survey(stops.map(it => it.0)), before: Cycle = 20
   for at, (stop, pick) in stops {
     choices = [20, 40, 60].filter(it => it != before and max(it, before) % min(it, before) == 0)
     before = if at == longest_at { 120 } else { choices[Int(pick) % choices.size] }
-    (found.signals[at].cycle, found.signals[at].green) = (before, stop.green * before / cycle)
+    (surveyed.signals[at].cycle, surveyed.signals[at].green) = (before, stop.green * before / cycle)
   }
 
-  found
+  surveyed
 }
 
-fn from_the_other_end(found: Survey) -> Survey {
-  var turned = copy found
+fn from_the_other_end(surveyed: Survey) -> Survey {
+  var turned = copy surveyed
   turned.signals.reverse()
-  for at in 1..found.signals.size {
-    link = found.street.stops[found.signals.size - at].link
+  for at in 1..surveyed.signals.size {
+    link = surveyed.street.stops[surveyed.signals.size - at].link
     turned.street.stops[at].link = Link { forward: link.backward, backward: link.forward }
   }
 
   turned
 }
 
-fn best_both_ways(found: Survey) -> Int {
-  shifts(found, :both_ways).map(moves => narrower_after(found, moves)) else 0
+fn best_both_ways(surveyed: Survey) -> Int {
+  shifts(surveyed, :both_ways).map(moves => narrower_after(surveyed, moves)) else 0
 }
 
 test "wherever the longest cycle is, both ways do as well as other offsets, and from either end" (
@@ -214,9 +217,9 @@ test "wherever the longest cycle is, both ways do as well as other offsets, and 
   longest_at: u8,
   others: [u8; 5],
 ) {
-  found = steady_survey(stops, Int(longest_at) % stops.size)
-  expect best_both_ways(found) >= narrower_after(found, others.map(it => Int(it)))
-  expect best_both_ways(found) == best_both_ways(from_the_other_end(found))
+  surveyed = steady_survey(stops, Int(longest_at) % stops.size)
+  expect best_both_ways(surveyed) >= narrower_after(surveyed, others.map(it => Int(it)))
+  expect best_both_ways(surveyed) == best_both_ways(from_the_other_end(surveyed))
 }
 
 // Each way to tie four stops into two or three blocks, of which the first stop's is 0.
@@ -226,10 +229,10 @@ const tyings: List<List<Int>> = [
 ]
 
 // Returns every way to shift the second and third blocks.
-fn every_shift(found: Survey, labels: [Int]) -> List<List<Int>> {
+fn every_shift(surveyed: Survey, labels: [Int]) -> List<List<Int>> {
   var periods = [1, 1, 1]
   for at, label in labels {
-    periods[label] = max(periods[label], found.signals[at].cycle)
+    periods[label] = max(periods[label], surveyed.signals[at].cycle)
   }
 
   List.filled_by(periods[1] * periods[2], turn => {
@@ -243,67 +246,67 @@ test "tied stops keep their spacing, and no offsets that keep it give wider wind
   goal: Goal,
 ) {
   set_time_limit(120s)
-  (found, labels) = (roomy_survey(stops), tyings[Int(pick) % tyings.size])
-  best = every_shift(found, labels).map(moves => reached(found, moves, goal)).max()
-  moves = shifts(found, goal, ties: ties_of(labels)) else {
+  (surveyed, labels) = (roomy_survey(stops), tyings[Int(pick) % tyings.size])
+  best = every_shift(surveyed, labels).map(moves => reached(surveyed, moves, goal)).max()
+  moves = shifts(surveyed, goal, ties: ties_of(labels)) else {
     expect best == 0
     return
   }
 
-  expect best != 0 and reached(found, moves, goal) == best
+  expect best != 0 and reached(surveyed, moves, goal) == best
   expect moves[0] == 0 and ties_of(labels).all(tie => tie.all(at => moves[at] == moves[tie[0]]))
-  expect shifts(moved(found, moves), goal, ties: ties_of(labels)) == [0, 0, 0, 0]
+  expect shifts(moved(surveyed, moves), goal, ties: ties_of(labels)) == [0, 0, 0, 0]
 }
 
 test "a tie that reaches two stretches stays, and each is lined up around it" {
-  var found = survey_of([(1, 10, 5, 5), (3, 10, 5, 5), (5, 10, 5, 5), (7, 10, 5, 5)])
-  for at in 2..4 { found.signals[at].cycle = 33 }
-  expect shifts(found, :one_way(:forward), ties: [[1, 3]]) == [17, 0, 30, 0]
+  var surveyed = survey_of([(1, 10, 5, 5), (3, 10, 5, 5), (5, 10, 5, 5), (7, 10, 5, 5)])
+  for at in 2..4 { surveyed.signals[at].cycle = 33 }
+  expect shifts(surveyed, :one_way(:forward), ties: [[1, 3]]) == [17, 0, 30, 0]
 }
 
 test "two ties that stay keep their spacing from each other too" {
-  var found = survey_of([(1, 10, 5, 5), (16, 10, 5, 5), (5, 10, 5, 5), (10, 10, 5, 5)])
-  for at in 2..4 { found.signals[at].cycle = 33 }
-  expect shifts(found, :one_way(:forward), ties: [[0, 2]]) == [0, 10, 0, 0]
-  expect shifts(found, :one_way(:forward), ties: [[0, 2], [1, 3]]) is none
+  var surveyed = survey_of([(1, 10, 5, 5), (16, 10, 5, 5), (5, 10, 5, 5), (10, 10, 5, 5)])
+  for at in 2..4 { surveyed.signals[at].cycle = 33 }
+  expect shifts(surveyed, :one_way(:forward), ties: [[0, 2]]) == [0, 10, 0, 0]
+  expect shifts(surveyed, :one_way(:forward), ties: [[0, 2], [1, 3]]) is none
 }
 
 test "tied cycles that drift are searched for longer than either" {
-  var found = survey_of([(1, 10, 5, 5), (1, 10, 5, 5), (1, 10, 5, 5)])
-  for at, seconds in [60, 30, 90] { found.signals[at].cycle = seconds }
-  found.signals[2].start = 41
+  var surveyed = survey_of([(1, 10, 5, 5), (1, 10, 5, 5), (1, 10, 5, 5)])
+  for at, seconds in [60, 30, 90] { surveyed.signals[at].cycle = seconds }
+  surveyed.signals[2].start = 41
 
   // Only the car that enters at second 121 finds the first and the last both turning green.
-  expect shifts(found, :one_way(:forward), ties: [[0, 2]]) == [0, 5, 0]
+  expect shifts(surveyed, :one_way(:forward), ties: [[0, 2]]) == [0, 5, 0]
 }
 
 // Its numbers pick a row of two or more stops, and how much less than its width it needs.
 data Wish { direction: Direction, one: u8, other: u8, spare: Brief }
 
-fn Wish.gates(self, found: Survey, moves: [Int]) -> (List<Gate>, Size) {
+fn Wish.gates(self, surveyed: Survey, moves: [Int]) -> (List<Gate>, Size) {
   first = Int(@one) % (moves.size - 1)
   last = first + 1 + Int(@other) % (moves.size - 1 - first)
-  gates = gates_after(found, moves, @direction)
+  gates = gates_after(surveyed, moves, @direction)
   ((if @direction == :forward { gates } else { gates.reversed() })[first..last + 1], first)
 }
 
-fn Wish.run(self, found: Survey, moves: [Int]) -> Run {
-  (gates, first) = @gates(found, moves)
+fn Wish.run(self, surveyed: Survey, moves: [Int]) -> Run {
+  (gates, first) = @gates(surveyed, moves)
   runs.steady_run(gates, first) else panic("these cycles keep in step")
 }
 
 // Returns each wish that has a window, with its hold.
-fn held(found: Survey, wishes: [Wish]) -> List<(Wish, Hold)> {
+fn held(surveyed: Survey, wishes: [Wish]) -> List<(Wish, Hold)> {
   wishes.filter_map(wish => {
-    run = wish.run(found, found.signals.map(_ => 0))
+    run = wish.run(surveyed, surveyed.signals.map(_ => 0))
     if run.window.width == 0 { return none }
     need = max(run.window.width - wish.spare % 4, 1)
     some((wish, Hold { direction: wish.direction, run, need }))
   })
 }
 
-fn keeps(found: Survey, moves: [Int], holds: [(Wish, Hold)]) -> Bool {
-  holds.all(((wish, hold)) => wish.run(found, moves).window.width >= hold.need)
+fn keeps(surveyed: Survey, moves: [Int], holds: [(Wish, Hold)]) -> Bool {
+  holds.all(((wish, hold)) => wish.run(surveyed, moves).window.width >= hold.need)
 }
 
 test "one way gets the widest window that keeps its ties and one protected run" (
@@ -314,14 +317,14 @@ test "one way gets the widest window that keeps its ties and one protected run" 
 ) {
   set_time_limit(120s)
   labels: List<Int> = if pick % 2 == 0 { [0, 1, 2] } else { tyings[Int(pick) % tyings.size] }
-  found = roomy_survey(stops[..labels.size])
-  holds = held(found, [wish])
-  best = every_shift(found, labels)
-    .filter(moves => keeps(found, moves, holds))
-    .map(moves => width_after(found, moves, direction))
+  surveyed = roomy_survey(stops[..labels.size])
+  holds = held(surveyed, [wish])
+  best = every_shift(surveyed, labels)
+    .filter(moves => keeps(surveyed, moves, holds))
+    .map(moves => width_after(surveyed, moves, direction))
     .max()
   moves = shifts(
-    found,
+    surveyed,
     :one_way(direction),
     ties: ties_of(labels),
     holds: holds.map(it => it.1),
@@ -330,7 +333,9 @@ test "one way gets the widest window that keeps its ties and one protected run" 
     return
   }
 
-  expect best != 0 and width_after(found, moves, direction) == best and keeps(found, moves, holds)
+  expect best != 0
+    and width_after(surveyed, moves, direction) == best
+    and keeps(surveyed, moves, holds)
   expect moves[0] == 0 and ties_of(labels).all(tie => tie.all(at => moves[at] == moves[tie[0]]))
 }
 
@@ -340,14 +345,14 @@ test "with several protected runs, one way keeps them all, and is no narrower th
   wishes: [Wish; 4],
   direction: Direction,
 ) {
-  found = roomy_survey(stops)
-  holds = held(found, wishes)
-  was = width_after(found, stops.map(_ => 0), direction)
+  surveyed = roomy_survey(stops)
+  holds = held(surveyed, wishes)
+  was = width_after(surveyed, stops.map(_ => 0), direction)
   ties = ties_of(labels.map(it => Int(it) % 8))
-  moves = shifts(found, :one_way(direction), ties: ties, holds: holds.map(it => it.1)) else {
+  moves = shifts(surveyed, :one_way(direction), ties: ties, holds: holds.map(it => it.1)) else {
     expect was == 0
     return
   }
 
-  expect keeps(found, moves, holds) and width_after(found, moves, direction) >= max(was, 1)
+  expect keeps(surveyed, moves, holds) and width_after(surveyed, moves, direction) >= max(was, 1)
 }

@@ -72,24 +72,24 @@ pub fn faults_of(cycle: Cycle, greens: Greens, least: Minimums) -> List<Fault> {
 
   if cycle < least.shortest_cycle() { return [:cycle_too_short(least.shortest_cycle())] }
 
-  var found = List<Fault>()
+  var faults = List<Fault>()
   walk = cycle - greens.east_west - greens.north_south - 2 * least.amber
   if walk < 0 {
-    found.push(:greens_overrun(-walk))
+    faults.push(:greens_overrun(-walk))
   } else if walk < least.walk {
-    found.push(:walk_too_short(walk, least.walk))
+    faults.push(:walk_too_short(walk, least.walk))
   }
 
   given = split(cycle, greens, least.amber)
   if given.east_west < least.east_west {
-    found.push(:green_too_short(:east_west, given.east_west, least.east_west))
+    faults.push(:green_too_short(:east_west, given.east_west, least.east_west))
   }
 
   if given.north_south < least.north_south {
-    found.push(:green_too_short(:north_south, given.north_south, least.north_south))
+    faults.push(:green_too_short(:north_south, given.north_south, least.north_south))
   }
 
-  found
+  faults
 }
 
 // Gives every phase its minimum, and shares the spare seconds in the ratio of the present greens.

@@ -51,7 +51,7 @@ spec fn are_gates_of(gates: [Gate], town: City, road: Street, course: Course) ->
 spec fn is_gate_of(gate: Gate, town: City, road: Street, course: Course, passed: Int) -> Bool {
   require entered.is_in(town, road) and 0 <= passed < road.stops.size
 
-  junction = entered.junction_met(road, course.direction, passed)
+  junction = entered.junction_reached(road, course.direction, passed)
   survey.is_signal_of(gate.signal, town, course.peak, junction, road.axis)
     and gate.reach == entered.travel(road, course.direction, passed)
 }
@@ -78,14 +78,14 @@ pub fn standings(town: City, peak: Peak) -> List<Standing> {
     }
   }
 
-  var found = List<Standing>()
+  var measured = List<Standing>()
   for index, road in town.streets {
     for run in road.protected {
-      if run.course.peak == peak { found.push(measure(town, index, run)) }
+      if run.course.peak == peak { measured.push(measure(town, index, run)) }
     }
   }
 
-  found
+  measured
 }
 
 pub fn measure(town: City, index: Size, run: Protected) -> Standing {

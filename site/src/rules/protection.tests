@@ -58,21 +58,23 @@ test "a run is met just when cars can be sent through it for as long as it needs
   // The first junction that a car meets is left out of the run, where there's one to spare.
   names = List.filled_by(lights.size, at => "Pier {at}")
   skipped = if lights.size > 2 { 1 } else { 0 }
-  met = if direction == :forward { lights[skipped..] } else { lights.reversed()[skipped..] }
+  in_order = if direction == :forward { lights[skipped..] } else { lights.reversed()[skipped..] }
   ends = if direction == :forward { names } else { names.reversed() }
   var town = quay(lights.map(((cycle, offset, green)) => pier(cycle, offset, green)))
   protect(edit town, :morning, ends[skipped], ends[ends.size - 1], need)
 
-  longest = met.map(it => it.0).max() else 1
-  var is_steady = met.all(it => longest % it.0 == 0)
-  for at in 1..met.size {
-    if max(met[at].0, met[at - 1].0) % min(met[at].0, met[at - 1].0) != 0 { is_steady = false }
+  longest = in_order.map(it => it.0).max() else 1
+  var is_steady = in_order.all(it => longest % it.0 == 0)
+  for at in 1..in_order.size {
+    if max(in_order[at].0, in_order[at - 1].0) % min(in_order[at].0, in_order[at - 1].0) != 0 {
+      is_steady = false
+    }
   }
 
   var streak = 0, widest = 0
   for second in 0..240 {
     streak += 1
-    for at, (cycle, offset, green) in met {
+    for at, (cycle, offset, green) in in_order {
       if (second + 10 * at - offset).floor_mod(cycle) >= green { streak = 0 }
     }
 

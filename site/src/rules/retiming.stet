@@ -10,7 +10,7 @@ import ./survey { Survey }
 pub type Refusal = no_window | in_the_way(List<Standing>)
 
 // `street` is the index of the street that was surveyed.
-data Job { town: read City, street: Size, found: Survey, goal: Goal }
+data Job { town: read City, street: Size, surveyed: Survey, goal: Goal }
 
 pub fn line_up_street(edit town: City, peak: Peak, index: Size, goal: Goal) -> Refusal? {
   claim if result is not none { identical(town, old town) }
@@ -28,7 +28,13 @@ pub fn line_up_street(edit town: City, peak: Peak, index: Size, goal: Goal) -> R
   }
 
   met = protection.standings(town, peak).filter(it => it.is_met())
-  job = Job { town, street: index, found: survey.of_street(town, peak, town.streets[index]), goal }
+  job = Job {
+    town,
+    street: index,
+    surveyed: survey.of_street(town, peak, town.streets[index]),
+    goal,
+  }
+
   if job.moves([]) is none { return :no_window }
 
   // The street's own runs only have a say if its usual offsets would miss one.
@@ -68,7 +74,7 @@ fn missed_in(town: City, runs: [Standing]) -> List<Standing> {
 
 // Returns the seconds by which to move each junction, heeding just these protected runs.
 fn Job.moves(self, heeded: [Standing]) -> Map<Id, Int>? {
-  road = @found.street
+  road = @surveyed.street
   tied = chains.joined(
     heeded
       .filter(it => it.street != @street)
@@ -85,7 +91,7 @@ fn Job.moves(self, heeded: [Standing]) -> Map<Id, Int>? {
       need: it.need,
     }))
 
-  shifts = try line_up.shifts(@found, @goal, ties: ties, holds: holds)
+  shifts = try line_up.shifts(@surveyed, @goal, ties: ties, holds: holds)
   var moves = Map<Id, Int>()
   for position, stop in road.stops { moves[stop.junction] = shifts[position] }
   for at, chain in tied {

@@ -51,12 +51,12 @@ pub spec fn could_be_a_run(gates: [Gate]) -> Bool {
 }
 
 // The runs follow one another from the first gate to the last, and none ends sooner than it has to.
-pub spec fn is_divided_into(gates: [Gate], found: [(Run, Ending)]) -> Bool {
-  (if found.last() is some((run, _)) { run.first + run.gates.size } else { 0 }) == gates.size
-    and (every at, (run, _) in found {
-      run.first == if at == 0 { 0 } else { found[at - 1].0.first + found[at - 1].0.gates.size }
+pub spec fn is_divided_into(gates: [Gate], runs: [(Run, Ending)]) -> Bool {
+  (if runs.last() is some((run, _)) { run.first + run.gates.size } else { 0 }) == gates.size
+    and (every at, (run, _) in runs {
+      run.first == if at == 0 { 0 } else { runs[at - 1].0.first + runs[at - 1].0.gates.size }
     })
-    and every (run, ending) in found { is_run_of(gates, run, ending) }
+    and every (run, ending) in runs { is_run_of(gates, run, ending) }
 }
 
 pub spec fn is_run_of(gates: [Gate], run: Run, ending: Ending) -> Bool {
@@ -77,14 +77,14 @@ pub fn divide(gates: [Gate]) -> List<(Run, Ending)> {
   claim result.sum(((run, _)) => run.gates.size) == gates.size
   claim is_divided_into(gates, result)
 
-  var found = List<(Run, Ending)>(), first = 0
+  var runs = List<(Run, Ending)>(), first = 0
   while first < gates.size {
     (run, ending) = longest_from(gates, first)
     first += run.gates.size
-    found.push((run, ending))
+    runs.push((run, ending))
   }
 
-  found
+  runs
 }
 
 fn longest_from(gates: [Gate], first: Size) -> (Run, Ending) {

@@ -77,8 +77,8 @@ pub fn Street.carries(self, course: Course) -> Bool {
 pub fn Street.ends_of(self, course: Course) -> (Size, Size) {
   require @carries(course)
   claim result.0 < result.1 < @stops.size
-  claim entered.junction_met(self, course.direction, result.0) == course.first
-  claim entered.junction_met(self, course.direction, result.1) == course.last
+  claim entered.junction_reached(self, course.direction, result.0) == course.first
+  claim entered.junction_reached(self, course.direction, result.1) == course.last
 
   first = @passed_at(course.first, course.direction) else panic("it's on the street")
   last = @passed_at(course.last, course.direction) else panic("it's on the street")
@@ -183,7 +183,7 @@ pub fn Street.position_after(self, passed: Size, direction: Direction) -> Size {
 
 pub fn Street.junction_after(self, passed: Size, direction: Direction) -> Id {
   require passed < @stops.size
-  claim result == entered.junction_met(self, direction, passed)
+  claim result == entered.junction_reached(self, direction, passed)
 
   @stops[@position_after(passed, direction)].junction
 }

@@ -59,7 +59,7 @@ pub spec fn is_wave_of(wave: Wave, town: City, peak: Peak, road: Street) -> Bool
   wave.gates.size == road.stops.size
     and runs.is_divided_into(wave.gates, wave.runs)
     and every passed, gate in wave.gates {
-      junction = entered.junction_met(road, wave.direction, passed)
+      junction = entered.junction_reached(road, wave.direction, passed)
       is_signal_of(gate.signal, town, peak, junction, road.axis)
         and gate.reach == entered.travel(road, wave.direction, passed)
     }
@@ -68,7 +68,7 @@ pub spec fn is_wave_of(wave: Wave, town: City, peak: Peak, road: Street) -> Bool
 // Neighbors have a boundary exactly when their cycles differ, and it's between those two cycles.
 pub spec fn marks_each_change(boundaries: [(Size, Boundary)], signals: [Signal]) -> Bool {
   (every at in 1..signals.size {
-    boundaries.any(found => found.0 == at) == (signals[at - 1].cycle != signals[at].cycle)
+    boundaries.any(it => it.0 == at) == (signals[at - 1].cycle != signals[at].cycle)
   })
     and every (at, it) in boundaries {
       0 < at < signals.size and it.before == signals[at - 1].cycle and it.after == signals[at].cycle
@@ -119,14 +119,14 @@ fn wave_along(road: Street, signals: [Signal], direction: Direction) -> Wave {
 fn boundaries_among(signals: [Signal]) -> List<(Size, Boundary)> {
   claim marks_each_change(result, signals)
 
-  var found = List<(Size, Boundary)>()
+  var boundaries = List<(Size, Boundary)>()
   for at in 1..signals.size {
     if boundary.between(signals[at - 1].cycle, signals[at].cycle) is some(it) {
-      found.push((at, it))
+      boundaries.push((at, it))
     }
   }
 
-  found
+  boundaries
 }
 
 // Returns the run that covers the whole street, if one does.
@@ -144,14 +144,14 @@ pub fn Wave.unbroken_run(self) -> Run? {
 pub fn Wave.breaks(self) -> List<Break> {
   spec is_divided = runs.is_divided_into(@gates, @runs)
   claim if is_divided {
-    every found in result { is_to_blame(@gates, found) }
+    every it in result { is_to_blame(@gates, it) }
   }
 
   // No break is left out, and none is given twice.
   claim if is_divided and @gates.size > 1 { result.is_empty() == (@runs.size == 1) }
   claim every index, (run, _) in @runs {
     if is_broken_before(@runs, index) {
-      any found in result { found.at == run.first }
+      any it in result { it.at == run.first }
     }
   }
 
@@ -159,31 +159,31 @@ pub fn Wave.breaks(self) -> List<Break> {
     every i in 1..result.size { result[i - 1].at < result[i].at }
   }
 
-  var found = List<Break>()
+  var breaks = List<Break>()
   for index in 0..@runs.size {
     invariant every done in 0..index {
       if is_broken_before(@runs, done) {
-        any it in found { it.at == @runs[done].0.first }
+        any it in breaks { it.at == @runs[done].0.first }
       }
     }
 
     invariant if is_divided {
-      every it in found { index > 0 and it.at <= @runs[index - 1].0.first }
+      every it in breaks { index > 0 and it.at <= @runs[index - 1].0.first }
     }
 
-    if @break_before(index) is some(it) { found.push(it) }
+    if @break_before(index) is some(it) { breaks.push(it) }
   }
 
-  found
+  breaks
 }
 
 // Returns the break at a run's first gate, if there's one.
 fn Wave.break_before(self, index: Size) -> Break? {
   require index < @runs.size
   claim (result is not none) == is_broken_before(@runs, index)
-  claim if result is some(found) { found.at == @runs[index].0.first }
-  claim if runs.is_divided_into(@gates, @runs) and result is some(found) {
-    is_to_blame(@gates, found)
+  claim if result is some(broken) { broken.at == @runs[index].0.first }
+  claim if runs.is_divided_into(@gates, @runs) and result is some(broken) {
+    is_to_blame(@gates, broken)
   }
 
   run = @runs[index].0
@@ -201,19 +201,19 @@ fn Wave.break_before(self, index: Size) -> Break? {
 }
 
 // Either the run has no cars, or the one before it was cut short, by drift or with cars in it.
-spec fn is_broken_before(found: [(Run, Ending)], index: Int) -> Bool {
-  found[index].0.window.width == 0
-    or (index > 0 and (found[index - 1].1 == :drift or found[index - 1].0.window.width > 0))
+spec fn is_broken_before(divided: [(Run, Ending)], index: Int) -> Bool {
+  divided[index].0.window.width == 0
+    or (index > 0 and (divided[index - 1].1 == :drift or divided[index - 1].0.window.width > 0))
 }
 
 // A junction is only said to stop a run if some of the run's cars do get that far.
-spec fn is_to_blame(gates: [Gate], found: Break) -> Bool {
-  found.at < gates.size and match found.cause {
-    :no_green => gates[found.at].signal.green == 0
-    :drift(from) => from < found.at and not runs.is_steady(gates[from..found.at + 1])
-    :red_light(from) => from < found.at
-      and (any second: Int { window.passes(gates[from..found.at], second) })
-      and every second: Int { not window.passes(gates[from..found.at + 1], second) }
+spec fn is_to_blame(gates: [Gate], broken: Break) -> Bool {
+  broken.at < gates.size and match broken.cause {
+    :no_green => gates[broken.at].signal.green == 0
+    :drift(from) => from < broken.at and not runs.is_steady(gates[from..broken.at + 1])
+    :red_light(from) => from < broken.at
+      and (any second: Int { window.passes(gates[from..broken.at], second) })
+      and every second: Int { not window.passes(gates[from..broken.at + 1], second) }
   }
 }
 
@@ -251,13 +251,13 @@ pub fn faults_by_junction(town: City, peak: Peak) -> Map<Id, List<Fault>> {
   claim every id, faults in result { town.junctions.has(id) and not faults.is_empty() }
 
   timing = town.plan(peak)
-  var found = Map<Id, List<Fault>>()
+  var faulty = Map<Id, List<Fault>>()
   for id, junction in town.junctions {
     faults = phases.faults_of(timing.cycle_of(id), timing.greens_of(id), junction.minimums)
-    if not faults.is_empty() { found[id] = faults }
+    if not faults.is_empty() { faulty[id] = faults }
   }
 
-  found
+  faulty
 }
 
 // A car that sets off in any window that the chart is given meets only green along that run, by the
@@ -314,7 +314,7 @@ pub proof fn a_working_direction_is_unbroken(
 
   gates_stand_for_junctions(wave, town, peak, road, enters, 0, road.stops.size)
   prove every passed, gate in wave.gates {
-    gate.signal.cycle == entered.cycle_met(town, peak, road, wave.direction, passed)
+    gate.signal.cycle == entered.cycle_reached(town, peak, road, wave.direction, passed)
   }
 
   prove runs.is_steady(wave.gates)

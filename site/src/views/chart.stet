@@ -14,10 +14,11 @@ import ./test_drive { ChartCars }
 
 const tick_count = 6
 
-pub view Chart(found: Survey, horizon: Size, directions: List<Direction>) {
-  live ys = shapes.levels(found.street)
+pub view Chart(surveyed: Survey, horizon: Size, directions: List<Direction>) {
+  live ys = shapes.levels(surveyed.street)
   live height = shapes.height(@ys)
-  live names = found.street.stops.filter_map(stop => state.town.junctions.get(stop.junction)?.name)
+  live names =
+    surveyed.street.stops.filter_map(stop => state.town.junctions.get(stop.junction)?.name)
 
   <div class="chart" data-names={@names.join("\n")}>
     <div class="plot" style.height="{@height}px">
@@ -29,17 +30,17 @@ pub view Chart(found: Survey, horizon: Size, directions: List<Direction>) {
         viewBox="0 0 {horizon} {@height}"
         preserveAspectRatio="none"
         role="img"
-        aria-label="Green windows on {found.street.name}"
+        aria-label="Green windows on {surveyed.street.name}"
       >
-        for wave in found.waves key wave.direction {
+        for wave in surveyed.waves key wave.direction {
           if directions.has(wave.direction) { <Bands wave={wave} ys={@ys} horizon={horizon}/> }
         }
         if state.marked is some(it) { <Marked it={it} ys={@ys} horizon={horizon}/> }
       </svg>
-      for (position, it) in found.boundaries key position {
+      for (position, it) in surveyed.boundaries key position {
         <BoundaryMark it={it} top={@ys[position - 1]} bottom={@ys[position]}/>
       }
-      for position, stop in found.street.stops key position {
+      for position, stop in surveyed.street.stops key position {
         <div
           class="stop"
           class.selected={state.is_within_selection(stop.junction)}
@@ -47,14 +48,14 @@ pub view Chart(found: Survey, horizon: Size, directions: List<Direction>) {
         >
           <StopLabel
             id={stop.junction}
-            meters={found.street.meters_to(position)}
-            cycle={found.signals[position].cycle}
+            meters={surveyed.street.meters_to(position)}
+            cycle={surveyed.signals[position].cycle}
           />
-          <LightBar id={stop.junction} light={found.signals[position]} horizon={horizon}/>
+          <LightBar id={stop.junction} light={surveyed.signals[position]} horizon={horizon}/>
         </div>
       }
       if drive.is_on {
-        <ChartCars road={found.street} ys={@ys} horizon={horizon}/>
+        <ChartCars road={surveyed.street} ys={@ys} horizon={horizon}/>
       }
       <span class="axis-name">"Seconds"</span>
     </div>
@@ -62,20 +63,20 @@ pub view Chart(found: Survey, horizon: Size, directions: List<Direction>) {
 }
 
 view Bands(wave: Wave, ys: List<Int>, horizon: Size) {
-  live met = if wave.direction == :forward { ys } else { ys.reversed() }
+  live ys_in_order = if wave.direction == :forward { ys } else { ys.reversed() }
 
   <g class="wave {wave.direction.name}">
     for (run, ending) in wave.runs key run.first {
       if run.gates.size > 1 {
         for turn, shown in run.windows(horizon) key turn {
-          <polygon class="band" points={shapes.band(run.gates, @met[run.first..], shown)}/>
+          <polygon class="band" points={shapes.band(run.gates, @ys_in_order[run.first..], shown)}/>
         }
       }
       if ending == :red_light and run.window.width > 0 {
         last = run.last()
         road = wave.gates[last..last + 2]
         for turn, shown in run.windows(horizon, onward: road[1].reach - road[0].reach) key turn {
-          <polygon class="stopped" points={shapes.band(road, @met[last..], shown)}/>
+          <polygon class="stopped" points={shapes.band(road, @ys_in_order[last..], shown)}/>
         }
       }
     }
@@ -84,12 +85,12 @@ view Bands(wave: Wave, ys: List<Int>, horizon: Size) {
 
 // A protected run's window is drawn even if its direction is hidden.
 view Marked(it: Standing, ys: List<Int>, horizon: Size) {
-  live met = if it.course.direction == :forward { ys } else { ys.reversed() }
+  live ys_in_order = if it.course.direction == :forward { ys } else { ys.reversed() }
 
   <g class="chosen">
     if it.through is some(run) and run.window.width > 0 {
       for turn, shown in run.windows(horizon) key turn {
-        <polygon class="marked" points={shapes.band(run.gates, @met[run.first..], shown)}/>
+        <polygon class="marked" points={shapes.band(run.gates, @ys_in_order[run.first..], shown)}/>
       }
     }
   </g>

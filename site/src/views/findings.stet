@@ -10,7 +10,7 @@ data Row { key finding: Finding, title: Text, detail: Text }
 
 pub view Findings() {
   live rows = state.listed.map(it => row_for(it))
-  live dismissed = state.found.size - state.listed.size
+  live dismissed = state.all_findings.size - state.listed.size
 
   // Dismiss all and Bring back go once they're pressed, and the section then takes the focus.
   <section class="findings" tabindex="-1">
@@ -32,7 +32,7 @@ pub view Findings() {
     <ul class="notes">
       for at, row in @rows { <Note at={at} row={row}/> }
     </ul>
-    if state.found.is_empty() {
+    if state.all_findings.is_empty() {
       <p class="hint">"No run is broken, and every junction's phases fit."</p>
     }
   </section>

@@ -4,12 +4,12 @@ import ../effects
 import ../state
 
 pub view LastChange() {
-  live found = state.earlier_town.map(it => effects.between(it, state.town, state.peak)) else []
+  live lines = state.earlier_town.map(it => effects.between(it, state.town, state.peak)) else []
 
   <section class="last-change">
     <h3>"What the last change did"</h3>
     <ul class="notes" aria-live="polite">
-      for at, effect in @found key at {
+      for at, effect in @lines key at {
         <li class="note {effect.tone.name}">
           match effect.tone {
             :worse => <Icon name={icons.trending_down}/>
@@ -21,7 +21,7 @@ pub view LastChange() {
         </li>
       }
     </ul>
-    if @found.is_empty() {
+    if @lines.is_empty() {
       <p class="hint">"When a change breaks, narrows or mends a run, it's listed here."</p>
     }
   </section>

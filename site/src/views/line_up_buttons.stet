@@ -8,21 +8,21 @@ import ../rules/survey { Survey }
 import ../state
 import ../words
 
-pub view LineUpButtons(found: Survey) {
+pub view LineUpButtons(surveyed: Survey) {
   <div class="heading" role="group" aria-label="Line up the greens">
     <h3><Icon name={icons.wand_sparkles}/>" Line up the greens"</h3>
     <div class="heading">
       for direction in Direction.all {
-        <button class="small" on.click={pursue(found, :one_way(direction))}>
-          {street.heading(found.street.axis, direction)}
+        <button class="small" on.click={pursue(surveyed, :one_way(direction))}>
+          {street.heading(surveyed.street.axis, direction)}
         </button>
       }
-      <button class="small" on.click={pursue(found, :both_ways)}>"Both ways"</button>
+      <button class="small" on.click={pursue(surveyed, :both_ways)}>"Both ways"</button>
     </div>
   </div>
 }
 
-fn pursue(found: Survey, goal: Goal) {
+fn pursue(surveyed: Survey, goal: Goal) {
   before = copy state.timing
   var refusal: Refusal? = none
   is_saved = state.change(
@@ -31,7 +31,7 @@ fn pursue(found: Survey, goal: Goal) {
   if refusal is some(why) { return explain(why) }
   if not is_saved { return }
 
-  if runs.steady_period(found.waves[0].gates) is none {
+  if runs.steady_period(surveyed.waves[0].gates) is none {
     toasts.show("Only cycles that keep in step were lined up. Regroup them to join the rest.")
   } else if state.timing == before {
     toasts.show("The greens are lined up that way already.")

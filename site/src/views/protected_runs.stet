@@ -92,13 +92,14 @@ view NewRun(on.close) {
     .filled_by(state.town.streets.size, at => Size(at))
     .filter(at => state.town.streets[at].stops.size > 1)
   live index = @indexes.first_where(it => it == @picked_street) else @indexes.first() else 0
-  live met = state.town.streets.get(@index).map(road => junctions_met(road, @direction)) else []
-  live firsts: List<Id> = @met[..max(@met.size - 1, 0)]
+  live in_order =
+    state.town.streets.get(@index).map(road => junctions_met(road, @direction)) else []
+  live firsts: List<Id> = @in_order[..max(@in_order.size - 1, 0)]
   live first_at = @firsts.find_where(id => id == @picked_first) else 0
-  live lasts: List<Id> = @met[min(@first_at + 1, @met.size)..]
+  live lasts: List<Id> = @in_order[min(@first_at + 1, @in_order.size)..]
   live last = if @lasts.any(id => id == @picked_last) { @picked_last } else { @lasts.last() }
   live course = @last.map(id => {
-    Course { peak: state.peak, direction: @direction, first: @met[@first_at], last: id }
+    Course { peak: state.peak, direction: @direction, first: @in_order[@first_at], last: id }
   })
 
   fn add() {

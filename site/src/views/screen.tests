@@ -108,7 +108,7 @@ fn bands(tab: BrowserTab, direction: Direction, kind: Str, horizon: Size) -> Lis
   plot = tab.bounding_box(css(".plot > svg"))
   levels = tab.bounding_boxes(css(".bar")).map(it => whole(it.y + it.height / 2.0 - plot.y))
   outlines = boxes(tab, "g.{direction.name} .{kind}")
-  var found = List<List<Crossing>>()
+  var drawn = List<List<Crossing>>()
   for index, corners in polygons(tab, direction.name, kind) {
     (box, last) = (outlines[index], corners.size / 2 - 1)
     edges = [box.x, box.x + box.width].map(x => second_at(plot, x, horizon))
@@ -123,10 +123,10 @@ fn bands(tab: BrowserTab, direction: Direction, kind: Str, horizon: Size) -> Lis
       crossings.push(Crossing { row: levels.find(y) else panic("it isn't on a row"), from, to })
     }
 
-    found.push(crossings)
+    drawn.push(crossings)
   }
 
-  found
+  drawn
 }
 
 fn expect_travel_times(band: [Crossing], direction: Direction, entries: [Entry]) {
@@ -144,15 +144,15 @@ fn expect_travel_times(band: [Crossing], direction: Direction, entries: [Entry])
 
 // Tries every period that could matter, and keeps those in which some car is on the chart.
 fn repeats_in_view(run: Run, last: Gate, horizon: Size) -> List<(Int, Int)> {
-  var found = List<(Int, Int)>()
+  var repeats = List<(Int, Int)>()
   for turns in -100..100 {
     from = run.window.from + turns * run.period
     if from + run.gates[0].reach < horizon and from + run.window.width + last.reach > 0 {
-      found.push((from + last.reach, from + run.window.width + last.reach))
+      repeats.push((from + last.reach, from + run.window.width + last.reach))
     }
   }
 
-  found
+  repeats
 }
 
 fn expect_bands(tab: BrowserTab, axis: Axis, entries: [Entry], wave: Wave, horizon: Size) {
@@ -246,18 +246,19 @@ fn heights(tab: BrowserTab, selector: Str) -> List<(Int, Int)> {
 fn expect_breaks(tab: BrowserTab, wave: Wave) {
   var names = List<Text>(), stops = List<Text>(), lanes = List<Text>()
   rows = List.filled_by(wave.gates.size, row => "Pier {row}")
-  met = if wave.direction == :forward { rows } else { rows.reversed() }
+  in_order = if wave.direction == :forward { rows } else { rows.reversed() }
   for (run, ending) in wave.runs {
     for _ in 1..run.gates.size { lanes.push("flows") }
     if ending == :end_of_street { continue }
     lanes.push(if ending == :drift { "drifts" } else { "stopped" })
   }
 
-  for found in wave.breaks() {
-    names.push(met[found.at])
-    match found.cause {
-      :no_green => stops.push("{met[found.at]} never turns green.")
-      :red_light(from) => stops.push("The run from {met[from]} is stopped at {met[found.at]}.")
+  for broken in wave.breaks() {
+    names.push(in_order[broken.at])
+    match broken.cause {
+      :no_green => stops.push("{in_order[broken.at]} never turns green.")
+      :red_light(from) =>
+        stops.push("The run from {in_order[from]} is stopped at {in_order[broken.at]}.")
       :drift(_) => {}
     }
   }
@@ -266,7 +267,7 @@ fn expect_breaks(tab: BrowserTab, wave: Wave) {
   verdict = tab.texts(css(".{way} .verdict"))[0].replace(" and ", ", ")
   expect verdict
     == if wave.runs is [(run, _)] {
-      "{run.window.width} s of every {run.period} s, through {met.size} junctions"
+      "{run.window.width} s of every {run.period} s, through {in_order.size} junctions"
     } else {
       "Broken at {names.join(", ")}"
     }

@@ -9,16 +9,16 @@ const least_gap = 44
 
 // Returns the y of each stop. It's to scale, except that close neighbors get room for their names.
 pub fn levels(road: Street) -> List<Int> {
-  var found = List<Int>(), y = margin
+  var ys = List<Int>(), y = margin
   for position, stop in road.stops {
     if position > 0 {
       y += max(stop.link.meters * usual_height / road.length(), least_gap)
     }
 
-    found.push(y)
+    ys.push(y)
   }
 
-  found
+  ys
 }
 
 pub fn height(ys: [Int]) -> Int { (ys.last() else 0) + margin }

@@ -35,16 +35,18 @@ pub view StreetPanel() {
     </button>
   </div>
   <tabs.Panel id="streets" class="sheet">
-    if state.surveys.get(state.street_index) is some(found) {
-      if found.signals.size > 1 {
-        <Timings found={found}/>
+    if state.surveys.get(state.street_index) is some(surveyed) {
+      if surveyed.signals.size > 1 {
+        <Timings surveyed={surveyed}/>
       } else {
         <div class="empty">
-          <h2>"{found.street.name} has {found.signals.size.with_noun("junction", "junctions")}"</h2>
+          <h2>
+            "{surveyed.street.name} has {surveyed.signals.size.with_noun("junction", "junctions")}"
+          </h2>
           <p>"Its chart appears once it has two."</p>
         </div>
       }
-      <StreetEditor index={state.street_index} road={found.street} key={state.street_index}/>
+      <StreetEditor index={state.street_index} road={surveyed.street} key={state.street_index}/>
     } else {
       <div class="empty">
         <h2>"There are no streets yet"</h2>
@@ -57,7 +59,7 @@ pub view StreetPanel() {
   </tabs.Panel>
 }
 
-view Timings(found: Survey) {
+view Timings(surveyed: Survey) {
   <section class="panel" id="timings">
     <div class="heading">
       <h2>"Time and distance"</h2>
@@ -75,18 +77,20 @@ view Timings(found: Survey) {
     <p class="hint">
       "Cars in a green or blue band never stop. Slide a row of lights to retime it."
     </p>
-    <Chart found={found} horizon={@minutes * 60} directions={@directions}/>
+    <Chart surveyed={surveyed} horizon={@minutes * 60} directions={@directions}/>
     if state.marked is some(it) {
       <p class="hint marked-note" role="status">
-        <b>"{words.protected_run(state.town, found.street, it.course)}. "</b>
+        <b>"{words.protected_run(state.town, surveyed.street, it.course)}. "</b>
         {words.about_window(it)}
       </p>
     }
     <div class="waves">
-      for wave in found.waves key wave.direction { <WaveCard road={found.street} wave={wave}/> }
+      for wave in surveyed.waves key wave.direction {
+        <WaveCard road={surveyed.street} wave={wave}/>
+      }
     </div>
-    <LineUpButtons found={found}/>
-    <DriveControls road={found.street}/>
+    <LineUpButtons surveyed={surveyed}/>
+    <DriveControls road={surveyed.street}/>
   </section>
 }
 

@@ -35,8 +35,8 @@ pub view TownMap() {
 
 view Drawing(layout: Layout) {
   <svg viewBox="0 0 {layout.width} {layout.height}" role="img" aria-label="Map of the streets">
-    for index, found in state.surveys key index {
-      <Road index={index} found={found} layout={layout}/>
+    for index, surveyed in state.surveys key index {
+      <Road index={index} surveyed={surveyed} layout={layout}/>
     }
     for id, point in layout.points key id { <Lamp id={id} point={point}/> }
     if state.town.streets.get(state.street_index) is some(road) {
@@ -45,9 +45,9 @@ view Drawing(layout: Layout) {
   </svg>
 }
 
-view Road(index: Size, found: Survey, layout: Layout) {
+view Road(index: Size, surveyed: Survey, layout: Layout) {
   points = layout.points
-  road = found.street
+  road = surveyed.street
   first = points[(road.stops.first() else return).junction]
 
   <g
@@ -59,7 +59,7 @@ view Road(index: Size, found: Survey, layout: Layout) {
     <polyline
       points={road.stops.map(it => "{points[it.junction].x},{points[it.junction].y}").join(" ")}
     />
-    for wave in found.waves key wave.direction {
+    for wave in surveyed.waves key wave.direction {
       for passed in 1..wave.gates.size {
         from = points[road.junction_after(passed - 1, wave.direction)]
         to = points[road.junction_after(passed, wave.direction)]

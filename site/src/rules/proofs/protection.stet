@@ -19,10 +19,10 @@ proof fn has_the_same_window(
   } by {
     prove every at, gate in gates {
       signal.is_green(gate.signal, enters + gate.reach)
-        == (entered.light_met(town, course.peak, road, course.direction, enters, first + at)
+        == (entered.light_reached(town, course.peak, road, course.direction, enters, first + at)
           == :green)
     } by {
-      spec junction = entered.junction_met(road, course.direction, first + at)
+      spec junction = entered.junction_reached(road, course.direction, first + at)
       survey.shows_what_was_entered(
         gate.signal,
         town,
@@ -42,7 +42,7 @@ proof fn has_the_same_cycles(gates: [Gate], town: City, road: Street, course: Co
   spec (first, last) = road.ends_of(course)
   prove every passed in first..last + 1 {
     gates[passed - first].signal.cycle
-      == entered.cycle_met(town, course.peak, road, course.direction, passed)
+      == entered.cycle_reached(town, course.peak, road, course.direction, passed)
   }
 }
 

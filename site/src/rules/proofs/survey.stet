@@ -46,12 +46,12 @@ proof fn gates_stand_for_junctions(
   claim window.passes(wave.gates[first..next], enters)
     == entered.gets_through(town, peak, road, wave.direction, enters, first, next)
 
-  spec met = wave.gates[first..next]
-  prove every at, gate in met {
+  spec row = wave.gates[first..next]
+  prove every at, gate in row {
     signal.is_green(gate.signal, enters + gate.reach)
-      == (entered.light_met(town, peak, road, wave.direction, enters, first + at) == :green)
+      == (entered.light_reached(town, peak, road, wave.direction, enters, first + at) == :green)
   } by {
-    spec junction = entered.junction_met(road, wave.direction, first + at)
+    spec junction = entered.junction_reached(road, wave.direction, first + at)
     shows_what_was_entered(gate.signal, town, peak, junction, road.axis, enters + gate.reach)
   }
 }
