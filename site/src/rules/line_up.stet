@@ -18,10 +18,14 @@ const longest_search = 3600
 // A width under 1 says how far off a window is, which guides the search. This is worse than any.
 const no_room = -max_cycle
 
+// No window is wider than the longest cycle, so this width rules none out.
+const no_limit = max_cycle
+
 // A hold is a protected run on the street, which is met and has to stay so.
 pub data Hold { direction: Direction, run: Run, need: Int }
 
-// The two windows reach a green at `first` and `second`, if both enter the street at second 0.
+// The two windows reach a green at `first` and `second`, if both enter the street at second 0. Each
+// hold that goes through the light has an arrival there.
 data Meeting {
   position: Size,
   start: Int,
@@ -29,11 +33,11 @@ data Meeting {
   cycle: Cycle,
   first: Int,
   second: Int,
-  held: List<Held>,
+  arrivals: List<Arrival>,
 }
 
-// A hold is given by its index, and its window now reaches the green at `arrives`.
-data Held { hold: Int, arrives: Int, need: Int }
+// As the lights are now, a hold's window reaches one green at second `at`. `hold` is an index.
+data Arrival { hold: Int, at: Int, need: Int }
 
 type Block = List<Meeting>
 
@@ -79,11 +83,11 @@ fn meeting_at(surveyed: Survey, position: Size, goal: Goal, holds: [Hold]) -> Me
     :both_ways => (Direction.forward, Direction.backward)
   }
 
-  var held = List<Held>()
+  var arrivals = List<Arrival>()
   for hold, it in holds {
     passed = surveyed.street.position_after(position, it.direction)
     gate = it.run.gates.get(passed - it.run.first) else continue
-    held.push(Held { hold, arrives: it.run.window.from + gate.reach, need: it.need })
+    arrivals.push(Arrival { hold, at: it.run.window.from + gate.reach, need: it.need })
   }
 
   light = surveyed.signals[position]
@@ -94,7 +98,7 @@ fn meeting_at(surveyed: Survey, position: Size, goal: Goal, holds: [Hold]) -> Me
     cycle: light.cycle,
     first: surveyed.street.reach(position, first),
     second: surveyed.street.reach(position, second),
-    held,
+    arrivals,
   }
 }
 
@@ -126,7 +130,7 @@ fn shift_stretch(stretch: [Meeting], goal: Goal, ties: [Tie], hold_count: Size) 
   // Ties and holds may fit as well in several places, and aren't moved from one of them to another.
   var moves = List.filled(stretch.size, 0)
   if not blocks.all(block => is_free(block)) {
-    whole = stretch.map(it => Meeting { ..it, held: [] })
+    whole = stretch.map(it => Meeting { ..it, arrivals: [] })
     (_, as_it_is) = best_delay([whole], lags, (block, tried) => room_in(block, tried, []))
     if as_it_is >= width { return moves }
   }
@@ -146,7 +150,7 @@ fn best_delay(blocks: [Block], period: Int, room: fn(Block, Int) -> Int) -> (Int
   var delay = 0, width = no_room
   for tried in 0..period {
     if blocks.all(block => room(block, tried) > width) {
-      (delay, width) = (tried, blocks.map(block => room(block, tried)).min() else max_cycle)
+      (delay, width) = (tried, blocks.map(block => room(block, tried)).min() else no_limit)
     }
   }
 
@@ -177,7 +181,9 @@ fn place_holds(blocks: [Block], hold_count: Size, period: Cycle) -> List<Int> {
   delays
 }
 
-fn holds_in(block: [Meeting]) -> List<Int> { block.flat_map(it => it.held.map(held => held.hold)) }
+fn holds_in(block: [Meeting]) -> List<Int> {
+  block.flat_map(it => it.arrivals.map(arrival => arrival.hold))
+}
 
 fn delayed(delays: [Int], moving: [Int], seconds: Int) -> List<Int> {
   var later: List<Int> = delays
@@ -186,10 +192,10 @@ fn delayed(delays: [Int], moving: [Int], seconds: Int) -> List<Int> {
 }
 
 // A light that's neither tied nor held needs no search.
-fn is_free(block: [Meeting]) -> Bool { block is [lone] and lone.held.is_empty() }
+fn is_free(block: [Meeting]) -> Bool { block is [lone] and lone.arrivals.is_empty() }
 
 fn room_in(block: [Meeting], lag: Int, delays: [Int]) -> Int {
-  if is_free(block) { return block[0].room(lag) }
+  if is_free(block) { return block[0].green_for_both(lag) }
   widest_opening(visits_to(block, lag, delays), period_of(block)).1
 }
 
@@ -207,8 +213,8 @@ fn visits_to(block: [Meeting], lag: Int, delays: [Int]) -> List<Visit> {
   for it in block {
     visits.push(it.visit(it.first, none))
     visits.push(it.visit(it.second + lag, none))
-    for held in it.held {
-      visits.push(it.visit(held.arrives + delays[held.hold], held.need))
+    for arrival in it.arrivals {
+      visits.push(it.visit(arrival.at + delays[arrival.hold], arrival.need))
     }
   }
 
@@ -226,8 +232,8 @@ fn widest_opening(visits: [Visit], period: Int) -> (Int, Int) {
   for visit in visits {
     for turn in 0..min(period, longest_search).ceil_div(visit.cycle) {
       enters = visit.opens + turn * visit.cycle
-      if visits.all(it => it.room(enters) > width) {
-        (best, width) = (enters, visits.map(it => it.room(enters)).min() else max_cycle)
+      if visits.all(it => it.width_limit(enters) > width) {
+        (best, width) = (enters, visits.map(it => it.width_limit(enters)).min() else no_limit)
       }
     }
   }
@@ -247,13 +253,14 @@ fn period_of(block: [Meeting]) -> Int {
 }
 
 fn Visit.green_left(self, enters: Int) -> Int {
-  if @green == @cycle { max_cycle } else { @green - (enters - @opens).floor_mod(@cycle) }
+  if @green == @cycle { no_limit } else { @green - (enters - @opens).floor_mod(@cycle) }
 }
 
-// A hold that gets its need puts no limit on the other windows.
-fn Visit.room(self, enters: Int) -> Int {
+// Returns how wide this visit lets the windows be. A hold puts no limit on them if it gets its
+// need, and otherwise leaves them no room.
+fn Visit.width_limit(self, enters: Int) -> Int {
   need = @need else return @green_left(enters)
-  if @green_left(enters) >= need { max_cycle } else { no_room }
+  if @green_left(enters) >= need { no_limit } else { no_room }
 }
 
 // Returns how long after the first window the second arrives, the short way round the cycle.
@@ -261,12 +268,13 @@ fn Meeting.gap(self, lag: Int) -> Int {
   (@second + lag - @first + @cycle / 2).floor_mod(@cycle) - @cycle / 2
 }
 
-// A light that's always green has room for any window.
-fn Meeting.room(self, lag: Int) -> Int {
-  if @green == @cycle { max_cycle } else { @green - @gap(lag).abs() }
+// Returns how wide both windows can be, if this green is placed to suit them. A light that's always
+// green has room for any.
+fn Meeting.green_for_both(self, lag: Int) -> Int {
+  if @green == @cycle { no_limit } else { @green - @gap(lag).abs() }
 }
 
 // Green that the windows don't need is shared between their two sides.
 fn Meeting.best_start(self, lag: Int, width: Int) -> Int {
-  @first + min(@gap(lag), 0) - (@room(lag) - width) / 2
+  @first + min(@gap(lag), 0) - (@green_for_both(lag) - width) / 2
 }

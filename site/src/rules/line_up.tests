@@ -296,7 +296,7 @@ fn Wish.run(self, surveyed: Survey, moves: [Int]) -> Run {
 }
 
 // Returns each wish that has a window, with its hold.
-fn held(surveyed: Survey, wishes: [Wish]) -> List<(Wish, Hold)> {
+fn holds_for(surveyed: Survey, wishes: [Wish]) -> List<(Wish, Hold)> {
   wishes.filter_map(wish => {
     run = wish.run(surveyed, surveyed.signals.map(_ => 0))
     if run.window.width == 0 { return none }
@@ -318,7 +318,7 @@ test "one way gets the widest window that keeps its ties and one protected run" 
   set_time_limit(120s)
   labels: List<Int> = if pick % 2 == 0 { [0, 1, 2] } else { tyings[Int(pick) % tyings.size] }
   surveyed = roomy_survey(stops[..labels.size])
-  holds = held(surveyed, [wish])
+  holds = holds_for(surveyed, [wish])
   best = every_shift(surveyed, labels)
     .filter(moves => keeps(surveyed, moves, holds))
     .map(moves => width_after(surveyed, moves, direction))
@@ -346,7 +346,7 @@ test "with several protected runs, one way keeps them all, and is no narrower th
   direction: Direction,
 ) {
   surveyed = roomy_survey(stops)
-  holds = held(surveyed, wishes)
+  holds = holds_for(surveyed, wishes)
   was = width_after(surveyed, stops.map(_ => 0), direction)
   ties = ties_of(labels.map(it => Int(it) % 8))
   moves = shifts(surveyed, :one_way(direction), ties: ties, holds: holds.map(it => it.1)) else {
