@@ -184,7 +184,7 @@ fn on_runs(was: Route, now: Route) -> List<Effect> {
 fn Route.junction_after(self, passed: Size) -> Id { @road.junction_after(passed, @wave.direction) }
 
 fn Route.ends_shared_with(self, other: Route, run: Run) -> (Id, Id)? {
-  held = List.filled_by(run.gates.size, at => @junction_after(run.first + at))
+  held = @road.junctions_along(@wave.direction, run.first, run.last() + 1)
   (try held.first_where(id => other.road.has(id)), try held.last_where(id => other.road.has(id)))
 }
 

@@ -85,7 +85,7 @@ fn meeting_at(surveyed: Survey, position: Size, goal: Goal, holds: [Hold]) -> Me
 
   var arrivals = List<Arrival>()
   for hold, it in holds {
-    passed = surveyed.street.position_after(position, it.direction)
+    passed = surveyed.street.passed_before(position, it.direction)
     gate = it.run.gates.get(passed - it.run.first) else continue
     arrivals.push(Arrival { hold, at: it.run.window.from + gate.reach, need: it.need })
   }

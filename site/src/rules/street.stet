@@ -63,7 +63,7 @@ pub fn Street.has_no_repeats(self) -> Bool {
 
 // Returns how many other stops a car has passed when it comes to a junction.
 pub fn Street.passed_at(self, junction: Id, direction: Direction) -> Size? {
-  @position_after(try @position_of(junction), direction)
+  @passed_before(try @position_of(junction), direction)
 }
 
 // Says that both ends are on the street, and that a car comes to the first before the last.
@@ -90,7 +90,7 @@ pub fn Street.junctions_of(self, course: Course) -> List<Id> {
   require @carries(course)
 
   (first, last) = @ends_of(course)
-  List.filled_by(last + 1 - first, at => @junction_after(first + at, course.direction))
+  @junctions_along(course.direction, first, last + 1)
 }
 
 pub fn Street.has_sound_runs(self) -> Bool {
@@ -181,11 +181,27 @@ pub fn Street.position_after(self, passed: Size, direction: Direction) -> Size {
   if direction == :forward { passed } else { @stops.size - 1 - passed }
 }
 
+// Returns how many others a car has passed when it comes to the stop at `position`. Going backward
+// reverses the stops, and reversing them twice puts them back, so `position_after` undoes itself.
+pub fn Street.passed_before(self, position: Size, direction: Direction) -> Size {
+  require position < @stops.size
+  claim result < @stops.size and @position_after(result, direction) == position
+
+  @position_after(position, direction)
+}
+
 pub fn Street.junction_after(self, passed: Size, direction: Direction) -> Id {
   require passed < @stops.size
   claim result == entered.junction_reached(self, direction, passed)
 
   @stops[@position_after(passed, direction)].junction
+}
+
+// Returns junctions in the order that a car meets them, from its `first` up to its `next`.
+pub fn Street.junctions_along(self, direction: Direction, first: Size, next: Size) -> List<Id> {
+  require first <= next <= @stops.size
+
+  List.filled_by(next - first, at => @junction_after(first + at, direction))
 }
 
 // Returns the seconds that a car takes to reach a stop, from the end where it enters the street.

@@ -17,6 +17,13 @@ test "each direction has its own travel times" {
   expect street.junction_after(0, :backward) == 3
 }
 
+test "a car meets the junctions in its own order" {
+  street = example()
+  expect street.junctions_along(:forward, 1, 3) == [2, 3]
+  expect street.junctions_along(:backward, 1, 3) == [2, 1]
+  expect [1, 2, 3, 4].map(id => street.passed_at(id, :backward)) == [2, 1, 0, none]
+}
+
 test "a junction in the middle comes and goes without changing the whole trip" {
   var street = example()
   street.insert(1, 9)

@@ -92,8 +92,11 @@ view NewRun(on.close) {
     .filled_by(state.town.streets.size, at => Size(at))
     .filter(at => state.town.streets[at].stops.size > 1)
   live index = @indexes.first_where(it => it == @picked_street) else @indexes.first() else 0
-  live in_order =
-    state.town.streets.get(@index).map(road => junctions_met(road, @direction)) else []
+  live in_order: List<Id> = match state.town.streets.get(@index) {
+    some(road) => road.junctions_along(@direction, 0, road.stops.size)
+    none => []
+  }
+
   live firsts: List<Id> = @in_order[..max(@in_order.size - 1, 0)]
   live first_at = @firsts.find_where(id => id == @picked_first) else 0
   live lasts: List<Id> = @in_order[min(@first_at + 1, @in_order.size)..]
@@ -166,8 +169,4 @@ view End(label: Str, ids: List<Id>, id: Id, on.pick: Id) {
       }
     </select>
   </label>
-}
-
-fn junctions_met(road: Street, direction: Direction) -> List<Id> {
-  List.filled_by(road.stops.size, passed => road.junction_after(passed, direction))
 }
