@@ -2,7 +2,6 @@
 import ./city { City, Peak }
 import ./entered
 import ./runs { Run }
-import ./signal
 import ./street { Course, Need, Protected, Street }
 import ./survey
 import ./window { Gate, GreenWindow }
@@ -45,15 +44,7 @@ spec fn are_gates_of(gates: [Gate], town: City, road: Street, course: Course) ->
   if not is_laid_out(town, road, course) { return false }
   (first, last) = road.ends_of(course)
   gates.size == last + 1 - first
-    and every at, gate in gates { is_gate_of(gate, town, road, course, first + at) }
-}
-
-spec fn is_gate_of(gate: Gate, town: City, road: Street, course: Course, passed: Int) -> Bool {
-  require entered.is_in(town, road) and 0 <= passed < road.stops.size
-
-  junction = entered.junction_reached(road, course.direction, passed)
-  survey.is_signal_of(gate.signal, town, course.peak, junction, road.axis)
-    and gate.reach == entered.travel(road, course.direction, passed)
+    and survey.are_gates_along(gates, town, course.peak, road, course.direction, first)
 }
 
 pub spec fn is_true_of(it: Standing, town: City) -> Bool {
@@ -95,23 +86,16 @@ pub fn measure(town: City, index: Size, run: Protected) -> Standing {
 
   (road, course) = (town.streets[index], run.course)
   (first, last) = road.ends_of(course)
-  gates = List.filled_by(last + 1 - first, at => gate_after(town, road, course, first + at))
+  gates = survey.gates_along(road, course.direction, first, last + 1, position => {
+    survey.signal_at(town, course.peak, road.stops[position].junction, road.axis)
+  })
+
   through = runs.steady_run(gates, first)
-  proof has_the_same_cycles(gates, town, road, course)
+  proof survey.gates_keep_step_as_junctions_do(
+    gates, town, course.peak, road, course.direction, first,
+  )
   proof if through is some(it) { is_met_by_its_window(it, town, road, course, run.need) }
   Standing { street: index, course, need: run.need, through }
-}
-
-fn gate_after(town: City, road: Street, course: Course, passed: Size) -> Gate {
-  require passed < road.stops.size
-  proved require entered.is_in(town, road)
-  claim is_gate_of(result, town, road, course, passed)
-
-  junction = road.junction_after(passed, course.direction)
-  Gate {
-    signal: survey.signal_at(town, course.peak, junction, road.axis),
-    reach: road.reach(road.position_after(passed, course.direction), course.direction),
-  }
 }
 
 pub fn Standing.width(self) -> Size { @through?.window.width else 0 }

@@ -54,15 +54,27 @@ pub spec fn is_signal_of(light: Signal, town: City, peak: Peak, junction: Id, ax
     and light.amber == town.junctions[junction].minimums.amber
 }
 
-// The gates are the street's own lights, in the order and at the times that a car meets them.
+// The gates are the street's own lights, in the order and at the times that a car meets them, once
+// it has passed `first` others.
+pub spec fn are_gates_along(
+  gates: [Gate],
+  town: City,
+  peak: Peak,
+  road: Street,
+  direction: Direction,
+  first: Int,
+) -> Bool {
+  0 <= first and first + gates.size <= road.stops.size and every at, gate in gates {
+    junction = entered.junction_reached(road, direction, first + at)
+    is_signal_of(gate.signal, town, peak, junction, road.axis)
+      and gate.reach == entered.travel(road, direction, first + at)
+  }
+}
+
 pub spec fn is_wave_of(wave: Wave, town: City, peak: Peak, road: Street) -> Bool {
   wave.gates.size == road.stops.size
+    and are_gates_along(wave.gates, town, peak, road, wave.direction, 0)
     and runs.is_divided_into(wave.gates, wave.runs)
-    and every passed, gate in wave.gates {
-      junction = entered.junction_reached(road, wave.direction, passed)
-      is_signal_of(gate.signal, town, peak, junction, road.axis)
-        and gate.reach == entered.travel(road, wave.direction, passed)
-    }
 }
 
 // Neighbors have a boundary exactly when their cycles differ, and it's between those two cycles.
@@ -98,6 +110,23 @@ pub fn signal_at(town: City, peak: Peak, junction: Id, axis: Axis) -> Signal {
   )
 }
 
+// Returns the gates that a car comes to from its `first` up to its `next`. `signal_of` is given a
+// stop's position, so a caller that has the signals already needn't work them out again.
+pub fn gates_along(
+  road: Street,
+  direction: Direction,
+  first: Size,
+  next: Size,
+  signal_of: fn(Size) -> Signal,
+) -> List<Gate> {
+  require first <= next <= road.stops.size
+
+  List.filled_by(next - first, at => {
+    position = road.position_after(first + at, direction)
+    Gate { signal: signal_of(position), reach: road.reach(position, direction) }
+  })
+}
+
 fn wave_along(road: Street, signals: [Signal], direction: Direction) -> Wave {
   require signals.size == road.stops.size
   claim result.direction == direction and result.gates.size == signals.size
@@ -108,11 +137,7 @@ fn wave_along(road: Street, signals: [Signal], direction: Direction) -> Wave {
 
   claim runs.is_divided_into(result.gates, result.runs)
 
-  gates = List.filled_by(signals.size, passed => {
-    position = road.position_after(passed, direction)
-    Gate { signal: signals[position], reach: road.reach(position, direction) }
-  })
-
+  gates = gates_along(road, direction, 0, signals.size, position => signals[position])
   Wave { direction, runs: runs.divide(gates), gates }
 }
 
@@ -280,7 +305,7 @@ pub proof fn windows_never_cross_red(
     entered.gets_through(town, peak, road, wave.direction, enters, run.first, next)
   } by {
     prove window.passes(run.gates, enters)
-    gates_stand_for_junctions(wave, town, peak, road, enters, run.first, next)
+    gates_stand_for_junctions(run.gates, town, peak, road, wave.direction, run.first, enters)
   }
 }
 
@@ -294,7 +319,8 @@ pub proof fn no_car_gets_past_a_stop(town: City, peak: Peak, road: Street, wave:
   claim every enters: Int {
     not entered.gets_through(town, peak, road, wave.direction, enters, run.first, next + 1)
   } by {
-    gates_stand_for_junctions(wave, town, peak, road, enters, run.first, next + 1)
+    spec gates = wave.gates[run.first..next + 1]
+    gates_stand_for_junctions(gates, town, peak, road, wave.direction, run.first, enters)
   }
 }
 
@@ -312,12 +338,8 @@ pub proof fn a_working_direction_is_unbroken(
   require entered.gets_through(town, peak, road, wave.direction, enters, 0, road.stops.size)
   claim wave.unbroken_run() is not none
 
-  gates_stand_for_junctions(wave, town, peak, road, enters, 0, road.stops.size)
-  prove every passed, gate in wave.gates {
-    gate.signal.cycle == entered.cycle_reached(town, peak, road, wave.direction, passed)
-  }
-
-  prove runs.is_steady(wave.gates)
+  gates_stand_for_junctions(wave.gates, town, peak, road, wave.direction, 0, enters)
+  gates_keep_step_as_junctions_do(wave.gates, town, peak, road, wave.direction, 0)
   prove runs.could_be_a_run(wave.gates[0..road.stops.size])
 
   // The first run could cover the street, so it does, and that leaves no room for a second.

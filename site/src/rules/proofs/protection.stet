@@ -1,6 +1,6 @@
 part of protection
 
-// Passing the gates is the same as getting through the junctions.
+// A window of the gates is a window of the course, since that holds for each of its cars.
 proof fn has_the_same_window(
   gates: [Gate],
   town: City,
@@ -17,32 +17,9 @@ proof fn has_the_same_window(
     window.passes(gates, enters)
       == entered.gets_through(town, course.peak, road, course.direction, enters, first, last + 1)
   } by {
-    prove every at, gate in gates {
-      signal.is_green(gate.signal, enters + gate.reach)
-        == (entered.light_reached(town, course.peak, road, course.direction, enters, first + at)
-          == :green)
-    } by {
-      spec junction = entered.junction_reached(road, course.direction, first + at)
-      survey.shows_what_was_entered(
-        gate.signal,
-        town,
-        course.peak,
-        junction,
-        road.axis,
-        enters + gate.reach,
-      )
-    }
-  }
-}
-
-proof fn has_the_same_cycles(gates: [Gate], town: City, road: Street, course: Course) {
-  require are_gates_of(gates, town, road, course)
-  claim runs.is_steady(gates) == is_in_step(town, road, course)
-
-  spec (first, last) = road.ends_of(course)
-  prove every passed in first..last + 1 {
-    gates[passed - first].signal.cycle
-      == entered.cycle_reached(town, course.peak, road, course.direction, passed)
+    survey.gates_stand_for_junctions(
+      gates, town, course.peak, road, course.direction, first, enters,
+    )
   }
 }
 

@@ -32,27 +32,44 @@ proof fn elapsed_since_green(second: Int, offsets: Int, begins: Int, cycle: Int)
     == if elapsed >= begins { elapsed - begins } else { elapsed - begins + cycle }
 }
 
-// Passing some of a wave's gates is the same as getting through those junctions.
-proof fn gates_stand_for_junctions(
-  wave: Wave,
+// Passing the gates is the same as getting through their junctions.
+pub proof fn gates_stand_for_junctions(
+  gates: [Gate],
   town: City,
   peak: Peak,
   road: Street,
-  enters: Int,
+  direction: Direction,
   first: Int,
-  next: Int,
+  enters: Int,
 ) {
-  require is_wave_of(wave, town, peak, road) and 0 <= first <= next <= wave.gates.size
-  claim window.passes(wave.gates[first..next], enters)
-    == entered.gets_through(town, peak, road, wave.direction, enters, first, next)
+  require are_gates_along(gates, town, peak, road, direction, first)
+  claim window.passes(gates, enters)
+    == entered.gets_through(town, peak, road, direction, enters, first, first + gates.size)
 
-  spec row = wave.gates[first..next]
-  prove every at, gate in row {
+  prove every at, gate in gates {
     signal.is_green(gate.signal, enters + gate.reach)
-      == (entered.light_reached(town, peak, road, wave.direction, enters, first + at) == :green)
+      == (entered.light_reached(town, peak, road, direction, enters, first + at) == :green)
   } by {
-    spec junction = entered.junction_reached(road, wave.direction, first + at)
+    spec junction = entered.junction_reached(road, direction, first + at)
     shows_what_was_entered(gate.signal, town, peak, junction, road.axis, enters + gate.reach)
+  }
+}
+
+pub proof fn gates_keep_step_as_junctions_do(
+  gates: [Gate],
+  town: City,
+  peak: Peak,
+  road: Street,
+  direction: Direction,
+  first: Int,
+) {
+  require entered.is_in(town, road) and are_gates_along(gates, town, peak, road, direction, first)
+
+  spec next = first + gates.size
+  claim runs.is_steady(gates) == entered.keeps_in_step(town, peak, road, direction, first, next)
+
+  prove every passed in first..next {
+    gates[passed - first].signal.cycle == entered.cycle_reached(town, peak, road, direction, passed)
   }
 }
 
