@@ -1,7 +1,7 @@
 // Works out how far to shift each green so that a street gets its widest windows. It only proposes
 // offsets, and what's then drawn comes from the proved search in window.stet.
-import ./boundary
 import ./chains
+import ./cycle_row { CycleRow }
 import ./phases { Cycle, max_cycle }
 import ./runs { Run }
 import ./street { Direction }
@@ -62,11 +62,10 @@ pub fn shifts(surveyed: Survey, goal: Goal, ties: [Tie] = [], holds: [Hold] = []
 // One way's greens can follow a single car, whatever their cycles. Two windows also need a period
 // in which to settle their lag, and that may be the cycle of a junction further on.
 fn first_stretch(rest: [Meeting], goal: Goal) -> [Meeting] {
-  var size = 1, period = rest[0].cycle
-  for last in 1..rest.size {
-    if boundary.drifts_between(rest[last - 1].cycle, rest[last].cycle) { break }
-    period = max(period, rest[last].cycle)
-    if goal is :one_way(_) or rest[..last + 1].all(it => period % it.cycle == 0) { size = last + 1 }
+  var row = CycleRow(rest[0].cycle), size = 1
+  for next in rest[1..] {
+    if not row.add(next.cycle) { break }
+    if goal is :one_way(_) or row.period() is not none { size = row.cycles.size }
   }
 
   rest[..size]

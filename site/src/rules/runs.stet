@@ -1,5 +1,6 @@
 // Divides a street, in one direction, into runs of green lights.
 import ./boundary { keep_in_step }
+import ./cycle_row { CycleRow }
 import ./phases { Cycle }
 import ./window { Gate, GreenWindow, has_none_wider, meets_only_green, passes, repeat_together }
 
@@ -105,27 +106,22 @@ fn furthest_run(gates: [Gate], first: Size) -> Run {
   claim result.gates.size == 1 or result.window.width > 0
   claim every further in next + 1..=gates.size { not could_be_a_run(gates[first..further]) }
 
-  var period = gates[first].signal.cycle
-  var run = run_through(gates[first..first + 1], first, period)
+  var row = CycleRow(gates[first].signal.cycle)
+  var run = run_through(gates[first..first + 1], first, gates[first].signal.cycle)
   for last in first + 1..gates.size {
     invariant run.first == first and run.last() < last and run.gates == gates[first..run.last() + 1]
     invariant run.gates.size == 1 or run.window.width > 0
-    invariant neighbors_keep_in_step(gates[first..last])
-    invariant every gate in gates[first..last] { gate.signal.cycle <= period }
-    invariant any gate in gates[first..last] { gate.signal.cycle == period }
+    invariant has_the_cycles_of(row, gates[first..last])
     invariant every further in run.last() + 2..=last { not is_steady(gates[first..further]) }
 
-    if boundary.drifts_between(gates[last - 1].signal.cycle, gates[last].signal.cycle) {
+    if not row.add(gates[last].signal.cycle) {
       proof drift_ends_every_run(gates, first, last)
       break
     }
 
-    // Cycles of 60, 30 and 90 don't keep in step, but they do once a 180 follows them.
-    row = gates[first..last + 1]
-    period = max(period, gates[last].signal.cycle)
-    if not repeat_together(row, period) { continue }
-
-    longer = run_through(row, first, period)
+    proof a_period_means_steady(row, gates[first..last + 1])
+    period = row.period() else continue
+    longer = run_through(gates[first..last + 1], first, period)
     if longer.window.width == 0 {
       proof a_stop_ends_every_run(gates, first, last)
       break
@@ -144,12 +140,15 @@ pub fn steady_period(gates: [Gate]) -> Cycle? {
     repeat_together(gates, period) and any gate in gates { gate.signal.cycle == period }
   }
 
-  period = try gates.map(gate => gate.signal.cycle).max()
+  var row = CycleRow((try gates.first()).signal.cycle)
   for at in 1..gates.size {
-    if boundary.drifts_between(gates[at - 1].signal.cycle, gates[at].signal.cycle) { return none }
+    invariant has_the_cycles_of(row, gates[..at])
+
+    if not row.add(gates[at].signal.cycle) { return none }
   }
 
-  if repeat_together(gates, period) { period } else { none }
+  proof a_period_means_steady(row, gates)
+  row.period()
 }
 
 // Returns the run through just these gates, or none unless their cycles keep in step.
