@@ -2,7 +2,7 @@
 import ./rules/city { City, Peak }
 import ./rules/phases { Fault }
 import ./rules/plan { Id }
-import ./rules/protection
+import ./rules/protection { Standing }
 import ./rules/runs { Run }
 import ./rules/street { Course, Protected, Street }
 import ./rules/survey { Wave }
@@ -15,14 +15,47 @@ pub data Effect { tone: Tone, subject: Text, outcome: Text }
 // A route is one direction of a street, either before the change or after it.
 type Route { town: read City, road: read Street, wave: read Wave }
 
-// The bad news comes first, except that any news of a protected run comes ahead of other runs.
+// This is what became of a protected run. One that's kept has a street's index in the new city, and
+// may have shrunk.
+type Fate = street_gone | too_few_junctions | removed_by_hand | kept(street: Size, heir: Protected)
+
+// A protected run has gone, or has turned from met to missed or back.
+type News = gone(course: Course, why: Text) | turned(Standing)
+
+// New faults come first. Any news of a protected run is next, even if it's good, and then the rest.
 pub fn between(before: City, after: City, peak: Peak) -> List<Effect> {
   phases = on_phases(before, after, peak)
-  lines = (phases + on_waves(before, after, peak)).sorted_by(it => Int(it.tone))
-  faults = phases.count(it => it.tone == :worse)
-  lines[..faults]
-    + on_protected(before, after, peak).sorted_by(it => Int(it.tone))
-    + lines[faults..]
+  new_faults = phases.filter(it => it.tone == :worse)
+  mended = phases.filter(it => it.tone == :better)
+  new_faults
+    + worst_first(on_protected(before, after, peak))
+    + worst_first(mended + on_waves(before, after, peak))
+}
+
+fn worst_first(lines: [Effect]) -> List<Effect> { lines.sorted_by(it => Int(it.tone)) }
+
+// Another city's file uses the same ids for other junctions, so the name has to match too.
+fn has_same_junction(other: City, town: City, id: Id) -> Bool {
+  other.junctions.get(id)?.name == town.junctions[id].name
+}
+
+// Finds a street of `town` in the `other` city, and returns its index there. A street has no id,
+// and an opened file may have it at another position. So it's known by its junctions, or else its
+// name.
+fn counterpart(other: City, town: City, road: Street) -> Size? {
+  for index, it in other.streets {
+    if it.axis == road.axis and it.stops == road.stops { return index }
+  }
+
+  kept = road.stops.map(stop => stop.junction).filter(id => has_same_junction(other, town, id))
+  var candidates = List<Size>()
+  for index, it in other.streets {
+    if it.axis == road.axis and (it.name == road.name or kept.any(id => it.has(id))) {
+      candidates.push(index)
+    }
+  }
+
+  candidates.max_by(index => kept.count(id => other.streets[index].has(id)))
 }
 
 // Streets are shared, so this covers both plans, and names the one that isn't `shown`.
@@ -31,48 +64,60 @@ fn on_protected(before: City, after: City, shown: Peak) -> List<Effect> {
   for index, was in before.streets {
     if was.protected.is_empty() { continue }
     now = counterpart(after, before, was)
-    var listed = List<Course>()
-    for run in was.protected {
-      road = now else {
-        lines.push(gone(before, was, run.course, shown, "Its street has gone."))
-        continue
-      }
-
-      [first, .., last] = was.junctions_of(run.course).filter(id => road.has(id)) else {
-        lines.push(gone(before, was, run.course, shown, "It's left without two junctions."))
-        continue
-      }
-
-      course = Course { ..run.course, first, last }
-      heir = Protected { course, need: road.need_of(course) else continue }
-      standing = protection.measure(after, after.streets.find(road) else panic("it's there"), heir)
-      if standing.is_met() == protection.measure(before, index, run).is_met() { continue }
-
-      // Two runs may have become one.
-      if listed.has(course) { continue }
-      listed.push(course)
-      (tone, verdict) = if standing.is_met() {
-        (Tone.better, "met")
-      } else {
-        (Tone.worse, "missed")
-      }
-
-      lines.push(Effect {
-        tone,
-        subject: words.route(road, course.direction),
-        outcome: "{run_named(after, course, shown)} is now {verdict}. {words.against_need(standing)}",
-      })
-    }
+    news = was.protected.filter_map(
+      run => news_of(run, before, index, after, fate_of(run.course, was, after, now))
+    )
+    for it in without_repeats(news) { lines.push(line_for(it, before, was, after, shown)) }
   }
 
   lines
 }
 
-fn gone(before: City, road: Street, course: Course, shown: Peak, why: Str) -> Effect {
-  Effect {
-    tone: :worse,
-    subject: words.route(road, course.direction),
-    outcome: "{run_named(before, course, shown)} is gone. {why}",
+// Follows a run of the street `was` into the new city, where that street's index is `now`.
+fn fate_of(course: Course, was: Street, after: City, now: Size?) -> Fate {
+  index = now else return :street_gone
+  road = after.streets[index]
+  left = was.junctions_of(course).filter(id => road.has(id))
+  [first, .., last] = left else return :too_few_junctions
+  shrunk = Course { ..course, first, last }
+  need = road.need_of(shrunk) else return :removed_by_hand
+  :kept(index, Protected { course: shrunk, need })
+}
+
+fn news_of(run: Protected, before: City, index: Size, after: City, fate: Fate) -> News? {
+  match fate {
+    :street_gone => :gone(run.course, "Its street has gone.")
+    :too_few_junctions => :gone(run.course, "It's left without two junctions.")
+    :removed_by_hand => none
+    :kept(street, heir) => {
+      (was, now) = (protection.measure(before, index, run), protection.measure(after, street, heir))
+      if was.is_met() == now.is_met() { none } else { :turned(now) }
+    }
+  }
+}
+
+// Two runs may have become one.
+fn without_repeats(news: [News]) -> List<News> {
+  var seen = Set<Course>()
+  news.filter(it => it is not :turned(standing) or seen.add(standing.course))
+}
+
+fn line_for(news: News, before: City, was: Street, after: City, shown: Peak) -> Effect {
+  match news {
+    :gone(course, why) => Effect {
+      tone: :worse,
+      subject: words.route(was, course.direction),
+      outcome: "{run_named(before, course, shown)} is gone. {why}",
+    }
+    :turned(now) => {
+      (tone, verdict) = if now.is_met() { (Tone.better, "met") } else { (Tone.worse, "missed") }
+      name = run_named(after, now.course, shown)
+      Effect {
+        tone,
+        subject: words.route(after.streets[now.street], now.course.direction),
+        outcome: "{name} is now {verdict}. {words.against_need(now)}",
+      }
+    }
   }
 }
 
@@ -86,11 +131,14 @@ fn on_phases(before: City, after: City, peak: Peak) -> List<Effect> {
     (survey.faults_by_junction(before, peak), survey.faults_by_junction(after, peak))
   var lines = List<Effect>()
   for id, junction in after.junctions {
+    // Asking this first keeps a junction that's only renamed from being taken for a new one.
     if earlier.get(id) == later.get(id) { continue }
+    was: List<Fault> = if has_same_junction(before, after, id) {
+      earlier.get(id) else []
+    } else {
+      []
+    }
 
-    // Another city's file uses the same ids for other junctions.
-    is_known = before.junctions.get(id)?.name == junction.name
-    was: List<Fault> = if is_known { earlier.get(id) else [] } else { [] }
     now = later.get(id) else []
     for fault in now {
       if was.any(it => is_same_fault(it, fault)) { continue }
@@ -107,16 +155,19 @@ fn on_phases(before: City, after: City, peak: Peak) -> List<Effect> {
 
 // A fault that has only grown or shrunk is the same fault.
 fn is_same_fault(was: Fault, now: Fault) -> Bool {
-  match (was, now) {
-    (:green_too_short(one, _, _), :green_too_short(other, _, _)) => one == other
-    else => words.fault_title(was) == words.fault_title(now)
+  match was {
+    :cycle_too_short(_) => now is :cycle_too_short(_)
+    :greens_overrun(_) => now is :greens_overrun(_)
+    :walk_too_short(_, _) => now is :walk_too_short(_, _)
+    :green_too_short(axis, _, _) => now is :green_too_short(other, _, _) and other == axis
   }
 }
 
 fn on_waves(before: City, after: City, peak: Peak) -> List<Effect> {
   var lines = List<Effect>()
   for road in after.streets {
-    earlier = survey.of_street(before, peak, counterpart(before, after, road) else continue)
+    index = counterpart(before, after, road) else continue
+    earlier = survey.of_street(before, peak, before.streets[index])
     if min(earlier.signals.size, road.stops.size) < 2 { continue }
     for at, wave in survey.of_street(after, peak, road).waves {
       was = Route { town: before, road: earlier.street, wave: earlier.waves[at] }
@@ -127,22 +178,6 @@ fn on_waves(before: City, after: City, peak: Peak) -> List<Effect> {
   }
 
   lines
-}
-
-// Finds a street of `town` in the `other` city. A street has no id, and an opened file may have it
-// at another position. So it's known by its junctions, or failing that by its name.
-fn counterpart(other: City, town: City, road: Street) -> Street? {
-  for it in other.streets {
-    if it.axis == road.axis and it.stops == road.stops { return it }
-  }
-
-  // Another city's file uses the same ids for other junctions.
-  kept = road.stops
-    .map(stop => stop.junction)
-    .filter(id => other.junctions.get(id)?.name == town.junctions[id].name)
-  other.streets
-    .filter(it => it.axis == road.axis and (it.name == road.name or kept.any(id => it.has(id))))
-    .max_by(it => kept.count(id => it.has(id)))
 }
 
 fn on_whole_route(was: Route, now: Route) -> Effect? {
