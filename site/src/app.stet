@@ -6,8 +6,10 @@ import widgets/shortcuts
 import widgets/tabs
 import widgets/toasts
 import widgets/tooltips
+import ./history
 import ./rules/city { Peak }
 import ./rules/findings as finding_rules
+import ./saving
 import ./state
 import ./typing
 import ./views/file_menu { FileDialog, FileMenu }
@@ -34,8 +36,8 @@ var shows_help = false
 fn press_key(press: KeyEvent) {
   command = @listener.press(press, help.commands) else return
   match command {
-    :undo => state.step_back()
-    :redo => state.step_forward()
+    :undo => history.step_back()
+    :redo => history.step_forward()
     :help => @shows_help = true
   }
 }
@@ -43,7 +45,7 @@ fn press_key(press: KeyEvent) {
 view Page() {
   <div class="app" on.keydown={press_key(event)} on.mount={typing.watch_presses(element)}>
     <TopBar/>
-    if state.is_save_unreadable {
+    if saving.is_unreadable {
       <p class="alert warning" role="alert">
         "The city that was saved here couldn't be read, so this is the sample town. "
         "The City menu can save the unreadable one to a file."
@@ -124,8 +126,8 @@ view TopBar() {
         class="ghost icon"
         aria-label="Undo"
         data-tip="Undo"
-        disabled={not state.can_undo}
-        on.click={state.step_back()}
+        disabled={not history.can_undo}
+        on.click={history.step_back()}
       >
         <Icon name={icons.undo_2}/>
       </button>
@@ -133,8 +135,8 @@ view TopBar() {
         class="ghost icon"
         aria-label="Redo"
         data-tip="Redo"
-        disabled={not state.can_redo}
-        on.click={state.step_forward()}
+        disabled={not history.can_redo}
+        on.click={history.step_forward()}
       >
         <Icon name={icons.redo_2}/>
       </button>

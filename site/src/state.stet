@@ -1,7 +1,5 @@
-// The city that's being edited, its history, and which part of it is in view.
-import storage
-import extra/undo
-import widgets/toasts
+// The city that's being edited, and which part of it is in view.
+import ./history
 import ./rules/city { City, Peak }
 import ./rules/findings { Finding }
 import ./rules/plan { Id, Plan }
@@ -9,23 +7,10 @@ import ./rules/protection { Standing }
 import ./rules/sample
 import ./rules/street { Course, Protected }
 import ./rules/survey
+import ./saving
 import ./typing
 
-const city_key = "city"
-
 data Slide { junction: Id, seconds: Int }
-
-// Undo would erase another tab's work, so the history ends when one saves.
-live store = storage.slot(city_key, sample.town(), on.outside_change: forget_history())
-
-// Before the slot saves over text that it couldn't read, it copies that to this key. If the key is
-// taken, it adds a number.
-const set_aside_key = "city.unread"
-
-live set_aside = storage.slot(set_aside_key, "", from_text: as_it_is)
-
-var history = undo.History<City>.new(max_steps: 200)
-var before_change: City? = none
 
 pub var peak = Peak.morning
 var chosen_node: Id? = none
@@ -35,9 +20,14 @@ var chosen_course: Course? = none
 // While a light is being slid along the chart, the page shows the result but doesn't save it.
 var slide: Slide? = none
 
-pub live saved_town: City = @store.value
-pub live town = after_slide(@store.value, @peak, @slide)
-pub live earlier_town: City? = if @town == @store.value { @before_change } else { @store.value }
+pub live town = after_slide(saving.town, @peak, @slide)
+
+pub live earlier_town: City? = if @town == saving.town {
+  history.before_change
+} else {
+  saving.town
+}
+
 pub live timing: Plan = copy @town.plan(@peak)
 pub live surveys = @town.streets.map(road => survey.of_street(@town, @peak, road))
 pub live faults = survey.faults_by_junction(@town, @peak)
@@ -45,10 +35,6 @@ pub live standings = protection.standings(@town, @peak)
 pub live all_findings = findings.gather(@town, @peak, @standings, @surveys)
 pub live listed = findings.listed(@town, @peak, @all_findings)
 pub live flagged = findings.flagged(@town, @peak)
-pub live is_save_unreadable = @store.is_unreadable
-pub live has_unreadable_city = @is_save_unreadable or @set_aside.found is not none
-pub live can_undo = @history.can_undo()
-pub live can_redo = @history.can_redo()
 
 // What was chosen may have been deleted since, or belong to the other plan.
 pub live selected: Id? = if @chosen_node is some(id) and @timing.nodes.has(id) { id } else { none }
@@ -56,14 +42,6 @@ pub live street_index: Size = if @chosen_street < @town.streets.size { @chosen_s
 
 pub live marked: Standing? =
   @standings.first_where(it => it.street == @street_index and it.course == @chosen_course)
-
-fn as_it_is(text: Str) -> Text? { text }
-
-pub fn unreadable_cities() -> List<Text> {
-  var keys = Storage.keys(:local).filter(key => key.starts_with(set_aside_key))
-  if @is_save_unreadable { keys.push(city_key) }
-  keys.filter_map(key => Storage.get(:local, key))
-}
 
 pub fn name_of(id: Id) -> Text { @town.name_of(@peak, id) }
 
@@ -93,36 +71,14 @@ pub action select(id: Id?) {
 
 // Makes one change that can be undone, and saves it. Returns false if another tab got there first.
 pub fn change(make: fn(edit City)) -> ignorable Bool {
-  before = copy @store.value
+  before = copy saving.town
   var changed = copy before
   make(edit changed)
   findings.forget_changed(edit changed)
   if changed == before { return true }
-  if not save(changed) { return false }
-  @history.record(before)
-  @before_change = before
+  if not saving.save(changed) { return false }
+  history.record(before)
   true
-}
-
-// A tab that was frozen may not have heard of another's save. Its edit names streets by position,
-// so it isn't made to a city that nobody has seen here.
-fn save(edited: City) -> ignorable Bool {
-  seen = copy @store.value
-  was_newest = @store.change(newest => {
-    is_same = newest == seen
-    if is_same { newest = copy edited }
-    is_same
-  })
-
-  if not was_newest {
-    forget_history()
-    toasts.show(
-      "Another tab changed this city, so that wasn't done. This tab is up to date now.",
-      kind: :warning,
-    )
-  }
-
-  was_newest
 }
 
 pub fn replace_town(fresh: City) {
@@ -171,21 +127,4 @@ fn after_slide(saved: City, shown: Peak, moved: Slide?) -> City {
   }
 
   tried
-}
-
-pub fn step_back() {
-  var earlier = copy @store.value
-  if @history.undo(edit earlier) { save(earlier) }
-  @before_change = none
-}
-
-pub fn step_forward() {
-  var later = copy @store.value
-  if @history.redo(edit later) { save(later) }
-  @before_change = none
-}
-
-fn forget_history() {
-  @history.clear()
-  @before_change = none
 }

@@ -1,10 +1,10 @@
-import ./towns { protect }
 import ./edits { Edit, Made }
 import ./line_up
 import ./retiming
 import ./sample { id_of }
 import ./street { Direction }
 import ./survey
+import ./towns { protect }
 
 test "a new junction joins its neighbor's group in each plan, with greens that fit" {
   var town = sample.town()

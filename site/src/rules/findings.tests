@@ -1,9 +1,9 @@
-import ./towns { protect }
 import ../words
 import ./city { Junction, usual_minimums }
 import ./edits { Edit }
 import ./phases { Greens, Minimums }
 import ./sample { id_of }
+import ./towns { protect }
 
 fn said(town: City, peak: Peak, all: [Finding]) -> List<Text> {
   all.map(it => "{words.finding_title(town, it)}: {words.about_finding(town, peak, it)}")

@@ -1,7 +1,7 @@
-import ./towns { protect }
 import ./phases { Cycle, Greens }
 import ./sample { id_of }
 import ./street { Course, Direction }
+import ./towns { protect }
 
 const orchard = 1
 

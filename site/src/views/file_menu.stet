@@ -5,8 +5,10 @@ import json
 import uploads
 import widgets/dialog
 import widgets/menus
+import ../rescue
 import ../rules/city { City }
 import ../rules/sample
+import ../saving
 import ../state
 
 var is_opening = false
@@ -20,7 +22,7 @@ pub view FileMenu() {
     <menus.MenuItem on.click={@is_opening = true}>"Open a file…"</menus.MenuItem>
     <menus.MenuItem on.click={replace_with(City())}>"Start an empty city"</menus.MenuItem>
     <menus.MenuItem on.click={replace_with(sample.town())}>"Load the sample town"</menus.MenuItem>
-    if state.has_unreadable_city {
+    if rescue.has_unreadable_city {
       <menus.MenuItem on.click={download_unreadable()}>
         "Save the unreadable city to a file"
       </menus.MenuItem>
@@ -73,11 +75,11 @@ view OpenFile(on.close) {
 }
 
 fn download() {
-  Files.download(File([json.encode(state.saved_town)], "signal-timings.json"))
+  Files.download(File([json.encode(saving.town)], "signal-timings.json"))
 }
 
 fn download_unreadable() {
-  for at, text in state.unreadable_cities() {
+  for at, text in rescue.unreadable_cities() {
     Files.download(File([text], "unreadable-city-{at + 1}.json"))
   }
 }

@@ -113,13 +113,13 @@ test "saved work that can't be read is reported" {
   expect tab.has_text(css(".alert"), "couldn't be read") and windows(tab) == ["35 s", "28 s"]
 }
 
-const rescue = "Save the unreadable city to a file"
+const rescue_item = "Save the unreadable city to a file"
 
 test "saved work that can't be read can be taken away as a file" {
   tab = open_tab("/")
   tab.store(:local, "city", sample_with_repeat("Library"))
   tab.reload()
-  pick(tab, rescue)
+  pick(tab, rescue_item)
   expect tab.downloads().map(it => it.text()) == [sample_with_repeat("Library")]
 }
 
@@ -136,7 +136,7 @@ test "every unreadable city stays within reach, through edits and reloads" {
     for is_reload in [true, false, false, true] {
       if is_reload { tab.reload() } else { tab.click("Add district") }
       earlier = tab.downloads().size
-      pick(tab, rescue)
+      pick(tab, rescue_item)
       expect tab.downloads()[earlier..].map(it => it.text()) == unreadable
     }
   }
