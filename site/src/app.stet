@@ -10,6 +10,7 @@ import ./history
 import ./rules/city { Peak }
 import ./rules/findings as finding_rules
 import ./saving
+import ./selection
 import ./state
 import ./typing
 import ./views/file_menu { FileDialog, FileMenu }
@@ -84,10 +85,10 @@ view Column(index: Int) {
 
 view Details() {
   <TownMap/>
-  if state.selected is some(id) { <Inspector id={id} key={(state.peak, id)}/> }
+  if selection.node is some(id) { <Inspector id={id} key={(selection.peak, id)}/> }
   <ProtectedRuns/>
   <Findings/>
-  <PlanSettings key={state.peak}/>
+  <PlanSettings key={selection.peak}/>
 }
 
 view TopBar() {
@@ -102,8 +103,8 @@ view TopBar() {
       class="plans"
       aria-label="Plans"
       items={Peak.all}
-      selected={state.peak}
-      on.select={state.show_peak(value)}
+      selected={selection.peak}
+      on.select={selection.show_peak(value)}
     >
       view label(peak) {
         <Icon name={if peak == :morning { icons.sunrise } else { icons.sunset }}/>

@@ -1,6 +1,7 @@
 // The test drive, in which a car sets off from each end of the street that's in view.
 import ./rules/street { Direction }
 import ./rules/trip { Pass }
+import ./selection
 import ./state
 
 // This many seconds of the plan pass in each real second.
@@ -18,7 +19,7 @@ pub live second = @clock.floor().to_int() else 0
 live finish = F64(@cars.filter_map(car => car.passes.last()?.leaves).max() else @departure)
 
 fn cars_leaving_at(enters: Int) -> List<Car> {
-  surveyed = state.surveys.get(state.street_index) else return []
+  surveyed = state.surveys.get(selection.street_index) else return []
   surveyed.waves.filter_map(wave => trip.drive(wave.gates, enters)
     .map(passes => Car { direction: wave.direction, passes }))
 }

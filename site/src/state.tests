@@ -1,6 +1,6 @@
 import json
-import test_tabs { BrowserTab, css, open_tab }
-import ./helpers { figures, windows }
+import test_tabs { css, open_tab }
+import ./helpers { windows }
 import ./rules/city { Junction, usual_minimums }
 
 const side = 12

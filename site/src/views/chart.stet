@@ -6,6 +6,7 @@ import ../rules/plan { Id }
 import ../rules/protection { Standing }
 import ../rules/street { Direction }
 import ../rules/survey { Survey, Wave }
+import ../selection
 import ../state
 import ../words
 import ./light_bar { LightBar }
@@ -35,7 +36,7 @@ pub view Chart(surveyed: Survey, horizon: Size, directions: List<Direction>) {
         for wave in surveyed.waves key wave.direction {
           if directions.has(wave.direction) { <Bands wave={wave} ys={@ys} horizon={horizon}/> }
         }
-        if state.marked is some(it) { <Marked it={it} ys={@ys} horizon={horizon}/> }
+        if selection.marked is some(it) { <Marked it={it} ys={@ys} horizon={horizon}/> }
       </svg>
       for (position, it) in surveyed.boundaries key position {
         <BoundaryMark it={it} top={@ys[position - 1]} bottom={@ys[position]}/>
@@ -43,7 +44,7 @@ pub view Chart(surveyed: Survey, horizon: Size, directions: List<Direction>) {
       for position, stop in surveyed.street.stops key position {
         <div
           class="stop"
-          class.selected={state.is_within_selection(stop.junction)}
+          class.selected={selection.covers(stop.junction)}
           style.top="{@ys[position]}px"
         >
           <StopLabel
@@ -110,7 +111,7 @@ view BoundaryMark(it: Boundary, top: Int, bottom: Int) {
 view StopLabel(id: Id, meters: Int, cycle: Int) {
   junction = state.town.junctions.get(id) else return
 
-  <button class="plain stop-label" data-tip={junction.name} on.click={state.select(id)}>
+  <button class="plain stop-label" data-tip={junction.name} on.click={selection.select(id)}>
     <b>{junction.name}</b>
     if state.flagged.has(id) {
       <small class="flagged"><Icon name={icons.footprints}/>"{meters} m · {cycle} s"</small>

@@ -1,6 +1,7 @@
 // Everything in the plan that needs a second look. Each finding leads to its junction and street.
 import icons { Icon }
 import ../rules/findings { Finding }
+import ../selection
 import ../state
 import ../words
 import ./protected_runs
@@ -86,7 +87,7 @@ fn row_for(finding: Finding) -> Row {
   Row {
     finding,
     title: words.finding_title(state.town, finding),
-    detail: words.about_finding(state.town, state.peak, finding),
+    detail: words.about_finding(state.town, selection.peak, finding),
   }
 }
 
@@ -99,9 +100,9 @@ fn dismiss_row(finding: Finding, at: Int) {
 fn go_to(finding: Finding) {
   if finding.street_in(state.town) is some(index) {
     if finding is :missed(_, course, _, _) { return protected_runs.show_on_chart(index, course) }
-    state.show_street(index)
+    selection.show_street(index)
   }
 
-  state.select(finding.junction())
+  selection.select(finding.junction())
   Window.scroll_into_view("inspector")
 }

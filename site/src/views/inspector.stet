@@ -3,6 +3,7 @@ import icons { Icon }
 import widgets/toasts
 import ../rules/city { Junction }
 import ../rules/plan { Id, Name, Role }
+import ../selection
 import ../state
 import ./name_field { NameField }
 import ./number_field { NumberField, NumberInput }
@@ -34,7 +35,7 @@ pub view Inspector(id: Id) {
         class="ghost icon small"
         aria-label="Close settings"
         data-tip="Close"
-        on.click={state.select(none)}
+        on.click={selection.select(none)}
       >
         <Icon name={icons.x}/>
       </button>
@@ -105,7 +106,7 @@ view StartSum(id: Id) {
 }
 
 pub view PlanSettings() {
-  live other = state.peak.other()
+  live other = selection.peak.other()
 
   fn copy_other_plan() {
     if not state.change_plan(it => it = copy state.town.plan(@other)) { return }
@@ -113,7 +114,7 @@ pub view PlanSettings() {
   }
 
   <section class="inspector">
-    <h2>"{state.peak.label} plan"</h2>
+    <h2>"{selection.peak.label} plan"</h2>
     <div class="fields">
       <NumberField
         label="Default cycle"
@@ -137,7 +138,7 @@ fn rename(id: Id, name: Name) {
 
 fn delete(id: Id) {
   name = state.name_of(id)
-  state.select(none)
+  selection.select(none)
   if state.timing.has_junction(id) {
     if not state.change(it => it.remove_junction(id)) { return }
     toasts.show("Deleted {name} from its streets and from both plans.")

@@ -1,10 +1,11 @@
 // What the latest change did on every street, including those that aren't on the chart.
 import icons { Icon }
 import ../effects
+import ../selection
 import ../state
 
 pub view LastChange() {
-  live lines = state.earlier_town.map(it => effects.between(it, state.town, state.peak)) else []
+  live lines = state.earlier_town.map(it => effects.between(it, state.town, selection.peak)) else []
 
   <section class="last-change">
     <h3>"What the last change did"</h3>

@@ -1,6 +1,7 @@
 // One junction's lights along the chart's time axis. Sliding the bar changes its offset.
 import ../rules/plan { Id }
 import ../rules/signal { Signal }
+import ../selection
 import ../state
 import ./shapes { percent }
 
@@ -10,7 +11,7 @@ pub view LightBar(id: Id, light: Signal, horizon: Size) {
   fn grab(press: PointerEvent) {
     if press.button != 0 { return }
     @grabbed_x = press.client_x
-    state.select(id)
+    selection.select(id)
     state.begin_slide(id)
   }
 

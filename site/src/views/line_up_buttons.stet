@@ -5,6 +5,7 @@ import ../rules/retiming { Refusal }
 import ../rules/runs
 import ../rules/street { Direction }
 import ../rules/survey { Survey }
+import ../selection
 import ../state
 import ../words
 
@@ -26,7 +27,7 @@ fn pursue(surveyed: Survey, goal: Goal) {
   before = copy state.timing
   var refusal: Refusal? = none
   is_saved = state.change(
-    it => refusal = retiming.line_up_street(edit it, state.peak, state.street_index, goal)
+    it => refusal = retiming.line_up_street(edit it, selection.peak, selection.street_index, goal)
   )
   if refusal is some(why) { return explain(why) }
   if not is_saved { return }

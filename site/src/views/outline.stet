@@ -5,6 +5,7 @@ import extra/tree_view/movable
 import extra/viewers/trees
 import widgets/toasts
 import ../rules/plan { Id, Node, Role }
+import ../selection
 import ../state
 
 pub view Outline() {
@@ -13,12 +14,12 @@ pub view Outline() {
     id => item_for(id),
     id => row_id(state.timing.nodes[id].parent),
   )
-  live selected_row = row_id(state.selected)
+  live selected_row = row_id(selection.node)
   live tree = tree_view.tree(
     @rows,
     selected: @selected_row,
     selects_branches: true,
-    on.select: state.select(value.to_int()),
+    on.select: selection.select(value.to_int()),
   )
 
   <section class="outline" aria-label="Timing groups">
@@ -103,7 +104,7 @@ fn drop(move: movable.Move) {
   parent = move.parent?.to_int()
   if state.timing.can_move(id, parent) {
     state.change_plan(it => { it.move(id, parent, before: move.before?.to_int()) })
-    state.select(id)
+    selection.select(id)
   } else {
     toasts.show(
       "A corridor can only go in a district, and a district stays at the top.",
@@ -115,11 +116,11 @@ fn drop(move: movable.Move) {
 // A new corridor goes in the district of whatever is selected.
 fn add_group(role: Role) {
   id = state.town.unused_id()
-  district = state.selected.map(it => state.timing.lineage(it)[0])
+  district = selection.node.map(it => state.timing.lineage(it)[0])
   state.change_plan(it => {
     it.add(id, Node { role })
     it.move(id, district)
   })
 
-  state.select(id)
+  selection.select(id)
 }

@@ -4,6 +4,7 @@ import widgets/dialog
 import ../rules/plan { Id }
 import ../rules/protection { Standing }
 import ../rules/street { Course, Direction, Protected, Street }
+import ../selection
 import ../state
 import ../words
 import ./number_field { Measure, NumberField }
@@ -35,7 +36,7 @@ view Row(it: Standing) {
   name = words.protected_run(state.town, road, it.course)
 
   <li class.missed={not it.is_met()}>
-    <button class="plain note" aria-pressed={state.marked == it} on.click={toggle_mark(it)}>
+    <button class="plain note" aria-pressed={selection.marked == it} on.click={toggle_mark(it)}>
       <Icon name={if it.is_met() { icons.shield_check } else { icons.shield_alert }}/>
       <b>"{words.route(road, it.course.direction)} "</b>
       <small>{words.ends(state.town, it.course)}</small>
@@ -67,11 +68,15 @@ view Row(it: Standing) {
 }
 
 fn toggle_mark(it: Standing) {
-  if state.marked == it { state.mark(it.street, none) } else { show_on_chart(it.street, it.course) }
+  if selection.marked == it {
+    selection.mark(it.street, none)
+  } else {
+    show_on_chart(it.street, it.course)
+  }
 }
 
 pub fn show_on_chart(index: Size, course: Course) {
-  state.mark(index, course)
+  selection.mark(index, course)
   Window.scroll_into_view("timings")
 }
 
@@ -81,7 +86,7 @@ pub view ProtectForm() {
 }
 
 view NewRun(on.close) {
-  var picked_street: Size = state.street_index
+  var picked_street: Size = selection.street_index
   var direction = Direction.forward
   var picked_first: Id? = none
   var picked_last: Id? = none
@@ -102,7 +107,7 @@ view NewRun(on.close) {
   live lasts: List<Id> = @in_order[min(@first_at + 1, @in_order.size)..]
   live last = if @lasts.any(id => id == @picked_last) { @picked_last } else { @lasts.last() }
   live course = @last.map(id => {
-    Course { peak: state.peak, direction: @direction, first: @in_order[@first_at], last: id }
+    Course { peak: selection.peak, direction: @direction, first: @in_order[@first_at], last: id }
   })
 
   fn add() {
@@ -114,7 +119,7 @@ view NewRun(on.close) {
 
   <dialog.Dialog aria-label="Protect a run" on.close={on.close()}>
     <form on.submit={add()}>
-      <h2>"Protect a run in the {state.peak.name} plan"</h2>
+      <h2>"Protect a run in the {selection.peak.name} plan"</h2>
       if @course is some(chosen) and state.town.streets.get(@index) is some(road) {
         <div class="fields">
           <label>

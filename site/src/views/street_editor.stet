@@ -7,6 +7,7 @@ import ../rules/city { Junction, usual_minimums }
 import ../rules/phases { Axis }
 import ../rules/plan { Id }
 import ../rules/street { Street }
+import ../selection
 import ../state
 import ../window_size
 import ./name_field { NameField, read_name }
@@ -24,8 +25,8 @@ pub view StreetForms() {
 
   match form {
     :street => <NewStreet on.close={@open_form = none}/>
-    :junction => if state.town.streets.get(state.street_index) is some(road) {
-      <NewJunction index={state.street_index} road={road} on.close={@open_form = none}/>
+    :junction => if state.town.streets.get(selection.street_index) is some(road) {
+      <NewJunction index={selection.street_index} road={road} on.close={@open_form = none}/>
     }
   }
 }
@@ -133,7 +134,7 @@ view NewStreet(on.close) {
   fn add() {
     name = read_name(@typed) else return
     if not state.change(it => { _ = it.add_street(name, @axis) }) { return }
-    state.show_street(state.town.streets.size - 1)
+    selection.show_street(state.town.streets.size - 1)
     on.close()
   }
 

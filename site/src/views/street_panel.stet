@@ -4,6 +4,7 @@ import widgets/tabs
 import ../rules/runs { Run }
 import ../rules/street { Course, Direction, Protected, Street }
 import ../rules/survey { Survey, Wave }
+import ../selection
 import ../state
 import ../words
 import ./chart { Chart }
@@ -25,8 +26,8 @@ pub view StreetPanel() {
       id="streets"
       aria-label="Streets"
       items={@indexes}
-      selected={state.street_index}
-      on.select={state.show_street(value)}
+      selected={selection.street_index}
+      on.select={selection.show_street(value)}
     >
       view label(index) { {state.town.streets.get(index)?.name else "…"} }
     </tabs.Tabs>
@@ -35,7 +36,7 @@ pub view StreetPanel() {
     </button>
   </div>
   <tabs.Panel id="streets" class="sheet">
-    if state.surveys.get(state.street_index) is some(surveyed) {
+    if state.surveys.get(selection.street_index) is some(surveyed) {
       if surveyed.signals.size > 1 {
         <Timings surveyed={surveyed}/>
       } else {
@@ -46,7 +47,11 @@ pub view StreetPanel() {
           <p>"Its chart appears once it has two."</p>
         </div>
       }
-      <StreetEditor index={state.street_index} road={surveyed.street} key={state.street_index}/>
+      <StreetEditor
+        index={selection.street_index}
+        road={surveyed.street}
+        key={selection.street_index}
+      />
     } else {
       <div class="empty">
         <h2>"There are no streets yet"</h2>
@@ -78,7 +83,7 @@ view Timings(surveyed: Survey) {
       "Cars in a green or blue band never stop. Slide a row of lights to retime it."
     </p>
     <Chart surveyed={surveyed} horizon={@minutes * 60} directions={@directions}/>
-    if state.marked is some(it) {
+    if selection.marked is some(it) {
       <p class="hint marked-note" role="status">
         <b>"{words.protected_run(state.town, surveyed.street, it.course)}. "</b>
         {words.about_window(it)}
@@ -127,7 +132,7 @@ view WaveCard(road: Street, wave: Wave) {
 
 view Piece(road: Street, wave: Wave, run: Run) {
   course = Course {
-    peak: state.peak,
+    peak: selection.peak,
     direction: wave.direction,
     first: road.junction_after(run.first, wave.direction),
     last: road.junction_after(run.last(), wave.direction),
@@ -139,7 +144,7 @@ view Piece(road: Street, wave: Wave, run: Run) {
       class="ghost icon small"
       aria-label="Protect {words.protected_run(state.town, road, course)}"
       data-tip="Protect at {run.window.width} s"
-      on.click={state.protect(state.street_index, Protected { course, need: run.window.width })}
+      on.click={state.protect(selection.street_index, Protected { course, need: run.window.width })}
     >
       <Icon
         name={if road.need_of(course) is none { icons.shield_plus } else { icons.shield_check }}

@@ -5,6 +5,7 @@ import ../drive
 import ../rules/phases { Axis }
 import ../rules/plan { Id }
 import ../rules/survey { Survey, Wave }
+import ../selection
 import ../state
 import ./map_layout { Layout, Point }
 import ./test_drive { MapCars }
@@ -39,7 +40,7 @@ view Drawing(layout: Layout) {
       <Road index={index} surveyed={surveyed} layout={layout}/>
     }
     for id, point in layout.points key id { <Lamp id={id} point={point}/> }
-    if state.town.streets.get(state.street_index) is some(road) {
+    if state.town.streets.get(selection.street_index) is some(road) {
       <MapCars road={road} points={layout.points}/>
     }
   </svg>
@@ -53,8 +54,8 @@ view Road(index: Size, surveyed: Survey, layout: Layout) {
   <g
     role="presentation"
     class="road {road.axis.name}"
-    class.shown={index == state.street_index}
-    on.click={state.show_street(index)}
+    class.shown={index == selection.street_index}
+    on.click={selection.show_street(index)}
   >
     <polyline
       points={road.stops.map(it => "{points[it.junction].x},{points[it.junction].y}").join(" ")}
@@ -89,17 +90,17 @@ view Lamp(id: Id, point: Point) {
   <g
     role="presentation"
     class="lamp"
-    class.selected={state.is_within_selection(id)}
+    class.selected={selection.covers(id)}
     class.short={state.flagged.has(id)}
     transform="translate({point.x} {point.y})"
     data-tip={junction.name}
-    on.click={state.select(id)}
+    on.click={selection.select(id)}
   >
     <circle class="halo" r="11"/>
     <circle class="housing" r="7"/>
     if drive.is_on {
       for axis in Axis.all {
-        light = survey.signal_at(state.town, state.peak, id, axis).light_at(drive.second)
+        light = survey.signal_at(state.town, selection.peak, id, axis).light_at(drive.second)
         <rect
           class="aspect {axis.name} {light.name}"
           x="-5.5"
