@@ -11,6 +11,9 @@ var chosen_node: Id? = none
 var chosen_street: Size = 0
 var chosen_course: Course? = none
 
+// This goes up each time that she chooses a plan or a street, even the one that's in view.
+pub var view_number = 0
+
 // What was chosen may have been deleted since, or belong to the other plan.
 pub live node: Id? = if @chosen_node is some(id) and state.timing.nodes.has(id) { id } else { none }
 
@@ -30,12 +33,12 @@ pub fn covers(id: Id) -> Bool {
 
 pub fn show_peak(chosen: Peak) {
   @peak = chosen
-  state.cancel_slide()
+  @view_number += 1
 }
 
 pub fn show_street(index: Size) {
   @chosen_street = index
-  state.cancel_slide()
+  @view_number += 1
 }
 
 pub fn mark(index: Size, course: Course?) {

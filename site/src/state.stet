@@ -1,6 +1,6 @@
 // The city as the page shows it, what the rules find in the plan that's in view, and the edits.
 import ./history
-import ./rules/city { City, Peak }
+import ./rules/city { City }
 import ./rules/findings { Finding }
 import ./rules/plan { Id, Plan }
 import ./rules/protection
@@ -8,14 +8,12 @@ import ./rules/street { Protected }
 import ./rules/survey
 import ./saving
 import ./selection
+import ./slide
 
-data Slide { junction: Id, seconds: Int }
+// While a row of lights is being slid, the page shows a city that hasn't been saved.
+pub live town = slide.tried_on(saving.town)
 
-// While a light is being slid along the chart, the page shows the result but doesn't save it.
-var slide: Slide? = none
-
-pub live town = after_slide(saving.town, selection.peak, @slide)
-
+// "What the last change did" compares `town` with this.
 pub live earlier_town: City? = if @town == saving.town {
   history.before_change
 } else {
@@ -64,30 +62,3 @@ pub fn protect(index: Size, run: Protected) {
 pub fn dismiss(chosen: [Finding]) { change(it => it.dismiss(selection.peak, chosen)) }
 
 pub fn bring_back() { change(it => it.bring_back(selection.peak)) }
-
-pub fn begin_slide(junction: Id) { @slide = Slide { junction, seconds: 0 } }
-
-pub fn slide_by(junction: Id, seconds: Int) {
-  if @slide?.junction == junction { @slide = Slide { junction, seconds } }
-}
-
-pub fn cancel_slide() { @slide = none }
-
-// This leaves alone a slide that another finger has begun since.
-pub fn cancel_slide_of(junction: Id) {
-  if @slide?.junction == junction { @slide = none }
-}
-
-pub fn finish_slide(junction: Id) {
-  if @slide?.junction != junction { return }
-  if replace(edit @slide, none) is some(it) { shift_start(junction, it.seconds) }
-}
-
-fn after_slide(saved: City, shown: Peak, moved: Slide?) -> City {
-  var tried = copy saved
-  if moved is some(held) {
-    tried.change_plan(shown, it => it.shift_start(held.junction, held.seconds))
-  }
-
-  tried
-}

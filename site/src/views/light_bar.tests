@@ -1,5 +1,5 @@
 import json
-import test_tabs { BrowserTab, css, open_tab, wait }
+import test_tabs { BrowserTab, css, open_tab }
 import ../helpers { enter, figures, open_evening, open_text, open_wide, pick, resize, windows }
 import ../rules/city { City }
 import ../rules/sample
@@ -149,6 +149,28 @@ test "whatever cuts a slide off, it's dropped, and the page and a file show what
   tab.pointer_up()
   expect tab.is_disabled("Undo")
   expect_as_saved(tab)
+}
+
+test "a click on the street that's in view drops a slide too, and so does Escape on another row" {
+  tab = open_tab("/")
+  slide_canal_bridge_to_69(tab)
+  if each(true, false) {
+    tab.fire_event(css(".road.shown"), "click")
+  } else {
+    tab.press_in("Start of Mill Gate", "escape")
+  }
+
+  tab.pointer_up()
+  expect figures(tab, "Canal Bridge") == "80 +37 52" and tab.is_disabled("Undo")
+}
+
+test "a slide doesn't come back with the plan that it began in" {
+  tab = open_tab("/")
+  slide_canal_bridge_to_69(tab)
+  for peak in ["Evening", "Morning"] { tab.press_in(peak, "enter") }
+  expect figures(tab, "Canal Bridge") == "80 +37 52"
+  tab.pointer_up()
+  expect tab.is_disabled("Undo")
 }
 
 test "a dialog doesn't take the row away, so a slide that's let go behind one is saved" {
