@@ -50,6 +50,7 @@ pub fn mark(index: Size, course: Course?) {
 pub action select(id: Id?) {
   restart if running
 
+  // The settings' fields are about to be replaced, and a finger or a drag leaves the focus in one.
   await typing.finish()
   @chosen_node = id
   junction = id else return

@@ -1,4 +1,11 @@
-// What's being typed in the workspace is entered before anything else acts.
+// What's being typed in the workspace is entered before anything else acts. A click enters it, and
+// then acts on what was pressed, even if that has moved. If that has gone, the click does no more.
+//
+// `watch_presses` sees to this for every control, so long as the views do their part:
+// - Key a list of controls by what they act on. A control counts as gone only if its element is
+//   removed, so one that's reused for another subject would act on that.
+// - Use a `ButtonForSeen` for a control that acts on a whole list, which the text may add to.
+// - Await `finish` before replacing fields for any other reason than a click.
 import browser
 
 const field_in_use = "main input:focus"
@@ -57,4 +64,16 @@ fn pass_focus(click: browser.MouseEvent) {
 fn stop_if_gone(click: browser.MouseEvent) {
   button = click.composed_path().filter_map(it => it.as<HTMLButtonElement>()).first() else return
   if not button.is_connected or button.disabled { click.stop_propagation() }
+}
+
+// Sends `shown` as it was when the button was pressed, which is before the text is entered. A click
+// by the keyboard has no such press.
+pub view ButtonForSeen<T: Copy + Owned>(shown: T, on.act: T, children: view(), ...button) {
+  var seen: T? = none
+
+  fn act(click: PointerEvent) {
+    on.act(if click.click_count > 0 and @seen is some(seen) { seen } else { copy shown })
+  }
+
+  <button on.mousedown={@seen = shown} on.click={act(event)} ...>children()</button>
 }

@@ -3,10 +3,11 @@ import icons { Icon }
 import ../rules/findings { Finding }
 import ../selection
 import ../state
+import ../typing
 import ../words
 import ./protected_runs
 
-// With this key, a press can't land on another finding when an edit redraws the list under it.
+// With this key, a click while typing can't land on another finding (typing.stet).
 data Row { key finding: Finding, title: Text, detail: Text }
 
 pub view Findings() {
@@ -39,20 +40,11 @@ pub view Findings() {
   </section>
 }
 
-// A number that's being typed is entered between the press and the click, and may bring findings
-// that she hasn't seen. A click by the keyboard has no such press.
+// A number that's being typed may bring findings that she hasn't seen.
 view DismissAll() {
-  var seen: List<Finding>? = none
-
-  fn dismiss(click: PointerEvent) {
-    state.dismiss(
-      if click.click_count > 0 and @seen is some(seen) { seen } else { copy state.listed }
-    )
-  }
-
-  <button class="small ghost" on.mousedown={@seen = state.listed} on.click={dismiss(event)}>
+  <typing.ButtonForSeen class="small ghost" shown={state.listed} on.act={state.dismiss(value)}>
     "Dismiss all"
-  </button>
+  </typing.ButtonForSeen>
 }
 
 view Note(at: Int, row: Row) {

@@ -124,6 +124,8 @@ view WaveCard(road: Street, wave: Wave) {
       </p>
     }
     <ul class="pieces">
+      // The key has both ends. If a number that's being typed changes either, the shield goes, and
+      // a click on it can't protect another run (typing.stet).
       for run in @pieces key (run.first, run.last()) { <Piece road={road} wave={wave} run={run}/> }
       if @pieces.is_empty() { <li>"No steady window joins two junctions"</li> }
     </ul>
