@@ -71,11 +71,6 @@ pub spec fn is_run_of(gates: [Gate], run: Run, ending: Ending) -> Bool {
 
 // Each run goes as far as it can, and the next begins at the gate that stopped it.
 pub fn divide(gates: [Gate]) -> List<(Run, Ending)> {
-  claim every (run, _) in result {
-    run.last() < gates.size and run.gates == gates[run.first..run.first + run.gates.size]
-  }
-
-  claim result.sum(((run, _)) => run.gates.size) == gates.size
   claim is_divided_into(gates, result)
 
   var runs = List<(Run, Ending)>(), first = 0

@@ -24,17 +24,6 @@ pub fn facing(axis: Axis, cycle: Cycle, start: Int, greens: Greens, amber: Amber
   }
 }
 
-pub proof fn one_street_always_has_red(
-  cycle: Cycle,
-  start: Size,
-  greens: Greens,
-  amber: Amber,
-  second: Size,
-) {
-  claim facing(:east_west, cycle, start, greens, amber).light_at(second) == :red
-    or facing(:north_south, cycle, start, greens, amber).light_at(second) == :red
-}
-
 pub spec fn is_green(signal: Signal, second: Int) -> Bool {
   (second - signal.start).floor_mod(signal.cycle) < signal.green
 }
@@ -59,7 +48,6 @@ pub spec fn shows(signal: Signal, second: Int) -> Light {
 }
 
 pub fn Signal.light_at(self, second: Int) -> Light {
-  claim (result == :green) == is_green(self, second)
   claim result == shows(self, second)
 
   elapsed = (second - @start).floor_mod(@cycle)

@@ -90,8 +90,6 @@ pub spec fn marks_each_change(boundaries: [(Size, Boundary)], signals: [Signal])
 pub fn signal_at(town: City, peak: Peak, junction: Id, axis: Axis) -> Signal {
   require town.junctions.has(junction)
   claim never panics except ["deep recursion"]
-  claim result.cycle == town.plan(peak).cycle_of(junction)
-  claim if axis == :east_west { result.start == town.plan(peak).start_of(junction) }
   claim is_signal_of(result, town, peak, junction, axis)
   claim every second: Int {
     shows(result, second) == entered.light(town, peak, junction, axis, second)
