@@ -39,7 +39,7 @@ pub fn Boundary.drifts(self) -> Bool {
 pub fn drifts_between(before: Cycle, after: Cycle) -> Bool {
   claim result == not keep_in_step(before, after)
 
-  between(before, after) is some(it) and it.drifts()
+  max(before, after) % min(before, after) != 0
 }
 
 expect between(80, 60) is some(it) and it.realigns_every == 240 and it.drifts()
