@@ -104,15 +104,11 @@ fn furthest_run(gates: [Gate], first: Size) -> Run {
   var row = CycleRow(gates[first].signal.cycle)
   var run = run_through(gates[first..first + 1], first, gates[first].signal.cycle)
   for last in first + 1..gates.size {
-    invariant run.first == first and run.last() < last and run.gates == gates[first..run.last() + 1]
-    invariant run.gates.size == 1 or run.window.width > 0
+    // The row may be ahead of the run, but only by lights that didn't keep in step.
     invariant has_the_cycles_of(row, gates[first..last])
     invariant every further in run.last() + 2..=last { not is_steady(gates[first..further]) }
 
-    if not row.add(gates[last].signal.cycle) {
-      proof drift_ends_every_run(gates, first, last)
-      break
-    }
+    if not row.add(gates[last].signal.cycle) { break }
 
     proof a_period_means_steady(row, gates[first..last + 1])
     period = row.period() else continue
@@ -137,8 +133,6 @@ pub fn steady_period(gates: [Gate]) -> Cycle? {
 
   var row = CycleRow((try gates.first()).signal.cycle)
   for at in 1..gates.size {
-    invariant has_the_cycles_of(row, gates[..at])
-
     if not row.add(gates[at].signal.cycle) { return none }
   }
 

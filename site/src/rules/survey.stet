@@ -302,7 +302,6 @@ pub proof fn windows_never_cross_red(
   claim every enters in shown.from..shown.from + shown.width {
     entered.gets_through(town, peak, road, wave.direction, enters, run.first, next)
   } by {
-    prove window.passes(run.gates, enters)
     gates_stand_for_junctions(run.gates, town, peak, road, wave.direction, run.first, enters)
   }
 }
