@@ -1,4 +1,4 @@
-import test_tabs { css, open_tab, wait }
+import test_tabs { css, open_tab }
 import ./helpers { choose, drag_into, figures, resize, windows }
 
 with test_tabs

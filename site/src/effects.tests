@@ -1,7 +1,7 @@
-import ./rules/city { Junction, usual_minimums }
+import ./rules/city { Junction }
 import ./rules/edits { Edit }
-import ./rules/phases { Axis, Greens, Minimums }
-import ./rules/plan { Id, Name }
+import ./rules/phases { Axis, Greens }
+import ./rules/plan { Name }
 import ./rules/runs { Ending }
 import ./rules/sample
 import ./rules/towns { Pier, protect, quay }

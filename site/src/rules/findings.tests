@@ -1,5 +1,5 @@
 import ../words
-import ./city { Junction, usual_minimums }
+import ./city { Junction }
 import ./edits { Edit }
 import ./phases { Greens, Minimums }
 import ./sample { id_of }

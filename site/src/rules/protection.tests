@@ -1,4 +1,4 @@
-import ./city { Junction, usual_minimums }
+import ./city { usual_minimums }
 import ./phases { Cycle, Greens, Minimums }
 import ./sample
 import ./street { Direction, Link }

@@ -1,5 +1,5 @@
 import json
-import test_tabs { BrowserTab, css, open_blank_tab, wait }
+import test_tabs { BrowserTab, css, open_blank_tab }
 import ../helpers { resize }
 import ../rules/city { City, Junction }
 import ../rules/phases { Greens, Minimums }

@@ -1,4 +1,4 @@
-import test_tabs { BrowserTab, css, open_tab }
+import test_tabs { css, open_tab }
 import ../helpers {
   ask_to_protect, choose, enter, marked_tabs, open_evening, protected_runs, show_street,
 }

@@ -1,9 +1,9 @@
 // Enters a street, measures what the page draws, and compares that with a model of the lights.
 import json
 import random
-import test_tabs { BoundingBox, BrowserTab, css, open_tab }
+import test_tabs { BrowserTab, css, open_tab }
 import ../helpers { boxes, figures, lights_on_screen, polygons, second_at, whole }
-import ../rules/city { City, Junction, Peak }
+import ../rules/city { City, Peak }
 import ../rules/phases { Amber, Axis, Cycle, Green, Greens, Minimums }
 import ../rules/plan { Node, Offset }
 import ../rules/runs { Run }
